@@ -48,8 +48,10 @@ pub fn Months.without(self, cut: Period) -> Months {
   Months { periods: kept }
 }
 
-pub fn Months.minus(self, other: Months) -> Months {
-  claim every month: Month { result.has(month) == (@has(month) and not other.has(month)) }
+pub fn Months.minus(take self, other: Months) -> Months {
+  claim every month: Month {
+    result.has(month) == (old @has(month) and not other.has(month))
+  }
 
   var left = self
   for cut in other.periods { left = left.without(cut) }

@@ -1,0 +1,118 @@
+// Subtracts what has arrived, and what has been waived, from what was requested.
+import ./meaning
+import ./months { Months }
+import ./period { Month, Period }
+import ./records { Company, CompanyId, DataRoom, Document, Extent, Request, Waiver }
+
+pub fn required(request: Request, company: Company) -> Months {
+  claim every month: Month {
+    result.has(month) == meaning.is_required(request, company, month)
+  }
+
+  if not request.scope.has(company.id) { return Months.of(none) }
+  first = max(request.period.first, company.founded)
+  last = min(request.period.last, company.ceased else request.period.last)
+  Months.of(Period.between(first, last))
+}
+
+fn months_in(extent: Extent, company: CompanyId) -> Months {
+  claim every month: Month { result.has(month) == extent.has(company, month) }
+
+  Months.of(if extent.companies.has(company) { extent.period } else { none })
+}
+
+pub fn covered_by(document: Document, company: Company) -> Months {
+  claim every month: Month {
+    result.has(month) == meaning.covers(document, company, month)
+  }
+
+  claim if document.rejection is not none {
+    every month: Month { not result.has(month) }
+  }
+
+  if document.rejection is not none { return Months.of(none) }
+  var covered = months_in(document.extent, company.id)
+  for hole in document.holes { covered = covered.minus(months_in(hole.extent, company.id)) }
+
+  covered
+}
+
+// The required months that no document covers, including any that have been waived.
+pub fn uncovered(room: DataRoom, request: Request, company: Company) -> Months {
+  claim every month: Month {
+    result.has(month)
+      == (meaning.is_required(request, company, month)
+        and not meaning.is_covered(room, request, company, month))
+  }
+
+  var left = required(request, company)
+  for document in room.documents {
+    if document.subject == request.subject and document.extent.companies.has(company.id) {
+      left = left.minus(covered_by(document, company))
+    }
+  }
+
+  left
+}
+
+fn after_waiver(take months: Months, waiver: Waiver, company: Company) -> Months {
+  claim every month: Month {
+    result.has(month) == (old months.has(month) and not meaning.waives(waiver, company, month))
+  }
+
+  var left = months
+  for extent in waiver.extents { left = left.minus(months_in(extent, company.id)) }
+
+  left
+}
+
+// The months that the company still owes.
+pub fn gaps(room: DataRoom, request: Request, company: Company) -> Months {
+  claim every month: Month {
+    result.has(month) == meaning.is_missing(room, request, company, month)
+  }
+
+  var left = uncovered(room, request, company)
+  for waiver in request.waivers { left = after_waiver(left, waiver, company) }
+
+  left
+}
+
+pub fn is_complete(room: DataRoom, request: Request) -> Bool {
+  claim result == meaning.nothing_is_missing(room, request)
+
+  room.companies.all(company => gaps(room, request, company).is_empty())
+}
+
+// Counts of months, in which each company's count separately. A month that was waived and then
+// arrived anyway counts as received.
+pub data Tally { received: Int = 0, waived: Int = 0, missing: Int = 0 }
+
+pub fn Tally.required(self) -> Int { @received + @waived + @missing }
+
+pub fn total(tallies: [Tally]) -> Tally {
+  Tally {
+    received: tallies.sum(it => it.received),
+    waived: tallies.sum(it => it.waived),
+    missing: tallies.sum(it => it.missing),
+  }
+}
+
+pub fn company_tally(room: DataRoom, request: Request, company: Company) -> Tally {
+  not_received = uncovered(room, request, company).count()
+  missing = gaps(room, request, company).count()
+  received = required(request, company).count() - not_received
+  Tally { received, waived: not_received - missing, missing }
+}
+
+pub fn tally(room: DataRoom, request: Request) -> Tally {
+  total(room.companies.map(company => company_tally(room, request, company)))
+}
+
+// Whether a document covers any month that a request requires.
+pub fn serves(room: DataRoom, document: Document, request: Request) -> Bool {
+  document.subject == request.subject and room.companies.any(company => {
+    wanted = required(request, company)
+    wanted.minus(covered_by(document, company)) != wanted
+  })
+}

@@ -1,0 +1,53 @@
+// What the brief's words mean, for one company in one month. These definitions are for claims, and
+// never run. The code in coverage.stet subtracts whole periods, and is proved to agree with them.
+import ./period { Month }
+import ./records { Company, DataRoom, Document, Extent, Request, Waiver }
+
+pub spec fn existed(company: Company, month: Month) -> Bool {
+  company.founded <= month and if company.ceased is some(last) { month <= last }
+}
+
+pub spec fn is_required(request: Request, company: Company, month: Month) -> Bool {
+  is_named = match request.scope {
+    :every_company => true
+    :only(named) => named.has(company.id)
+  }
+
+  is_named and request.period.first <= month <= request.period.last and existed(company, month)
+}
+
+pub spec fn includes(extent: Extent, company: Company, month: Month) -> Bool {
+  extent.companies.has(company.id) and extent.period.first <= month <= extent.period.last
+}
+
+pub spec fn covers(document: Document, company: Company, month: Month) -> Bool {
+  document.rejection is none
+    and includes(document.extent, company, month)
+    and every hole in document.holes { not includes(hole.extent, company, month) }
+}
+
+pub spec fn is_covered(room: DataRoom, request: Request, company: Company, month: Month) -> Bool {
+  any document in room.documents {
+    document.subject == request.subject and covers(document, company, month)
+  }
+}
+
+pub spec fn waives(waiver: Waiver, company: Company, month: Month) -> Bool {
+  any extent in waiver.extents { includes(extent, company, month) }
+}
+
+pub spec fn is_waived(request: Request, company: Company, month: Month) -> Bool {
+  any waiver in request.waivers { waives(waiver, company, month) }
+}
+
+pub spec fn is_missing(room: DataRoom, request: Request, company: Company, month: Month) -> Bool {
+  is_required(request, company, month)
+    and not is_covered(room, request, company, month)
+    and not is_waived(request, company, month)
+}
+
+pub spec fn nothing_is_missing(room: DataRoom, request: Request) -> Bool {
+  every company in room.companies {
+    every month: Month { not is_missing(room, request, company, month) }
+  }
+}

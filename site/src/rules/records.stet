@@ -1,0 +1,59 @@
+// What the review team writes down: companies, the documents that arrive, and its requests.
+import json { Json }
+import time
+import ./period { Month, Period }
+
+pub type CompanyId = distinct Int
+pub type DocumentId = distinct Int
+pub type RequestId = distinct Int
+
+// `ceased` is the last month of a company that has been dissolved or sold.
+pub data Company is Json { key id: CompanyId, name: Text, founded: Month, ceased: Month? = none }
+
+// Every month of a period, for each of some companies.
+pub data Extent is Json { companies: List<CompanyId>, period: Period }
+
+// A part of a document that turned out not to be in it.
+pub data Hole is Json { extent: Extent, note: Text }
+
+pub data Document is Json {
+  key id: DocumentId,
+  name: Text,
+  subject: Text,
+  extent: Extent,
+  received: time.Date,
+  holes: List<Hole> = [],
+  rejection: Text? = none,  // This is the reason, if the document has been rejected.
+}
+
+// A request of every company takes in those that are found later. A document never does.
+pub type Scope = every_company | only(List<CompanyId>)
+pub Scope is Json
+
+pub data Waiver is Json { extents: List<Extent>, reason: Text, granted: time.Date }
+
+pub data Request is Json {
+  key id: RequestId,
+  title: Text,
+  subject: Text,
+  scope: Scope,
+  period: Period,
+  waivers: List<Waiver> = [],
+}
+
+// The seller's side of a deal, against which each request is measured.
+pub data DataRoom is Json { companies: List<Company> = [], documents: List<Document> = [] }
+
+pub fn Extent.has(self, company: CompanyId, month: Month) -> Bool {
+  @companies.has(company) and @period.has(month)
+}
+
+pub fn Scope.has(self, company: CompanyId) -> Bool {
+  match self {
+    :every_company => true
+    :only(companies) => companies.has(company)
+  }
+}
+
+// The number by which both sides know a request, as in "R-7".
+pub fn Request.number(self) -> Text { "R-{Int(@id)}" }
