@@ -78,6 +78,40 @@ pub fn gaps(room: DataRoom, request: Request, company: Company) -> Months {
   left
 }
 
+// The parts of `extent` that are missing.
+pub fn gaps_within(room: DataRoom, request: Request, extent: Extent) -> List<Extent> {
+  claim every id: CompanyId {
+    every month: Month {
+      result.any(gap => gap.has(id, month))
+        == (extent.has(id, month) and any company in room.companies {
+          company.id == id and meaning.is_missing(room, request, company, month)
+        })
+    }
+  }
+
+  room.companies.flat_map(company => company_gaps_within(room, request, company, extent))
+}
+
+fn company_gaps_within(
+  room: DataRoom,
+  request: Request,
+  company: Company,
+  extent: Extent,
+) -> List<Extent> {
+  claim every id: CompanyId {
+    every month: Month {
+      result.any(gap => gap.has(id, month))
+        == (company.id == id
+          and extent.has(id, month)
+          and meaning.is_missing(room, request, company, month))
+    }
+  }
+
+  if not extent.companies.has(company.id) { return [] }
+  missing = gaps(room, request, company).within(extent.period)
+  missing.periods.map(period => Extent { companies: [company.id], period })
+}
+
 pub fn is_complete(room: DataRoom, request: Request) -> Bool {
   claim result == meaning.nothing_is_missing(room, request)
 

@@ -1,0 +1,65 @@
+// A request's place on the board, and how that follows the documents.
+import json { Json }
+import ./coverage
+import ./meaning
+import ./records { DataRoom, Request }
+
+pub table Stage   | label: Str {
+  asked           | "Asked"
+  partly_answered | "Partly answered"
+  in_review       | "In review"
+  closed          | "Closed"
+}
+
+pub Stage is Json
+
+// `reopened` says why a card was sent back, until nothing is missing again or someone moves it.
+pub data Card is Json { request: Request, stage: Stage, reopened: Text? = none }
+
+pub type Refusal = months_missing | nothing_missing | nothing_arrived | something_arrived
+
+// Why a card can't be in a stage, or none if it can. A review may begin before all has arrived.
+table objection(stage: Stage, is_complete: Bool, has_answer: Bool) -> Refusal? {
+  :closed                        | false | _     => Refusal.months_missing
+  :asked or :partly_answered     | true  | _     => Refusal.nothing_missing
+  :partly_answered or :in_review | false | false => Refusal.nothing_arrived
+  :asked                         | false | true  => Refusal.something_arrived
+  _                              | _     | _     => none
+}
+
+pub fn refusal(room: DataRoom, request: Request, stage: Stage) -> Refusal? {
+  claim if stage == :closed {
+    (result is none) == meaning.nothing_is_missing(room, request)
+  }
+
+  objection(stage, coverage.is_complete(room, request), has_answer(room, request))
+}
+
+fn has_answer(room: DataRoom, request: Request) -> Bool {
+  coverage.tally(room, request).received > 0
+}
+
+// Where the documents alone would put a request. Only a person closes one.
+pub fn natural_stage(room: DataRoom, request: Request) -> Stage {
+  claim result != :closed
+  claim (result == :in_review) == meaning.nothing_is_missing(room, request)
+
+  if coverage.is_complete(room, request) { return :in_review }
+  if has_answer(room, request) { :partly_answered } else { :asked }
+}
+
+// Returns the card as it should be after a change, before which it lacked `was_missing` months.
+pub fn Card.settled(self, room: DataRoom, was_missing: Int, cause: Str) -> Card {
+  claim identical(result.request, @request)
+  claim (result.stage == :closed)
+    == (@stage == :closed and meaning.nothing_is_missing(room, @request))
+
+  if coverage.is_complete(room, @request) {
+    return Card { request: @request, stage: if @stage == :closed { :closed } else { :in_review } }
+  }
+
+  has_lost_months = coverage.tally(room, @request).missing > was_missing
+  if not has_lost_months and refusal(room, @request, @stage) is none { return self }
+  reopened: Text? = if @stage is :in_review | :closed { copy cause } else { @reopened }
+  Card { request: @request, stage: natural_stage(room, @request), reopened }
+}

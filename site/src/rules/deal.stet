@@ -1,0 +1,173 @@
+// A whole deal, and every way in which it can change.
+import json { Json }
+import time
+import ./card { Card, Stage }
+import ./coverage
+import ./meaning
+import ./records {
+  Company, CompanyId, DataRoom, Document, DocumentId, Extent, Request, RequestId, Waiver,
+}
+
+pub type Deal {
+  pub readonly target: Text,  // This is the name of the company that's being bought.
+  pub readonly room: DataRoom = DataRoom {},
+  pub readonly cards: List<Card> = [],
+  last_ids: LastIds = LastIds {},
+}
+  // This is tested as a deal is read, too, so a file that was edited by hand can't get past it.
+  claim every card in @cards {
+    card.stage != :closed or coverage.is_complete(@room, card.request)
+  }
+
+pub Deal is Json { is_saved = true }
+
+// No id is given out twice, so a new company can't inherit the documents of one that was removed.
+data LastIds { company: Int = 0, document: Int = 0, request: Int = 0 }
+
+// The brief's first rule, for any deal that can exist.
+pub proof fn closed_means_answered(deal: Deal) {
+  claim every card in deal.cards {
+    if card.stage == :closed { meaning.nothing_is_missing(deal.room, card.request) }
+  }
+}
+
+pub fn Deal.new(target: Str) -> Deal { Deal { target } }
+
+pub fn Deal.rename(edit self, target: Str) { @target = target }
+
+pub fn Deal.new_company_id(self) -> CompanyId { CompanyId(@last_ids.company + 1) }
+pub fn Deal.new_document_id(self) -> DocumentId { DocumentId(@last_ids.document + 1) }
+pub fn Deal.new_request_id(self) -> RequestId { RequestId(@last_ids.request + 1) }
+
+pub fn Deal.company(self, id: CompanyId) -> Company? {
+  @room.companies.first_where(it => it.id == id)
+}
+
+pub fn Deal.document(self, id: DocumentId) -> Document? {
+  @room.documents.first_where(it => it.id == id)
+}
+
+pub fn Deal.card(self, id: RequestId) -> Card? { @cards.first_where(it => it.request.id == id) }
+
+// Every change to the companies or the documents comes through here, and settles every card.
+fn Deal.set_room(edit self, take room: DataRoom, cause: Str) {
+  claim identical(@room, old room) and @cards.size == old @cards.size
+
+  // A closed card reopens if it now lacks something, and otherwise stays closed.
+  claim every at, card in @cards {
+    (card.stage == :closed)
+      == (old @cards[at].stage == :closed and meaning.nothing_is_missing(@room, card.request))
+  }
+
+  @cards =
+    @cards.map(card => card.settled(room, coverage.tally(@room, card.request).missing, cause))
+  @room = room
+}
+
+// Adds a company, or replaces the one that has its id.
+pub fn Deal.put_company(edit self, company: Company) {
+  @last_ids.company = max(@last_ids.company, Int(company.id))
+  var room = @room
+  if room.companies.find_where(it => it.id == company.id) is some(at) {
+    room.companies[at] = company
+    @set_room(room, "The dates of {company.name} changed.")
+  } else {
+    room.companies.push(company)
+    @set_room(room, "{company.name} was added.")
+  }
+}
+
+pub fn Deal.remove_company(edit self, id: CompanyId) {
+  company = @company(id) else return
+  companies = @room.companies.filter(it => it.id != id)
+  @set_room(DataRoom { ..@room, companies }, "{company.name} was removed.")
+}
+
+// Adds a document, or replaces the one that has its id.
+pub fn Deal.put_document(edit self, document: Document) {
+  @last_ids.document = max(@last_ids.document, Int(document.id))
+  var room = @room, what_happened = "was corrected"
+  if room.documents.find_where(it => it.id == document.id) is some(at) {
+    if document.holes.size > room.documents[at].holes.size { what_happened = "proved incomplete" }
+    if document.rejection is not none { what_happened = "was rejected" }
+    room.documents[at] = document
+  } else {
+    room.documents.push(document)
+  }
+
+  @set_room(room, "“{document.name}” {what_happened}.")
+}
+
+pub fn Deal.change_document(edit self, id: DocumentId, change: fn(edit Document)) {
+  var document = @document(id) else return
+  change(edit document)
+  @put_document(document)
+}
+
+pub fn Deal.remove_document(edit self, id: DocumentId) {
+  document = @document(id) else return
+  documents = @room.documents.filter(it => it.id != id)
+  @set_room(DataRoom { ..@room, documents }, "“{document.name}” was deleted.")
+}
+
+fn Deal.set_request(edit self, take request: Request, cause: Str) {
+  if @cards.find_where(it => it.request.id == request.id) is some(at) {
+    was_missing = coverage.tally(@room, @cards[at].request).missing
+    @cards[at] = Card { ..@cards[at], request }.settled(@room, was_missing, cause)
+  } else {
+    @last_ids.request = max(@last_ids.request, Int(request.id))
+    @cards.push(Card { stage: card.natural_stage(@room, request), request })
+  }
+}
+
+// Adds a request, or changes what the one with its id asks for. Only `waive` grants a waiver, and
+// one that was granted for payroll says nothing about tax, so a new subject drops them.
+pub fn Deal.put_request(edit self, request: Request) {
+  earlier = @card(request.id)?.request
+  waivers: List<Waiver> = if earlier is some(it) and it.subject == request.subject {
+    it.waivers
+  } else {
+    []
+  }
+
+  @set_request(Request { ..request, waivers }, "The request was changed.")
+}
+
+pub fn Deal.remove_request(edit self, id: RequestId) { @cards.retain(it => it.request.id != id) }
+
+// Waives just the months of `extent` that are missing now. Any that a document covers stay
+// required, so they're asked for again if that document is rejected.
+pub fn Deal.waive(edit self, id: RequestId, extent: Extent, reason: Str, today: time.Date) {
+  var request = (@card(id) else return).request
+  extents = coverage.gaps_within(@room, request, extent)
+  if extents.is_empty() { return }
+  request.waivers.push(Waiver { extents, reason, granted: today })
+  @set_request(request, "")
+}
+
+pub fn Deal.withdraw_waiver(edit self, id: RequestId, waiver: Waiver) {
+  var request = (@card(id) else return).request
+  request.waivers.retain(it => it != waiver)
+  @set_request(request, "A waiver was withdrawn.")
+}
+
+// Moves a card to a stage, and puts it ahead of the card `before`, or else last. Returns the reason
+// if it can't go there.
+pub fn Deal.move(
+  edit self,
+  id: RequestId,
+  stage: Stage,
+  before: RequestId? = none,
+) -> card.Refusal? {
+  claim if result is not none { identical(self, old self) }
+  claim if stage == :closed and (old self).card(id) is some(moved) {
+    (result is none) == meaning.nothing_is_missing(@room, moved.request)
+  }
+
+  from = try @cards.find_where(it => it.request.id == id)
+  if card.refusal(@room, @cards[from].request, stage) is some(refusal) { return refusal }
+  var moved = @cards.remove(from)
+  if moved.stage != stage { moved = Card { request: moved.request, stage } }
+  @cards.insert(@cards.find_where(it => it.request.id == before) else @cards.size, moved)
+  none
+}
