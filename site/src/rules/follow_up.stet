@@ -1,0 +1,82 @@
+// Decides what a follow-up asks for. letter.stet puts that into words.
+import ./coverage
+import ./deal { Deal }
+import ./meaning
+import ./months { Months }
+import ./period { Month }
+import ./records { Company, DataRoom, Request }
+
+// Companies that owe the very same months share a line.
+pub data Line { companies: List<Company>, months: Months }
+
+pub data Item { request: Request, lines: List<Line> }
+
+// Whether a line asks a company for a month.
+spec fn asks(lines: [Line], company: Company, month: Month) -> Bool {
+  any line in lines { line.companies.has(company) and line.months.has(month) }
+}
+
+// What some of the companies still owe on one request.
+pub fn lines(room: DataRoom, request: Request, companies: [Company]) -> List<Line> {
+  // It asks for exactly what's missing.
+  claim every company: Company {
+    every month: Month {
+      asks(result, company, month)
+        == (companies.has(company) and meaning.is_missing(room, request, company, month))
+    }
+  }
+
+  // Nobody is asked for a month before their company existed, or after it ceased to.
+  claim every line in result {
+    every company in line.companies {
+      every month: Month {
+        if line.months.has(month) { meaning.existed(company, month) }
+      }
+    }
+  }
+
+  // It's compact: no line is blank, and no two could be joined.
+  claim every line in result {
+    not line.companies.is_empty() and not line.months.periods.is_empty()
+  }
+
+  claim every later in 0..result.size {
+    every earlier in 0..later { result[earlier].months != result[later].months }
+  }
+
+  var found = List<Line>()
+  for company in companies {
+    months = coverage.gaps(room, request, company)
+    if months.is_empty() { continue }
+    if found.find_where(line => line.months == months) is some(at) {
+      found[at].companies.push(company)
+    } else {
+      found.push(Line { companies: [company], months })
+    }
+  }
+
+  found
+}
+
+// Each request on which any of these companies owes something, by number. A card's stage plays no
+// part, since a review may begin while months are still missing.
+pub fn items(deal: Deal, companies: [Company]) -> List<Item> {
+  claim every item in result {
+    item.lines == lines(deal.room, item.request, companies)
+      and any card in deal.cards { card.request == item.request }
+  }
+
+  claim every card in deal.cards {
+    lines(deal.room, card.request, companies).is_empty()
+      or any item in result { item.request == card.request }
+  }
+
+  deal.cards
+    .map(card => Item { request: card.request, lines: lines(deal.room, card.request, companies) })
+    .filter(item => not item.lines.is_empty())
+    .sorted_by(item => Int(item.request.id))
+}
+
+pub fn Line.month_count(self) -> Int { @companies.size * @months.count() }
+
+pub fn Line.names(self) -> Text { @companies.map(company => company.name).join(", ") }
