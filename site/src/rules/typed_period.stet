@@ -1,0 +1,99 @@
+// Reads a period as people write one: "2024", "Q2 2024", "Jan–Mar 2024" or "2023-04 to 2024-03".
+import ./period { Month, Period, Year, month_names, month_of }
+
+type MonthNumber = Int where 1 <= it <= 12
+
+// Some months of a year that isn't known yet. `is_named` is false for a bare number.
+data Part { first: MonthNumber, last: MonthNumber, is_named: Bool = true }
+
+type Token = year(Year) | part(Part)
+
+// A list such as "Jan, Mar 2024" is refused, since as a range it would take in February.
+pub fn read(text: Str) -> Period? {
+  if [",", ";", "&", "+"].any(sign => text.contains(sign)) { return none }
+  read_words(words(text))
+}
+
+// Reads a single month. A whole year won't do, since any month picked from it would be a guess.
+pub fn read_month(text: Str) -> Month? {
+  period = try read(text)
+  if period.size() == 1 { period.first } else { none }
+}
+
+// The runs of letters and digits, in lower case.
+pub fn words(text: Str) -> List<Text> {
+  var spaced = ""
+  for c in text.lower_ascii().chars {
+    is_in_word = c is 'a'..='z' | '0'..='9' or (c >= 'À' and c is not '‐'..='›')
+    spaced.push_char(if is_in_word { c } else { ' ' })
+  }
+
+  spaced.words().map(word => copy word)
+}
+
+pub fn is_date_word(word: Str) -> Bool { tokens_of(word) is not none }
+
+pub fn read_words(date_words: [Text]) -> Period? {
+  var tokens = List<Token>()
+  for word in date_words { tokens += try tokens_of(word) }
+
+  whole = Part { first: 1, last: 12 }
+  match tokens {
+    [:year(year)] => span(year, whole, year, whole)
+    [:year(from), :year(to)] => span(from, whole, to, whole)
+    [:part(part), :year(year)] | [:year(year), :part(part)] => span(year, part, year, part)
+    // Two bare numbers are a day and a month, as in 2024-03-09, and don't mean March to September.
+    [:part(a), :part(b), :year(year)] | [:year(year), :part(a), :part(b)] => if a.is_named
+        and b.is_named {
+      span(year, a, year, b)
+    } else {
+      none
+    }
+    [:part(a), :year(from), :part(b), :year(to)] => span(from, a, to, b)
+    [:year(from), :part(a), :year(to), :part(b)] => span(from, a, to, b)
+    else => none
+  }
+}
+
+fn span(first_year: Year, first: Part, last_year: Year, last: Part) -> Period? {
+  Period.between(month_of(first_year, first.first), month_of(last_year, last.last))
+}
+
+// A year may be joined to what's beside it, as in "2024q1" or "mar2024".
+fn tokens_of(word: Str) -> List<Token>? {
+  if word is "to" | "through" { return [] }
+  if token(word) is some(only) { return [only] }
+  for at in [4, word.size - 4] {
+    if not 0 < at < word.size { continue }
+    before = token(word.slice(0, at) else continue) else continue
+    after = token(word.slice(at, word.size) else continue) else continue
+    if before is :part(Part { is_named: true, .. }) or after is :part(Part { is_named: true, .. }) {
+      return [before, after]
+    }
+  }
+
+  none
+}
+
+fn token(word: Str) -> Token? {
+  if word.parse_digits(10) is some(number) {
+    if word.size == 4 { return :year(try Year.of(number)) }
+    month = try MonthNumber.of(number)
+    return :part(Part { first: month, last: month, is_named: false })
+  }
+
+  if named_part(word) is some(part) { return :part(part) }
+  if word.size < 3 { return none }
+  month = 1 + try month_names.find_where(name => name.lower_ascii().starts_with(word))
+  :part(Part { first: month, last: month })
+}
+
+table named_part(word: Str) -> Part? {
+  "q1" => Part { first: 1, last: 3 }
+  "q2" => Part { first: 4, last: 6 }
+  "q3" => Part { first: 7, last: 9 }
+  "q4" => Part { first: 10, last: 12 }
+  "h1" => Part { first: 1, last: 6 }
+  "h2" => Part { first: 7, last: 12 }
+  else => none
+}

@@ -1,0 +1,40 @@
+fn reread(text: Str) -> Text { read(text)?.text() else "unreadable" }
+
+test "years, halves, quarters and months are all understood" {
+  for (typed, meant) in [
+    ("2024", "Jan–Dec 2024"),
+    ("2022-2024", "Jan 2022 – Dec 2024"),
+    ("h2 2024", "Jul–Dec 2024"),
+    ("2024Q2", "Apr–Jun 2024"),
+    ("Q3 2023 to Q1 2024", "Jul 2023 – Mar 2024"),
+    ("Q1–Q3 2024", "Jan–Sep 2024"),
+    ("H1 2024 through Q4 2024", "Jan–Dec 2024"),
+    (" SEPT. 2024 ", "Sep 2024"),
+    ("march2024", "Mar 2024"),
+    ("03/2024", "Mar 2024"),
+    ("2023-04 to 2024-03", "Apr 2023 – Mar 2024"),
+    ("2024 Feb-May", "Feb–May 2024"),
+  ] {
+    expect reread(typed) == meant
+  }
+}
+
+test "whatever could be misread is refused" {
+  for typed in [
+    "", "March", "Ju 2024", "Mar 24", "13/2024", "2024-03-09", "5 June 2024", "2025-2024",
+    "Nov–Feb 2024", "FY2024", "Jan, Mar 2024", "2022 & 2024", "2022 and 2024", "0000", "202403",
+  ] {
+    expect reread(typed) == "unreadable"
+  }
+}
+
+test "a year isn't a month" {
+  expect read_month("May 2019") == month_of(2019, 5)
+  expect read_month("2019") is none
+}
+
+test "any period that the page writes can be typed back in" (period: Period) {
+  expect read(period.text()) == period
+}
+
+test "no text makes it panic" (text: Text) { _ = read(text) }
