@@ -1,0 +1,17 @@
+// What the page's tests share. Their answers were worked out by hand from rules/example.stet.
+import test_tabs { BrowserTab, css }
+
+// The numbers of the requests in each column, from Asked to Closed.
+pub fn columns(tab: BrowserTab) -> List<Text> {
+  ["asked", "partly_answered", "in_review", "closed"].map(stage => {
+    details = tab.texts(css(".column[data-stage={stage}] .details"))
+    details.map(line => copy line.cut(' ').0).join(" ")
+  })
+}
+
+pub fn verdict(tab: BrowserTab, number: Int) -> Text {
+  tab.texts(css(".request-card[data-number='{number}'] .verdict")).join("")
+}
+
+// The months that are missing, received and waived.
+pub fn figures(tab: BrowserTab) -> List<Text> { tab.texts(css(".summary dd")) }
