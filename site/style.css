@@ -18,6 +18,7 @@
 body, .shell { background: var(--paper) }
 h1 { font-size: 2.1rem; letter-spacing: -0.01em; overflow-wrap: anywhere }
 main.flow { max-width: 84rem }
+.shell > header { padding-inline: max(1rem, 50% - 39.5rem) }
 
 /* Each status has a pattern as well as a color, for paper and for those who can't tell them apart. */
 [data-status] { flex-basis: 0; min-width: 0; border-radius: 2px; print-color-adjust: exact }

@@ -1,15 +1,42 @@
 // The frame round every screen.
 import calls { CallError }
 import icons { Icon }
+import widgets/toasts
+import widgets/tooltips
+import ./store
 import ./views/board
 
 pub view Layout(children: view()) {
   <div class="shell">
     <header>
       <a class="brand" href="/"><Icon name={icons.chart_no_axes_gantt}/>"Gap Board"</a>
+      <div class="row"><HistoryButtons/></div>
     </header>
     children()
+    <toasts.ToastList/>
+    <tooltips.Tooltips/>
   </div>
+}
+
+view HistoryButtons() {
+  <button
+    class="ghost icon"
+    aria-label="Undo the last change"
+    data-tip="Undo"
+    disabled={not store.can_undo}
+    on.click={store.undo()}
+  >
+    <Icon name={icons.undo_2}/>
+  </button>
+  <button
+    class="ghost icon"
+    aria-label="Redo"
+    data-tip="Redo"
+    disabled={not store.can_redo}
+    on.click={store.redo()}
+  >
+    <Icon name={icons.redo_2}/>
+  </button>
 }
 
 view NotFound(_error: CallError) at else in Layout {

@@ -15,3 +15,6 @@ pub fn verdict(tab: BrowserTab, number: Int) -> Text {
 
 // The months that are missing, received and waived.
 pub fn figures(tab: BrowserTab) -> List<Text> { tab.texts(css(".summary dd")) }
+
+// The newest toast.
+pub fn toast(tab: BrowserTab) -> Text { tab.texts(css(".toast")).first() else "" }

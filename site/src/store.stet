@@ -1,11 +1,94 @@
-// The deal that's open, which is saved in the browser.
+// The deal that's open, which is saved in the browser, and the history of its changes.
 import storage
+import extra/undo
+import widgets/toasts
+import ./rules/card { Refusal, Stage }
+import ./rules/coverage
 import ./rules/deal { Deal }
 import ./rules/example
+import ./rules/news
+import ./rules/records { Request, RequestId }
+import ./views/figures
 
 const first_deal = example.harbourline()
 
-live saved = storage.slot("deal", first_deal)
+// An Undo after another tab's change would erase that tab's work.
+live saved = storage.slot("deal", first_deal, on.outside_change: forget_history())
+var history = undo.History<Deal>.new(max_steps: 100)
 
 pub live deal: Deal = @saved.value
 pub live room = @deal.room
+pub live can_undo = @history.can_undo()
+pub live can_redo = @history.can_redo()
+
+// Makes a change, and announces it as `done`, along with the cards that it moved.
+pub fn change(done: Str, make_change: pure fn(edit Deal)) {
+  before = save(make_change) else return
+  announce(([copy done] + news.of(before, @deal)).join(" "))
+}
+
+// Returns the deal as it was, or none if nothing changed.
+fn save(make_change: pure fn(edit Deal)) -> Deal? {
+  before = @saved.change(deal => {
+    was = copy deal
+    make_change(edit deal)
+    was
+  })
+
+  if before == @deal { return none }
+  announce.stop()
+  @history.record(before)
+  before
+}
+
+// Only the latest change has a toast, so its button can't undo any other.
+action announce(text: Text) {
+  restart if running
+
+  if await toasts.show_with_button(text, "Undo", duration: 7s) { undo() }
+}
+
+pub fn undo() {
+  var earlier = copy @deal
+  if @history.undo(edit earlier) { travel_to(earlier) }
+}
+
+pub fn redo() {
+  var later = copy @deal
+  if @history.redo(edit later) { travel_to(later) }
+}
+
+fn travel_to(deal: Deal) {
+  @saved.set(deal)
+  announce.stop()
+}
+
+fn forget_history() {
+  @history.clear()
+  announce.stop()
+}
+
+// Moves a card, or says why it can't go there.
+pub fn move(id: RequestId, stage: Stage, before: RequestId? = none) {
+  moved = copy (@deal.card(id) else return)
+  if card.refusal(@room, moved.request, stage) is some(refusal) {
+    toasts.show(explain(refusal, moved.request), kind: :warning)
+  } else if save(deal => _ = deal.move(id, stage, before)) is not none and stage != moved.stage {
+    announce("Moved {moved.request.number()} to {stage.label}.")
+  }
+}
+
+fn explain(refusal: Refusal, request: Request) -> Text {
+  number = request.number()
+  match refusal {
+    :months_missing => {
+      missing = figures.months(coverage.tally(@room, request).missing)
+      "{number} can't close with {missing} missing. Log a document, or waive what won't come."
+    }
+    :nothing_missing =>
+      "{number} has no gaps. To send it back, reject a document or report missing months."
+    :nothing_arrived =>
+      "Nothing usable has arrived for {number}. It moves on when you log a document."
+    :something_arrived => "Part of {number} has already arrived, so it counts as partly answered."
+  }
+}

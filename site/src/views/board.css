@@ -3,13 +3,22 @@
 h2 { display: flex; gap: 0.5rem; padding: 0.3rem 0.4rem 0.7rem; font: 600 0.9rem var(--font-sans) }
 .count { color: var(--muted-foreground); font-weight: 400 }
 
+.cards { flex: 1; min-height: 2.5rem }
+.column:has(.hint) .cards { order: 1 }
+.hint { padding: 0 0.4rem; color: var(--muted-foreground); font-size: 0.85rem }
+
+/* A row of extra/sortable is the card's paper, and its handle goes in the corner. */
+.cards > :global(li) { position: relative; padding: 0; border-radius: 8px; background: var(--sheet) }
+.cards > :global(li) > :global(button) { position: absolute; z-index: 1; top: 0.55rem; inset-inline-end: 0.15rem }
+
 .request-card {
-  position: relative; display: grid; grid-template-columns: minmax(0, 1fr); gap: 0.55rem;
-  padding: 0.8rem 0.85rem 0.6rem; border-radius: 8px; background: var(--sheet);
-  box-shadow: 0 1px 2px #0002; overflow-wrap: anywhere;
+  flex: 1; display: grid; grid-template-columns: minmax(0, 1fr); gap: 0.5rem; min-width: 0;
+  padding: 0.8rem 0.85rem 0.5rem; overflow-wrap: anywhere;
 }
-h3 { font: 600 1.08rem / 1.25 var(--font-heading) }
-.details { margin-top: -0.3rem; color: var(--muted-foreground); font-size: 0.78rem }
+h3 { padding-inline-end: 1.1rem; font: 600 1.06rem / 1.25 var(--font-heading); text-wrap: wrap }
+.request-card p { margin: 0 }
+.request-card :is(.details, .ends) { margin-top: -0.3rem; color: var(--muted-foreground); font-size: 0.78rem }
+.request-card .ends { display: flex; justify-content: space-between; font-size: 0.7rem }
 .reopened { display: flex; gap: 0.4rem; color: var(--sent-back-text); font-size: 0.8rem }
 .reopened :global(svg) { flex: none; margin-top: 0.2em }
 footer { display: flex; align-items: center; justify-content: space-between; gap: 0.5rem; min-height: 1.9rem }

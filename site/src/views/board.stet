@@ -1,14 +1,15 @@
 // The first screen: every request, in a column for its stage.
 import icons { Icon }
+import extra/sortable
 import ../app { Layout }
 import ../rules/card { Card, Stage }
 import ../rules/coverage
+import ../rules/period { month_text }
 import ../store
 import ./figures { Summary }
 import ./timeline { Legend, Thumbnail }
 
 view Board() at "/" in Layout {
-  live columns = Stage.all.map(stage => store.deal.cards.filter(card => card.stage == stage))
   live tally =
     coverage.total(store.deal.cards.map(card => coverage.tally(store.room, card.request)))
 
@@ -21,18 +22,38 @@ view Board() at "/" in Layout {
       </hgroup>
     </header>
     <Summary tally={@tally}/>
-    <div class="board">
-      for at, stage in Stage.all key stage {
-        <section class="column" data-stage={stage}>
-          <h2>{stage.label} <span class="count">"{@columns[at].size}"</span></h2>
-          <ul>
-            for card in @columns[at] key card.request.id { <li><RequestCard card={card}/></li> }
-          </ul>
-        </section>
-      }
-    </div>
+    <Columns/>
     <Legend/>
   </main>
+}
+
+view Columns() {
+  live columns = Stage.all.map(stage => store.deal.cards.filter(card => card.stage == stage))
+  live board = sortable.board(
+    @columns,
+    card => card.request.id,
+    card => card.request.number(),
+    on.move: store.move(value.id, Stage.all[value.to.list], value.before),
+  )
+
+  <div class="board">
+    for at, stage in Stage.all key stage {
+      <section class="column" data-stage={stage}>
+        <h2>{stage.label} <span class="count">"{@columns[at].size}"</span></h2>
+        <sortable.Column class="cards" board={@board} index={at} label={stage.label}>
+          view row(card) { <RequestCard card={card}/> }
+        </sortable.Column>
+        if @columns[at].is_empty() { <p class="hint">{empty_hint(stage)}</p> }
+      </section>
+    }
+  </div>
+}
+
+table empty_hint(stage: Stage) -> Str {
+  :asked           => "A request waits here until something arrives."
+  :partly_answered => "A request moves here when its first document is logged."
+  :in_review       => "A request comes here when its last gap is filled. Drag one in to begin sooner."
+  :closed          => "Close a request once every month is received or waived."
 }
 
 view RequestCard(card: Card) {
@@ -42,13 +63,26 @@ view RequestCard(card: Card) {
 
   <article class="request-card" data-number={Int(request.id)}>
     <h3>{request.title}</h3>
-    <p class="details">"{request.number()} · {request.subject} · {request.period.text()}"</p>
+    <p class="details">"{request.number()} · {request.subject}"</p>
     <Thumbnail request={request}/>
+    <p class="ends">
+      <span>{month_text(request.period.first)}</span><span class="sr-only">" to "</span>
+      <span>{month_text(request.period.last)}</span>
+    </p>
     if card.reopened is some(cause) {
       <p class="reopened"><Icon name={icons.rotate_ccw}/><span><b>"Reopened. "</b>{cause}</span></p>
     }
     <footer>
       <span class="verdict" class.has-gaps={@tally.missing > 0}>{verdict(@tally)}</span>
+      if card.stage == :in_review and @tally.missing == 0 {
+        <button
+          class="small"
+          aria-label="Close {request.number()}"
+          on.click={store.move(request.id, :closed)}
+        >
+          <Icon name={icons.check}/>"Close"
+        </button>
+      }
     </footer>
   </article>
 }

@@ -1,4 +1,4 @@
-import test_tabs { css, open_tab }
+import test_tabs { BrowserTab, css, open_tab, wait }
 import ../pages
 
 with test_tabs
@@ -25,4 +25,50 @@ test "a card's picture has a block for each stretch, as wide as its months" {
   expect tab.count(css("{puffin} span")) == 2
   expect tab.attribute(css("{puffin} [data-status=received]"), "style") == "flex-grow: 9;"
   expect tab.attribute(css("{puffin} [data-status=missing]"), "style") == "flex-grow: 3;"
+}
+
+fn drag(tab: BrowserTab, number: Int, stage: Str) {
+  tab.resize(1400, 1100)
+  tab.drag(
+    css(".request-card[data-number='{number}'] .thumbnail"),
+    css(".column[data-stage={stage}] .cards"),
+  )
+  wait(1s)
+}
+
+test "a complete request closes, stays closed after a reload, and can be dragged back" {
+  tab = open_tab("/")
+  expect not tab.is_visible("Close R-3")
+  tab.click("Close R-9")
+  tab.reload()
+  expect pages.columns(tab)[2..] == ["R-3", "R-5 R-8 R-9"]
+  drag(tab, 9, "in_review")
+  expect pages.columns(tab)[2..] == ["R-3 R-9", "R-5 R-8"]
+}
+
+test "a card that's dropped where it doesn't belong goes back, with the reason" {
+  tab = open_tab("/")
+  before = pages.columns(tab)
+  for (number, stage, reason) in [
+    (2, "closed", "R-2 can't close with 3 months missing."),
+    (7, "in_review", "Nothing usable has arrived for R-7."),
+    (1, "asked", "Part of R-1 has already arrived"),
+    (8, "asked", "R-8 has no gaps."),
+  ] {
+    drag(tab, number, stage)
+    expect pages.toast(tab).starts_with(reason)
+    expect pages.columns(tab) == before
+  }
+
+  expect tab.is_disabled("Undo the last change")
+}
+
+test "a move can be undone from its toast, and redone" {
+  tab = open_tab("/")
+  tab.click("Close R-9")
+  expect pages.toast(tab).starts_with("Moved R-9 to Closed.")
+  tab.click("Undo")
+  expect pages.columns(tab)[3] == "R-5 R-8"
+  tab.click("Redo")
+  expect pages.columns(tab)[3] == "R-5 R-8 R-9"
 }
