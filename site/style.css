@@ -7,7 +7,7 @@
   --paper: light-dark(#f6f4ee, #151716);
   --well: light-dark(#ece9df, #1d201f);
   --sheet: light-dark(#fff, #262a28);
-  --received: light-dark(#3b8f82, #3f9d8e);
+  --received: light-dark(#2c8175, #2d8376);
   --waived: light-dark(#a5a3d6, #7775b5);
   --missing: light-dark(#f3b54f, #d99a32);
   --missing-text: light-dark(#945200, #f3b54f);
@@ -19,6 +19,15 @@ body, .shell { background: var(--paper) }
 h1 { font-size: 2.1rem; letter-spacing: -0.01em; overflow-wrap: anywhere }
 main.flow { max-width: 84rem }
 .shell > header { padding-inline: max(1rem, 50% - 39.5rem) }
+
+.panel {
+  display: grid; grid-template-columns: minmax(0, 1fr); gap: 0.8rem; padding: 1.1rem 1.25rem;
+  border: 1px solid var(--border); border-radius: 12px; background: var(--sheet);
+}
+.panel > * { margin-block: 0 }
+.panel > ul:empty { display: none }
+.floating-panel:has(.about) { min-width: 0; width: 20rem }
+.fault { display: block; color: var(--sent-back-text) }
 
 /* Each status has a pattern as well as a color, for paper and for those who can't tell them apart. */
 [data-status] { flex-basis: 0; min-width: 0; border-radius: 2px; print-color-adjust: exact }

@@ -5,6 +5,7 @@ import widgets/toasts
 import widgets/tooltips
 import ./store
 import ./views/board
+import ./views/request
 
 pub view Layout(children: view()) {
   <div class="shell">

@@ -18,3 +18,12 @@ pub fn figures(tab: BrowserTab) -> List<Text> { tab.texts(css(".summary dd")) }
 
 // The newest toast.
 pub fn toast(tab: BrowserTab) -> Text { tab.texts(css(".toast")).first() else "" }
+
+// What each block in a company's row of the timeline says that it is.
+pub fn blocks(tab: BrowserTab, company: Str) -> List<Text> {
+  row = ".line[aria-label='{company}'] .block"
+  List.filled_by(tab.count(css(row)), at => {
+    label = tab.attribute(css("{row}:nth-child({at + 1}) > button"), "aria-label") else ""
+    label.replace("{company}, ", "")
+  })
+}

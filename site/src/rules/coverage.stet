@@ -150,3 +150,9 @@ pub fn serves(room: DataRoom, document: Document, request: Request) -> Bool {
     wanted.minus(covered_by(document, company)) != wanted
   })
 }
+
+// Whether a document would serve a request, if it had no faults.
+pub fn was_offered_for(room: DataRoom, document: Document, request: Request) -> Bool {
+  document.subject == request.subject
+    and serves(room, Document { ..document, holes: [], rejection: none }, request)
+}

@@ -49,6 +49,12 @@ pub fn Deal.document(self, id: DocumentId) -> Document? {
 
 pub fn Deal.card(self, id: RequestId) -> Card? { @cards.first_where(it => it.request.id == id) }
 
+// The requests that a document covers some of, by number.
+pub fn Deal.served_by(self, document: Document) -> List<Request> {
+  served = @cards.filter(card => coverage.serves(@room, document, card.request))
+  served.map(card => card.request).sorted_by(request => Int(request.id))
+}
+
 // Every change to the companies or the documents comes through here, and settles every card.
 fn Deal.set_room(edit self, take room: DataRoom, cause: Str) {
   claim identical(@room, old room) and @cards.size == old @cards.size

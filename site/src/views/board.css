@@ -16,6 +16,10 @@ h2 { display: flex; gap: 0.5rem; padding: 0.3rem 0.4rem 0.7rem; font: 600 0.9rem
   padding: 0.8rem 0.85rem 0.5rem; overflow-wrap: anywhere;
 }
 h3 { padding-inline-end: 1.1rem; font: 600 1.06rem / 1.25 var(--font-heading); text-wrap: wrap }
+h3 a { color: inherit; text-decoration: none }
+h3 a::after { content: ""; position: absolute; inset: 0 }
+.request-card:hover h3 { color: var(--primary-text) }
+footer button { position: relative }
 .request-card p { margin: 0 }
 .request-card :is(.details, .ends) { margin-top: -0.3rem; color: var(--muted-foreground); font-size: 0.78rem }
 .request-card .ends { display: flex; justify-content: space-between; font-size: 0.7rem }

@@ -62,7 +62,7 @@ view RequestCard(card: Card) {
   request = card.request
 
   <article class="request-card" data-number={Int(request.id)}>
-    <h3>{request.title}</h3>
+    <h3><a href="/requests/{Int(request.id)}" draggable="false">{request.title}</a></h3>
     <p class="details">"{request.number()} · {request.subject}"</p>
     <Thumbnail request={request}/>
     <p class="ends">

@@ -30,7 +30,7 @@ test "a card's picture has a block for each stretch, as wide as its months" {
 fn drag(tab: BrowserTab, number: Int, stage: Str) {
   tab.resize(1400, 1100)
   tab.drag(
-    css(".request-card[data-number='{number}'] .thumbnail"),
+    css(".request-card[data-number='{number}'] h3 a"),
     css(".column[data-stage={stage}] .cards"),
   )
   wait(1s)

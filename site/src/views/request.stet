@@ -1,0 +1,123 @@
+// One request: its months in full, what's still needed, and the documents and waivers behind them.
+import icons { Icon }
+import locale
+import ../app { Layout }
+import ../rules/card { Card, Stage }
+import ../rules/coverage
+import ../rules/follow_up
+import ../rules/records { Request, RequestId }
+import ../store
+import ./figures { Summary }
+import ./timeline { Legend, Timeline }
+import ./words
+
+view RequestScreen(number: Int) at "/requests/{number}" in Layout {
+  <title>"R-{number} · Gap Board"</title>
+  <main class="flow">
+    <a class="back" href="/"><Icon name={icons.arrow_left}/>"All requests"</a>
+    if store.deal.card(RequestId(number)) is some(card) {
+      <Details card={card}/>
+    } else {
+      <div class="empty">
+        <h1>"There's no request R-{number}"</h1><p>"It may have been deleted."</p>
+      </div>
+    }
+  </main>
+}
+
+view Details(card: Card) {
+  request = card.request
+
+  <header>
+    <hgroup>
+      <h1>{request.title}</h1>
+      <p>"{request.number()} · {request.subject} · {request.period.text()}"</p>
+    </hgroup>
+    <div class="row"><StagePicker card={card}/></div>
+  </header>
+  if card.reopened is some(cause) { <p class="alert danger">"Reopened. {cause}"</p> }
+  <Summary tally={coverage.tally(store.room, request)}/>
+  <div class="panel">
+    <Timeline request={request}/>
+    <Legend/>
+  </div>
+  <div class="columns">
+    <div class="stack"><StillNeeded request={request}/><Waivers request={request}/></div>
+    <Documents request={request}/>
+  </div>
+}
+
+view StagePicker(card: Card) {
+  <div class="segmented" role="group" aria-label="Stage">
+    for stage in Stage.all {
+      <button
+        aria-pressed={stage == card.stage}
+        on.click={if stage != card.stage { store.move(card.request.id, stage) }}
+      >
+        {stage.label}
+      </button>
+    }
+  </div>
+}
+
+view StillNeeded(request: Request) {
+  live lines = follow_up.lines(store.room, request, store.room.companies)
+
+  <section class="panel needed">
+    <h2>"Still needed"</h2>
+    if @lines.is_empty() {
+      <p class="muted">"Nothing. Every required month is received or waived."</p>
+    }
+    <ul class="list">
+      for line in @lines key line.names() {
+        <li><div><b>{line.months.text()}</b><small>{line.names()}</small></div></li>
+      }
+    </ul>
+  </section>
+}
+
+view Waivers(request: Request) {
+  if request.waivers.is_empty() { return }
+  <section class="panel waivers">
+    <h2>"Waivers"</h2>
+    <ul class="list">
+      for at, waiver in request.waivers key at {
+        <li>
+          <div>
+            for line, extent in waiver.extents key line {
+              <b>{words.extent(store.room, extent)}</b>
+            }
+            <small>"{locale.date(waiver.granted)} · {waiver.reason}"</small>
+          </div>
+        </li>
+      }
+    </ul>
+  </section>
+}
+
+view Documents(request: Request) {
+  live offered =
+    store.room.documents.filter(it => coverage.was_offered_for(store.room, it, request))
+
+  <section class="panel documents">
+    <h2>"Documents"</h2>
+    if @offered.is_empty() {
+      <p class="muted">"Nothing has arrived for these months yet."</p>
+    }
+    <ul class="list">
+      for document in @offered {
+        others = store.deal.served_by(document).filter(other => other.id != request.id)
+        <li>
+          <div>
+            <b>{document.name}</b>
+            <small>{words.extent(store.room, document.extent)}</small>
+            if not others.is_empty() {
+              <small>"Also serves " <words.RequestLinks requests={others}/></small>
+            }
+            <words.Faults document={document}/>
+          </div>
+        </li>
+      }
+    </ul>
+  </section>
+}

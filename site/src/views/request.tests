@@ -1,0 +1,54 @@
+import test_tabs { css, open_tab }
+import ../pages
+
+with test_tabs
+
+test "a request shows each company's months, and what's still needed" {
+  tab = open_tab("/")
+  tab.click("Three years of payroll records")
+  expect pages.figures(tab) == ["40", "99", "0"]
+  expect tab.texts(css(".years span")) == ["2024", "2025", "2026"]
+  expect tab.texts(css(".owed"))
+    == ["6 missing", "9 missing", "13 missing", "6 missing", "6 missing"]
+  expect pages.blocks(tab, "Puffin Couriers") == [
+    "Jan 2024 – Mar 2025: Didn't exist",
+    "Apr–Jun 2025: Missing",
+    "Jul 2025 – Sep 2026: Received",
+    "Oct–Dec 2026: Missing",
+  ]
+
+  expect tab.texts(css(".needed b")) == [
+    "Jul–Dec 2026", "Oct 2024 – Jun 2025", "Sep 2024 – Jun 2025, Oct–Dec 2026",
+    "Apr–Jun 2025, Oct–Dec 2026", "Jan–Jun 2025",
+  ]
+}
+
+test "a request lists the documents for its months, and the other cards that they serve" {
+  tab = open_tab("/requests/2")
+  expect tab.texts(css(".documents b")) == ["Payroll bureau export.xlsx", "Tern pay runs.pdf"]
+  expect tab.texts(css(".documents a")) == ["R-1", "R-1"]
+  tab.visit("/requests/7")
+  expect tab.texts(css(".documents .fault")) == ["Rejected. The readings have no dates."]
+}
+
+test "a block explains itself" {
+  tab = open_tab("/requests/5")
+  tab.click("Saltmarsh Marine, Jan–Jun 2025: Waived")
+  expect tab.is_visible("Waived. It was dormant, and had left the VAT register.")
+  tab.press("escape")
+  tab.click("Puffin Couriers, Jan 2024 – Mar 2025: Didn't exist")
+  expect tab.is_visible("Founded in Apr 2025, so these months are never asked for.")
+}
+
+test "the stage can be picked, but not Closed while a month is missing" {
+  tab = open_tab("/requests/4")
+  tab.click("Closed")
+  expect pages.toast(tab).starts_with("R-4 can't close with 2 months missing.")
+  expect tab.texts(css("[aria-pressed=true]")) == ["Partly answered"]
+  tab.click("In review")
+  expect tab.texts(css("[aria-pressed=true]")) == ["In review"]
+}
+
+test "a request that doesn't exist says so" {
+  expect open_tab("/requests/99").is_visible("There's no request R-99")
+}

@@ -1,0 +1,35 @@
+// Wording that several screens share.
+import ../rules/period { month_text }
+import ../rules/records { Company, CompanyId, DataRoom, Document, Extent, Request }
+import ../store
+
+pub fn names(room: DataRoom, ids: [CompanyId]) -> Text {
+  named = room.companies.filter(company => ids.has(company.id))
+  if named.is_empty() { "A removed company" } else { named.map(company => company.name).join(", ") }
+}
+
+pub fn extent(room: DataRoom, extent: Extent) -> Text {
+  "{names(room, extent.companies)}: {extent.period.text()}"
+}
+
+pub fn lifespan(company: Company) -> Text {
+  founded = "Founded in {month_text(company.founded)}"
+  if company.ceased is some(last) { "{founded} and ceased in {month_text(last)}" } else { founded }
+}
+
+pub view RequestLinks(requests: List<Request>) {
+  for at, request in requests key request.id {
+    if at > 0 { ", " }
+    <a href="/requests/{Int(request.id)}" data-tip={request.title}>{request.number()}</a>
+  }
+}
+
+pub view Faults(document: Document) {
+  if document.rejection is some(reason) {
+    <small class="fault">"Rejected. {reason}"</small>
+  } else {
+    for at, hole in document.holes key at {
+      <small class="fault">"Lacks {extent(store.room, hole.extent)}. {hole.note}"</small>
+    }
+  }
+}
