@@ -3,6 +3,7 @@ import calls { CallError }
 import icons { Icon }
 import widgets/toasts
 import widgets/tooltips
+import ./forms/forms
 import ./store
 import ./views/board
 import ./views/request
@@ -11,9 +12,15 @@ pub view Layout(children: view()) {
   <div class="shell">
     <header>
       <a class="brand" href="/"><Icon name={icons.chart_no_axes_gantt}/>"Gap Board"</a>
-      <div class="row"><HistoryButtons/></div>
+      <div class="row">
+        <HistoryButtons/>
+        <button class="primary" aria-label="Log a document" on.click={forms.log_document()}>
+          <Icon name={icons.file_plus}/><span class="wide-only">"Log a document"</span>
+        </button>
+      </div>
     </header>
     children()
+    <forms.OpenForm/>
     <toasts.ToastList/>
     <tooltips.Tooltips/>
   </div>

@@ -1,5 +1,5 @@
 // What the page's tests share. Their answers were worked out by hand from rules/example.stet.
-import test_tabs { BrowserTab, css }
+import test_tabs { BrowserTab, css, role }
 
 // The numbers of the requests in each column, from Asked to Closed.
 pub fn columns(tab: BrowserTab) -> List<Text> {
@@ -27,3 +27,13 @@ pub fn blocks(tab: BrowserTab, company: Str) -> List<Text> {
     label.replace("{company}, ", "")
   })
 }
+
+pub fn pick_company(tab: BrowserTab, name: Str) {
+  tab.type("Companies", name)
+  tab.click(role(:option, name))
+}
+
+// What the open form says that saving it would do to each card.
+pub fn effects(tab: BrowserTab) -> List<Text> { tab.texts(css(".effect p")) }
+
+pub fn problem(tab: BrowserTab) -> Text { tab.texts(css("dialog [role=alert]")).join("") }

@@ -1,5 +1,7 @@
 // The deal that's open, which is saved in the browser, and the history of its changes.
+import locale
 import storage
+import time
 import extra/undo
 import widgets/toasts
 import ./rules/card { Refusal, Stage }
@@ -20,6 +22,10 @@ pub live deal: Deal = @saved.value
 pub live room = @deal.room
 pub live can_undo = @history.can_undo()
 pub live can_redo = @history.can_redo()
+
+pub fn today() -> time.Date {
+  locale.local_date(Clock.now()) else panic("the clock has a date")
+}
 
 // Makes a change, and announces it as `done`, along with the cards that it moved.
 pub fn change(done: Str, make_change: pure fn(edit Deal)) {

@@ -1,4 +1,6 @@
 // Says what a change did to the cards, since one document can move several that aren't in sight.
+import ./card { Card, Stage }
+import ./coverage
 import ./deal { Deal }
 
 // Each sentence names the cards that moved in one way.
@@ -17,4 +19,23 @@ pub fn of(before: Deal, after: Deal) -> List<Text> {
   if not reopened.is_empty() { sentences.push("Reopened: {reopened.join(", ")}.") }
   if not ready.is_empty() { sentences.push("Ready for review: {ready.join(", ")}.") }
   sentences
+}
+
+// How a change would leave one card. `was_missing` is none for a card that's new.
+pub data Effect { card: Card, was_missing: Int?, missing: Int, new_stage: Stage? }
+
+// The cards that are new, or whose stage or number of missing months is different.
+pub fn effects(before: Deal, after: Deal) -> List<Effect> {
+  var found = List<Effect>()
+  for card in after.cards.sorted_by(it => Int(it.request.id)) {
+    earlier = before.card(card.request.id)
+    was_missing = earlier.map(it => coverage.tally(before.room, it.request).missing)
+    missing = coverage.tally(after.room, card.request).missing
+    new_stage = if card.stage != earlier?.stage { some(card.stage) } else { none }
+    if missing != was_missing or new_stage is not none {
+      found.push(Effect { card, was_missing, missing, new_stage })
+    }
+  }
+
+  found
 }

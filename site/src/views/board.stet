@@ -64,7 +64,7 @@ view RequestCard(card: Card) {
   <article class="request-card" data-number={Int(request.id)}>
     <h3><a href="/requests/{Int(request.id)}" draggable="false">{request.title}</a></h3>
     <p class="details">"{request.number()} · {request.subject}"</p>
-    <Thumbnail request={request}/>
+    <Thumbnail room={store.room} request={request}/>
     <p class="ends">
       <span>{month_text(request.period.first)}</span><span class="sr-only">" to "</span>
       <span>{month_text(request.period.last)}</span>

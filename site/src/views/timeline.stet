@@ -1,23 +1,24 @@
 // Draws a request as a row of months for each company.
 import widgets/menus
+import ../forms/forms
 import ../rules/coverage
-import ../rules/records { Company, Request }
+import ../rules/records { Company, DataRoom, Extent, Request }
 import ../rules/stretches { Status, Stretch }
 import ../store
 import ./axis { Axis }
 import ./figures
 import ./words
 
-fn companies_of(request: Request) -> List<Company> {
-  store.room.companies.filter(company => request.scope.has(company.id))
+fn companies_of(room: DataRoom, request: Request) -> List<Company> {
+  room.companies.filter(company => request.scope.has(company.id))
 }
 
 // The small picture on a card. The card's words say the same, so a screen reader skips it.
-pub view Thumbnail(request: Request) {
+pub view Thumbnail(room: DataRoom, request: Request) {
   <div class="thumbnail" aria-hidden="true">
-    for company in companies_of(request) {
+    for company in companies_of(room, request) {
       <div class="strip">
-        for stretch in stretches.of(store.room, request, company) key stretch.period.first {
+        for stretch in stretches.of(room, request, company) key stretch.period.first {
           <span data-status={stretch.status} style.flex-grow={stretch.period.size()}></span>
         }
       </div>
@@ -29,7 +30,7 @@ pub view Timeline(request: Request) {
   <div class="scroller">
     <div class="timeline">
       <div class="line"><span></span><Axis period={request.period}/></div>
-      for company in companies_of(request) {
+      for company in companies_of(store.room, request) {
         missing = coverage.gaps(store.room, request, company).count()
         <div class="line" role="group" aria-label={company.name}>
           <span class="name">{company.name}</span>
@@ -60,6 +61,14 @@ view Block(request: Request, company: Company, stretch: Stretch) {
           <p>"{company.name} · {figures.months(stretch.period.size())}"</p>
         </hgroup>
         <Explanation request={request} company={company} stretch={stretch}/>
+        if stretch.status is :missing | :sent_back {
+          extent = Extent { companies: [company.id], period: stretch.period }
+          <div class="row">
+            <button class="primary small" on.click={forms.log_document(request.subject, extent)}>
+              "Log what arrived"
+            </button>
+          </div>
+        }
       </div>
     </menus.Popover>
   </div>

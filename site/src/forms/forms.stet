@@ -1,0 +1,30 @@
+// Which form is open. There's only ever one, and any screen can open it.
+import widgets/menus
+import ../rules/drafts { DocumentDraft, Draft }
+import ../rules/entries { TypedExtent }
+import ../rules/records { Extent }
+import ../store
+import ./document { DocumentForm }
+
+// This is the draft that the form began with. What's typed after that is the form's own.
+var opened: Draft? = none
+
+pub fn open(draft: Draft) {
+  menus.close_popover()
+  @opened = draft
+}
+
+pub fn close() { @opened = none }
+
+pub fn log_document(subject: Str = "", extent: Extent? = none) {
+  typed = extent.map(it => entries.typed(it)) else TypedExtent {}
+  open(:document(DocumentDraft { subject, extent: typed, received: store.today() }))
+}
+
+pub view OpenForm() {
+  start = @opened else return
+
+  match start {
+    :document(draft) => <DocumentForm start={draft}/>
+  }
+}

@@ -1,0 +1,80 @@
+// What every form shares: its dialog, its buttons, and a preview of what saving it would do.
+import widgets/dialog
+import ../rules/deal { Deal }
+import ../rules/drafts { Draft }
+import ../rules/news { Effect }
+import ../store
+import ../views/timeline { Thumbnail }
+import ./forms
+
+type Outcome = ready(Deal) | not_ready(problem: Text)
+
+fn outcome_of(draft: Draft, deal: Deal) -> Outcome {
+  :ready(draft.applied_to(deal) catch problem { return :not_ready(problem.message) })
+}
+
+// `done` is announced once the draft is saved, and `no_effect` is the preview if no card would
+// change. A click outside does nothing, so that a slip can't lose what has been typed.
+pub view Frame(
+  title: Str,
+  button: Str,
+  done: Str,
+  draft: Draft,
+  no_effect: Str = "",
+  children: view(),
+) {
+  var has_tried = false
+  live outcome = outcome_of(draft, store.deal)
+
+  fn submit() {
+    @has_tried = true
+    if @outcome is :not_ready(_) { return }
+    saved = copy draft
+    store.change(done, deal => if outcome_of(saved, deal) is :ready(after) { deal = after })
+    forms.close()
+  }
+
+  <dialog.AlertDialog class="form-dialog" aria-label={title} on.close={forms.close()}>
+    <form on.submit={submit()}>
+      <h2>{title}</h2>
+      children()
+      match @outcome {
+        :ready(after) => <Preview after={after} no_effect={no_effect}/>
+        :not_ready(problem) => if @has_tried { <p class="alert danger" role="alert">{problem}</p> }
+      }
+      <footer>
+        <button type="button" on.click={forms.close()}>"Cancel"</button>
+        <button class="primary">{button}</button>
+      </footer>
+    </form>
+  </dialog.AlertDialog>
+}
+
+view Preview(after: Deal, no_effect: Str) {
+  live effects = news.effects(store.deal, after)
+
+  if @effects.is_empty() {
+    if not no_effect.is_empty() { <p class="preview muted">{no_effect}</p> }
+  } else {
+    <ul class="preview" aria-label="What this will change">
+      for effect in @effects key effect.card.request.id {
+        request = effect.card.request
+        <li class="effect">
+          <p><b>"{request.number()} {request.title}"</b>" "<small>{describe(effect)}</small></p>
+          <Thumbnail room={after.room} request={request}/>
+        </li>
+      }
+    </ul>
+  }
+}
+
+fn describe(effect: Effect) -> Text {
+  now = effect.missing.with_commas()
+  count = if effect.was_missing is some(was) {
+    "{was.with_commas()} → {now} missing"
+  } else {
+    "{now} missing"
+  }
+
+  if effect.new_stage is some(stage) { "{count}, goes to {stage.label}" } else { count }
+}

@@ -1,0 +1,57 @@
+// Checks what has been typed in a form's fields, and says what's wrong in a sentence.
+import unicode
+import ./deal { Deal }
+import ./period { Period }
+import ./records { CompanyId, Extent }
+import ./typed_period
+
+pub data Problem { message: Text }
+
+// Companies and months, as they stand in a form.
+pub data TypedExtent { companies: List<CompanyId> = [], months: Text = "" }
+
+pub fn typed(extent: Extent) -> TypedExtent {
+  TypedExtent { companies: extent.companies, months: extent.period.text() }
+}
+
+pub fn TypedExtent.read(self, deal: Deal) -> Extent {
+  Extent { companies: companies(deal, @companies), period: months(@months) }
+}
+
+// Returns the text without stray spaces, or fails with `if_blank`.
+pub fn words(text: Str, if_blank: Str) -> Text {
+  tidy = unicode.trim(text).words().list().join(" ")
+  if tidy.is_empty() { fail Problem { message: if_blank } }
+  tidy
+}
+
+pub fn months(text: Str) -> Period {
+  typed_period.read(text) else fail Problem {
+    message: "Give one run of months, such as 2025, Q2 2025 or Nov 2024 to Mar 2025.",
+  }
+}
+
+// Another tab may have removed a company since it was chosen.
+pub fn companies(deal: Deal, chosen: [CompanyId]) -> List<CompanyId> {
+  found = deal.room.companies.map(company => company.id).filter(id => chosen.has(id))
+  if found.is_empty() { fail Problem { message: "Choose at least one company." } }
+  found
+}
+
+// A subject keeps the spelling that it first had, so that "payroll" answers a request for
+// "Payroll".
+pub fn subject(deal: Deal, text: Str) -> Text {
+  tidy = words(text, "Give the subject, such as Payroll.")
+  subjects(deal).first_where(known => is_same_name(known, tidy)) else tidy
+}
+
+pub fn subjects(deal: Deal) -> List<Text> {
+  var found = Set<Text>()
+  for card in deal.cards { found.add(card.request.subject) }
+  for document in deal.room.documents { found.add(document.subject) }
+  found.keys().sorted_by(name => unicode.name_key(name))
+}
+
+pub fn is_same_name(a: Str, b: Str) -> Bool { unicode.name_key(a) == unicode.name_key(b) }
+
+pub fn deleted() -> Problem { Problem { message: "This has been deleted in another tab." } }
