@@ -1,5 +1,5 @@
 // The forms that log a document, and that record what's wrong with one.
-import ../rules/drafts { DocumentDraft }
+import ../rules/drafts { DocumentDraft, HoleDraft, RejectionDraft }
 import ../store
 import ./fields { CompaniesField, MonthsField, SubjectField }
 import ./frame { Frame }
@@ -29,5 +29,51 @@ pub view DocumentForm(start: DocumentDraft) {
     </div>
     <CompaniesField chosen={edit @draft.extent.companies} among={store.room.companies}/>
     <MonthsField months={edit @draft.extent.months}/>
+  </Frame>
+}
+
+const loses_nothing = "No request would lose a month."
+
+pub view HoleForm(start: HoleDraft) {
+  var draft = start
+  live document = store.deal.document(start.id)
+  live companies = store.room.companies.filter(
+    company => @document is some(it) and it.extent.companies.has(company.id)
+  )
+
+  <Frame
+    title="Report missing months"
+    button="Report them"
+    done="Reported the missing months."
+    draft={:hole(@draft)}
+    no_effect={loses_nothing}
+  >
+    if @document is some(it) {
+      <p class="muted">
+        "“{it.name}” was logged for {it.extent.period.text()}. What isn't in it? The rest will still count."
+      </p>
+    }
+    <CompaniesField chosen={edit @draft.extent.companies} among={@companies}/>
+    <MonthsField months={edit @draft.extent.months} autofocus={true}/>
+    <label>"What's wrong" <input autocomplete="off" value={edit @draft.note}/></label>
+  </Frame>
+}
+
+pub view RejectionForm(start: RejectionDraft) {
+  var draft = start
+
+  name = store.deal.document(start.id)?.name else "the document"
+
+  <Frame
+    title="Reject “{name}”"
+    button="Reject it"
+    done="Rejected “{name}”."
+    draft={:rejection(@draft)}
+    no_effect={loses_nothing}
+  >
+    <p class="muted">
+      "A rejected document covers nothing. It stays in the log, and can be accepted later."
+    </p>
+    <label>"Reason" <input autofocus autocomplete="off" value={edit @draft.reason}/></label>
   </Frame>
 }

@@ -57,3 +57,63 @@ test "a half-filled form says what it lacks, and saves nothing" {
   tab.click("Log a document")
   expect tab.value("Name") == ""
 }
+
+test "a document that proves incomplete reopens a closed card, for just those months" {
+  tab = open_tab("/requests/8")
+  tab.click("Harbourline Holdings, Jan 2024 – Dec 2026: Received")
+  tab.click("Report months missing from Board pack.pdf")
+  tab.type("What's wrong", "The pages are blank.")
+  tab.type("Months", "2023")
+  tab.click("Report them")
+  expect pages.problem(tab) == "This document is only for Jan 2024 – Dec 2026."
+  tab.type("Months", "Nov 2026 to Feb 2027")
+  expect pages.effects(tab) == ["R-8 Minutes of the board 0 → 2 missing, goes to Partly answered"]
+  tab.click("Report them")
+  expect pages.toast(tab).contains("Reopened: R-8.")
+  expect tab.is_visible("Reopened. “Board pack.pdf” proved incomplete.")
+  expect tab.texts(css(".needed b")) == ["Nov–Dec 2026"]
+
+  tab.click("Actions for Board pack.pdf")
+  tab.click("It does have Harbourline Holdings: Nov–Dec 2026")
+  expect tab.texts(css("[aria-pressed=true]")) == ["In review"]
+}
+
+test "a rejected document covers nothing on any card, until it's accepted" {
+  tab = open_tab("/requests/2")
+  tab.click("Actions for Payroll bureau export.xlsx")
+  tab.click("Reject…")
+  tab.click("Reject it")
+  expect pages.problem(tab) == "Say why it's rejected."
+  tab.type("Reason", "It's another client's.")
+  expect pages.effects(tab) == [
+    "R-1 Three years of payroll records 40 → 85 missing",
+    "R-2 Payroll for the earn-out year 3 → 21 missing",
+  ]
+
+  tab.click("Reject it")
+  expect pages.blocks(tab, "Puffin Couriers")
+    == ["Jan–Sep 2026: Sent back", "Oct–Dec 2026: Missing"]
+  tab.click("Actions for Payroll bureau export.xlsx")
+  tab.click("Accept after all")
+  expect pages.figures(tab) == ["3", "21", "0"]
+}
+
+test "an edit keeps what was reported about a document" {
+  tab = open_tab("/requests/4")
+  tab.click("Actions for Bank statements bundle.zip")
+  tab.click("Edit…")
+  tab.type("Months", "Jan-Nov 2026")
+  tab.click("Save")
+  expect tab.texts(css(".needed b")) == ["Dec 2026", "Jul–Aug 2026, Dec 2026"]
+}
+
+test "a form doesn't bring back a document that another tab has deleted" {
+  (tab, other) = (open_tab("/requests/8"), open_tab("/requests/8"))
+  tab.click("Actions for Board pack.pdf")
+  tab.click("Edit…")
+  other.click("Actions for Board pack.pdf")
+  other.click("Delete")
+  tab.click("Save")
+  expect pages.problem(tab) == "This has been deleted in another tab."
+  expect pages.figures(other) == ["36", "0", "0"]
+}

@@ -26,10 +26,10 @@ pub view SubjectField(edit subject: Text) {
 }
 
 // The months are read back as they're typed, so that a misreading is seen before it's saved.
-pub view MonthsField(edit months: Text) {
+pub view MonthsField(edit months: Text, ...input) {
   <div class="field">
     <label for="months">"Months"</label>
-    <input id="months" autocomplete="off" aria-describedby="months-hint" value={edit @months}/>
+    <input id="months" autocomplete="off" aria-describedby="months-hint" value={edit @months} .../>
     <small id="months-hint">
       if typed_period.read(@months) is some(period) {
         <b>"{period.text()}, {figures.months(period.size())}"</b>

@@ -4,7 +4,7 @@ import ../rules/drafts { DocumentDraft, Draft }
 import ../rules/entries { TypedExtent }
 import ../rules/records { Extent }
 import ../store
-import ./document { DocumentForm }
+import ./document { DocumentForm, HoleForm, RejectionForm }
 
 // This is the draft that the form began with. What's typed after that is the form's own.
 var opened: Draft? = none
@@ -26,5 +26,7 @@ pub view OpenForm() {
 
   match start {
     :document(draft) => <DocumentForm start={draft}/>
+    :hole(draft) => <HoleForm start={draft}/>
+    :rejection(draft) => <RejectionForm start={draft}/>
   }
 }

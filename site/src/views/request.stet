@@ -7,6 +7,7 @@ import ../rules/coverage
 import ../rules/follow_up
 import ../rules/records { Request, RequestId }
 import ../store
+import ./document_menu { DocumentMenu }
 import ./figures { Summary }
 import ./timeline { Legend, Timeline }
 import ./words
@@ -116,6 +117,7 @@ view Documents(request: Request) {
             }
             <words.Faults document={document}/>
           </div>
+          <DocumentMenu document={document}/>
         </li>
       }
     </ul>

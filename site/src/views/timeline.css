@@ -3,7 +3,7 @@
 .thumbnail .strip { height: 8px }
 
 /* The seam is a shadow and not a gap, so that months line up from one row to the next. */
-.strip > * + * { box-shadow: inset 1px 0 var(--sheet) }
+.strip > :global(* + *) { box-shadow: inset 1px 0 var(--sheet) }
 
 .scroller { overflow-x: auto }
 .timeline { display: grid; grid-template-columns: fit-content(12rem) minmax(30rem, 1fr) max-content; gap: 0.4rem 1rem; padding-bottom: 4px }
@@ -11,16 +11,6 @@
 .name { font-size: 0.9rem; font-weight: 500; overflow-wrap: anywhere }
 .owed { color: var(--muted-foreground); font-size: 0.83rem; text-align: end }
 .owed.has-gaps { color: var(--missing-text); font-weight: 600 }
-
-.block { height: 2.1rem; border-radius: 4px }
-.block > :global(button) { display: grid; place-items: center; width: 100%; height: 100%; min-height: 0; padding: 0; border-radius: 4px; overflow: hidden; background: none }
-.block > :global(button:is(:hover, [aria-expanded=true])) { box-shadow: inset 0 0 0 2px var(--foreground) }
-.source { max-width: 100%; padding: 0 0.5rem; overflow: hidden; color: #fff; font-size: 0.75rem; text-overflow: ellipsis; white-space: nowrap }
-.size { padding: 0 0.3rem; border-radius: 1rem; background: #fffe; color: #3d2600; font-size: 0.72rem; font-weight: 700 }
-
-.about { display: grid; gap: 0.6rem; font-size: 0.9rem; overflow-wrap: anywhere }
-.about p { margin: 0 }
-.about hgroup p { color: var(--muted-foreground); font-size: 0.8rem }
 
 .legend {
   display: flex; flex-wrap: wrap; gap: 0.3rem 1.1rem; margin: 0; padding: 0; list-style: none;

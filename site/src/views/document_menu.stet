@@ -1,0 +1,55 @@
+// What can be done to a document, wherever it's listed.
+import icons { Icon }
+import widgets/menus
+import ../forms/forms
+import ../rules/drafts { DocumentDraft, HoleDraft, RejectionDraft }
+import ../rules/entries { TypedExtent }
+import ../rules/records { Document, Hole }
+import ../store
+import ./words
+
+pub view DocumentMenu(document: Document) {
+  id = document.id
+
+  <menus.Menu class="ghost icon small" aria-label="Actions for {document.name}">
+    view label() { <Icon name={icons.ellipsis}/> }
+    <menus.MenuItem on.click={forms.open(:document(DocumentDraft.of(document)))}>
+      "Edit…"
+    </menus.MenuItem>
+    if document.rejection is none {
+      <menus.MenuItem on.click={report_hole(document)}>"Report missing months…"</menus.MenuItem>
+      for at, hole in document.holes key at {
+        <menus.MenuItem on.click={withdraw_report(document, hole)}>
+          "It does have {words.extent(store.room, hole.extent)}"
+        </menus.MenuItem>
+      }
+      <menus.MenuItem on.click={forms.open(:rejection(RejectionDraft { id }))}>
+        "Reject…"
+      </menus.MenuItem>
+    } else {
+      <menus.MenuItem on.click={accept(document)}>"Accept after all"</menus.MenuItem>
+    }
+    <menus.MenuItem class="danger" on.click={delete(document)}>"Delete"</menus.MenuItem>
+  </menus.Menu>
+}
+
+fn report_hole(document: Document) {
+  extent = TypedExtent { companies: document.extent.companies }
+  forms.open(:hole(HoleDraft { id: document.id, extent }))
+}
+
+fn withdraw_report(document: Document, hole: Hole) {
+  store.change("Withdrew the report on “{document.name}”.", deal => {
+    deal.change_document(document.id, it => it.holes.retain(other => other != hole))
+  })
+}
+
+fn accept(document: Document) {
+  store.change("Accepted “{document.name}”.", deal => {
+    deal.change_document(document.id, it => it.rejection = none)
+  })
+}
+
+fn delete(document: Document) {
+  store.change("Deleted “{document.name}”.", deal => deal.remove_document(document.id))
+}
