@@ -3,3 +3,4 @@
 .heading button { font-size: 0.85rem }
 small { color: var(--muted-foreground) }
 small b { color: var(--primary-text); font-weight: 600 }
+small:empty { display: none }

@@ -7,7 +7,8 @@ import ../rules/typed_period
 import ../store
 import ../views/figures
 
-pub view SubjectField(edit subject: Text) {
+// `children` is a hint.
+pub view SubjectField(edit subject: Text, children: view()) {
   live known = entries.subjects(store.deal).filter(name => text_search.contains(name, @subject))
 
   <div class="field">
@@ -22,6 +23,7 @@ pub view SubjectField(edit subject: Text) {
     >
       view row(name) { {name} }
     </combobox.Combobox>
+    <small>children()</small>
   </div>
 }
 

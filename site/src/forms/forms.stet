@@ -1,10 +1,11 @@
 // Which form is open. There's only ever one, and any screen can open it.
 import widgets/menus
-import ../rules/drafts { DocumentDraft, Draft }
+import ../rules/drafts { DocumentDraft, Draft, WaiverDraft }
 import ../rules/entries { TypedExtent }
-import ../rules/records { Extent }
+import ../rules/records { Extent, RequestId }
 import ../store
 import ./document { DocumentForm, HoleForm, RejectionForm }
+import ./request { RequestForm, WaiverForm }
 
 // This is the draft that the form began with. What's typed after that is the form's own.
 var opened: Draft? = none
@@ -21,6 +22,10 @@ pub fn log_document(subject: Str = "", extent: Extent? = none) {
   open(:document(DocumentDraft { subject, extent: typed, received: store.today() }))
 }
 
+pub fn waive(id: RequestId, extent: Extent) {
+  open(:waiver(WaiverDraft { id, extent: entries.typed(extent), today: store.today() }))
+}
+
 pub view OpenForm() {
   start = @opened else return
 
@@ -28,5 +33,7 @@ pub view OpenForm() {
     :document(draft) => <DocumentForm start={draft}/>
     :hole(draft) => <HoleForm start={draft}/>
     :rejection(draft) => <RejectionForm start={draft}/>
+    :request(draft) => <RequestForm start={draft}/>
+    :waiver(draft) => <WaiverForm start={draft}/>
   }
 }

@@ -1,8 +1,9 @@
 // What each form holds while it's being filled in, and what it does to the deal when it's saved.
 import time
+import ./coverage
 import ./deal { Deal }
 import ./entries { Problem, TypedExtent }
-import ./records { Document, DocumentId, Extent, Hole }
+import ./records { CompanyId, Document, DocumentId, Extent, Hole, Request, RequestId }
 
 // A draft whose `id` is none is of something new.
 pub data DocumentDraft {
@@ -16,7 +17,22 @@ pub data DocumentDraft {
 pub data HoleDraft { id: DocumentId, extent: TypedExtent, note: Text = "" }
 pub data RejectionDraft { id: DocumentId, reason: Text = "" }
 
-pub type Draft = document(DocumentDraft) | hole(HoleDraft) | rejection(RejectionDraft)
+pub data RequestDraft {
+  id: RequestId? = none,
+  title: Text = "",
+  subject: Text = "",
+  is_of_every_company: Bool = true,
+  extent: TypedExtent = TypedExtent {},
+}
+
+pub data WaiverDraft { id: RequestId, extent: TypedExtent, reason: Text = "", today: time.Date }
+
+pub type Draft =
+  | document(DocumentDraft)
+  | hole(HoleDraft)
+  | rejection(RejectionDraft)
+  | request(RequestDraft)
+  | waiver(WaiverDraft)
 
 // Returns the deal as it would be with this draft saved, or fails with what's wrong.
 pub fn Draft.applied_to(self, take deal: Deal) -> Deal fails Problem {
@@ -24,6 +40,8 @@ pub fn Draft.applied_to(self, take deal: Deal) -> Deal fails Problem {
     :document(draft) => draft.save(edit deal)
     :hole(draft) => draft.save(edit deal)
     :rejection(draft) => draft.save(edit deal)
+    :request(draft) => draft.save(edit deal)
+    :waiver(draft) => draft.save(edit deal)
   }
 
   deal
@@ -60,4 +78,42 @@ fn RejectionDraft.save(self, edit deal: Deal) {
   if deal.document(@id) is none { fail entries.deleted() }
   reason = entries.words(@reason, "Say why it's rejected.")
   deal.change_document(@id, it => it.rejection = copy reason)
+}
+
+pub fn RequestDraft.of(request: Request) -> RequestDraft {
+  Request { id, title, subject, scope, period, .. } = request
+  companies: List<CompanyId> = if scope is :only(named) { named } else { [] }
+  extent = TypedExtent { companies, months: period.text() }
+  RequestDraft { id, title, subject, is_of_every_company: scope == :every_company, extent }
+}
+
+fn RequestDraft.save(self, edit deal: Deal) {
+  if @id is some(id) and deal.card(id) is none { fail entries.deleted() }
+  request = Request {
+    id: @id else deal.new_request_id(),
+    title: entries.words(@title, "Say what you're asking for."),
+    subject: entries.subject(deal, @subject),
+    scope: if @is_of_every_company {
+      :every_company
+    } else {
+      :only(entries.companies(deal, @extent.companies))
+    },
+    period: entries.months(@extent.months),
+  }
+
+  if coverage.tally(deal.room, request).required() == 0 {
+    fail Problem { message: "None of these companies existed in those months." }
+  }
+
+  deal.put_request(request)
+}
+
+fn WaiverDraft.save(self, edit deal: Deal) {
+  request = (deal.card(@id) else fail entries.deleted()).request
+  extent = @extent.read(deal)
+  if coverage.gaps_within(deal.room, request, extent).is_empty() {
+    fail Problem { message: "None of those months is missing, so there's nothing to waive." }
+  }
+
+  deal.waive(@id, extent, entries.words(@reason, "Say why they're waived."), @today)
 }

@@ -72,5 +72,6 @@ view Gap(request: Request, extent: Extent, faulty: List<Document>) {
     <button class="primary small" on.click={forms.log_document(request.subject, extent)}>
       "Log what arrived"
     </button>
+    <button class="small" on.click={forms.waive(request.id, extent)}>"Waive"</button>
   </div>
 }

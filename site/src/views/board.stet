@@ -2,6 +2,8 @@
 import icons { Icon }
 import extra/sortable
 import ../app { Layout }
+import ../forms/forms
+import ../rules/drafts { RequestDraft }
 import ../rules/card { Card, Stage }
 import ../rules/coverage
 import ../rules/period { month_text }
@@ -20,6 +22,9 @@ view Board() at "/" in Layout {
         <h1>{store.deal.target}</h1>
         <p>"What we asked for, less what has arrived. Each company's months count separately."</p>
       </hgroup>
+      <button on.click={forms.open(:request(RequestDraft {}))}>
+        <Icon name={icons.plus}/>"New request"
+      </button>
     </header>
     <Summary tally={@tally}/>
     <Columns/>

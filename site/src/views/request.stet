@@ -1,11 +1,15 @@
 // One request: its months in full, what's still needed, and the documents and waivers behind them.
 import icons { Icon }
 import locale
+import router
+import widgets/menus
 import ../app { Layout }
+import ../forms/forms
+import ../rules/drafts { RequestDraft }
 import ../rules/card { Card, Stage }
 import ../rules/coverage
 import ../rules/follow_up
-import ../rules/records { Request, RequestId }
+import ../rules/records { Extent, Request, RequestId, Waiver }
 import ../store
 import ./document_menu { DocumentMenu }
 import ./figures { Summary }
@@ -34,7 +38,7 @@ view Details(card: Card) {
       <h1>{request.title}</h1>
       <p>"{request.number()} · {request.subject} · {request.period.text()}"</p>
     </hgroup>
-    <div class="row"><StagePicker card={card}/></div>
+    <div class="row"><StagePicker card={card}/><RequestMenu request={request}/></div>
   </header>
   if card.reopened is some(cause) { <p class="alert danger">"Reopened. {cause}"</p> }
   <Summary tally={coverage.tally(store.room, request)}/>
@@ -61,6 +65,32 @@ view StagePicker(card: Card) {
   </div>
 }
 
+fn waive_the_rest(request: Request) {
+  companies = store.room.companies.map(company => company.id).filter(id => request.scope.has(id))
+  forms.waive(request.id, Extent { companies, period: request.period })
+}
+
+fn delete(request: Request) {
+  store.change("Deleted {request.number()}.", deal => deal.remove_request(request.id))
+  router.push("/")
+}
+
+view RequestMenu(request: Request) {
+  <menus.Menu class="icon" aria-label="Actions for {request.number()}">
+    view label() { <Icon name={icons.ellipsis}/> }
+    <menus.MenuItem on.click={forms.open(:request(RequestDraft.of(request)))}>
+      "Edit the request…"
+    </menus.MenuItem>
+    <menus.MenuItem
+      disabled={coverage.is_complete(store.room, request)}
+      on.click={waive_the_rest(request)}
+    >
+      "Waive what's left…"
+    </menus.MenuItem>
+    <menus.MenuItem class="danger" on.click={delete(request)}>"Delete the request"</menus.MenuItem>
+  </menus.Menu>
+}
+
 view StillNeeded(request: Request) {
   live lines = follow_up.lines(store.room, request, store.room.companies)
 
@@ -77,6 +107,10 @@ view StillNeeded(request: Request) {
   </section>
 }
 
+fn withdraw(id: RequestId, waiver: Waiver) {
+  store.change("Withdrew the waiver.", deal => deal.withdraw_waiver(id, waiver))
+}
+
 view Waivers(request: Request) {
   if request.waivers.is_empty() { return }
   <section class="panel waivers">
@@ -90,6 +124,13 @@ view Waivers(request: Request) {
             }
             <small>"{locale.date(waiver.granted)} · {waiver.reason}"</small>
           </div>
+          <button
+            class="ghost small"
+            aria-label="Withdraw waiver {at + 1}"
+            on.click={withdraw(request.id, waiver)}
+          >
+            "Withdraw"
+          </button>
         </li>
       }
     </ul>

@@ -1,0 +1,58 @@
+// The forms that make a request, and that waive a part of one.
+import ../rules/drafts { RequestDraft, WaiverDraft }
+import ../store
+import ./fields { CompaniesField, MonthsField, SubjectField }
+import ./frame { Frame }
+
+pub view RequestForm(start: RequestDraft) {
+  var draft = start
+  live earlier = if start.id is some(id) { store.deal.card(id)?.request } else { none }
+
+  is_new = start.id is none
+
+  <Frame
+    title={if is_new { "New request" } else { "Edit the request" }}
+    button={if is_new { "Add it" } else { "Save" }}
+    done="{if is_new { "Asked for" } else { "Saved" }} “{@draft.title.trim()}”."
+    draft={:request(@draft)}
+  >
+    <label>
+      "What you're asking for" <input autofocus autocomplete="off" value={edit @draft.title}/>
+    </label>
+    <SubjectField subject={edit @draft.subject}>
+      "Any document on the same subject counts toward it."
+      if @earlier is some(request) and not request.waivers.is_empty() {
+        " A new subject drops its waivers."
+      }
+    </SubjectField>
+    <label>
+      <input type="checkbox" checked={edit @draft.is_of_every_company}/>
+      "Every company, including any added later"
+    </label>
+    if not @draft.is_of_every_company {
+      <CompaniesField chosen={edit @draft.extent.companies} among={store.room.companies}/>
+    }
+    <MonthsField months={edit @draft.extent.months}/>
+  </Frame>
+}
+
+pub view WaiverForm(start: WaiverDraft) {
+  var draft = start
+  live card = store.deal.card(start.id)
+  live companies =
+    store.room.companies.filter(company => @card is some(it) and it.request.scope.has(company.id))
+
+  <Frame
+    title="Waive months"
+    button="Waive them"
+    done="Waived the missing months."
+    draft={:waiver(@draft)}
+  >
+    <p class="muted">
+      "They'll no longer be asked for on this request. Only months that are missing now are waived."
+    </p>
+    <CompaniesField chosen={edit @draft.extent.companies} among={@companies}/>
+    <MonthsField months={edit @draft.extent.months}/>
+    <label>"Reason" <input autofocus autocomplete="off" value={edit @draft.reason}/></label>
+  </Frame>
+}

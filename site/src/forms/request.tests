@@ -1,0 +1,85 @@
+import test_tabs { BrowserTab, css, open_tab }
+import ../pages
+
+with test_tabs
+
+fn begin_request(tab: BrowserTab, subject: Str, months: Str) {
+  tab.click("New request")
+  tab.type("What you're asking for", "Bonus runs")
+  tab.type("Subject", subject)
+  tab.type("Months", months)
+}
+
+test "a new request counts the documents that have already arrived" {
+  tab = open_tab("/")
+  begin_request(tab, "PAYROLL", "Q4 2024")
+  expect pages.effects(tab) == ["R-10 Bonus runs 6 missing, goes to Partly answered"]
+  tab.click("Add it")
+  expect pages.verdict(tab, 10) == "6 of 12 months missing"
+}
+
+test "a request for months before its only company existed is refused" {
+  tab = open_tab("/")
+  begin_request(tab, "Payroll", "Q1 2025")
+  tab.click("Every company, including any added later")
+  pages.pick_company(tab, "Puffin Couriers")
+  tab.click("Add it")
+  expect pages.problem(tab) == "None of these companies existed in those months."
+  tab.type("Months", "H1 2025")
+  tab.click("Add it")
+  expect pages.verdict(tab, 10) == "3 of 3 months missing"
+}
+
+test "a closed request reopens when it asks for more" {
+  tab = open_tab("/requests/8")
+  tab.click("Actions for R-8")
+  tab.click("Edit the request…")
+  tab.type("Months", "2023-2026")
+  tab.click("Save")
+  expect tab.is_visible("Reopened. The request was changed.")
+  expect tab.texts(css(".needed b")) == ["Jan–Dec 2023"]
+}
+
+test "a waiver needs a reason, lets a request close, and reopens it if it's withdrawn" {
+  tab = open_tab("/requests/2")
+  tab.click("Puffin Couriers, Oct–Dec 2026: Missing")
+  tab.click("Waive")
+  tab.click("Waive them")
+  expect pages.problem(tab) == "Say why they're waived."
+  tab.type("Reason", "It had no staff.")
+  expect pages.effects(tab)
+    == ["R-2 Payroll for the earn-out year 3 → 0 missing, goes to In review"]
+  tab.click("Waive them")
+  tab.click("Closed")
+  expect tab.texts(css("[aria-pressed=true]")) == ["Closed"]
+  expect pages.figures(tab) == ["0", "21", "3"]
+  tab.click("Withdraw waiver 1")
+  expect tab.is_visible("Reopened. A waiver was withdrawn.")
+  expect pages.figures(tab) == ["3", "21", "0"]
+}
+
+test "waiving what's left records only the gaps" {
+  tab = open_tab("/requests/4")
+  tab.click("Actions for R-4")
+  tab.click("Waive what's left…")
+  tab.type("Reason", "The account was shut.")
+  tab.type("Months", "Q1 2026")
+  tab.click("Waive them")
+  expect pages.problem(tab) == "None of those months is missing, so there's nothing to waive."
+  tab.type("Months", "2026")
+  tab.click("Waive them")
+  expect tab.texts(css(".waivers b")) == ["Tern Freight: Jul–Aug 2026"]
+}
+
+test "a deleted request comes back with Undo, and its number isn't used again" {
+  tab = open_tab("/requests/9")
+  tab.click("Actions for R-9")
+  tab.click("Delete the request")
+  expect pages.columns(tab)[2] == "R-3"
+  tab.click("Undo")
+  expect pages.columns(tab)[2] == "R-9 R-3"
+  tab.click("Redo")
+  begin_request(tab, "Bonuses", "2026")
+  tab.click("Add it")
+  expect pages.columns(tab)[0] == "R-6 R-7 R-10"
+}
