@@ -28,6 +28,7 @@ main.flow { max-width: 84rem }
 .panel > ul:empty { display: none }
 .floating-panel:has(.about) { min-width: 0; width: 20rem }
 .pair { display: grid; grid-template-columns: repeat(auto-fit, minmax(11rem, 1fr)); align-items: start; gap: 1rem }
+.panel b { font-weight: 600 }
 .fault { display: block; color: var(--sent-back-text) }
 
 /* Each status has a pattern as well as a color, for paper and for those who can't tell them apart. */

@@ -1,17 +1,20 @@
 // The frame round every screen.
 import calls { CallError }
 import icons { Icon }
+import router
 import widgets/toasts
 import widgets/tooltips
 import ./forms/forms
 import ./store
 import ./views/board
+import ./views/companies
 import ./views/request
 
 pub view Layout(children: view()) {
   <div class="shell">
     <header>
       <a class="brand" href="/"><Icon name={icons.chart_no_axes_gantt}/>"Gap Board"</a>
+      <Navigation/>
       <div class="row">
         <HistoryButtons/>
         <button class="primary" aria-label="Log a document" on.click={forms.log_document()}>
@@ -24,6 +27,19 @@ pub view Layout(children: view()) {
     <toasts.ToastList/>
     <tooltips.Tooltips/>
   </div>
+}
+
+view Navigation() {
+  section = router.segments().first() else "requests"
+
+  <nav>
+    <a href="/" aria-current={if section == "requests" { "page" }}>
+      <Icon name={icons.kanban}/>"Board"
+    </a>
+    <a href="/companies" aria-current={if section == "companies" { "page" }}>
+      <Icon name={icons.building_2}/>"Companies"
+    </a>
+  </nav>
 }
 
 view HistoryButtons() {

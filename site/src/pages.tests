@@ -37,3 +37,8 @@ pub fn pick_company(tab: BrowserTab, name: Str) {
 pub fn effects(tab: BrowserTab) -> List<Text> { tab.texts(css(".effect p")) }
 
 pub fn problem(tab: BrowserTab) -> Text { tab.texts(css("dialog [role=alert]")).join("") }
+
+// One column of the table on the screen, counting from 1.
+pub fn table_column(tab: BrowserTab, number: Int) -> List<Text> {
+  tab.texts(css("tbody td:nth-child({number})"))
+}

@@ -4,6 +4,7 @@ import ../rules/drafts { DocumentDraft, Draft, WaiverDraft }
 import ../rules/entries { TypedExtent }
 import ../rules/records { Extent, RequestId }
 import ../store
+import ./company { CompanyForm }
 import ./document { DocumentForm, HoleForm, RejectionForm }
 import ./request { RequestForm, WaiverForm }
 
@@ -35,5 +36,6 @@ pub view OpenForm() {
     :rejection(draft) => <RejectionForm start={draft}/>
     :request(draft) => <RequestForm start={draft}/>
     :waiver(draft) => <WaiverForm start={draft}/>
+    :company(draft) => <CompanyForm start={draft}/>
   }
 }

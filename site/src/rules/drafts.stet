@@ -3,7 +3,8 @@ import time
 import ./coverage
 import ./deal { Deal }
 import ./entries { Problem, TypedExtent }
-import ./records { CompanyId, Document, DocumentId, Extent, Hole, Request, RequestId }
+import ./period { month_text }
+import ./records { Company, CompanyId, Document, DocumentId, Extent, Hole, Request, RequestId }
 
 // A draft whose `id` is none is of something new.
 pub data DocumentDraft {
@@ -27,12 +28,20 @@ pub data RequestDraft {
 
 pub data WaiverDraft { id: RequestId, extent: TypedExtent, reason: Text = "", today: time.Date }
 
+pub data CompanyDraft {
+  id: CompanyId? = none,
+  name: Text = "",
+  founded: Text = "",
+  ceased: Text = "",
+}
+
 pub type Draft =
   | document(DocumentDraft)
   | hole(HoleDraft)
   | rejection(RejectionDraft)
   | request(RequestDraft)
   | waiver(WaiverDraft)
+  | company(CompanyDraft)
 
 // Returns the deal as it would be with this draft saved, or fails with what's wrong.
 pub fn Draft.applied_to(self, take deal: Deal) -> Deal fails Problem {
@@ -42,6 +51,7 @@ pub fn Draft.applied_to(self, take deal: Deal) -> Deal fails Problem {
     :rejection(draft) => draft.save(edit deal)
     :request(draft) => draft.save(edit deal)
     :waiver(draft) => draft.save(edit deal)
+    :company(draft) => draft.save(edit deal)
   }
 
   deal
@@ -116,4 +126,25 @@ fn WaiverDraft.save(self, edit deal: Deal) {
   }
 
   deal.waive(@id, extent, entries.words(@reason, "Say why they're waived."), @today)
+}
+
+pub fn CompanyDraft.of(company: Company) -> CompanyDraft {
+  Company { id, name, founded, ceased } = company
+  CompanyDraft { id, name, founded: month_text(founded), ceased: ceased.map(month_text) else "" }
+}
+
+fn CompanyDraft.save(self, edit deal: Deal) {
+  if @id is some(id) and deal.company(id) is none { fail entries.deleted() }
+  name = entries.words(@name, "Give the company's name.")
+  if deal.room.companies.any(other => other.id != @id and entries.is_same_name(other.name, name)) {
+    fail Problem { message: "There's already a company with this name." }
+  }
+
+  founded = entries.month(@founded, "it was founded")
+  ceased = if @ceased.is_blank() { none } else { some(entries.month(@ceased, "it ceased")) }
+  if ceased is some(last) and last < founded {
+    fail Problem { message: "It can't have ceased before it was founded." }
+  }
+
+  deal.put_company(Company { id: @id else deal.new_company_id(), name, founded, ceased })
 }

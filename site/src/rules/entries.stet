@@ -1,7 +1,7 @@
 // Checks what has been typed in a form's fields, and says what's wrong in a sentence.
 import unicode
 import ./deal { Deal }
-import ./period { Period }
+import ./period { Month, Period }
 import ./records { CompanyId, Extent }
 import ./typed_period
 
@@ -29,6 +29,11 @@ pub fn months(text: Str) -> Period {
   typed_period.read(text) else fail Problem {
     message: "Give one run of months, such as 2025, Q2 2025 or Nov 2024 to Mar 2025.",
   }
+}
+
+pub fn month(text: Str, event: Str) -> Month {
+  typed_period.read_month(text)
+    else fail Problem { message: "Give the month and year that {event}, such as Mar 2019." }
 }
 
 // Another tab may have removed a company since it was chosen.
