@@ -8,6 +8,7 @@ import ./forms/forms
 import ./store
 import ./views/board
 import ./views/companies
+import ./views/follow_up_screen
 import ./views/request
 
 pub view Layout(children: view()) {
@@ -35,6 +36,9 @@ view Navigation() {
   <nav>
     <a href="/" aria-current={if section == "requests" { "page" }}>
       <Icon name={icons.kanban}/>"Board"
+    </a>
+    <a href="/follow-up" aria-current={if section == "follow-up" { "page" }}>
+      <Icon name={icons.send}/>"Follow-up"
     </a>
     <a href="/companies" aria-current={if section == "companies" { "page" }}>
       <Icon name={icons.building_2}/>"Companies"

@@ -18,7 +18,7 @@ pub fn open(draft: Draft) {
 
 pub fn close() { @opened = none }
 
-pub fn log_document(subject: Str = "", extent: Extent? = none) {
+pub fn log_document(subject: Str = "", extent: read Extent? = none) {
   typed = extent.map(it => entries.typed(it)) else TypedExtent {}
   open(:document(DocumentDraft { subject, extent: typed, received: store.today() }))
 }
