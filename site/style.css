@@ -21,6 +21,7 @@ main.flow { max-width: 84rem }
 .shell > header { padding-inline: max(1rem, 50% - 39.5rem) }
 
 .panel {
+  --background: var(--sheet);
   display: grid; grid-template-columns: minmax(0, 1fr); gap: 0.8rem; padding: 1.1rem 1.25rem;
   border: 1px solid var(--border); border-radius: 12px; background: var(--sheet);
 }
@@ -29,6 +30,7 @@ main.flow { max-width: 84rem }
 .floating-panel:has(.about) { min-width: 0; width: 20rem }
 .pair { display: grid; grid-template-columns: repeat(auto-fit, minmax(11rem, 1fr)); align-items: start; gap: 1rem }
 .panel b { font-weight: 600 }
+.panel td { padding-block: 0.45rem }
 .fault { display: block; color: var(--sent-back-text) }
 
 /* Each status has a pattern as well as a color, for paper and for those who can't tell them apart. */

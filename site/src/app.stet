@@ -8,6 +8,7 @@ import ./forms/forms
 import ./store
 import ./views/board
 import ./views/companies
+import ./views/documents
 import ./views/follow_up_screen
 import ./views/request
 
@@ -36,6 +37,9 @@ view Navigation() {
   <nav>
     <a href="/" aria-current={if section == "requests" { "page" }}>
       <Icon name={icons.kanban}/>"Board"
+    </a>
+    <a href="/documents" aria-current={if section == "documents" { "page" }}>
+      <Icon name={icons.files}/>"Documents"
     </a>
     <a href="/follow-up" aria-current={if section == "follow-up" { "page" }}>
       <Icon name={icons.send}/>"Follow-up"
