@@ -20,6 +20,13 @@ h1 { font-size: 2.1rem; letter-spacing: -0.01em; overflow-wrap: anywhere }
 main.flow { max-width: 84rem }
 .shell > header { padding-inline: max(1rem, 50% - 39.5rem) }
 
+.whole-page { display: block; padding: 0; border: 0; border-radius: 0 }
+.whole-page.dropping::after {
+  content: "Drop to log these documents"; position: fixed; inset: 1rem; z-index: 100; display: grid;
+  place-items: center; border: 3px dashed var(--received); border-radius: 1rem; pointer-events: none;
+  background: color-mix(in srgb, var(--paper) 88%, transparent); font: 600 2rem var(--font-heading);
+}
+
 .panel {
   --background: var(--sheet);
   display: grid; grid-template-columns: minmax(0, 1fr); gap: 0.8rem; padding: 1.1rem 1.25rem;

@@ -2,6 +2,7 @@
 import calls { CallError }
 import icons { Icon }
 import router
+import uploads
 import widgets/toasts
 import widgets/tooltips
 import ./forms/forms
@@ -13,22 +14,24 @@ import ./views/follow_up_screen
 import ./views/request
 
 pub view Layout(children: view()) {
-  <div class="shell">
-    <header>
-      <a class="brand" href="/"><Icon name={icons.chart_no_axes_gantt}/>"Gap Board"</a>
-      <Navigation/>
-      <div class="row">
-        <HistoryButtons/>
-        <button class="primary" aria-label="Log a document" on.click={forms.log_document()}>
-          <Icon name={icons.file_plus}/><span class="wide-only">"Log a document"</span>
-        </button>
-      </div>
-    </header>
-    children()
-    <forms.OpenForm/>
-    <toasts.ToastList/>
-    <tooltips.Tooltips/>
-  </div>
+  <uploads.DropZone class="whole-page" on.files={forms.log_files(value)}>
+    <div class="shell">
+      <header>
+        <a class="brand" href="/"><Icon name={icons.chart_no_axes_gantt}/>"Gap Board"</a>
+        <Navigation/>
+        <div class="row">
+          <HistoryButtons/>
+          <button class="primary" aria-label="Log a document" on.click={forms.log_document()}>
+            <Icon name={icons.file_plus}/><span class="wide-only">"Log a document"</span>
+          </button>
+        </div>
+      </header>
+      children()
+      <forms.OpenForm/>
+      <toasts.ToastList/>
+      <tooltips.Tooltips/>
+    </div>
+  </uploads.DropZone>
 }
 
 view Navigation() {

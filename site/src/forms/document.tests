@@ -117,3 +117,39 @@ test "a form doesn't bring back a document that another tab has deleted" {
   expect pages.problem(tab) == "This has been deleted in another tab."
   expect pages.figures(other) == ["36", "0", "0"]
 }
+
+test "dropped files each get a form that's filled in from the name, and one can be skipped" {
+  tab = open_tab("/")
+  names: List<Text> = ["Payroll Puffin Q4 2026.pdf", "Holiday photo.jpg", "Tern insurance 2023.pdf"]
+  for name in names { tab.add_file(name, "application/octet-stream", "x".bytes) }
+  tab.drop_files(css("h1"), names)
+  expect tab.is_visible("2 more files to log") and tab.value("Months") == "Oct–Dec 2026"
+  tab.click("Log it")
+  expect tab.value("Name") == "Holiday photo.jpg" and tab.value("Months") == ""
+  tab.click("Skip this one")
+  expect pages.effects(tab)
+    == ["R-6 Insurance claims history 175 → 163 missing, goes to Partly answered"]
+  tab.click("Log it")
+  expect tab.count(css("dialog")) == 0 and pages.figures(tab) == ["238", "441", "6"]
+}
+
+test "a double click logs one file, and not the next as well" {
+  tab = open_tab("/")
+  names: List<Text> = ["Tern insurance 2023.pdf", "Saltmarsh insurance 2024.pdf"]
+  for name in names { tab.add_file(name, "application/pdf", "x".bytes) }
+  tab.drop_files(css("h1"), names)
+  tab.double_click("Log it")
+  expect tab.value("Name") == "Saltmarsh insurance 2024.pdf"
+}
+
+test "files wait for a form that's half filled, and Cancel drops them all" {
+  tab = open_tab("/")
+  tab.add_file("Late.pdf", "application/pdf", "x".bytes)
+  tab.click("Log a document")
+  tab.type("Name", "Half typed")
+  tab.drop_files(css("dialog h2"), ["Late.pdf"])
+  expect tab.value("Name") == "Half typed" and tab.is_visible("1 more file to log")
+  tab.click("Cancel")
+  tab.click("Log a document")
+  expect not tab.is_visible("1 more file to log")
+}

@@ -7,3 +7,4 @@ h2 { font: 600 1.4rem var(--font-heading); overflow-wrap: anywhere }
 .effect p { margin: 0; overflow-wrap: anywhere }
 .effect b { display: block; font-weight: 600 }
 .effect small { color: var(--muted-foreground); font-size: 0.83rem }
+.waiting { align-self: center; margin-inline-end: auto; color: var(--muted-foreground); font-size: 0.88rem }

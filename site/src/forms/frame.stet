@@ -31,10 +31,10 @@ pub view Frame(
     if @outcome is :not_ready(_) { return }
     saved = copy draft
     store.change(done, deal => if outcome_of(saved, deal) is :ready(after) { deal = after })
-    forms.close()
+    forms.go_on()
   }
 
-  <dialog.AlertDialog class="form-dialog" aria-label={title} on.close={forms.close()}>
+  <dialog.AlertDialog class="form-dialog" aria-label={title} on.close={forms.cancel()}>
     <form on.submit={submit()}>
       <h2>{title}</h2>
       children()
@@ -43,8 +43,17 @@ pub view Frame(
         :not_ready(problem) => if @has_tried { <p class="alert danger" role="alert">{problem}</p> }
       }
       <footer>
-        <button type="button" on.click={forms.close()}>"Cancel"</button>
-        <button class="primary">{button}</button>
+        if not forms.waiting_files.is_empty() {
+          <span class="waiting">
+            "{forms.waiting_files.size.with_noun("more file", "more files")} to log"
+          </span>
+          <button type="button" on.click={forms.go_on()}>"Skip this one"</button>
+        }
+        <button type="button" on.click={forms.cancel()}>"Cancel"</button>
+        // The second half of a double click mustn't save the next file's form unseen.
+        <button class="primary" on.click={if event.click_count > 1 { event.prevent_default() }}>
+          {button}
+        </button>
       </footer>
     </form>
   </dialog.AlertDialog>

@@ -1,9 +1,12 @@
 // The log of everything that has arrived, and the requests that each document serves.
 import fields
+import icons { Icon }
 import locale
 import time
+import uploads
 import extra/data_table { DataTable }
 import ../app { Layout }
+import ../forms/forms
 import ../rules/deal { Deal }
 import ../rules/period { Month }
 import ../rules/records { Document, DocumentId }
@@ -75,6 +78,12 @@ view Documents() at "/documents" in Layout {
         <h1>"Documents"</h1>
         <p>"Each is logged once, and counts toward every request on its subject."</p>
       </hgroup>
+      <div class="row">
+        <small class="muted">"Drop files on any screen. Only their names are read."</small>
+        <uploads.FileButton on.files={forms.log_files(value)}>
+          <Icon name={icons.folder_open}/>"Log files"
+        </uploads.FileButton>
+      </div>
     </header>
     <div class="panel">
       <DataTable table={@table} label="Documents" empty="Nothing has been logged yet.">

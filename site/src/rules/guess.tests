@@ -1,0 +1,26 @@
+import ./example
+
+fn guessed(file_name: Str) -> Text {
+  guess = from_name(example.harbourline(), file_name)
+  "{guess.subject}|{guess.extent.companies.map(id => "{Int(id)}").join(",")}|{guess.extent.months}"
+}
+
+test "a file's name gives its subject, companies and months" {
+  expect guessed("Payroll_Puffin_2026-Q4.pdf") == "Payroll|4|Oct–Dec 2026"
+  expect guessed("tern + kestrel bank statement jul-aug 2026 v2.zip")
+    == "Bank statements|2,3|Jul–Aug 2026"
+  expect guessed("2023-01 to 2025-06 SALTMARSH insurance.xlsx") == "Insurance|5|Jan 2023 – Jun 2025"
+}
+
+test "whatever is in doubt is left blank" {
+  for name in [
+    "scan0001.pdf",
+    "",
+    "Form 1099.pdf",
+    "Export 2026-03-09.csv",
+    "2024 and 2026.pdf",
+    "VAT or payroll",
+  ] {
+    expect guessed(name) == "||"
+  }
+}
