@@ -3,6 +3,7 @@ import calls { CallError }
 import icons { Icon }
 import router
 import uploads
+import widgets/dialog
 import widgets/toasts
 import widgets/tooltips
 import ./forms/forms
@@ -28,6 +29,7 @@ pub view Layout(children: view()) {
       </header>
       children()
       <forms.OpenForm/>
+      <dialog.ConfirmDialog/>
       <toasts.ToastList/>
       <tooltips.Tooltips/>
     </div>

@@ -4,6 +4,7 @@ import storage
 import time
 import extra/undo
 import widgets/toasts
+import ./rules/backup
 import ./rules/card { Refusal, Stage }
 import ./rules/coverage
 import ./rules/deal { Deal }
@@ -12,14 +13,20 @@ import ./rules/news
 import ./rules/records { Request, RequestId }
 import ./views/figures
 
-const first_deal = example.harbourline()
+pub const example_deal = example.harbourline()
 
 // An Undo after another tab's change would erase that tab's work.
-live saved = storage.slot("deal", first_deal, on.outside_change: forget_history())
+live saved =
+  storage.slot("deal", example_deal, from_text: backup.read, on.outside_change: forget_history())
+
 var history = undo.History<Deal>.new(max_steps: 100)
 
 pub live deal: Deal = @saved.value
 pub live room = @deal.room
+pub live is_unreadable = @saved.is_unreadable
+
+// The example can be replaced without asking, until someone has worked on it.
+pub live is_untouched = @deal == example_deal
 pub live can_undo = @history.can_undo()
 pub live can_redo = @history.can_redo()
 
@@ -31,6 +38,11 @@ pub fn today() -> time.Date {
 pub fn change(done: Str, make_change: pure fn(edit Deal)) {
   before = save(make_change) else return
   announce(([copy done] + news.of(before, @deal)).join(" "))
+}
+
+// The other deal's cards have nothing to do with these, so none is said to have moved.
+pub fn replace(done: Str, other: Deal) {
+  if save(deal => deal = copy other) is not none { announce(done) }
 }
 
 // Returns the deal as it was, or none if nothing changed.

@@ -6,6 +6,7 @@ import ../rules/guess
 import ../rules/records { Extent, RequestId }
 import ../store
 import ./company { CompanyForm }
+import ./deal { DealForm }
 import ./document { DocumentForm, HoleForm, RejectionForm }
 import ./request { RequestForm, WaiverForm }
 
@@ -62,5 +63,6 @@ view Form(start: Draft) {
     :request(draft) => <RequestForm start={draft}/>
     :waiver(draft) => <WaiverForm start={draft}/>
     :company(draft) => <CompanyForm start={draft}/>
+    :deal(draft) => <DealForm start={draft}/>
   }
 }

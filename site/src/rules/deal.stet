@@ -22,7 +22,7 @@ pub type Deal {
 pub Deal is Json { is_saved = true }
 
 // No id is given out twice, so a new company can't inherit the documents of one that was removed.
-data LastIds { company: Int = 0, document: Int = 0, request: Int = 0 }
+data LastIds { company: Size = 0, document: Size = 0, request: Size = 0 }
 
 // The brief's first rule, for any deal that can exist.
 pub proof fn closed_means_answered(deal: Deal) {

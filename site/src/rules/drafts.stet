@@ -35,6 +35,9 @@ pub data CompanyDraft {
   ceased: Text = "",
 }
 
+// A new deal takes the place of the one that's open.
+pub data DealDraft { target: Text = "", is_new: Bool = false }
+
 pub type Draft =
   | document(DocumentDraft)
   | hole(HoleDraft)
@@ -42,6 +45,7 @@ pub type Draft =
   | request(RequestDraft)
   | waiver(WaiverDraft)
   | company(CompanyDraft)
+  | deal(DealDraft)
 
 // Returns the deal as it would be with this draft saved, or fails with what's wrong.
 pub fn Draft.applied_to(self, take deal: Deal) -> Deal fails Problem {
@@ -52,6 +56,7 @@ pub fn Draft.applied_to(self, take deal: Deal) -> Deal fails Problem {
     :request(draft) => draft.save(edit deal)
     :waiver(draft) => draft.save(edit deal)
     :company(draft) => draft.save(edit deal)
+    :deal(draft) => draft.save(edit deal)
   }
 
   deal
@@ -147,4 +152,9 @@ fn CompanyDraft.save(self, edit deal: Deal) {
   }
 
   deal.put_company(Company { id: @id else deal.new_company_id(), name, founded, ceased })
+}
+
+fn DealDraft.save(self, edit deal: Deal) {
+  target = entries.words(@target, "Give the company's name.")
+  if @is_new { deal = Deal(target) } else { deal.rename(target) }
 }

@@ -8,6 +8,8 @@ import ../rules/card { Card, Stage }
 import ../rules/coverage
 import ../rules/period { month_text }
 import ../store
+import ./deal_menu { DealMenu }
+import ./welcome { FirstSteps, Welcome }
 import ./figures { Summary }
 import ./timeline { Legend, Thumbnail }
 
@@ -16,19 +18,30 @@ view Board() at "/" in Layout {
     coverage.total(store.deal.cards.map(card => coverage.tally(store.room, card.request)))
 
   <title>"{store.deal.target} · Gap Board"</title>
-  <main class="flow board-screen">
+  <main class="flow">
+    <Welcome/>
     <header>
       <hgroup>
         <h1>{store.deal.target}</h1>
         <p>"What we asked for, less what has arrived. Each company's months count separately."</p>
       </hgroup>
-      <button on.click={forms.open(:request(RequestDraft {}))}>
-        <Icon name={icons.plus}/>"New request"
-      </button>
+      <div class="row">
+        <button
+          disabled={store.room.companies.is_empty()}
+          on.click={forms.open(:request(RequestDraft {}))}
+        >
+          <Icon name={icons.plus}/>"New request"
+        </button>
+        <DealMenu/>
+      </div>
     </header>
-    <Summary tally={@tally}/>
-    <Columns/>
-    <Legend/>
+    if store.deal.cards.is_empty() {
+      <FirstSteps/>
+    } else {
+      <Summary tally={@tally}/>
+      <Columns/>
+      <Legend/>
+    }
   </main>
 }
 

@@ -1,0 +1,94 @@
+import test_tabs { BrowserTab, css, open_blank_tab, open_tab }
+import ../pages
+
+with test_tabs
+
+fn start_deal(tab: BrowserTab, target: Str) {
+  tab.click("Start your own")
+  tab.type("The company that's being bought", target)
+  tab.click("Start it")
+}
+
+fn open_file(tab: BrowserTab, text: Str) {
+  tab.add_file("backup.json", "application/json", text.bytes)
+  tab.click("This deal")
+  tab.type(css("input[type=file]"), "backup.json")
+}
+
+test "a new deal goes from nothing to a closed request" {
+  tab = open_tab("/")
+  start_deal(tab, "Acme")
+  expect tab.is_disabled("Add a request") and not tab.is_visible("Start your own")
+  tab.click("Add a company")
+  tab.type("Name", "Acme Anvils")
+  tab.type("Founded in", "May 2025")
+  tab.click("Add it")
+  tab.click("Add a request")
+  tab.type("What you're asking for", "Leases")
+  tab.type("Subject", "Leases")
+  tab.type("Months", "2025")
+  tab.click("Add it")
+  tab.click("Follow-up")
+  expect tab.texts(css(".letter li")) == ["Acme Anvils: May–Dec 2025"]
+
+  tab.add_file("Acme leases 2025.pdf", "application/pdf", "x".bytes)
+  tab.drop_files(css("h1"), ["Acme leases 2025.pdf"])
+  tab.click("Log it")
+  expect tab.is_visible("There's nothing to chase") and tab.is_disabled("Copy the text")
+  tab.click("Board")
+  tab.click("Close R-1")
+  tab.reload()
+  expect pages.columns(tab) == ["", "", "", "R-1"] and pages.figures(tab) == ["0", "8", "0"]
+}
+
+test "every screen makes sense with nothing in it" {
+  tab = open_tab("/")
+  start_deal(tab, "Acme")
+  tab.click("Documents")
+  expect tab.is_visible("Nothing has been logged yet.")
+  tab.click("Follow-up")
+  expect tab.is_visible("No month is missing.")
+  tab.click("Companies")
+  expect tab.is_visible("Add the company that's being bought, and each of its subsidiaries.")
+}
+
+test "a backup carries a deal to another browser, which asks before losing its own" {
+  tab = open_tab("/")
+  tab.click("Close R-9")
+  tab.click("This deal")
+  tab.click("Download a backup")
+  text = tab.downloads()[0].text()
+
+  other = open_tab("/", browser: "laptop")
+  start_deal(other, "Acme")
+  open_file(other, text)
+  other.click("Cancel")
+  expect other.texts(css("h1")) == ["Acme"]
+  open_file(other, text)
+  other.click("Replace it")
+  expect pages.columns(other) == pages.columns(tab) and pages.columns(other)[3] == "R-5 R-8 R-9"
+}
+
+test "a file that isn't a backup changes nothing" {
+  tab = open_tab("/")
+  open_file(tab, "Name,Month")
+  expect pages.toast(tab).starts_with("That file isn't a Gap Board backup")
+  expect tab.is_disabled("Undo the last change")
+}
+
+test "a saved deal that can't be read is reported, and set aside" {
+  tab = open_blank_tab()
+  tab.store(:local, "deal", "damaged")
+  tab.visit("/")
+  expect tab.has_text(css("main"), "couldn't be read")
+  tab.click("Close R-9")
+  expect tab.stored(:local, "deal.unread") == "damaged"
+}
+
+test "two tabs keep each other's work, and neither can undo past the other's" {
+  (tab, other) = (open_tab("/"), open_tab("/requests/1"))
+  tab.click("Close R-9")
+  other.click("In review")
+  expect pages.columns(tab) == ["R-6 R-7", "R-2 R-4", "R-3 R-1", "R-5 R-8 R-9"]
+  expect tab.is_disabled("Undo the last change") and tab.count(css(".toast")) == 0
+}
