@@ -9,18 +9,32 @@ import widgets/tooltips
 import ./forms/forms
 import ./store
 import ./views/board
+import ./views/commands
 import ./views/companies
 import ./views/documents
 import ./views/follow_up_screen
 import ./views/request
 
 pub view Layout(children: view()) {
-  <uploads.DropZone class="whole-page" on.files={forms.log_files(value)}>
+  <uploads.DropZone
+    class="whole-page"
+    on.files={forms.log_files(value)}
+    on.keydown={commands.press(event)}
+  >
     <div class="shell">
       <header>
         <a class="brand" href="/"><Icon name={icons.chart_no_axes_gantt}/>"Gap Board"</a>
         <Navigation/>
         <div class="row">
+          <button
+            class="ghost icon"
+            aria-label="Find a request or a command"
+            data-tip="Find a request or a command"
+            data-tip-keys="Ctrl+K"
+            on.click={commands.open_palette()}
+          >
+            <Icon name={icons.search}/>
+          </button>
           <HistoryButtons/>
           <button class="primary" aria-label="Log a document" on.click={forms.log_document()}>
             <Icon name={icons.file_plus}/><span class="wide-only">"Log a document"</span>
@@ -29,6 +43,7 @@ pub view Layout(children: view()) {
       </header>
       children()
       <forms.OpenForm/>
+      <commands.Palette/>
       <dialog.ConfirmDialog/>
       <toasts.ToastList/>
       <tooltips.Tooltips/>
