@@ -18,7 +18,11 @@
 body, .shell { background: var(--paper) }
 h1 { font-size: 2.1rem; letter-spacing: -0.01em; overflow-wrap: anywhere }
 main.flow { max-width: 84rem }
-.shell > header { padding-inline: max(1rem, 50% - 39.5rem) }
+main > .alert { max-width: none }
+.brand { white-space: nowrap }
+
+@media (min-width: 62rem) { .shell > header { padding-inline: max(2.5rem, 50% - 39.5rem) } }
+@media (max-width: 62rem) { .shell > header .wide-only { display: none } }
 
 .whole-page { display: block; padding: 0; border: 0; border-radius: 0 }
 .whole-page.dropping::after {
@@ -37,7 +41,7 @@ main.flow { max-width: 84rem }
 .floating-panel:has(.about) { min-width: 0; width: 20rem }
 .pair { display: grid; grid-template-columns: repeat(auto-fit, minmax(11rem, 1fr)); align-items: start; gap: 1rem }
 .panel b { font-weight: 600 }
-.panel td { padding-block: 0.45rem }
+@media (min-width: 48rem) { .panel td { padding-block: 0.45rem } }
 .fault { display: block; color: var(--sent-back-text) }
 
 /* Each status has a pattern as well as a color, for paper and for those who can't tell them apart. */

@@ -47,4 +47,8 @@ test "every screen fits a phone" {
     tab.visit(address)
     expect not tab.overflows_horizontally(css("html"))
   }
+
+  tab.visit("/requests/1")
+  expect not tab.overflows_horizontally(css(".timeline"))
+  expect tab.bounding_box(css(".name", text: "Harbourline Holdings")).height < 30.0
 }

@@ -20,9 +20,9 @@ h3 a { color: inherit; text-decoration: none }
 h3 a::after { content: ""; position: absolute; inset: 0 }
 .request-card:hover h3 { color: var(--primary-text) }
 footer button { position: relative }
-.request-card p { margin: 0 }
-.request-card :is(.details, .ends) { margin-top: -0.3rem; color: var(--muted-foreground); font-size: 0.78rem }
-.request-card .ends { display: flex; justify-content: space-between; font-size: 0.7rem }
+.request-card > :global(*) { margin-block: 0 }
+.request-card > :is(.details, .ends) { margin-top: -0.3rem; color: var(--muted-foreground); font-size: 0.78rem }
+.request-card > .ends { display: flex; justify-content: space-between; font-size: 0.7rem }
 .reopened { display: flex; gap: 0.4rem; color: var(--sent-back-text); font-size: 0.8rem }
 .reopened :global(svg) { flex: none; margin-top: 0.2em }
 footer { display: flex; align-items: center; justify-content: space-between; gap: 0.5rem; min-height: 1.9rem }

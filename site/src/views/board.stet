@@ -39,8 +39,8 @@ view Board() at "/" in Layout {
       <FirstSteps/>
     } else {
       <Summary tally={@tally}/>
-      <Columns/>
       <Legend/>
+      <Columns/>
     }
   </main>
 }

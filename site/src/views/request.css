@@ -4,3 +4,6 @@
 .list li { align-items: start }
 .list b { display: block; font-weight: 600 }
 .list div { overflow-wrap: anywhere }
+.list small { display: block; white-space: normal }
+
+@media (max-width: 36rem) { .segmented button { padding-inline: 0.45rem; font-size: 0.82rem } }

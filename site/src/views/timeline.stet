@@ -24,24 +24,22 @@ pub view Thumbnail(room: DataRoom, request: Request) {
 }
 
 pub view Timeline(request: Request) {
-  <div class="scroller">
-    <div class="timeline">
-      <div class="line"><span></span><Axis period={request.period}/></div>
-      for company in companies_of(store.room, request) {
-        missing = coverage.gaps(store.room, request, company).count()
-        <div class="line" role="group" aria-label={company.name}>
-          <span class="name">{company.name}</span>
-          <div class="strip">
-            for stretch in stretches.of(store.room, request, company) key stretch.period.first {
-              <Block request={request} company={company} stretch={stretch}/>
-            }
-          </div>
-          <span class="owed" class.has-gaps={missing > 0}>
-            if missing > 0 { "{missing} missing" } else { "No gaps" }
-          </span>
+  <div class="timeline">
+    <div class="line"><span></span><Axis period={request.period}/></div>
+    for company in companies_of(store.room, request) {
+      missing = coverage.gaps(store.room, request, company).count()
+      <div class="line" role="group" aria-label={company.name}>
+        <span class="name">{company.name}</span>
+        <div class="strip">
+          for stretch in stretches.of(store.room, request, company) key stretch.period.first {
+            <Block request={request} company={company} stretch={stretch}/>
+          }
         </div>
-      }
-    </div>
+        <span class="owed" class.has-gaps={missing > 0}>
+          if missing > 0 { "{missing} missing" } else { "No gaps" }
+        </span>
+      </div>
+    }
   </div>
 }
 
