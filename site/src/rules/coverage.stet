@@ -140,7 +140,16 @@ pub fn company_tally(room: DataRoom, request: Request, company: Company) -> Tall
 }
 
 pub fn tally(room: DataRoom, request: Request) -> Tally {
-  total(room.companies.map(company => company_tally(room, request, company)))
+  narrowed = narrowed_to(room, request.subject)
+  total(room.companies.map(company => company_tally(narrowed, request, company)))
+}
+
+// Leaves out the documents on other subjects, so that they aren't searched again for each company.
+pub fn narrowed_to(room: DataRoom, subject: Str) -> DataRoom {
+  DataRoom {
+    companies: room.companies,
+    documents: room.documents.filter(it => it.subject == subject),
+  }
 }
 
 // Whether a document covers any month that a request requires.

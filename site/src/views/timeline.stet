@@ -12,10 +12,12 @@ fn companies_of(room: DataRoom, request: Request) -> List<Company> {
 
 // The small picture on a card. The card's words say the same, so a screen reader skips it.
 pub view Thumbnail(room: DataRoom, request: Request) {
+  live narrowed = coverage.narrowed_to(room, request.subject)
+
   <div class="thumbnail" aria-hidden="true">
     for company in companies_of(room, request) {
       <div class="strip">
-        for stretch in stretches.of(room, request, company) key stretch.period.first {
+        for stretch in stretches.of(@narrowed, request, company) key stretch.period.first {
           <span data-status={stretch.status} style.flex-grow={stretch.period.size()}></span>
         }
       </div>
