@@ -114,7 +114,7 @@ test "a form doesn't bring back a document that another tab has deleted" {
   other.click("Actions for Board pack.pdf")
   other.click("Delete")
   tab.click("Save")
-  expect pages.problem(tab) == "This has been deleted in another tab."
+  expect pages.problem(tab) == "This has been deleted since the form was opened."
   expect pages.figures(other) == ["36", "0", "0"]
 }
 

@@ -68,6 +68,7 @@ pub fn DocumentDraft.of(document: Document) -> DocumentDraft {
 }
 
 fn DocumentDraft.save(self, edit deal: Deal) {
+  entries.check_has_companies(deal)
   name = entries.words(@name, "Give the document a name.")
   subject = entries.subject(deal, @subject)
   extent = @extent.read(deal)
@@ -103,6 +104,7 @@ pub fn RequestDraft.of(request: Request) -> RequestDraft {
 }
 
 fn RequestDraft.save(self, edit deal: Deal) {
+  entries.check_has_companies(deal)
   if @id is some(id) and deal.card(id) is none { fail entries.deleted() }
   request = Request {
     id: @id else deal.new_request_id(),

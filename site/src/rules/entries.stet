@@ -36,6 +36,12 @@ pub fn month(text: Str, event: Str) -> Month {
     else fail Problem { message: "Give the month and year that {event}, such as Mar 2019." }
 }
 
+pub fn check_has_companies(deal: Deal) {
+  if deal.room.companies.is_empty() {
+    fail Problem { message: "Add a company first, on the Companies screen." }
+  }
+}
+
 // Another tab may have removed a company since it was chosen.
 pub fn companies(deal: Deal, chosen: [CompanyId]) -> List<CompanyId> {
   found = deal.room.companies.map(company => company.id).filter(id => chosen.has(id))
@@ -59,4 +65,6 @@ pub fn subjects(deal: Deal) -> List<Text> {
 
 pub fn is_same_name(a: Str, b: Str) -> Bool { unicode.name_key(a) == unicode.name_key(b) }
 
-pub fn deleted() -> Problem { Problem { message: "This has been deleted in another tab." } }
+pub fn deleted() -> Problem {
+  Problem { message: "This has been deleted since the form was opened." }
+}

@@ -13,7 +13,7 @@ pub fn from_name(deal: Deal, file_name: Str) -> Guess {
   companies = deal.room.companies.filter(company => is_named(company, deal.room.companies, seen))
   extent = TypedExtent {
     companies: companies.map(it => it.id),
-    months: period(seen)?.text() else "",
+    months: period(file_name)?.text() else "",
   }
 
   Guess { subject: subject(entries.subjects(deal), seen), extent }
@@ -39,9 +39,13 @@ fn subject(known: [Text], seen: [Text]) -> Text {
 fn stem(word: Str) -> Str { word.strip_suffix("s") else word }
 
 // The one run of date words that reads as a period. A number such as 1099 is a form and not a year.
-fn period(seen: [Text]) -> Period? {
+fn period(file_name: Str) -> Period? {
+  // These signs end a run, so that "2024 (1)" isn't January, nor "2022 & 2024" three years.
+  var separated: Text = file_name
+  for sign in ["(", ",", ";", "&", "+"] { separated = separated.replace(sign, " and ") }
+
   var runs: List<List<Text>> = [[]]
-  for word in seen {
+  for word in words(separated) {
     if typed_period.is_date_word(word) { runs[runs.size - 1].push(word) } else { runs.push([]) }
   }
 

@@ -24,3 +24,8 @@ test "whatever is in doubt is left blank" {
     expect guessed(name) == "||"
   }
 }
+
+test "a copy's number isn't a month, and a list of years isn't a range" {
+  expect guessed("VAT 2024 (1).pdf") == "VAT||Jan–Dec 2024"
+  expect guessed("VAT 2022 & 2024.pdf") == "VAT||"
+}

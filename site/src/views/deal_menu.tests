@@ -50,6 +50,9 @@ test "every screen makes sense with nothing in it" {
   expect tab.is_visible("No month is missing.")
   tab.click("Companies")
   expect tab.is_visible("Add the company that's being bought, and each of its subsidiaries.")
+  tab.click("Log a document")
+  tab.click("Log it")
+  expect pages.problem(tab) == "Add a company first, on the Companies screen."
 }
 
 test "a backup carries a deal to another browser, which asks before losing its own" {
