@@ -1,6 +1,5 @@
 // Months, and unbroken runs of them. Nothing on the board is finer than a month.
 import json { Json }
-import time
 
 pub type Year = Int where 1000 <= it <= 9999
 
@@ -21,8 +20,6 @@ pub fn month_of(year: Year, number: Int) -> Month {
 
   year * 12 + number - 1
 }
-
-pub fn month_containing(day: time.Date) -> Month? { Month.of(Int(day.year) * 12 + day.month - 1) }
 
 pub fn year_of(month: Month) -> Year { month / 12 }
 

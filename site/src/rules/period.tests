@@ -13,8 +13,3 @@ test "a period includes both of its ends" {
   expect span(2024, 1, 2024, 6).overlap(span(2024, 6, 2024, 9)) == span(2024, 6, 2024, 6)
   expect span(2024, 1, 2024, 6).overlap(span(2024, 7, 2024, 9)) is none
 }
-
-test "a day is in its own month" {
-  day = time.Date.parse("2026-12-31") else panic("that's a date")
-  expect month_containing(day) == month_of(2026, 12)
-}
