@@ -16,6 +16,8 @@ test "one document fills gaps in two cards, just as its preview said" {
     "R-2 Payroll for the earn-out year 3 → 0 missing, goes to In review",
   ]
 
+  expect tab.count(css(".effect:nth-child(1) [data-status=missing]")) == 5
+  expect tab.count(css(".effect:nth-child(2) [data-status=missing]")) == 0
   tab.click("Log it")
   expect pages.toast(tab).starts_with("Logged “Courier wages.pdf”. Ready for review: R-2.")
   expect pages.verdict(tab, 1) == "34 of 139 months missing"

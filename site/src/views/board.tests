@@ -22,6 +22,8 @@ test "the example's cards are in their columns, with their counts" {
 test "a card's picture has a block for each stretch, as wide as its months" {
   tab = open_tab("/")
   puffin = ".request-card[data-number='2'] .strip:nth-child(2)"
+  expect tab.texts(css(".request-card[data-number='2'] .ends span:not(.sr-only)"))
+    == ["Jan 2026", "Dec 2026"]
   expect tab.count(css("{puffin} span")) == 2
   expect tab.attribute(css("{puffin} [data-status=received]"), "style") == "flex-grow: 9;"
   expect tab.attribute(css("{puffin} [data-status=missing]"), "style") == "flex-grow: 3;"
@@ -71,4 +73,18 @@ test "a move can be undone from its toast, and redone" {
   expect pages.columns(tab)[3] == "R-5 R-8"
   tab.click("Redo")
   expect pages.columns(tab)[3] == "R-5 R-8 R-9"
+}
+
+test "the keys put a card in a new place, and Escape calls a move off" {
+  tab = open_tab("/")
+  handle = css("li:has([data-number='4']) > button")
+  tab.press_in(handle, "space")
+  tab.press("right")
+  tab.press("escape")
+  expect pages.columns(tab)[1] == "R-1 R-2 R-4" and tab.is_disabled("Undo the last change")
+  tab.press_in(handle, "space")
+  tab.press("up")
+  tab.press("space")
+  tab.reload()
+  expect pages.columns(tab)[1] == "R-1 R-4 R-2"
 }

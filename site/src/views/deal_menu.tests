@@ -95,3 +95,20 @@ test "two tabs keep each other's work, and neither can undo past the other's" {
   expect pages.columns(tab) == ["R-6 R-7", "R-2 R-4", "R-3 R-1", "R-5 R-8 R-9"]
   expect tab.is_disabled("Undo the last change") and tab.count(css(".toast")) == 0
 }
+
+test "a renamed deal keeps its cards, and the example can be brought back" {
+  tab = open_tab("/")
+  tab.click("This deal")
+  tab.click("Rename…")
+  tab.type("The company that's being bought", "Project Gull")
+  tab.click("Save")
+  expect tab.texts(css("h1")) == ["Project Gull"] and pages.figures(tab) == ["256", "423", "6"]
+  tab.click("This deal")
+  tab.click("Start a new deal…")
+  expect tab.is_visible("This replaces Project Gull. To keep that, download a backup first.")
+  tab.click("Cancel")
+  tab.click("This deal")
+  tab.click("Open the example")
+  tab.click("Replace it")
+  expect tab.texts(css("h1")) == ["Harbourline Group"]
+}

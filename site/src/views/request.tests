@@ -1,4 +1,4 @@
-import test_tabs { css, open_tab }
+import test_tabs { BrowserTab, css, open_tab }
 import ../pages
 
 with test_tabs
@@ -51,4 +51,49 @@ test "the stage can be picked, but not Closed while a month is missing" {
 
 test "a request that doesn't exist says so" {
   expect open_tab("/requests/99").is_visible("There's no request R-99")
+}
+
+// Where an element begins and ends along the axis, in months from its start.
+fn months_spanned(tab: BrowserTab, selector: Str, months: Int) -> (Int, Int) {
+  (axis, box) = (tab.bounding_box(css(".axis")), tab.bounding_box(css(selector)))
+  month_width = axis.width / F64(months)
+  start = (box.x - axis.x) / month_width
+  (
+    start.round().to_int_clamped(-1, 99),
+    (start + box.width / month_width).round().to_int_clamped(-1, 99),
+  )
+}
+
+test "each block lies under its own months, and a gap says how many it has" {
+  tab = open_tab("/requests/1")
+  tab.click("Actions for R-1")
+  tab.click("Edit the request…")
+  tab.type("Months", "Oct 2024 to Nov 2026")
+  tab.click("Save")
+  expect tab.texts(css(".axis .months span")).join("") == "ONDJFMAMJJASONDJFMAMJJASON"
+  expect months_spanned(tab, ".years span:nth-child(2)", 26) == (3, 15)
+
+  puffin = ".line[aria-label='Puffin Couriers']"
+  expect months_spanned(tab, "{puffin} .block:nth-child(2)", 26) == (6, 9)
+  expect months_spanned(tab, "{puffin} .block:nth-child(3)", 26) == (9, 24)
+  expect tab.texts(css("{puffin} :is(.size, .source)")) == ["3", "Payroll bureau export.xlsx", "2"]
+}
+
+test "the bar has a part for each count" {
+  tab = open_tab("/")
+  shares = ["received", "waived", "missing"].map(status => {
+    tab.attribute(css(".bar [data-status={status}]"), "style") else ""
+  })
+
+  expect shares == ["flex-grow: 423;", "flex-grow: 6;", "flex-grow: 256;"]
+}
+
+test "companies that owe the same months are named together" {
+  tab = open_tab("/requests/6")
+  expect tab.texts(css(".needed small")) == [
+    "Harbourline Holdings, Tern Freight",
+    "Kestrel Cold Storage",
+    "Puffin Couriers",
+    "Saltmarsh Marine",
+  ]
 }
