@@ -39,7 +39,10 @@ main > .alert { max-width: none }
 .panel > * { margin-block: 0 }
 .panel > ul:empty { display: none }
 .floating-panel:has(.about) { min-width: 0; width: 20rem }
-.pair { display: grid; grid-template-columns: repeat(auto-fit, minmax(11rem, 1fr)); align-items: start; gap: 1rem }
+.pair {
+  display: grid; grid-template-columns: repeat(auto-fit, minmax(11rem, 1fr)); align-items: start;
+  gap: 1rem;
+}
 .panel b { font-weight: 600 }
 @media (min-width: 48rem) { .panel td { padding-block: 0.45rem } }
 .fault { display: block; color: var(--sent-back-text) }

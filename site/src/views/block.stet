@@ -46,7 +46,8 @@ view Caption(stretch: Stretch, documents: List<Document>) {
   match stretch.status {
     :missing | :sent_back => <span class="size">"{stretch.period.size()}"</span>
     :received => <span class="source">{documents.map(it => it.name).join(" + ")}</span>
-    :waived | :not_existing => {}
+    :waived => <span class="size">"Waived"</span>
+    :not_existing => {}
   }
 }
 

@@ -15,7 +15,9 @@ pub view Summary(tally: Tally) {
   if tally.required() == 0 { return }
   <div class="summary">
     <dl>
-      <div class="missing"><dt>"Months missing"</dt><dd>{tally.missing.with_commas()}</dd></div>
+      <div class.missing={tally.missing > 0}>
+        <dt>"Months missing"</dt><dd>{tally.missing.with_commas()}</dd>
+      </div>
       <div><dt>"Received"</dt><dd>{tally.received.with_commas()}</dd></div>
       <div><dt>"Waived"</dt><dd>{tally.waived.with_commas()}</dd></div>
     </dl>

@@ -1,4 +1,7 @@
-.back { display: inline-flex; align-items: center; gap: 0.35rem; justify-self: start; font-size: 0.9rem; text-decoration: none }
+.back {
+  display: inline-flex; align-items: center; gap: 0.35rem; justify-self: start; font-size: 0.9rem;
+  text-decoration: none;
+}
 .columns { --gap: 1rem; margin-top: 0; align-items: start }
 .stack { --gap: 1rem }
 .list li { align-items: start }

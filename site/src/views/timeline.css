@@ -5,7 +5,10 @@
 /* The seam is a shadow and not a gap, so that months line up from one row to the next. */
 .strip > :global(* + *) { box-shadow: inset 1px 0 var(--sheet) }
 
-.timeline { display: grid; grid-template-columns: fit-content(12rem) minmax(0, 1fr) max-content; gap: 0.4rem 1rem }
+.timeline {
+  display: grid; grid-template-columns: fit-content(12rem) minmax(0, 1fr) max-content;
+  gap: 0.4rem 1rem;
+}
 .line { display: grid; grid-column: 1 / -1; grid-template-columns: subgrid; align-items: center }
 .name { font-size: 0.9rem; font-weight: 500; overflow-wrap: anywhere }
 .owed { color: var(--muted-foreground); font-size: 0.83rem; text-align: end }
