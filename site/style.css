@@ -24,6 +24,13 @@ main > .alert { max-width: none }
 @media (min-width: 62rem) { .shell > header { padding-inline: max(2.5rem, 50% - 39.5rem) } }
 @media (max-width: 62rem) { .shell > header .wide-only { display: none } }
 
+/* The follow-up's printout goes to the seller. A screen's own style sheet can't reach the frame. */
+@media print {
+  :root { color-scheme: light }
+  .shell > header { display: none }
+  html, body, .shell { background: none }
+}
+
 .whole-page { display: block; padding: 0; border: 0; border-radius: 0 }
 .whole-page.dropping::after {
   content: "Drop to log these documents"; position: fixed; inset: 1rem; z-index: 100; display: grid;

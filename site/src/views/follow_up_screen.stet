@@ -27,7 +27,7 @@ view FollowUp(edit company: Int? = none) at "/follow-up" in Layout {
   }
 
   <title>"Follow-up · Gap Board"</title>
-  <main class="flow">
+  <main class="flow" on.mount={window.on_beforeprint(_ => @day = store.today())}>
     <header>
       <hgroup><h1>"Follow-up"</h1><p>{overview(@items)}</p></hgroup>
     </header>

@@ -1,4 +1,4 @@
-import test_tabs { css, open_tab }
+import test_tabs { BrowserTab, becomes_true, css, open_tab, wait }
 
 with test_tabs
 
@@ -52,4 +52,40 @@ test "the team's own notes stay out of the letter unless they're asked for" {
 test "a link to a company that has gone shows every company" {
   tab = open_tab("/follow-up?company=99")
   expect tab.is_visible("256 months missing from 6 requests, in 13 lines.")
+}
+
+// The words of all that shows. `screen` begins with the address, and puts links in brackets.
+fn words_shown(tab: BrowserTab) -> List<Text> {
+  shown = tab.screen().lines()[1..].join(" ").replace("[", "").replace("]", "")
+  shown.words().map(word => copy word)
+}
+
+test "the printout has the words of the letter, and nothing else" {
+  set_time_limit(120s)
+  tab = open_tab("/")
+  tab.resize(each(600, 1200), 1000)
+
+  // This leaves a toast, which is no business of the seller's.
+  tab.click("Close R-9")
+  tab.click("Follow-up")
+  if each(false, true) { tab.click("Say why documents were sent back") }
+  tab.press_in("Copy the text", "enter")
+  expect becomes_true(5s, () => tab.count(css(".toast")) == 2)
+  copied = (tab.copied() else "").replace("\n- ", "\n")
+  expect copied.contains("Tern Freight: Jul–Aug 2026") and tab.is_visible("Log a document")
+
+  tab.set_printing(true)
+  expect words_shown(tab) == copied.words().map(word => copy word)
+}
+
+test "a letter that was left open overnight is printed with today's date" {
+  tab = open_tab("/follow-up")
+  expect tab.has_text(css(".letter"), "As of 1 March 2027")
+  wait(24h)
+  match each("button", "browser's menu") {
+    "button" => tab.click("Print")
+    else => tab.set_printing(true)
+  }
+
+  expect tab.has_text(css(".letter"), "As of 2 March 2027")
 }
