@@ -109,6 +109,20 @@ test "an edit keeps what was reported about a document" {
   expect tab.texts(css(".needed b")) == ["Dec 2026", "Jul–Aug 2026, Dec 2026"]
 }
 
+test "an edit that loses a month sends a card in review back, though it fills other gaps" {
+  tab = open_tab("/requests/3")
+  tab.click("Actions for Consolidation workbook.xlsx")
+  tab.click("Edit…")
+  tab.type("Months", "Feb 2025 to Dec 2026")
+  expect pages.effects(tab)
+    == ["R-3 Monthly management accounts 8 → 4 missing, goes to Partly answered"]
+  tab.click("Save")
+  expect pages.toast(tab).contains("Reopened: R-3.")
+  expect tab.texts(css("[aria-pressed=true]")) == ["Partly answered"]
+  expect tab.is_visible("Reopened. “Consolidation workbook.xlsx” was corrected.")
+  expect tab.texts(css(".needed b")) == ["Jan 2025"]
+}
+
 test "a form doesn't bring back a document that another tab has deleted" {
   (tab, other) = (open_tab("/requests/8"), open_tab("/requests/8"))
   tab.click("Actions for Board pack.pdf")

@@ -48,18 +48,28 @@ pub fn natural_stage(room: DataRoom, request: Request) -> Stage {
   if has_answer(room, request) { :partly_answered } else { :asked }
 }
 
-// Returns the card as it should be after a change, before which it lacked `was_missing` months.
-pub fn Card.settled(self, room: DataRoom, was_missing: Int, cause: Str) -> Card {
-  claim identical(result.request, @request)
+// Returns the card as it should be after a change, which led from `earlier` to `room`, and from the
+// card's own request to `request`.
+pub fn Card.settled(self, earlier: DataRoom, room: DataRoom, request: Request, cause: Str) -> Card {
+  claim identical(result.request, request)
   claim (result.stage == :closed)
-    == (@stage == :closed and meaning.nothing_is_missing(room, @request))
-
-  if coverage.is_complete(room, @request) {
-    return Card { request: @request, stage: if @stage == :closed { :closed } else { :in_review } }
+    == (@stage == :closed and meaning.nothing_is_missing(room, request))
+  claim if meaning.has_lost_a_month(room, request, earlier, @request) {
+    result.stage is :asked | :partly_answered
   }
 
-  has_lost_months = coverage.tally(room, @request).missing > was_missing
-  if not has_lost_months and refusal(room, @request, @stage) is none { return self }
-  reopened: Text? = if @stage is :in_review | :closed { copy cause } else { @reopened }
-  Card { request: @request, stage: natural_stage(room, @request), reopened }
+  if coverage.is_complete(room, request) {
+    return Card { request, stage: if @stage == :closed { :closed } else { :in_review } }
+  }
+
+  stage = natural_stage(room, request)
+  if @stage is :asked | :partly_answered { return Card { ..self, request, stage } }
+  review_goes_on = @stage == :in_review
+    and stage == :partly_answered
+    and not coverage.has_lost_a_month(room, request, earlier, @request)
+  if review_goes_on {
+    Card { ..self, request }
+  } else {
+    Card { request, stage, reopened: copy cause }
+  }
 }

@@ -118,6 +118,36 @@ pub fn is_complete(room: DataRoom, request: Request) -> Bool {
   room.companies.all(company => gaps(room, request, company).is_empty())
 }
 
+// Whether a change left a month missing that wasn't before. Counts can't tell, since the same
+// change may have filled other months.
+pub fn has_lost_a_month(
+  room: DataRoom,
+  request: Request,
+  earlier_room: DataRoom,
+  earlier_request: Request,
+) -> Bool {
+  claim result == meaning.has_lost_a_month(room, request, earlier_room, earlier_request)
+
+  now = narrowed_to(room, request.subject)
+  earlier = narrowed_to(earlier_room, earlier_request.subject)
+  room.companies.any(company => {
+    not without_owed(gaps(now, request, company), earlier, earlier_request, company.id).is_empty()
+  })
+}
+
+fn without_owed(take months: Months, room: DataRoom, request: Request, id: CompanyId) -> Months {
+  claim every month: Month {
+    result.has(month) == (old months.has(month) and not meaning.is_owed(room, request, id, month))
+  }
+
+  var left = months
+  for company in room.companies {
+    if company.id == id { left = left.minus(gaps(room, request, company)) }
+  }
+
+  left
+}
+
 // Counts of months, in which each company's count separately. A month that was waived and then
 // arrived anyway counts as received.
 pub data Tally { received: Int = 0, waived: Int = 0, missing: Int = 0 }
@@ -146,6 +176,18 @@ pub fn tally(room: DataRoom, request: Request) -> Tally {
 
 // Leaves out the documents on other subjects, so that they aren't searched again for each company.
 pub fn narrowed_to(room: DataRoom, subject: Str) -> DataRoom {
+  claim identical(result.companies, room.companies)
+  claim every request: Request {
+    every company: Company {
+      every month: Month {
+        if request.subject == subject {
+          meaning.is_covered(result, request, company, month)
+            == meaning.is_covered(room, request, company, month)
+        }
+      }
+    }
+  }
+
   DataRoom {
     companies: room.companies,
     documents: room.documents.filter(it => it.subject == subject),

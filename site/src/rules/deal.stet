@@ -65,8 +65,7 @@ fn Deal.set_room(edit self, take room: DataRoom, cause: Str) {
       == (old @cards[at].stage == :closed and meaning.nothing_is_missing(@room, card.request))
   }
 
-  @cards =
-    @cards.map(card => card.settled(room, coverage.tally(@room, card.request).missing, cause))
+  @cards = @cards.map(card => card.settled(@room, room, card.request, cause))
   @room = room
 }
 
@@ -118,8 +117,7 @@ pub fn Deal.remove_document(edit self, id: DocumentId) {
 
 fn Deal.set_request(edit self, take request: Request, cause: Str) {
   if @cards.find_where(it => it.request.id == request.id) is some(at) {
-    was_missing = coverage.tally(@room, @cards[at].request).missing
-    @cards[at] = Card { ..@cards[at], request }.settled(@room, was_missing, cause)
+    @cards[at] = @cards[at].settled(@room, @room, request, cause)
   } else {
     @last_ids.request = max(@last_ids.request, Int(request.id))
     @cards.push(Card { stage: card.natural_stage(@room, request), request })

@@ -123,3 +123,26 @@ test "a file can't say that a card with gaps is closed" {
   expect json.try_decode<Deal>(saved) == two_requests()
   expect json.try_decode<Deal>(saved.replace(`"asked"`, `"closed"`)) is none
 }
+
+test "a card in review goes back if it loses a month, even if it gains as many or more" {
+  var deal = two_requests()
+  deal.put_company(birch)
+  deal.put_document(payroll(1, [ash], 7, 8))
+  expect deal.move(first, :in_review) is none
+  match each("later months", "more months", "another company", "a later request") {
+    "later months" => deal.put_document(payroll(1, [ash], 8, 9))
+    "more months" => deal.put_document(payroll(1, [ash], 8, 12))
+    "another company" => deal.put_document(payroll(1, [birch], 7, 8))
+    else => deal.put_request(payroll_request(1, 7, 13))
+  }
+
+  expect stages(deal) == [:partly_answered, :asked] and deal.card(first)?.reopened is not none
+}
+
+test "a card stays in review when a company that owes months is renamed" {
+  var deal = two_requests()
+  deal.put_document(payroll(1, [ash], 7, 8))
+  expect deal.move(first, :in_review) is none
+  deal.put_company(Company { ..ash, name: "Rowan" })
+  expect stages(deal) == [:in_review, :asked]
+}

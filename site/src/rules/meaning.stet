@@ -1,7 +1,7 @@
 // What the brief's words mean, for one company in one month. These definitions are for claims, and
 // never run. The code in coverage.stet subtracts whole periods, and is proved to agree with them.
 import ./period { Month }
-import ./records { Company, DataRoom, Document, Extent, Request, Waiver }
+import ./records { Company, CompanyId, DataRoom, Document, Extent, Request, Waiver }
 
 pub spec fn existed(company: Company, month: Month) -> Bool {
   company.founded <= month and if company.ceased is some(last) { month <= last }
@@ -49,5 +49,27 @@ pub spec fn is_missing(room: DataRoom, request: Request, company: Company, month
 pub spec fn nothing_is_missing(room: DataRoom, request: Request) -> Bool {
   every company in room.companies {
     every month: Month { not is_missing(room, request, company, month) }
+  }
+}
+
+// A company is known by its id here, since a change may have given it a new name or new dates.
+pub spec fn is_owed(room: DataRoom, request: Request, id: CompanyId, month: Month) -> Bool {
+  any company in room.companies {
+    company.id == id and is_missing(room, request, company, month)
+  }
+}
+
+// Whether a change left a month missing that wasn't missing before, whatever else it filled.
+pub spec fn has_lost_a_month(
+  room: DataRoom,
+  request: Request,
+  earlier_room: DataRoom,
+  earlier_request: Request,
+) -> Bool {
+  any company in room.companies {
+    any month: Month {
+      is_missing(room, request, company, month)
+        and not is_owed(earlier_room, earlier_request, company.id, month)
+    }
   }
 }
