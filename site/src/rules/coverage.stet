@@ -130,6 +130,9 @@ pub fn has_lost_a_month(
 
   now = narrowed_to(room, request.subject)
   earlier = narrowed_to(earlier_room, earlier_request.subject)
+
+  // Most changes are on another subject, and a preview asks this of every card at each key.
+  if request == earlier_request and now == earlier { return false }
   room.companies.any(company => {
     not without_owed(gaps(now, request, company), earlier, earlier_request, company.id).is_empty()
   })

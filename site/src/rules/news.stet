@@ -24,7 +24,7 @@ pub fn of(before: Deal, after: Deal) -> List<Text> {
 // How a change would leave one card. `was_missing` is none for a card that's new.
 pub data Effect { card: Card, was_missing: Int?, missing: Int, new_stage: Stage? }
 
-// The cards that are new, or whose stage or number of missing months is different.
+// The cards that are new, or whose stage or missing months are different.
 pub fn effects(before: Deal, after: Deal) -> List<Effect> {
   var found = List<Effect>()
   for card in after.cards.sorted_by(it => Int(it.request.id)) {
@@ -32,9 +32,11 @@ pub fn effects(before: Deal, after: Deal) -> List<Effect> {
     was_missing = earlier.map(it => coverage.tally(before.room, it.request).missing)
     missing = coverage.tally(after.room, card.request).missing
     new_stage = if card.stage != earlier?.stage { some(card.stage) } else { none }
-    if missing != was_missing or new_stage is not none {
-      found.push(Effect { card, was_missing, missing, new_stage })
-    }
+    is_changed = missing != was_missing
+      or new_stage is not none
+      or (earlier is some(was)
+        and coverage.has_lost_a_month(after.room, card.request, before.room, was.request))
+    if is_changed { found.push(Effect { card, was_missing, missing, new_stage }) }
   }
 
   found

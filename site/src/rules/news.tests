@@ -10,3 +10,15 @@ test "the news names each card that became ready or reopened" {
   expect of(answered, asked) == ["Reopened: R-1, R-2."]
   expect of(asked, asked).is_empty()
 }
+
+test "a preview has each card whose gaps change, even if it lacks as many months as before" {
+  var before = Deal("Forest")
+  before.put_company(ash)
+  before.put_request(payroll_request(1, 1, 12))
+  before.put_request(payroll_request(2, 10, 12))
+  before.put_document(payroll(1, [ash], 1, 3))
+  var after = copy before
+  after.put_document(payroll(1, [ash], 4, 6))
+  expect effects(before, after)
+    == [Effect { card: after.cards[0], was_missing: 9, missing: 9, new_stage: none }]
+}
