@@ -27,31 +27,33 @@ table objection(stage: Stage, is_complete: Bool, has_answer: Bool) -> Refusal? {
   _                              | _     | _     => none
 }
 
-pub fn refusal(room: DataRoom, request: Request, stage: Stage) -> Refusal? {
-  claim if stage == :closed {
-    (result is none) == meaning.nothing_is_missing(room, request)
-  }
-
-  objection(stage, coverage.is_complete(room, request), has_answer(room, request))
+pub fn Stage.suits(self, is_complete: Bool, has_answer: Bool) -> Bool {
+  objection(self, is_complete, has_answer) is none
 }
 
-fn has_answer(room: DataRoom, request: Request) -> Bool {
-  coverage.tally(room, request).received > 0
+pub fn refusal(room: DataRoom, request: Request, stage: Stage) -> Refusal? {
+  claim (result is none) == meaning.is_true_of(stage, room, request)
+
+  objection(stage, coverage.is_complete(room, request), coverage.has_answer(room, request))
 }
 
 // Where the documents alone would put a request. Only a person closes one.
 pub fn natural_stage(room: DataRoom, request: Request) -> Stage {
-  claim result != :closed
+  claim result != :closed and meaning.is_true_of(result, room, request)
   claim (result == :in_review) == meaning.nothing_is_missing(room, request)
 
   if coverage.is_complete(room, request) { return :in_review }
-  if has_answer(room, request) { :partly_answered } else { :asked }
+  if coverage.has_answer(room, request) { :partly_answered } else { :asked }
 }
 
 // Returns the card as it should be after a change, which led from `earlier` to `room`, and from the
 // card's own request to `request`.
 pub fn Card.settled(self, earlier: DataRoom, room: DataRoom, request: Request, cause: Str) -> Card {
   claim identical(result.request, request)
+  claim result.stage == meaning.stage_after(self, earlier, room, request)
+
+  // Whatever that rule says, a card never looks further along than it is.
+  claim meaning.is_true_of(result.stage, room, request)
   claim (result.stage == :closed)
     == (@stage == :closed and meaning.nothing_is_missing(room, request))
   claim if meaning.has_lost_a_month(room, request, earlier, @request) {

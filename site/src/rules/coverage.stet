@@ -118,6 +118,12 @@ pub fn is_complete(room: DataRoom, request: Request) -> Bool {
   room.companies.all(company => gaps(room, request, company).is_empty())
 }
 
+pub fn has_answer(room: DataRoom, request: Request) -> Bool {
+  claim result == meaning.has_answer(room, request)
+
+  room.documents.any(document => serves(room, document, request))
+}
+
 // Whether a change left a month missing that wasn't before. Counts can't tell, since the same
 // change may have filled other months.
 pub fn has_lost_a_month(
@@ -199,9 +205,15 @@ pub fn narrowed_to(room: DataRoom, subject: Str) -> DataRoom {
 
 // Whether a document covers any month that a request requires.
 pub fn serves(room: DataRoom, document: Document, request: Request) -> Bool {
+  claim result
+    == (document.subject == request.subject and any company in room.companies {
+      any month: Month {
+        meaning.is_required(request, company, month) and meaning.covers(document, company, month)
+      }
+    })
+
   document.subject == request.subject and room.companies.any(company => {
-    wanted = required(request, company)
-    wanted.minus(covered_by(document, company)) != wanted
+    required(request, company).overlaps(covered_by(document, company))
   })
 }
 

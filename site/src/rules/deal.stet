@@ -14,9 +14,15 @@ pub type Deal {
   pub readonly cards: List<Card> = [],
   last_ids: LastIds = LastIds {},
 }
-  // This is tested as a deal is read, too, so a file that was edited by hand can't get past it.
+  // These are tested as a deal is read, too, so a file that was edited by hand can't get past them.
   claim every card in @cards {
     card.stage != :closed or coverage.is_complete(@room, card.request)
+  }
+  claim every card in @cards {
+    card.stage.suits(
+      coverage.is_complete(@room, card.request),
+      coverage.has_answer(@room, card.request),
+    )
   }
 
 pub Deal is Json { is_saved = true }
@@ -28,6 +34,16 @@ data LastIds { company: Size = 0, document: Size = 0, request: Size = 0 }
 pub proof fn closed_means_answered(deal: Deal) {
   claim every card in deal.cards {
     if card.stage == :closed { meaning.nothing_is_missing(deal.room, card.request) }
+  }
+}
+
+// The prover asks for the condition, since any call that builds a list might run out of memory.
+pub proof fn every_stage_is_true(deal: Deal) {
+  claim every card in deal.cards {
+    if coverage.is_complete(deal.room, card.request) returns _
+        and coverage.has_answer(deal.room, card.request) returns _ {
+      meaning.is_true_of(card.stage, deal.room, card.request)
+    }
   }
 }
 

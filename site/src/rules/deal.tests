@@ -118,10 +118,11 @@ test "a card goes ahead of the one that it was dropped on" {
   expect deal.cards.map(it => it.request.id) == [second, first]
 }
 
-test "a file can't say that a card with gaps is closed" {
+test "a file can't say that a card is further along than it is" {
   saved = json.encode(two_requests())
   expect json.try_decode<Deal>(saved) == two_requests()
-  expect json.try_decode<Deal>(saved.replace(`"asked"`, `"closed"`)) is none
+  stage = each(`"partly_answered"`, `"in_review"`, `"closed"`)
+  expect json.try_decode<Deal>(saved.replace(`"asked"`, stage)) is none
 }
 
 test "a card in review goes back if it loses a month, even if it gains as many or more" {

@@ -1,5 +1,6 @@
 // What the brief's words mean, for one company in one month. These definitions are for claims, and
 // never run. The code in coverage.stet subtracts whole periods, and is proved to agree with them.
+import ./card { Card, Stage }
 import ./period { Month }
 import ./records { Company, CompanyId, DataRoom, Document, Extent, Request, Waiver }
 
@@ -47,8 +48,29 @@ pub spec fn is_missing(room: DataRoom, request: Request, company: Company, month
 }
 
 pub spec fn nothing_is_missing(room: DataRoom, request: Request) -> Bool {
+  opaque
   every company in room.companies {
     every month: Month { not is_missing(room, request, company, month) }
+  }
+}
+
+// Whether a document covers any month that a request requires.
+pub spec fn has_answer(room: DataRoom, request: Request) -> Bool {
+  opaque
+  any company in room.companies {
+    any month: Month {
+      is_required(request, company, month) and is_covered(room, request, company, month)
+    }
+  }
+}
+
+// What each stage says about a card. A review may begin before everything has arrived.
+pub spec fn is_true_of(stage: Stage, room: DataRoom, request: Request) -> Bool {
+  match stage {
+    :asked => not nothing_is_missing(room, request) and not has_answer(room, request)
+    :partly_answered => not nothing_is_missing(room, request) and has_answer(room, request)
+    :in_review => nothing_is_missing(room, request) or has_answer(room, request)
+    :closed => nothing_is_missing(room, request)
   }
 }
 
@@ -66,10 +88,24 @@ pub spec fn has_lost_a_month(
   earlier_room: DataRoom,
   earlier_request: Request,
 ) -> Bool {
+  opaque
   any company in room.companies {
     any month: Month {
       is_missing(room, request, company, month)
         and not is_owed(earlier_room, earlier_request, company.id, month)
     }
+  }
+}
+
+// Where a card belongs after any change but a move. `was` and `earlier` are from before the change.
+pub spec fn stage_after(was: Card, earlier: DataRoom, room: DataRoom, request: Request) -> Stage {
+  if nothing_is_missing(room, request) {
+    if was.stage == :closed { :closed } else { :in_review }
+  } else if not has_answer(room, request) {
+    :asked
+  } else if was.stage == :in_review and not has_lost_a_month(room, request, earlier, was.request) {
+    :in_review
+  } else {
+    :partly_answered
   }
 }

@@ -65,4 +65,10 @@ pub fn Months.within(self, limit: Period) -> Months {
   @minus(@without(limit))
 }
 
+pub fn Months.overlaps(self, other: Months) -> Bool {
+  claim result == any month: Month { @has(month) and other.has(month) }
+
+  not @minus(@minus(other)).is_empty()
+}
+
 pub fn Months.text(self) -> Text { @periods.map(period => period.text()).join(", ") }
