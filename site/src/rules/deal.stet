@@ -25,10 +25,33 @@ pub type Deal {
     )
   }
 
+  // allow(slow-guard): comparing each two ids takes about 10 ms for 1,500 documents.
+  claim @last_ids.fits_room(@room) and @last_ids.fits_cards(@cards)
+
 pub Deal is Json { is_saved = true }
 
 // No id is given out twice, so a new company can't inherit the documents of one that was removed.
 data LastIds { company: Size = 0, document: Size = 0, request: Size = 0 }
+
+// Each id has been given out, and no two companies or documents share one.
+spec fn LastIds.fits_room(self, room: DataRoom) -> Bool {
+  companies_fit = every at, company in room.companies {
+    Int(company.id) <= @company
+      and every earlier in 0..at { room.companies[earlier].id != company.id }
+  }
+
+  companies_fit and every at, document in room.documents {
+    Int(document.id) <= @document
+      and every earlier in 0..at { room.documents[earlier].id != document.id }
+  }
+}
+
+spec fn LastIds.fits_cards(self, cards: [Card]) -> Bool {
+  every at, card in cards {
+    Int(card.request.id) <= @request
+      and every earlier in 0..at { cards[earlier].request.id != card.request.id }
+  }
+}
 
 // The brief's first rule, for any deal that can exist.
 pub proof fn closed_means_answered(deal: Deal) {
@@ -51,9 +74,23 @@ pub fn Deal.new(target: Str) -> Deal { Deal { target } }
 
 pub fn Deal.rename(edit self, target: Str) { @target = target }
 
-pub fn Deal.new_company_id(self) -> CompanyId { CompanyId(@last_ids.company + 1) }
-pub fn Deal.new_document_id(self) -> DocumentId { DocumentId(@last_ids.document + 1) }
-pub fn Deal.new_request_id(self) -> RequestId { RequestId(@last_ids.request + 1) }
+pub fn Deal.new_company_id(self) -> CompanyId {
+  claim @company(result) is none
+
+  CompanyId(@last_ids.company + 1)
+}
+
+pub fn Deal.new_document_id(self) -> DocumentId {
+  claim @document(result) is none
+
+  DocumentId(@last_ids.document + 1)
+}
+
+pub fn Deal.new_request_id(self) -> RequestId {
+  claim @card(result) is none
+
+  RequestId(@last_ids.request + 1)
+}
 
 pub fn Deal.company(self, id: CompanyId) -> Company? {
   @room.companies.first_where(it => it.id == id)
@@ -73,6 +110,7 @@ pub fn Deal.served_by(self, document: Document) -> List<Request> {
 
 // Every change to the companies or the documents comes through here, and settles every card.
 fn Deal.set_room(edit self, take room: DataRoom, cause: Str) {
+  proved require @last_ids.fits_room(room)
   claim identical(@room, old room) and @cards.size == old @cards.size
 
   // A closed card reopens if it now lacks something, and otherwise stays closed.
