@@ -2,10 +2,11 @@
 import json { Json }
 import time
 import ./card { Card, Stage }
+import ./changes
 import ./coverage
 import ./meaning
 import ./records {
-  Company, CompanyId, DataRoom, Document, DocumentId, Extent, Request, RequestId, Waiver,
+  Company, CompanyId, DataRoom, Document, DocumentId, Extent, Hole, Request, RequestId, Waiver,
 }
 
 pub type Deal {
@@ -72,7 +73,12 @@ pub proof fn every_stage_is_true(deal: Deal) {
 
 pub fn Deal.new(target: Str) -> Deal { Deal { target } }
 
-pub fn Deal.rename(edit self, target: Str) { @target = target }
+pub fn Deal.rename(edit self, target: Str) {
+  claim @target == target and identical(@last_ids, old @last_ids)
+  claim identical(@room, old @room) and identical(@cards, old @cards)
+
+  @target = target
+}
 
 pub fn Deal.new_company_id(self) -> CompanyId {
   claim @company(result) is none
@@ -108,10 +114,18 @@ pub fn Deal.served_by(self, document: Document) -> List<Request> {
   served.map(card => card.request).sorted_by(request => Int(request.id))
 }
 
+// No id that `earlier` had given out can be given out again.
+pub spec fn Deal.keeps_name_and_ids(self, earlier: Deal) -> Bool {
+  @target == earlier.target
+    and @last_ids.company >= earlier.last_ids.company
+    and @last_ids.document >= earlier.last_ids.document
+    and @last_ids.request >= earlier.last_ids.request
+}
+
 // Every change to the companies or the documents comes through here, and settles every card.
 fn Deal.set_room(edit self, take room: DataRoom, cause: Str) {
   proved require @last_ids.fits_room(room)
-  claim identical(@room, old room) and @cards.size == old @cards.size
+  claim identical(@room, old room) and changes.cards_follow(self, old self)
 
   // A closed card reopens if it now lacks something, and otherwise stays closed.
   claim every at, card in @cards {
@@ -125,6 +139,8 @@ fn Deal.set_room(edit self, take room: DataRoom, cause: Str) {
 
 // Adds a company, or replaces the one that has its id.
 pub fn Deal.put_company(edit self, company: Company) {
+  claim changes.sets_company(self, old self, company.id, company)
+
   @last_ids.company = max(@last_ids.company, Int(company.id))
   var room = @room
   if room.companies.find_where(it => it.id == company.id) is some(at) {
@@ -137,6 +153,12 @@ pub fn Deal.put_company(edit self, company: Company) {
 }
 
 pub fn Deal.remove_company(edit self, id: CompanyId) {
+  claim if (old self).company(id) is none {
+    identical(self, old self)
+  } else {
+    changes.sets_company(self, old self, id, none)
+  }
+
   company = @company(id) else return
   companies = @room.companies.filter(it => it.id != id)
   @set_room(DataRoom { ..@room, companies }, "{company.name} was removed.")
@@ -144,6 +166,8 @@ pub fn Deal.remove_company(edit self, id: CompanyId) {
 
 // Adds a document, or replaces the one that has its id.
 pub fn Deal.put_document(edit self, document: Document) {
+  claim changes.sets_document(self, old self, document.id, document)
+
   @last_ids.document = max(@last_ids.document, Int(document.id))
   var room = @room, what_happened = "was corrected"
   if room.documents.find_where(it => it.id == document.id) is some(at) {
@@ -157,13 +181,52 @@ pub fn Deal.put_document(edit self, document: Document) {
   @set_room(room, "“{document.name}” {what_happened}.")
 }
 
-pub fn Deal.change_document(edit self, id: DocumentId, change: fn(edit Document)) {
+// Rejects a document for a reason, or accepts it after all if that's none.
+pub fn Deal.set_rejection(edit self, id: DocumentId, rejection: Text?) {
+  claim if (old self).document(id) is some(was) {
+    changes.sets_document(self, old self, id, Document { ..was, rejection })
+  } else {
+    identical(self, old self)
+  }
+
+  @put_document(Document { ..(@document(id) else return), rejection })
+}
+
+pub fn Deal.report_hole(edit self, id: DocumentId, hole: Hole) {
+  claim if (old self).document(id) is some(was) {
+    @document(id) is some(now)
+      and now.holes == was.holes + [hole]
+      and changes.sets_document(self, old self, id, Document { ..was, holes: now.holes })
+  } else {
+    identical(self, old self)
+  }
+
   var document = @document(id) else return
-  change(edit document)
+  document.holes.push(hole)
+  @put_document(document)
+}
+
+pub fn Deal.withdraw_hole(edit self, id: DocumentId, hole: Hole) {
+  claim if (old self).document(id) is some(was) {
+    @document(id) is some(now)
+      and now.holes == was.holes.filter(it => it != hole)
+      and changes.sets_document(self, old self, id, Document { ..was, holes: now.holes })
+  } else {
+    identical(self, old self)
+  }
+
+  var document = @document(id) else return
+  document.holes.retain(it => it != hole)
   @put_document(document)
 }
 
 pub fn Deal.remove_document(edit self, id: DocumentId) {
+  claim if (old self).document(id) is none {
+    identical(self, old self)
+  } else {
+    changes.sets_document(self, old self, id, none)
+  }
+
   document = @document(id) else return
   documents = @room.documents.filter(it => it.id != id)
   @set_room(DataRoom { ..@room, documents }, "“{document.name}” was deleted.")

@@ -47,20 +47,14 @@ test "an early review goes on as documents arrive, until one proves incomplete" 
   expect deal.move(first, :in_review) is none
   deal.put_document(payroll(2, [ash], 9, 10))
   expect stages(deal) == [:in_review, :asked]
-  deal.change_document(DocumentId(2), it => it.holes.push(Hole {
-    extent: extent([ash], 9, 9),
-    note: "",
-  }))
+  deal.report_hole(DocumentId(2), Hole { extent: extent([ash], 9, 9), note: "" })
 
   expect stages(deal) == [:partly_answered, :asked]
 }
 
 test "a hole reopens only the cards that needed those months" {
   var deal = both_closed()
-  deal.change_document(DocumentId(1), it => it.holes.push(Hole {
-    extent: extent([ash], 7, 7),
-    note: "",
-  }))
+  deal.report_hole(DocumentId(1), Hole { extent: extent([ash], 7, 7), note: "" })
 
   expect stages(deal) == [:partly_answered, :closed]
   expect deal.card(first)?.reopened == "“Payroll 1” proved incomplete."
@@ -71,7 +65,7 @@ test "a hole reopens only the cards that needed those months" {
 test "a rejection reopens a card unless another document covers it" {
   var deal = both_closed()
   deal.put_document(payroll(2, [ash], 1, 6))
-  deal.change_document(DocumentId(1), it => it.rejection = "Unsigned")
+  deal.set_rejection(DocumentId(1), "Unsigned")
   expect stages(deal) == [:partly_answered, :closed]
   deal.remove_document(DocumentId(2))
   expect stages(deal) == [:asked, :asked]
@@ -90,7 +84,7 @@ test "a wide waiver doesn't excuse months that were covered when it was granted"
   deal.put_document(payroll(1, [ash], 1, 11))
   deal.waive(first, extent([ash], 1, 12), "Not yet run", today)
   expect deal.move(first, :closed) is none
-  deal.change_document(DocumentId(1), it => it.rejection = "Unsigned")
+  deal.set_rejection(DocumentId(1), "Unsigned")
   expect stages(deal) == [:asked, :asked]
   expect coverage.gaps(deal.room, deal.cards[1].request, ash).periods == [in_2024(1, 11)]
 }

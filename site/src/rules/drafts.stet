@@ -87,13 +87,13 @@ fn HoleDraft.save(self, edit deal: Deal) {
   period = typed.period.overlap(claimed)
     else fail Problem { message: "This document is only for {claimed.text()}." }
   note = entries.words(@note, "Say what's wrong.")
-  deal.change_document(@id, it => it.holes.push(Hole { extent: Extent { ..typed, period }, note }))
+  deal.report_hole(@id, Hole { extent: Extent { ..typed, period }, note })
 }
 
 fn RejectionDraft.save(self, edit deal: Deal) {
   if deal.document(@id) is none { fail entries.deleted() }
   reason = entries.words(@reason, "Say why it's rejected.")
-  deal.change_document(@id, it => it.rejection = copy reason)
+  deal.set_rejection(@id, reason)
 }
 
 pub fn RequestDraft.of(request: Request) -> RequestDraft {

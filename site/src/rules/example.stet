@@ -74,8 +74,8 @@ fn review(edit deal: Deal) {
   _ = deal.move(RequestId(3), :in_review)
 
   hole = Hole { extent: extent([tern], "Jul-Aug 2026"), note: "It has only the cover pages." }
-  deal.change_document(DocumentId(1), it => it.holes.push(hole))
-  deal.change_document(DocumentId(2), it => it.rejection = "The readings have no dates.")
+  deal.report_hole(DocumentId(1), hole)
+  deal.set_rejection(DocumentId(2), "The readings have no dates.")
 }
 
 fn found(edit deal: Deal, name: Str, founded: Str, ceased: Month? = none) {

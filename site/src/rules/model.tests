@@ -103,11 +103,9 @@ fn run(edit deal: Deal, step: Step) {
       extent: area.extent(),
       received: today,
     })
-    :report_hole(id, area) => deal.change_document(DocumentId(id), it => it.holes.push(Hole {
-      extent: area.extent(),
-      note: "",
-    }))
-    :reject(id) => deal.change_document(DocumentId(id), it => it.rejection = "")
+    :report_hole(id, area) =>
+      deal.report_hole(DocumentId(id), Hole { extent: area.extent(), note: "" })
+    :reject(id) => deal.set_rejection(DocumentId(id), "")
     :delete(id) => deal.remove_document(DocumentId(id))
     :waive(id, area) => deal.waive(RequestId(id), area.extent(), "", today)
     :move(id, stage) => _ = deal.move(RequestId(id), stage)

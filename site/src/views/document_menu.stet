@@ -39,15 +39,11 @@ fn report_hole(document: Document) {
 }
 
 fn withdraw_report(document: Document, hole: Hole) {
-  store.change("Withdrew the report on “{document.name}”.", deal => {
-    deal.change_document(document.id, it => it.holes.retain(other => other != hole))
-  })
+  store.change("Withdrew the report on “{document.name}”.", deal => deal.withdraw_hole(document.id, hole))
 }
 
 fn accept(document: Document) {
-  store.change("Accepted “{document.name}”.", deal => {
-    deal.change_document(document.id, it => it.rejection = none)
-  })
+  store.change("Accepted “{document.name}”.", deal => deal.set_rejection(document.id, none))
 }
 
 fn delete(document: Document) {
