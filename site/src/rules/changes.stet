@@ -1,8 +1,9 @@
 // What each kind of change does to a deal, and all that it leaves alone. As in meaning.stet, these
 // definitions are for claims, and never run.
+import ./card { Card }
 import ./deal { Deal }
 import ./meaning
-import ./records { Company, CompanyId, Document, DocumentId }
+import ./records { Company, CompanyId, Document, DocumentId, Request, RequestId }
 
 // The requests are as they were, in the same order, and each card is where it now belongs.
 pub spec fn cards_follow(deal: Deal, earlier: Deal) -> Bool {
@@ -32,4 +33,22 @@ pub spec fn sets_document(deal: Deal, earlier: Deal, id: DocumentId, wanted: Doc
     and every other: Document {
       other.id == id or deal.room.documents.has(other) == earlier.room.documents.has(other)
     }
+}
+
+// Nothing has changed but the card with this id, and perhaps the order of the cards.
+pub spec fn touches_one_card(deal: Deal, earlier: Deal, id: RequestId) -> Bool {
+  deal.keeps_name_and_ids(earlier)
+    and identical(deal.room, earlier.room)
+    and every other: Card {
+      other.request.id == id or deal.cards.has(other) == earlier.cards.has(other)
+    }
+}
+
+// The card with this request's id now holds it, and is where it belongs.
+pub spec fn sets_request(deal: Deal, earlier: Deal, request: Request) -> Bool {
+  was = earlier.card(request.id) else Card { request, stage: :asked }
+  touches_one_card(deal, earlier, request.id)
+    and deal.card(request.id) is some(now)
+    and now.request == request
+    and now.stage == meaning.stage_after(was, deal.room, deal.room, request)
 }

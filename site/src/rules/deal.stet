@@ -5,6 +5,7 @@ import ./card { Card, Stage }
 import ./changes
 import ./coverage
 import ./meaning
+import ./period { Month }
 import ./records {
   Company, CompanyId, DataRoom, Document, DocumentId, Extent, Hole, Request, RequestId, Waiver,
 }
@@ -233,6 +234,8 @@ pub fn Deal.remove_document(edit self, id: DocumentId) {
 }
 
 fn Deal.set_request(edit self, take request: Request, cause: Str) {
+  claim changes.sets_request(self, old self, old request)
+
   if @cards.find_where(it => it.request.id == request.id) is some(at) {
     @cards[at] = @cards[at].settled(@room, @room, request, cause)
   } else {
@@ -244,6 +247,12 @@ fn Deal.set_request(edit self, take request: Request, cause: Str) {
 // Adds a request, or changes what the one with its id asks for. Only `waive` grants a waiver, and
 // one that was granted for payroll says nothing about tax, so a new subject drops them.
 pub fn Deal.put_request(edit self, request: Request) {
+  claim if (old self).card(request.id) is some(was) and was.request.subject == request.subject {
+    changes.sets_request(self, old self, Request { ..request, waivers: was.request.waivers })
+  } else {
+    changes.sets_request(self, old self, Request { ..request, waivers: [] })
+  }
+
   earlier = @card(request.id)?.request
   waivers: List<Waiver> = if earlier is some(it) and it.subject == request.subject {
     it.waivers
@@ -254,11 +263,39 @@ pub fn Deal.put_request(edit self, request: Request) {
   @set_request(Request { ..request, waivers }, "The request was changed.")
 }
 
-pub fn Deal.remove_request(edit self, id: RequestId) { @cards.retain(it => it.request.id != id) }
+pub fn Deal.remove_request(edit self, id: RequestId) {
+  claim @card(id) is none and changes.touches_one_card(self, old self, id)
+
+  @cards.retain(it => it.request.id != id)
+}
 
 // Waives just the months of `extent` that are missing now. Any that a document covers stay
 // required, so they're asked for again if that document is rejected.
 pub fn Deal.waive(edit self, id: RequestId, extent: Extent, reason: Str, today: time.Date) {
+  claim if (old self).card(id) is some(was) {
+    @card(id) is some(now) and every company in @room.companies {
+      every month: Month {
+        meaning.is_waived(now.request, company, month)
+          == (meaning.is_waived(was.request, company, month)
+            or (meaning.includes(extent, company, month)
+              and meaning.is_missing(@room, was.request, company, month)))
+      }
+    }
+  }
+
+  // If it does anything, it adds one waiver, with its reason and its date.
+  claim identical(self, old self)
+    or ((old self).card(id) is some(was)
+      and @card(id) is some(now)
+      and now.request.waivers.last() is some(added)
+      and now.request.waivers == was.request.waivers + [added]
+      and added.reason == reason
+      and added.granted == today
+      and changes.sets_request(self, old self, Request {
+        ..was.request,
+        waivers: now.request.waivers,
+      }))
+
   var request = (@card(id) else return).request
   extents = coverage.gaps_within(@room, request, extent)
   if extents.is_empty() { return }
@@ -267,6 +304,17 @@ pub fn Deal.waive(edit self, id: RequestId, extent: Extent, reason: Str, today: 
 }
 
 pub fn Deal.withdraw_waiver(edit self, id: RequestId, waiver: Waiver) {
+  claim if (old self).card(id) is some(was) {
+    @card(id) is some(now)
+      and now.request.waivers == was.request.waivers.filter(it => it != waiver)
+      and changes.sets_request(self, old self, Request {
+        ..was.request,
+        waivers: now.request.waivers,
+      })
+  } else {
+    identical(self, old self)
+  }
+
   var request = (@card(id) else return).request
   request.waivers.retain(it => it != waiver)
   @set_request(request, "A waiver was withdrawn.")
@@ -283,6 +331,17 @@ pub fn Deal.move(
   claim if result is not none { identical(self, old self) }
   claim if stage == :closed and (old self).card(id) is some(moved) {
     (result is none) == meaning.nothing_is_missing(@room, moved.request)
+  }
+
+  // A move is accepted just when the stage would be true, and then the card is in it.
+  claim changes.touches_one_card(self, old self, id)
+  claim if (old self).card(id) is some(was) {
+    (result is none) == meaning.is_true_of(stage, @room, was.request)
+      and @card(id) is some(now)
+      and now.request == was.request
+      and if result is none { now.stage == stage }
+  } else {
+    identical(self, old self)
   }
 
   from = try @cards.find_where(it => it.request.id == id)
