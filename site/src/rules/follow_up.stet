@@ -16,6 +16,14 @@ spec fn asks(lines: [Line], company: Company, month: Month) -> Bool {
   any line in lines { line.companies.has(company) and line.months.has(month) }
 }
 
+spec fn names_each_once(lines: [Line]) -> Bool {
+  every later, line in lines {
+    line.companies.all_distinct(it => it.id) and every earlier in 0..later {
+      every company in line.companies { not lines[earlier].companies.has(company) }
+    }
+  }
+}
+
 // What some of the companies still owe on one request.
 pub fn lines(room: DataRoom, request: Request, companies: [Company]) -> List<Line> {
   // It asks for exactly what's missing.
@@ -44,8 +52,18 @@ pub fn lines(room: DataRoom, request: Request, companies: [Company]) -> List<Lin
     every earlier in 0..later { result[earlier].months != result[later].months }
   }
 
+  // A company that's given once is named once, and not twice in one line or in two.
+  claim if companies.all_distinct(it => it.id) { names_each_once(result) }
+
+  // Nobody is chased for a request that's complete.
+  claim if meaning.nothing_is_missing(room, request) and every company in companies { room.companies.has(company) } {
+    result.is_empty()
+  }
+
   var found = List<Line>()
-  for company in companies {
+  for done, company in companies {
+    invariant every line in found { every named in line.companies { companies[..done].has(named) } }
+    invariant if companies.all_distinct(it => it.id) { names_each_once(found) }
     months = coverage.gaps(room, request, company)
     if months.is_empty() { continue }
     if found.find_where(line => line.months == months) is some(at) {
@@ -69,6 +87,19 @@ pub fn items(deal: Deal, companies: [Company]) -> List<Item> {
   claim every card in deal.cards {
     lines(deal.room, card.request, companies).is_empty()
       or any item in result { item.request == card.request }
+  }
+
+  // The numbers go up, so no request is listed twice.
+  claim every later in 0..result.size {
+    every earlier in 0..later { Int(result[earlier].request.id) < Int(result[later].request.id) }
+  }
+
+  // The seller is never sent a heading with nothing under it, or chased for a closed request.
+  claim every item in result { not item.lines.is_empty() }
+  claim if every company in companies { deal.room.companies.has(company) } {
+    every item in result {
+      every card in deal.cards { card.request.id != item.request.id or card.stage != :closed }
+    }
   }
 
   deal.cards
