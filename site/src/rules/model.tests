@@ -1,101 +1,186 @@
-// Runs random histories on a deal and on a plain model, which keeps a list of single months. The
-// figures, the drawing and the words of the letter are all compared with it after each step.
+// Runs random histories on a deal and on a plain model, which keeps lists of single months. The
+// stages, the figures, the drawing, the letter and the spreadsheet are compared after each step.
+import random
+import ./backup
 import ./card { Stage }
 import ./coverage
 import ./deal { Deal }
-import ./fixtures { ash, birch, cedar, in_2024, today }
+import ./fixtures { in_2024, today }
 import ./follow_up
 import ./letter
+import ./period { Period }
 import ./records { Company, CompanyId, Document, DocumentId, Extent, Hole, Request, RequestId }
-import ./stretches
+import ./stretches { Status }
 import ./typed_period
 
-const companies = [ash, birch, cedar]
+const names: List<Text> = ["Ash", "Birch", "Cedar"]
 
-// The months are March to October 2024, so that Birch begins and Cedar ends among them.
-type MonthNumber = Int where 3 <= it <= 10
+// The months are September 2024 to April 2025, so that they cross the end of a year.
+type MonthNumber = Int where 9 <= it <= 16
 type Which = Int where 1 <= it <= 3
 type Subject = payroll | tax
 
-// `left_out` is a company that isn't in the area.
-data Area { left_out: Which?, from: MonthNumber, to: MonthNumber }
+data Span { from: MonthNumber, to: MonthNumber }
+
+// `left_out` is a company that isn't in the area. A request that leaves none out is of every
+// company.
+data Area { left_out: Which?, span: Span }
+data Life { span: Span, has_ceased: Bool }
 
 type Step =
+  | put_company(Which, Life)
+  | remove_company(Which)
   | ask(Which, Subject, Area)
+  | remove_request(Which)
   | log(Which, Subject, Area)
+  | correct(Which, Subject, Area)
   | report_hole(Which, Area)
+  | withdraw_first_hole(Which)
   | reject(Which)
+  | accept(Which)
   | delete(Which)
   | waive(Which, Area)
+  | withdraw_first_waiver(Which)
   | move(Which, Stage)
 
 // A company's number and a month's.
 type Cell = (Int, Int)
 
-data Entry { subject: Subject, cells: List<Cell>, waived: List<Cell> = [], is_closed: Bool = false }
-data Model { requests: Map<Int, Entry> = Map(), documents: Map<Int, Entry> = Map() }
+data Asked {
+  subject: Subject,
+  cells: List<Cell>,
+  waivers: List<List<Cell>> = [],
+  stage: Stage = :asked,
+  is_reopened: Bool = false,
+}
+
+data Logged {
+  subject: Subject,
+  cells: List<Cell>,
+  holes: List<List<Cell>> = [],
+  is_rejected: Bool = false,
+}
+
+data Model {
+  companies: Map<Int, Life> = Map(),
+  requests: Map<Int, Asked> = Map(),
+  documents: Map<Int, Logged> = Map(),
+}
+
+fn Span.first(self) -> Int { min(@from, @to) }
+fn Span.last(self) -> Int { max(@from, @to) }
+fn Span.period(self) -> Period { in_2024(@first(), @last()) }
 
 fn Area.companies(self) -> List<Int> { [1, 2, 3].filter(company => company != @left_out) }
 
 fn Area.cells(self) -> List<Cell> {
-  months = [3, 4, 5, 6, 7, 8, 9, 10].filter(month => min(@from, @to) <= month <= max(@from, @to))
+  months = [9, 10, 11, 12, 13, 14, 15, 16].filter(month => @span.first() <= month <= @span.last())
   @companies().flat_map(company => months.map(month => (company, month)))
 }
 
 fn Area.extent(self) -> Extent {
-  period = in_2024(min(@from, @to), max(@from, @to))
-  Extent { companies: @companies().map(id => CompanyId(id)), period }
+  Extent { companies: @companies().map(id => CompanyId(id)), period: @span.period() }
 }
 
-fn Model.has_arrived(self, subject: Subject, cell: Cell) -> Bool {
-  @documents.any((_, document) => document.subject == subject and document.cells.has(cell))
+fn Model.status(self, request: Asked, cell: Cell) -> Status {
+  (company, month) = cell
+  life = @companies.get(company) else panic("a company that has gone has no cells")
+  if month < life.span.first() or (life.has_ceased and month > life.span.last()) {
+    return :not_existing
+  }
+
+  offered = @documents.values().filter(it => it.subject == request.subject and it.cells.has(cell))
+  if offered.any(it => not it.is_rejected and not it.holes.any(hole => hole.has(cell))) {
+    return :received
+  }
+
+  if request.waivers.any(waiver => waiver.has(cell)) { return :waived }
+  if offered.is_empty() { :missing } else { :sent_back }
 }
 
-fn Model.missing(self, request: Entry) -> List<Cell> {
-  request.cells.filter(
-    cell => not @has_arrived(request.subject, cell) and not request.waived.has(cell)
-  )
+fn Model.cells(self, request: Asked, statuses: [Status]) -> List<Cell> {
+  request.cells.filter(cell => @companies.has(cell.0) and statuses.has(@status(request, cell)))
+}
+
+fn Model.missing(self, request: Asked) -> List<Cell> { @cells(request, [:missing, :sent_back]) }
+
+fn Model.has_answer(self, request: Asked) -> Bool { not @cells(request, [:received]).is_empty() }
+
+fn Model.allows(self, request: Asked, stage: Stage) -> Bool {
+  if @missing(request).is_empty() { return stage is :in_review | :closed }
+  if @has_answer(request) { stage is :partly_answered | :in_review } else { stage == :asked }
+}
+
+fn Model.record(edit self, step: Step) {
+  match step {
+    :put_company(id, life) => @companies[id] = life
+    :remove_company(id) => _ = @companies.swap_remove(id)
+    :ask(id, subject, area) => {
+      edit request = @requests.get_or_insert(id, Asked { subject, cells: [] })
+      if request.subject != subject { request.waivers = [] }
+      (request.subject, request.cells) = (subject, area.cells())
+    }
+    :remove_request(id) => _ = @requests.swap_remove(id)
+    :log(id, subject, area) => @documents[id] = Logged { subject, cells: area.cells() }
+    :correct(id, subject, area) => if edit @documents.get(id) is some(document) {
+      (document.subject, document.cells) = (subject, area.cells())
+    }
+    :report_hole(id, area) => if edit @documents.get(id) is some(it) { it.holes.push(area.cells()) }
+    :withdraw_first_hole(id) => if edit @documents.get(id) is some(it) {
+      it.holes = it.holes.filter(hole => hole != it.holes[0])
+    }
+    :reject(id) => if edit @documents.get(id) is some(it) { it.is_rejected = true }
+    :accept(id) => if edit @documents.get(id) is some(it) { it.is_rejected = false }
+    :delete(id) => _ = @documents.swap_remove(id)
+    :waive(id, area) => if @requests.get(id) is some(request) {
+      waived = @missing(request).filter(cell => area.cells().has(cell))
+      if waived.is_empty() { return }
+      @requests[id] = Asked { ..request, waivers: request.waivers + [waived] }
+    }
+    :withdraw_first_waiver(id) => if edit @requests.get(id) is some(request) {
+      if not request.waivers.is_empty() { _ = request.waivers.remove(0) }
+    }
+    :move(id, stage) => if @requests.get(id) is some(request) {
+      if stage == request.stage or not @allows(request, stage) { return }
+      @requests[id] = Asked { ..request, stage, is_reopened: false }
+    }
+  }
 }
 
 fn Model.run(edit self, step: Step) {
-  match step {
-    :ask(id, subject, area) => {
-      cells = area.cells().filter(cell => cell != (2, 3) and cell != (3, 10))
-      edit request = @requests.get_or_insert(id, Entry { subject, cells })
-      if request.subject != subject { request.waived = [] }
-      (request.subject, request.cells) = (subject, cells)
-    }
-    :log(id, subject, area) => @documents[id] = Entry { subject, cells: area.cells() }
-    :report_hole(id, area) => if edit @documents.get(id) is some(document) {
-      document.cells.retain(cell => not area.cells().has(cell))
-    }
-    :reject(id) | :delete(id) => _ = @documents.swap_remove(id)
-    :waive(id, area) => if @requests.get(id) is some(request) {
-      waived = request.waived + @missing(request).filter(cell => area.cells().has(cell))
-      @requests[id] = Entry { ..request, waived }
-    }
-    :move(id, stage) => if edit @requests.get(id) is some(request) {
-      if stage is :closed | :in_review { request.is_closed = stage == :closed }
-    }
-  }
-
+  before = copy self
+  @record(step)
   for id, request in copy @requests {
-    if not @missing(request).is_empty() { @requests[id] = Entry { ..request, is_closed: false } }
+    missing = @missing(request)
+    was_missing = before.requests.get(id).map(it => before.missing(it)) else List<Cell>()
+    waiting: Stage = if @has_answer(request) { :partly_answered } else { :asked }
+    if missing.is_empty() {
+      if request.stage == :closed { continue }
+      @requests[id] = Asked { ..request, stage: :in_review, is_reopened: false }
+    } else if request.stage is :asked | :partly_answered {
+      @requests[id] = Asked { ..request, stage: waiting }
+    } else if waiting == :asked or missing.any(cell => not was_missing.has(cell)) {
+      @requests[id] = Asked { ..request, stage: waiting, is_reopened: true }
+    }
   }
 }
 
 fn run(edit deal: Deal, step: Step) {
   match step {
-    :ask(id, subject, area) => {
-      Extent { companies: named, period } = area.extent()
-      deal.put_request(Request {
-        id: RequestId(id),
-        title: "",
-        subject: subject.name,
-        scope: :only(named),
-        period,
-      })
+    :put_company(id, life) => {
+      Period { first: founded, last } = life.span.period()
+      ceased = if life.has_ceased { some(last) } else { none }
+      deal.put_company(Company { id: CompanyId(id), name: names[id - 1], founded, ceased })
     }
+    :remove_company(id) => deal.remove_company(CompanyId(id))
+    :ask(id, subject, area) => deal.put_request(Request {
+      id: RequestId(id),
+      title: "",
+      subject: subject.name,
+      scope: if area.left_out is none { :every_company } else { :only(area.extent().companies) },
+      period: area.span.period(),
+    })
+    :remove_request(id) => deal.remove_request(RequestId(id))
     :log(id, subject, area) => deal.put_document(Document {
       id: DocumentId(id),
       name: "",
@@ -103,71 +188,145 @@ fn run(edit deal: Deal, step: Step) {
       extent: area.extent(),
       received: today,
     })
+    :correct(id, subject, area) => if deal.document(DocumentId(id)) is some(document) {
+      deal.put_document(Document { ..document, subject: subject.name, extent: area.extent() })
+    }
     :report_hole(id, area) =>
       deal.report_hole(DocumentId(id), Hole { extent: area.extent(), note: "" })
+    :withdraw_first_hole(id) => if deal.document(DocumentId(id)) is some(document) {
+      deal.withdraw_hole(document.id, document.holes.first() else return)
+    }
     :reject(id) => deal.set_rejection(DocumentId(id), "")
+    :accept(id) => deal.set_rejection(DocumentId(id), none)
     :delete(id) => deal.remove_document(DocumentId(id))
     :waive(id, area) => deal.waive(RequestId(id), area.extent(), "", today)
+    :withdraw_first_waiver(id) => if deal.card(RequestId(id)) is some(card) {
+      deal.withdraw_waiver(card.request.id, card.request.waivers.first() else return)
+    }
     :move(id, stage) => _ = deal.move(RequestId(id), stage)
   }
 }
 
-fn cells_of(company: Company, first: Int, last: Int) -> List<Cell> {
-  List.filled_by(last - first + 1, at => (Int(company.id), (first + at) % 12 + 1))
+fn cells_of(name: Str, period: Period) -> List<Cell> {
+  company = 1 + (names.find_where(it => it == name) else panic("no such company"))
+  List.filled_by(period.last - period.first + 1, at => (company, period.first + at - 2024 * 12 + 1))
 }
 
+fn typed(text: Str) -> Period { typed_period.read(text) else panic("no such period") }
+
 // Reads a letter as the seller would, and returns what it asks for under one request's number.
-fn asked_in(text: Str, number: Str) -> List<Cell> {
+fn asked_in_letter(text: Str, number: Str) -> List<Cell> {
   var cells = List<Cell>(), is_under_number = false
   for line in text.lines() {
     if line.starts_with("R-") { is_under_number = line.trim() == number }
     if not is_under_number { continue }
-    (names, some(periods)) = (line.strip_prefix("- ") else continue).cut(':') else panic("no colon")
-    for name in names.split(',') {
-      company = companies.first_where(it => it.name == name.trim()) else panic("no such company")
-      for typed in periods.split(',') {
-        period = typed_period.read(typed) else panic("no such period")
-        cells += cells_of(company, period.first, period.last)
-      }
+    (named, some(periods)) = (line.strip_prefix("- ") else continue).cut(':') else panic("no colon")
+    for name in named.split(',') {
+      for months in periods.split(',') { cells += cells_of(name.trim(), typed(months)) }
     }
   }
 
   cells.sorted()
 }
 
-fn drawn_as_gaps(deal: Deal, request: Request) -> List<Cell> {
-  companies.filter(company => request.scope.has(company.id)).flat_map(company => {
-    gaps =
-      stretches.of(deal.room, request, company).filter(it => it.status is :missing | :sent_back)
-    gaps.flat_map(gap => cells_of(company, gap.period.first, gap.period.last))
-  })
+fn asked_in_spreadsheet(text: Str, number: Str) -> List<Cell> {
+  var cells = List<Cell>()
+  for row in text.lines()[1..] {
+    [request, _, name, first, last, count] = row.split(',').list() else panic("a row has six cells")
+    asked = cells_of(name, typed("{first} to {last}"))
+    expect count.to_int() == asked.size
+    if request == number { cells += asked }
+  }
+
+  cells.sorted()
+}
+
+fn drawn_as(status: Status, deal: Deal, request: Request) -> List<Cell> {
+  var cells = List<Cell>()
+  for company in deal.room.companies.filter(it => request.scope.has(it.id)) {
+    for stretch in stretches.of(deal.room, request, company) {
+      if stretch.status == status { cells += cells_of(company.name, stretch.period) }
+    }
+  }
+
+  cells.sorted()
 }
 
 fn compare(deal: Deal, model: Model) {
-  heading = letter.Heading { target: "Forest", day: today }
-  text = letter.text(heading, follow_up.items(deal, companies), deal.room.documents)
+  items = follow_up.items(deal, deal.room.companies)
+  text = letter.text(letter.Heading { target: "Forest", day: today }, items, deal.room.documents)
+  spreadsheet = letter.spreadsheet(items)
   expect deal.cards.size == model.requests.size
   for card in deal.cards {
-    expected = model.requests.get(Int(card.request.id)) else panic("the model has every request")
+    request = card.request
+    expected = model.requests.get(Int(request.id)) else panic("the model has every request")
+    expect (card.stage, card.reopened is not none) == (expected.stage, expected.is_reopened)
+
     missing = model.missing(expected)
-    received = expected.cells.count(cell => model.has_arrived(expected.subject, cell))
-    waived = expected.cells.size - received - missing.size
-    expect coverage.tally(deal.room, card.request)
-      == coverage.Tally { received, waived, missing: missing.size }
-    expect asked_in(text, card.request.number()) == missing
-    expect drawn_as_gaps(deal, card.request) == missing
-    expect (card.stage == :closed) == expected.is_closed
-    expect (card.stage == :asked) == (received == 0 and not missing.is_empty())
-    if card.stage == :partly_answered { expect not missing.is_empty() }
+    expect asked_in_letter(text, request.number()) == missing
+    expect asked_in_spreadsheet(spreadsheet, request.number()) == missing
+    expect coverage.tally(deal.room, request) == coverage.Tally {
+      received: model.cells(expected, [:received]).size,
+      waived: model.cells(expected, [:waived]).size,
+      missing: missing.size,
+    }
+
+    for status in Status.all {
+      expect drawn_as(status, deal, request) == model.cells(expected, [status])
+    }
   }
 }
 
-test "a deal agrees with a plain model" (steps: List<Step>) {
+// Ash is there throughout, Birch begins in the second month, and Cedar ends before the last.
+const founding: List<Step> = [
+  :put_company(1, Life { span: Span { from: 9, to: 9 }, has_ceased: false }),
+  :put_company(2, Life { span: Span { from: 10, to: 10 }, has_ceased: false }),
+  :put_company(3, Life { span: Span { from: 9, to: 15 }, has_ceased: true }),
+]
+
+fn compare_history(steps: [Step]) {
   var deal = Deal("Forest"), model = Model {}
-  for company in companies { deal.put_company(company) }
-  for step in steps {
+  for step in founding + steps {
     run(edit deal, step)
     model.run(step)
     compare(deal, model)
   }
+
+  expect backup.read(backup.write(deal)) == deal
+}
+
+test "a deal agrees with a plain model" (steps: List<Step>) { compare_history(steps) }
+
+// Steps that are drawn evenly seldom get a card as far as a review. These add more than they
+// remove, keep mostly to one subject, and move cards often.
+fn busy_step(edit dice: random.Rng) -> Step {
+  id = 1 + dice.below(3)
+  span = Span { from: 9 + dice.below(8), to: 9 + dice.below(8) }
+  area = Area { left_out: Which.of(dice.below(6)), span }
+  subject: Subject = if dice.below(8) == 0 { :tax } else { :payroll }
+  match dice.below(30) {
+    0..=1 => :put_company(id, Life { span, has_ceased: dice.below(2) == 0 })
+    2 => :remove_company(id)
+    3..=5 => :ask(id, subject, area)
+    6 => :remove_request(id)
+    7..=9 => :log(id, subject, area)
+    10..=11 => :correct(id, subject, area)
+    12..=13 => :report_hole(id, area)
+    14 => :withdraw_first_hole(id)
+    15 => :reject(id)
+    16..=17 => :accept(id)
+    18 => :delete(id)
+    19..=20 => :waive(id, area)
+    21 => :withdraw_first_waiver(id)
+    22..=25 => :move(id, :in_review)
+    26..=28 => :move(id, :closed)
+    else => :move(id, Stage.all[dice.below(2)])
+  }
+}
+
+test "a deal agrees with the model through a long, busy history" (seed: u32) {
+  set_time_limit(120s)
+  var dice = random.new(seed), steps = List<Step>()
+  for _ in 0..80 { steps.push(busy_step(edit dice)) }
+  compare_history(steps)
 }
