@@ -3,7 +3,8 @@ import time
 import ./coverage
 import ./deal { Deal }
 import ./entries { Problem, TypedExtent }
-import ./period { month_text }
+import ./meaning
+import ./period { Month, month_text }
 import ./records { Company, CompanyId, Document, DocumentId, Extent, Hole, Request, RequestId }
 
 // A draft whose `id` is none is of something new.
@@ -49,6 +50,15 @@ pub type Draft =
 
 // Returns the deal as it would be with this draft saved, or fails with what's wrong.
 pub fn Draft.applied_to(self, take deal: Deal) -> Deal fails Problem {
+  // No form closes a card.
+  claim if succeeds {
+    every card in result.cards {
+      card.stage != :closed or any was in (old deal).cards {
+        was.request.id == card.request.id and was.stage == :closed
+      }
+    }
+  }
+
   match self {
     :document(draft) => draft.save(edit deal)
     :hole(draft) => draft.save(edit deal)
@@ -91,6 +101,17 @@ fn HoleDraft.save(self, edit deal: Deal) {
 }
 
 fn RejectionDraft.save(self, edit deal: Deal) {
+  // Once someone has been told that a document is rejected, no card can be resting on it.
+  claim if succeeds {
+    every document in deal.room.documents {
+      every company: Company {
+        every month: Month {
+          document.id != @id or not meaning.covers(document, company, month)
+        }
+      }
+    }
+  }
+
   if deal.document(@id) is none { fail entries.deleted() }
   reason = entries.words(@reason, "Say why it's rejected.")
   deal.set_rejection(@id, reason)
@@ -126,6 +147,12 @@ fn RequestDraft.save(self, edit deal: Deal) {
 }
 
 fn WaiverDraft.save(self, edit deal: Deal) {
+  // Nothing is waived without a reason.
+  claim identical(deal, old deal)
+    or (deal.card(@id) is some(now)
+      and now.request.waivers.last() is some(added)
+      and not added.reason.is_empty())
+
   request = (deal.card(@id) else fail entries.deleted()).request
   extent = @extent.read(deal)
   if coverage.gaps_within(deal.room, request, extent).is_empty() {
