@@ -25,20 +25,32 @@ One deal is kept, in this browser alone. The board's ⋯ menu downloads a backup
 
 ## The rules
 
-These are proved for every deal. site/src/rules/meaning.stet defines *required*, *covered*, *waived* and *missing* for one company in one month, and the claims are in those terms.
+These are proved for every deal. site/src/rules/meaning.stet defines *required*, *covered*, *waived* and *missing* for one company in one month, and what each stage says. changes.stet defines what a change may touch. The claims are in those terms.
 
-1. **A request closes only when every required company and month is covered or waived.** No deal can hold a closed card that lacks a month, and a move to Closed is refused only if one is lacking. The rule is also checked whenever a saved deal or a backup is read.
-2. **A closed card reopens as soon as it lacks a month,** whatever the change was. A change to the documents or the companies that leaves it complete leaves it closed.
-3. **The follow-up list has exactly the missing months** of the companies that it's for, on every request. Each run of months is as long as it can be, and companies with the same gaps share a line. Putting that list into words, and into the spreadsheet, is only tested.
-4. **That list never has a month before a company existed,** or after it ceased to.
-5. **A rejected document covers nothing,** and no document covers the months that were reported missing from it.
+1. **A request closes only when every required company and month is covered or waived.** No deal can hold a closed card that lacks a month, and no form closes a card.
+2. **The open stages are true too.** A card in Asked has gaps and nothing received, one in Partly answered has gaps and something received, and one In review has something received or no gaps.
+3. **A move is refused just when the stage would be untrue,** and then changes nothing. Otherwise the card ends in that stage. No other card changes.
+4. **A card that's closed or in review goes back as soon as it loses a month,** even if the same change fills others. A change to a company, a document, a request or a waiver that leaves a closed card complete leaves it closed. A card in review that loses no month stays there, for as long as that stage is true.
+5. **Each of those changes is recorded, and leaves the other companies, documents and requests alone.** That covers adding, editing and removing each, rejecting or accepting a document, reporting months missing from one, waiving, and withdrawing a report or a waiver. No two companies, documents or requests share an id.
+6. **A new waiver takes in exactly those of the chosen months that are missing.** Its form saves none without a reason. An edit to a request keeps its waivers, unless the subject changes, which drops them.
+7. **The follow-up list has exactly the missing months** of the companies that it's for, on every request. It lists a request once, in order of number, and never one that's closed or has nothing to ask for. Under each, a company is named once, each run of months is as long as it can be, and companies with the same gaps share a line.
+8. **That list never has a month before a company existed,** or after it ceased to.
+9. **A rejected document covers nothing,** from the moment that its form is saved. No document covers the months that were reported missing from it.
 
-The rest is only tested: the counts and drawings, the three open stages, which months a new waiver takes in, the forms, reading typed months and file names, saving, and Undo. Random histories are run beside a plain model, and the counts, the timeline's gaps and the letter's own text are compared with it at each step. Page tests read back what's shown, and compare it with answers that were worked out by hand.
+**Where the proofs stop.** They're about the functions in site/src/rules/, and about calls that return. They don't say that a button calls the right function, that a form passes on what was typed, or that the follow-up screen passes the right companies. Undo, a backup and a new deal replace the whole deal, so rules 3 to 6 aren't about those.
+
+**Checked as the page runs.** A saved deal or a backup is refused as it's read if a card's stage is untrue, or an id is repeated or was never given out.
+
+**Only tested.** That's the buttons and the rest of the forms, the counts and drawings, the previews and toasts, the Reopened mark, the order of cards in a column, matching a subject's capitals, reading typed months and file names, saving, and Undo. So is putting the follow-up list into words, into the spreadsheet and onto paper.
+
+- Random histories, with every kind of change in rules 3 to 6, run beside a plain model over months that cross the end of a year. The stages, the counts, the timeline, the letter's own text and the spreadsheet are compared with it at each step.
+- Page tests read back what's shown, and compare it with answers that were worked out by hand.
+- With Chromium's print styles on, the follow-up has to show the words of the copied letter and nothing else. No test sees its colors, its page breaks, or the header and footer that a browser may add.
 
 ## Where the brief was silent
 
 - **Stages follow the documents.** A card goes to Partly answered with its first months, and to In review when nothing is missing. You can begin a review sooner, and its gaps stay in the follow-up. Only a person closes a card. A move that would be untrue is refused, with the reason.
-- **A card in review goes back** if it loses a month, as a closed one does.
+- **A card in review goes back** if it loses a month, as a closed one does. It loses one whenever a company's month is missing that wasn't before, so a wider request or a new subsidiary counts too.
 - **A document has one subject and one run of whole months.** It counts toward every request on that subject, however the subject's letters were capitalized. Log a mixed bundle once for each subject.
 - **A waiver needs a reason, and is for one request.** It takes in only the months that are missing when it's granted, so it can't hide a later rejection of the others. Changing a request's subject drops its waivers.
 - **A request of every company** takes in a subsidiary that's added later, and reopens if it has to. A document covers only the companies that it was logged for.
