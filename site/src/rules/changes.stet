@@ -11,7 +11,8 @@ pub spec fn cards_follow(deal: Deal, earlier: Deal) -> Bool {
     and deal.cards.size == earlier.cards.size
     and every at, card in deal.cards {
       identical(card.request, earlier.cards[at].request)
-        and card.stage == meaning.stage_after(earlier.cards[at], earlier.room, deal.room, card.request)
+        and card.stage
+          == meaning.stage_after(earlier.cards[at], earlier.room, deal.room, card.request)
     }
 }
 
@@ -37,11 +38,9 @@ pub spec fn sets_document(deal: Deal, earlier: Deal, id: DocumentId, wanted: Doc
 
 // Nothing has changed but the card with this id, and perhaps the order of the cards.
 pub spec fn touches_one_card(deal: Deal, earlier: Deal, id: RequestId) -> Bool {
-  deal.keeps_name_and_ids(earlier)
-    and identical(deal.room, earlier.room)
-    and every other: Card {
-      other.request.id == id or deal.cards.has(other) == earlier.cards.has(other)
-    }
+  deal.keeps_name_and_ids(earlier) and identical(deal.room, earlier.room) and every other: Card {
+    other.request.id == id or deal.cards.has(other) == earlier.cards.has(other)
+  }
 }
 
 // The card with this request's id now holds it, and is where it belongs.

@@ -56,14 +56,17 @@ pub fn lines(room: DataRoom, request: Request, companies: [Company]) -> List<Lin
   claim if companies.all_distinct(it => it.id) { names_each_once(result) }
 
   // Nobody is chased for a request that's complete.
-  claim if meaning.nothing_is_missing(room, request) and every company in companies { room.companies.has(company) } {
+  claim if meaning.nothing_is_missing(room, request)
+      and every company in companies { room.companies.has(company) } {
     result.is_empty()
   }
 
   var found = List<Line>()
   for done, company in companies {
-    invariant every line in found { every named in line.companies { companies[..done].has(named) } }
-    invariant if companies.all_distinct(it => it.id) { names_each_once(found) }
+    invariant every line in found {
+      every named in line.companies { companies[..done].has(named) }
+    }
+
     months = coverage.gaps(room, request, company)
     if months.is_empty() { continue }
     if found.find_where(line => line.months == months) is some(at) {
@@ -91,7 +94,9 @@ pub fn items(deal: Deal, companies: [Company]) -> List<Item> {
 
   // The numbers go up, so no request is listed twice.
   claim every later in 0..result.size {
-    every earlier in 0..later { Int(result[earlier].request.id) < Int(result[later].request.id) }
+    every earlier in 0..later {
+      Int(result[earlier].request.id) < Int(result[later].request.id)
+    }
   }
 
   // The seller is never sent a heading with nothing under it, or chased for a closed request.

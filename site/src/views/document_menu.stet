@@ -39,7 +39,10 @@ fn report_hole(document: Document) {
 }
 
 fn withdraw_report(document: Document, hole: Hole) {
-  store.change("Withdrew the report on “{document.name}”.", deal => deal.withdraw_hole(document.id, hole))
+  store.change(
+    "Withdrew the report on “{document.name}”.",
+    deal => deal.withdraw_hole(document.id, hole),
+  )
 }
 
 fn accept(document: Document) {
