@@ -28,6 +28,21 @@ test "whatever could be misread is refused" {
   }
 }
 
+test "a range needs both of its ends, and a sign between them" {
+  typed = each(
+    "through Mar 2024",
+    "2024 to Jun",
+    "Q1 to 2024",
+    "2024 to",
+    "2024 -",
+    "Jan/Mar 2024",
+    "2022 2024",
+    "2023/2024",
+    "2024-Q1-March",
+  )
+  expect reread(typed) == "unreadable"
+}
+
 test "a year isn't a month" {
   expect read_month("May 2019") == month_of(2019, 5)
   expect read_month("2019") is none
