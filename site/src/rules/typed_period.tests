@@ -53,3 +53,54 @@ test "any period that the page writes can be typed back in" (period: Period) {
 }
 
 test "no text makes it panic" (text: Text) { _ = read(text) }
+
+type Style = year | quarter | name | figures | year_first
+type Offset = Int where 0 <= it < 36
+
+// One end of a range, in 2023 to 2025.
+data Written { style: Style, offset: Offset }
+
+fn Written.month(self) -> Month { month_of(2023, 1) + @offset }
+
+fn Written.period(self) -> Period {
+  size = match @style {
+    :year => 12
+    :quarter => 3
+    else => 1
+  }
+
+  first = @month() / size * size
+  Period { first, last: first + size - 1 }
+}
+
+fn Written.text(self) -> Text {
+  (year, number) = (@month() / 12, @month() % 12 + 1)
+  match @style {
+    :year => "{year}"
+    :quarter => "Q{(number + 2) / 3} {year}"
+    :name => "{month_names[number - 1]} {year}"
+    :figures => "{number}/{year}"
+    :year_first => "{year}-{number.zero_pad(2)}"
+  }
+}
+
+test "two ends are a range just when they're in order, with a range's sign between" (
+  from: Written,
+  offset: Offset,
+) {
+  to = Written { ..from, offset }
+  meant = Period.between(from.period().first, to.period().last)
+  for sign in [" to ", " through ", "-", " - ", "–", " — "] {
+    expect read("{from.text()}{sign}{to.text()}") == meant
+    expect read("{sign}{to.text()}") is none and read("{from.text()}{sign}") is none
+  }
+
+  for sign in [" ", "/", " / ", "_", ". ", " | ", ", ", " & ", " and "] {
+    expect read("{from.text()}{sign}{to.text()}") is none
+  }
+}
+
+test "\"to\" is never read as a part of one month or quarter" (end: Written) {
+  expect read(end.text()) == end.period()
+  if words(end.text()) is [first, second] { expect read("{first} to {second}") is none }
+}
