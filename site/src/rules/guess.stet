@@ -4,7 +4,7 @@ import ./deal { Deal }
 import ./entries { TypedExtent }
 import ./period { Period, year_of }
 import ./records { Company }
-import ./typed_period { words }
+import ./typed_period
 
 pub data Guess { subject: Text, extent: TypedExtent }
 
@@ -18,6 +18,8 @@ pub fn from_name(deal: Deal, file_name: Str) -> Guess {
 
   Guess { subject: subject(entries.subjects(deal), seen), extent }
 }
+
+fn words(name: Str) -> List<Text> { typed_period.words(name).filter(word => word != "-") }
 
 // A company is known by its whole name, or by a first word that no other company's name has.
 fn is_named(company: Company, all: [Company], seen: [Text]) -> Bool {
@@ -45,13 +47,20 @@ fn period(file_name: Str) -> Period? {
   for sign in ["(", ",", ";", "&", "+"] { separated = separated.replace(sign, " and ") }
 
   var runs: List<List<Text>> = [[]]
-  for word in words(separated) {
+  for word in typed_period.words(separated) {
     if typed_period.is_date_word(word) { runs[runs.size - 1].push(word) } else { runs.push([]) }
   }
 
-  periods = runs.filter_map(run => typed_period.read_words(run))
+  periods = runs.filter_map(run => typed_period.read_words(without_outer_dashes(run)))
   match periods.filter(it => 1980 <= year_of(it.first) and year_of(it.last) < 2100) {
     [only] => only
     else => none
   }
+}
+
+// In "payroll-2024-tern", the dashes only stand for spaces.
+fn without_outer_dashes(run: [Text]) -> [Text] {
+  first = run.find_where(word => word != "-") else return []
+  last = run.find_last_where(word => word != "-") else return []
+  run[first..=last]
 }

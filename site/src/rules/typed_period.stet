@@ -20,37 +20,67 @@ pub fn read_month(text: Str) -> Month? {
   if period.size() == 1 { period.first } else { none }
 }
 
-// The runs of letters and digits, in lower case.
+// The runs of letters and digits, in lower case. Each dash is a word too, and is written "-".
 pub fn words(text: Str) -> List<Text> {
   var spaced = ""
   for c in text.lower_ascii().chars {
     is_in_word = c is 'a'..='z' | '0'..='9' or (c >= 'À' and c is not '‐'..='›')
-    spaced.push_char(if is_in_word { c } else { ' ' })
+    if c is '-' | '‐'..='―' {
+      spaced.add(" - ")
+    } else {
+      spaced.push_char(if is_in_word { c } else { ' ' })
+    }
   }
 
   spaced.words().map(word => copy word)
 }
 
-pub fn is_date_word(word: Str) -> Bool { tokens_of(word) is not none }
+fn is_range_sign(word: Str) -> Bool { word is "-" | "to" | "through" }
 
+pub fn is_date_word(word: Str) -> Bool { is_range_sign(word) or tokens_of(word) is not none }
+
+const whole = Part { first: 1, last: 12 }
+
+// A range needs a sign between its ends, since "Jan/Mar 2024" may be a list. It needs both of them
+// too, since "through Mar 2024" isn't just March.
 pub fn read_words(date_words: [Text]) -> Period? {
-  var tokens = List<Token>()
-  for word in date_words { tokens += try tokens_of(word) }
+  if is_range_sign(try date_words.first()) or is_range_sign(try date_words.last()) { return none }
+  match end_of(date_words) else List<Token>() {
+    [:year(year)] => return span(year, whole, year, whole)
+    [:part(part), :year(year)] | [:year(year), :part(part)] => return span(year, part, year, part)
+    else => {}
+  }
 
-  whole = Part { first: 1, last: 12 }
-  match tokens {
-    [:year(year)] => span(year, whole, year, whole)
-    [:year(from), :year(to)] => span(from, whole, to, whole)
-    [:part(part), :year(year)] | [:year(year), :part(part)] => span(year, part, year, part)
+  for at, word in date_words {
+    if not is_range_sign(word) { continue }
+    from = end_of(date_words[..at]) else continue
+    to = end_of(date_words[at + 1..]) else continue
+    if range(from, to) is some(period) { return period }
+  }
+
+  none
+}
+
+// One end of a range may have a dash in it, as "2024-03" does, but not a "to".
+fn end_of(date_words: [Text]) -> List<Token>? {
+  var tokens = List<Token>()
+  for word in date_words {
+    if word != "-" { tokens += try tokens_of(word) }
+  }
+
+  tokens
+}
+
+fn range(start: [Token], end: [Token]) -> Period? {
+  match (start, end) {
+    ([:year(from)], [:year(to)]) => span(from, whole, to, whole)
     // Two bare numbers are a day and a month, as in 2024-03-09, and don't mean March to September.
-    [:part(a), :part(b), :year(year)] | [:year(year), :part(a), :part(b)] => if a.is_named
-        and b.is_named {
-      span(year, a, year, b)
-    } else {
-      none
+    // Nor is "Q1-March" a range, since March is in Q1.
+    ([:part(a)], [:part(b), :year(year)]) | ([:year(year), :part(a)], [:part(b)]) => {
+      if a.is_named and b.is_named and a.last < b.first { span(year, a, year, b) } else { none }
     }
-    [:part(a), :year(from), :part(b), :year(to)] => span(from, a, to, b)
-    [:year(from), :part(a), :year(to), :part(b)] => span(from, a, to, b)
+    ([:part(a), :year(from)], [:part(b), :year(to)]) => span(from, a, to, b)
+    ([:year(from), :part(a)], [:year(to), :part(b)]) => span(from, a, to, b)
     else => none
   }
 }
@@ -61,7 +91,6 @@ fn span(first_year: Year, first: Part, last_year: Year, last: Part) -> Period? {
 
 // A year may be joined to what's beside it, as in "2024q1" or "mar2024".
 fn tokens_of(word: Str) -> List<Token>? {
-  if word is "to" | "through" { return [] }
   if token(word) is some(only) { return [only] }
   for at in [4, word.size - 4] {
     if not 0 < at < word.size { continue }
