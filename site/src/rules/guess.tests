@@ -29,3 +29,26 @@ test "a copy's number isn't a month, and a list of years isn't a range" {
   expect guessed("VAT 2024 (1).pdf") == "VAT||Jan–Dec 2024"
   expect guessed("VAT 2022 & 2024.pdf") == "VAT||"
 }
+
+test "a file for a part of a year isn't taken for the whole year" {
+  name = each(
+    "March payroll 2024.pdf",
+    "Q1 payroll 2024.pdf",
+    "Payroll 1Q 2024.pdf",
+    "Payroll March 15 2024.pdf",
+    "Payroll 03-15-2024.pdf",
+    "Payroll Dec 1, 2024.pdf",
+    "Payroll 2024 except March.pdf",
+    "Payroll 2023-24.pdf",
+    "Payroll FY 2024.pdf",
+    "Payroll first half 2024.pdf",
+    "Payroll 2024 part 2.pdf",
+  )
+  expect guessed(name) == "Payroll||"
+  expect guessed("Payroll 2024 (Q1).pdf") == "Payroll||Jan–Mar 2024"
+}
+
+test "a day, a week or a copy's number isn't taken for a month" {
+  name = each("Payroll 2024-03-15.pdf", "Payroll week 12 2024.pdf", "Payroll 2024 2.pdf")
+  expect guessed(name) == "Payroll||"
+}
