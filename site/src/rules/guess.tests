@@ -1,4 +1,6 @@
+import random
 import ./example
+import ./period
 
 fn guessed(file_name: Str) -> Text {
   guess = from_name(example.harbourline(), file_name)
@@ -51,4 +53,39 @@ test "a file for a part of a year isn't taken for the whole year" {
 test "a day, a week or a copy's number isn't taken for a month" {
   name = each("Payroll 2024-03-15.pdf", "Payroll week 12 2024.pdf", "Payroll 2024 2.pdf")
   expect guessed(name) == "Payroll||"
+}
+
+type MonthNumber = Int where 1 <= it <= 12
+type Day = Int where 1 <= it <= 28
+
+fn guessed_months(pieces: [Text], separator: Str) -> Text {
+  from_name(Deal("Forest"), "{pieces.join(separator)}.pdf").extent.months
+}
+
+test "however a name is laid out, its months are guessed rightly or left blank" (
+  number: MonthNumber,
+  day: Day,
+  seed: u32,
+) {
+  var dice = random.new(seed)
+  month = Period { first: 2024 * 12 + number - 1, last: 2024 * 12 + number - 1 }
+  quarter = Period { first: month.first / 3 * 3, last: month.first / 3 * 3 + 2 }
+  ways: List<(Text, Period)> = [
+    (period.month_names[number - 1], month),
+    (number.zero_pad(2), month),
+    ("Q{(number + 2) / 3}", quarter),
+  ]
+
+  for (part, meant) in ways {
+    for separator in [" ", "_", "-", " - ", ", "] {
+      expect guessed_months(["Tern", part, "2024", "payroll"], separator) == meant.text()
+      var pieces: List<Text> = ["Tern", part, "2024", "payroll"]
+      dice.shuffle(edit pieces)
+      expect [meant.text(), ""].has(guessed_months(pieces, separator))
+
+      // A day is more likely to be when the file was made than what it's about.
+      pieces.insert(dice.below(5), day.zero_pad(2))
+      expect guessed_months(pieces, separator) == ""
+    }
+  }
 }
