@@ -40,22 +40,32 @@ fn subject(known: [Text], seen: [Text]) -> Text {
 
 fn stem(word: Str) -> Str { word.strip_suffix("s") else word }
 
-// The one run of date words that reads as a period. A number such as 1099 is a form and not a year.
+// All that the name says about time has to be in one run of words, which reads as a period.
+// Otherwise the 2024 of "March payroll 2024" would pass for the whole year.
 fn period(file_name: Str) -> Period? {
-  // These signs end a run, so that "2024 (1)" isn't January, nor "2022 & 2024" three years.
-  var separated: Text = file_name
-  for sign in ["(", ",", ";", "&", "+"] { separated = separated.replace(sign, " and ") }
+  // A browser numbers the copies of a download, as in "2024 (1)".
+  var name: Text = file_name
+  for number in 1..100 { name = name.replace("({number})", " copy ") }
 
   var runs: List<List<Text>> = [[]]
-  for word in typed_period.words(separated) {
-    if typed_period.is_date_word(word) { runs[runs.size - 1].push(word) } else { runs.push([]) }
+  for word in typed_period.words(name) {
+    if may_say_when(word) { runs[runs.size - 1].push(word) } else { runs.push([]) }
   }
 
-  periods = runs.filter_map(run => typed_period.read_words(without_outer_dashes(run)))
-  match periods.filter(it => 1980 <= year_of(it.first) and year_of(it.last) < 2100) {
-    [only] => only
-    else => none
-  }
+  [run] = runs.filter(it => not it.all(typed_period.is_range_sign)) else return none
+
+  // A lone digit is more likely to count copies than months, and 1099 is a form and not a year.
+  if run.any(word => word.size == 1 and word != "-") { return none }
+  found = try typed_period.read_words(without_outer_dashes(run))
+  if 1980 <= year_of(found.first) and year_of(found.last) < 2100 { found } else { none }
+}
+
+// This includes words that can't be read, but which mean that a year beside them isn't all there.
+fn may_say_when(word: Str) -> Bool {
+  is_version = word.strip_prefix("v")?.parse_digits(10) is not none
+  typed_period.is_date_word(word)
+    or word is "fy" | "fiscal" | "half" | "quarter" | "week" | "part" | "ytd"
+    or (word.bytes.any(byte => byte.is_digit()) and not is_version)
 }
 
 // In "payroll-2024-tern", the dashes only stand for spaces.

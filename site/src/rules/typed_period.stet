@@ -35,7 +35,7 @@ pub fn words(text: Str) -> List<Text> {
   spaced.words().map(word => copy word)
 }
 
-fn is_range_sign(word: Str) -> Bool { word is "-" | "to" | "through" }
+pub fn is_range_sign(word: Str) -> Bool { word is "-" | "to" | "through" }
 
 pub fn is_date_word(word: Str) -> Bool { is_range_sign(word) or tokens_of(word) is not none }
 
