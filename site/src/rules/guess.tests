@@ -1,6 +1,8 @@
 import random
 import ./example
+import ./fixtures { ash, payroll_request }
 import ./period
+import ./records { Request }
 
 fn guessed(file_name: Str) -> Text {
   guess = from_name(example.harbourline(), file_name)
@@ -88,4 +90,37 @@ test "however a name is laid out, its months are guessed rightly or left blank" 
       expect guessed_months(pieces, separator) == ""
     }
   }
+}
+
+fn group_of(companies: [Text], subjects: [Text]) -> Deal {
+  var deal = Deal("Forest")
+  for name in companies {
+    deal.put_company(Company { ..ash, id: deal.new_company_id(), name })
+  }
+
+  for at, subject in subjects {
+    deal.put_request(Request { ..payroll_request(at + 1, 1, 12), subject })
+  }
+
+  deal
+}
+
+fn guessed_companies(deal: Deal, file_name: Str) -> List<Text> {
+  from_name(deal, file_name).extent.companies.filter_map(id => deal.company(id)?.name)
+}
+
+test "a subsidiary's file isn't taken for its parent's, or for a sister company's" {
+  names: List<Text> = [
+    "Acme", "Acme UK", "Acme Iberia SL", "North Freight", "North Storage", "South Storage",
+  ]
+  deal = group_of(names + ["Payroll Services"], ["Payroll"])
+  expect guessed_companies(deal, "Acme UK 2024.pdf") == ["Acme UK"]
+  expect guessed_companies(deal, "Acme Iberia 2024.pdf").is_empty()
+  expect guessed_companies(deal, "Acme payroll 2024.pdf") == ["Acme"]
+  expect guessed_companies(deal, "North Freight + South Storage.pdf")
+    == ["North Freight", "South Storage"]
+}
+
+test "one word in common doesn't make a subject" {
+  expect guessed("Tern financial statements 2026.pdf") == "|2|Jan–Dec 2026"
 }
