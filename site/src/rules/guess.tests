@@ -124,3 +124,32 @@ test "a subsidiary's file isn't taken for its parent's, or for a sister company'
 test "one word in common doesn't make a subject" {
   expect guessed("Tern financial statements 2026.pdf") == "|2|Jan–Dec 2026"
 }
+
+// Each bit picks a word, so that names overlap in every way that they can.
+type Picks = Int where 1 <= it <= 15
+
+fn name_of(picks: Picks, among: [Text]) -> Text {
+  var picked = List<Text>()
+  for at, word in among {
+    if (picks >> at) % 2 == 1 { picked.push(word) }
+  }
+
+  picked.join(" ")
+}
+
+test "a file with one company's whole name is guessed for it alone" (
+  own: Picks,
+  others: List<Picks>,
+) {
+  among: List<Text> = ["Acme", "North", "UK", "Holdings"]
+  names = Set.of(([own] + others).map(picks => name_of(picks, among))).keys()
+  deal = group_of(names, ["Payroll"])
+  expect guessed_companies(deal, "{names[0]} payroll 2024.pdf") == [names[0]]
+}
+
+test "a guessed subject has no word that the file lacks" (in_file: Picks, known: List<Picks>) {
+  among: List<Text> = ["Bank", "Payroll", "Tax", "Statements"]
+  deal = group_of(["Ash"], known.map(picks => name_of(picks, among)))
+  file_name = "{name_of(in_file, among)} 2024.pdf"
+  expect from_name(deal, file_name).subject.words().all(word => file_name.contains(word))
+}
