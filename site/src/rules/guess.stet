@@ -3,39 +3,49 @@
 import ./deal { Deal }
 import ./entries { TypedExtent }
 import ./period { Period, year_of }
-import ./records { Company }
 import ./typed_period
 
 pub data Guess { subject: Text, extent: TypedExtent }
 
 pub fn from_name(deal: Deal, file_name: Str) -> Guess {
   seen = words(file_name)
-  companies = deal.room.companies.filter(company => is_named(company, deal.room.companies, seen))
+  subjects = entries.subjects(deal)
+  names = deal.room.companies.map(company => words(company.name))
+  subject_words = subjects.flat_map(words)
+  companies =
+    deal.room.companies.filter(company => is_named(words(company.name), names, subject_words, seen))
   extent = TypedExtent {
     companies: companies.map(it => it.id),
     months: period(file_name)?.text() else "",
   }
 
-  Guess { subject: subject(entries.subjects(deal), seen), extent }
+  Guess { subject: subject(subjects, seen), extent }
 }
 
 fn words(name: Str) -> List<Text> { typed_period.words(name).filter(word => word != "-") }
 
-// A company is known by its whole name, or by a first word that no other company's name has.
-fn is_named(company: Company, all: [Company], seen: [Text]) -> Bool {
-  name = words(company.name)
+// A company is known by its whole name, or by a first word that's in no other name or subject.
+fn is_named(name: [Text], all: [List<Text>], subject_words: [Text], seen: [Text]) -> Bool {
   first = name.first() else return false
-  is_own = all.count(other => words(other.name).has(first)) == 1
-  if is_own and first.size > 3 { seen.has(first) } else { name.all(word => seen.has(word)) }
+  is_own = all.count(other => other.has(first)) == 1 and not subject_words.has(first)
+  if is_own and first.size > 3 { return seen.has(first) }
+
+  // "Acme UK" doesn't name Acme, if there's an Acme UK Ltd.
+  is_part_of_another = all.any(other => {
+    name.all(word => other.has(word)) and other.any(word => seen.has(word) and not name.has(word))
+  })
+
+  " {seen.join(" ")} ".contains(" {name.join(" ")} ") and not is_part_of_another
 }
 
-// The one subject that has the most of its words in the name.
+// The one subject that has the most of its words in the name, if that's all of them.
 fn subject(known: [Text], seen: [Text]) -> Text {
   scores =
     known.map(name => words(name).count(word => seen.any(other => stem(other) == stem(word))))
   best = scores.max() else 0
   if best == 0 or scores.count(score => score == best) > 1 { return "" }
-  known[scores.find(best) else panic("the best score is one of them")]
+  found = known[scores.find(best) else panic("the best score is one of them")]
+  if words(found).size == best { found } else { "" }
 }
 
 fn stem(word: Str) -> Str { word.strip_suffix("s") else word }

@@ -2,7 +2,7 @@ import random
 import ./example
 import ./fixtures { ash, payroll_request }
 import ./period
-import ./records { Request }
+import ./records { Company, Request }
 
 fn guessed(file_name: Str) -> Text {
   guess = from_name(example.harbourline(), file_name)
