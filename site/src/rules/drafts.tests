@@ -13,3 +13,18 @@ test "a subject in other capitals is the same subject, for documents and for wai
   expect coverage.tally(deal.room, deal.cards[0].request)
     == coverage.Tally { received: 3, waived: 1, missing: 8 }
 }
+
+test "a subject or a name that's pasted with a no-break space is the same one" {
+  (plain, pasted) = ("Bank statements", "Bank\u{a0}statements")
+  (asked, logged) = each((plain, pasted), (pasted, plain))
+  var deal = Deal("Forest")
+  deal.put_company(Company { ..ash, name: "Ash Holdings" })
+  deal.put_request(Request { ..payroll_request(1, 1, 12), subject: asked })
+
+  typed = TypedExtent { companies: [ash.id], months: "2024" }
+  DocumentDraft { name: "All", subject: logged, extent: typed, received: today }.save(edit deal)
+  expect coverage.is_complete(deal.room, deal.cards[0].request)
+  expect CompanyDraft { name: "Ash\u{a0}Holdings", founded: "Jan 2001" }.save(
+    edit deal
+  ) fails Problem { message: "There's already a company with this name." }
+}
