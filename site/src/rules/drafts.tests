@@ -28,3 +28,12 @@ test "a subject or a name that's pasted with a no-break space is the same one" {
     edit deal
   ) fails Problem { message: "There's already a company with this name." }
 }
+
+test "an edit keeps its subject's spelling, if a saved deal has two" {
+  subject = each("Bank statements", "Bank\u{a0}statements")
+  var deal = Deal("Forest")
+  deal.put_company(ash)
+  deal.put_request(Request { ..payroll_request(1, 1, 12), subject: "Bank statements" })
+  deal.put_request(Request { ..payroll_request(2, 1, 12), subject: "Bank\u{a0}statements" })
+  expect entries.subject(deal, subject) == subject
+}

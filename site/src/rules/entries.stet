@@ -18,9 +18,11 @@ pub fn TypedExtent.read(self, deal: Deal) -> Extent {
   Extent { companies: companies(deal, @companies), period: months(@months) }
 }
 
+fn tidied(text: Str) -> Text { unicode.words(text).join(" ") }
+
 // Returns the text without stray spaces, or fails with `if_blank`.
 pub fn words(text: Str, if_blank: Str) -> Text {
-  tidy = unicode.trim(text).words().list().join(" ")
+  tidy = tidied(text)
   if tidy.is_empty() { fail Problem { message: if_blank } }
   tidy
 }
@@ -50,10 +52,11 @@ pub fn companies(deal: Deal, chosen: [CompanyId]) -> List<CompanyId> {
 }
 
 // A subject keeps the spelling that it first had, so that "payroll" answers a request for
-// "Payroll".
+// "Payroll". If a saved deal has two spellings, an edit that leaves the field alone keeps its own.
 pub fn subject(deal: Deal, text: Str) -> Text {
   tidy = words(text, "Give the subject, such as Payroll.")
-  subjects(deal).first_where(known => is_same_name(known, tidy)) else tidy
+  same = subjects(deal).filter(known => is_same_name(known, tidy))
+  same.first_where(known => known == text) else same.first() else tidy
 }
 
 pub fn subjects(deal: Deal) -> List<Text> {
@@ -63,7 +66,9 @@ pub fn subjects(deal: Deal) -> List<Text> {
   found.keys().sorted_by(name => unicode.name_key(name))
 }
 
-pub fn is_same_name(a: Str, b: Str) -> Bool { unicode.name_key(a) == unicode.name_key(b) }
+pub fn is_same_name(a: Str, b: Str) -> Bool {
+  unicode.name_key(tidied(a)) == unicode.name_key(tidied(b))
+}
 
 pub fn deleted() -> Problem {
   Problem { message: "This has been deleted since the form was opened." }
