@@ -1,6 +1,6 @@
 import ./deal { Deal }
 import ./fixtures { ash, birch, cedar, extent, payroll, payroll_request, today }
-import ./records { Hole, Request }
+import ./records { Company, Hole, Request }
 
 const heading = Heading { target: "Forest", day: today }
 
@@ -52,4 +52,11 @@ test "the spreadsheet has a row for each company's each gap" {
     "R-3,Tax returns,Birch,Apr 2024,Mar 2025,12",
     "R-3,Tax returns,Cedar,Jan 2024,Sep 2024,9",
   ]
+}
+
+test "the spreadsheet has the mark that tells Excel how to read its accents" {
+  var deal = scrappy()
+  deal.put_company(Company { ..cedar, name: "Cèdre Société" })
+  sheet = spreadsheet(follow_up.items(deal, deal.room.companies))
+  expect sheet.starts_with("\u{feff}Request,") and sheet.contains(",Cèdre Société,")
 }
