@@ -76,5 +76,6 @@ pub fn spreadsheet(items: [Item]) -> Text {
     }
   }
 
-  out.take_text()
+  // Excel garbles any letter that isn't ASCII, unless the file begins with this mark.
+  "\u{feff}{out.take_text()}"
 }
