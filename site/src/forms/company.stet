@@ -5,7 +5,7 @@ import ./frame { Frame }
 pub view CompanyForm(start: CompanyDraft) {
   var draft = start
 
-  is_new = start.id is none
+  is_new = start.original is none
 
   <Frame
     title={if is_new { "New company" } else { "Edit the company" }}

@@ -6,17 +6,19 @@ import ./frame { Frame }
 pub view DealForm(start: DealDraft) {
   var draft = start
 
+  is_new = start.original is none
+
   <Frame
-    title={if start.is_new { "Start a new deal" } else { "Rename the deal" }}
-    button={if start.is_new { "Start it" } else { "Save" }}
-    done={if start.is_new { "Started a new deal." } else { "Renamed the deal." }}
+    title={if is_new { "Start a new deal" } else { "Rename the deal" }}
+    button={if is_new { "Start it" } else { "Save" }}
+    done={if is_new { "Started a new deal." } else { "Renamed the deal." }}
     draft={:deal(@draft)}
   >
     <label>
       "The company that's being bought"
       <input autofocus autocomplete="off" value={edit @draft.target}/>
     </label>
-    if start.is_new and not store.is_untouched {
+    if is_new and not store.is_untouched {
       <p class="alert warning">
         "This replaces {store.deal.target}. To keep that, download a backup first."
       </p>

@@ -7,7 +7,7 @@ import ./frame { Frame }
 pub view DocumentForm(start: DocumentDraft) {
   var draft = start
 
-  is_new = start.id is none
+  is_new = start.original is none
 
   <Frame
     title={if is_new { "Log a document" } else { "Edit the document" }}
@@ -36,10 +36,10 @@ const loses_nothing = "No request would lose a month."
 
 pub view HoleForm(start: HoleDraft) {
   var draft = start
-  live document = store.deal.document(start.id)
-  live companies = store.room.companies.filter(
-    company => @document is some(it) and it.extent.companies.has(company.id)
-  )
+  live companies =
+    store.room.companies.filter(company => start.original.extent.companies.has(company.id))
+
+  document = start.original
 
   <Frame
     title="Report missing months"
@@ -48,11 +48,9 @@ pub view HoleForm(start: HoleDraft) {
     draft={:hole(@draft)}
     no_effect={loses_nothing}
   >
-    if @document is some(it) {
-      <p class="muted">
-        "“{it.name}” was logged for {it.extent.period.text()}. What isn't in it? The rest will still count."
-      </p>
-    }
+    <p class="muted">
+      "“{document.name}” was logged for {document.extent.period.text()}. What isn't in it? The rest will still count."
+    </p>
     <CompaniesField chosen={edit @draft.extent.companies} among={@companies}/>
     <MonthsField months={edit @draft.extent.months} autofocus={true}/>
     <label>"What's wrong" <input autocomplete="off" value={edit @draft.note}/></label>
@@ -62,7 +60,7 @@ pub view HoleForm(start: HoleDraft) {
 pub view RejectionForm(start: RejectionDraft) {
   var draft = start
 
-  name = store.deal.document(start.id)?.name else "the document"
+  name = start.original.name
 
   <Frame
     title="Reject “{name}”"

@@ -3,7 +3,7 @@ import widgets/menus
 import ../rules/drafts { DocumentDraft, Draft, WaiverDraft }
 import ../rules/entries { TypedExtent }
 import ../rules/guess
-import ../rules/records { Extent, RequestId }
+import ../rules/records { Extent, Request }
 import ../store
 import ./company { CompanyForm }
 import ./deal { DealForm }
@@ -47,8 +47,12 @@ pub fn log_document(subject: Str = "", extent: read Extent? = none) {
   open(:document(DocumentDraft { subject, extent: typed, received: store.today() }))
 }
 
-pub fn waive(id: RequestId, extent: Extent) {
-  open(:waiver(WaiverDraft { id, extent: entries.typed(extent), today: store.today() }))
+pub fn waive(request: Request, extent: Extent) {
+  open(:waiver(WaiverDraft {
+    original: request,
+    extent: entries.typed(extent),
+    today: store.today(),
+  }))
 }
 
 pub view OpenForm() {

@@ -6,9 +6,8 @@ import ./frame { Frame }
 
 pub view RequestForm(start: RequestDraft) {
   var draft = start
-  live earlier = if start.id is some(id) { store.deal.card(id)?.request } else { none }
 
-  is_new = start.id is none
+  is_new = start.original is none
 
   <Frame
     title={if is_new { "New request" } else { "Edit the request" }}
@@ -21,7 +20,7 @@ pub view RequestForm(start: RequestDraft) {
     </label>
     <SubjectField subject={edit @draft.subject}>
       "Any document on the same subject counts toward it."
-      if @earlier is some(request) and not request.waivers.is_empty() {
+      if start.original is some(request) and not request.waivers.is_empty() {
         " A new subject drops its waivers."
       }
     </SubjectField>
@@ -38,9 +37,7 @@ pub view RequestForm(start: RequestDraft) {
 
 pub view WaiverForm(start: WaiverDraft) {
   var draft = start
-  live card = store.deal.card(start.id)
-  live companies =
-    store.room.companies.filter(company => @card is some(it) and it.request.scope.has(company.id))
+  live companies = store.room.companies.filter(company => start.original.scope.has(company.id))
 
   <Frame
     title="Waive months"

@@ -5,39 +5,39 @@ import ./deal { Deal }
 import ./entries { Problem, TypedExtent }
 import ./meaning
 import ./period { Month, month_text }
-import ./records { Company, CompanyId, Document, DocumentId, Extent, Hole, Request, RequestId }
+import ./records { Company, CompanyId, Document, Extent, Hole, Request }
 
-// A draft whose `id` is none is of something new.
+// `original` is the record as it was when the form opened, or none if the draft is of a new one.
 pub data DocumentDraft {
-  id: DocumentId? = none,
+  original: Document? = none,
   name: Text = "",
   subject: Text = "",
   extent: TypedExtent = TypedExtent {},
   received: time.Date?,
 }
 
-pub data HoleDraft { id: DocumentId, extent: TypedExtent, note: Text = "" }
-pub data RejectionDraft { id: DocumentId, reason: Text = "" }
+pub data HoleDraft { original: Document, extent: TypedExtent, note: Text = "" }
+pub data RejectionDraft { original: Document, reason: Text = "" }
 
 pub data RequestDraft {
-  id: RequestId? = none,
+  original: Request? = none,
   title: Text = "",
   subject: Text = "",
   is_of_every_company: Bool = true,
   extent: TypedExtent = TypedExtent {},
 }
 
-pub data WaiverDraft { id: RequestId, extent: TypedExtent, reason: Text = "", today: time.Date }
+pub data WaiverDraft { original: Request, extent: TypedExtent, reason: Text = "", today: time.Date }
 
 pub data CompanyDraft {
-  id: CompanyId? = none,
+  original: Company? = none,
   name: Text = "",
   founded: Text = "",
   ceased: Text = "",
 }
 
 // A new deal takes the place of the one that's open.
-pub data DealDraft { target: Text = "", is_new: Bool = false }
+pub data DealDraft { original: Text? = none, target: Text = "" }
 
 pub type Draft =
   | document(DocumentDraft)
@@ -48,6 +48,34 @@ pub type Draft =
   | company(CompanyDraft)
   | deal(DealDraft)
 
+// Every record is as it was, unless it's the very one that the form was opened on.
+spec fn Draft.spares_the_unseen(self, deal: Deal, earlier: Deal) -> Bool {
+  companies_are_kept = every company in earlier.room.companies {
+    deal.room.companies.has(company) or (self is :company(draft) and draft.original == company)
+  }
+
+  documents_are_kept = every document in earlier.room.documents {
+    deal.room.documents.has(document) or match self {
+      :document(draft) => draft.original == document
+      :hole(draft) => draft.original == document
+      :rejection(draft) => draft.original == document
+      else => false
+    }
+  }
+
+  requests_are_kept = every card in earlier.cards {
+    deal.cards.any(now => now.request == card.request) or match self {
+      :request(draft) => draft.original == card.request
+      :waiver(draft) => draft.original == card.request
+      else => false
+    }
+  }
+
+  name_is_kept =
+    deal.target == earlier.target or (self is :deal(draft) and draft.original == earlier.target)
+  companies_are_kept and documents_are_kept and requests_are_kept and name_is_kept
+}
+
 // Returns the deal as it would be with this draft saved, or fails with what's wrong.
 pub fn Draft.applied_to(self, take deal: Deal) -> Deal fails Problem {
   // No form closes a card.
@@ -57,6 +85,11 @@ pub fn Draft.applied_to(self, take deal: Deal) -> Deal fails Problem {
         was.request.id == card.request.id and was.stage == :closed
       }
     }
+  }
+
+  // No form overwrites what it never showed, such as another tab's work, unless it starts a deal.
+  claim if succeeds and self is not :deal(DealDraft { original: none, .. }) {
+    @spares_the_unseen(result, old deal)
   }
 
   match self {
@@ -73,8 +106,8 @@ pub fn Draft.applied_to(self, take deal: Deal) -> Deal fails Problem {
 }
 
 pub fn DocumentDraft.of(document: Document) -> DocumentDraft {
-  Document { id, name, subject, extent, received, .. } = document
-  DocumentDraft { id, name, subject, extent: entries.typed(extent), received }
+  Document { name, subject, extent, received, .. } = document
+  DocumentDraft { original: document, name, subject, extent: entries.typed(extent), received }
 }
 
 fn DocumentDraft.save(self, edit deal: Deal) {
@@ -83,8 +116,8 @@ fn DocumentDraft.save(self, edit deal: Deal) {
   subject = entries.subject(deal, @subject)
   extent = @extent.read(deal)
   received = @received else fail Problem { message: "Give the day that it was received." }
-  if @id is some(id) {
-    earlier = deal.document(id) else fail entries.deleted()
+  if @original is some(original) {
+    earlier = deal.document(original.id) else fail entries.deleted()
     deal.put_document(Document { ..earlier, name, subject, extent, received })
   } else {
     deal.put_document(Document { id: deal.new_document_id(), name, subject, extent, received })
@@ -92,12 +125,12 @@ fn DocumentDraft.save(self, edit deal: Deal) {
 }
 
 fn HoleDraft.save(self, edit deal: Deal) {
-  claimed = (deal.document(@id) else fail entries.deleted()).extent.period
+  claimed = (deal.document(@original.id) else fail entries.deleted()).extent.period
   typed = @extent.read(deal)
   period = typed.period.overlap(claimed)
     else fail Problem { message: "This document is only for {claimed.text()}." }
   note = entries.words(@note, "Say what's wrong.")
-  deal.report_hole(@id, Hole { extent: Extent { ..typed, period }, note })
+  deal.report_hole(@original.id, Hole { extent: Extent { ..typed, period }, note })
 }
 
 fn RejectionDraft.save(self, edit deal: Deal) {
@@ -106,29 +139,35 @@ fn RejectionDraft.save(self, edit deal: Deal) {
     every document in deal.room.documents {
       every company: Company {
         every month: Month {
-          document.id != @id or not meaning.covers(document, company, month)
+          document.id != @original.id or not meaning.covers(document, company, month)
         }
       }
     }
   }
 
-  if deal.document(@id) is none { fail entries.deleted() }
+  if deal.document(@original.id) is none { fail entries.deleted() }
   reason = entries.words(@reason, "Say why it's rejected.")
-  deal.set_rejection(@id, reason)
+  deal.set_rejection(@original.id, reason)
 }
 
 pub fn RequestDraft.of(request: Request) -> RequestDraft {
-  Request { id, title, subject, scope, period, .. } = request
+  Request { title, subject, scope, period, .. } = request
   companies: List<CompanyId> = if scope is :only(named) { named } else { [] }
   extent = TypedExtent { companies, months: period.text() }
-  RequestDraft { id, title, subject, is_of_every_company: scope == :every_company, extent }
+  RequestDraft {
+    original: request,
+    title,
+    subject,
+    is_of_every_company: scope == :every_company,
+    extent,
+  }
 }
 
 fn RequestDraft.save(self, edit deal: Deal) {
   entries.check_has_companies(deal)
-  if @id is some(id) and deal.card(id) is none { fail entries.deleted() }
+  if @original is some(original) and deal.card(original.id) is none { fail entries.deleted() }
   request = Request {
-    id: @id else deal.new_request_id(),
+    id: @original?.id else deal.new_request_id(),
     title: entries.words(@title, "Say what you're asking for."),
     subject: entries.subject(deal, @subject),
     scope: if @is_of_every_company {
@@ -149,28 +188,35 @@ fn RequestDraft.save(self, edit deal: Deal) {
 fn WaiverDraft.save(self, edit deal: Deal) {
   // Nothing is waived without a reason.
   claim identical(deal, old deal)
-    or (deal.card(@id) is some(now)
+    or (deal.card(@original.id) is some(now)
       and now.request.waivers.last() is some(added)
       and not added.reason.is_empty())
 
-  request = (deal.card(@id) else fail entries.deleted()).request
+  request = (deal.card(@original.id) else fail entries.deleted()).request
   extent = @extent.read(deal)
   if coverage.gaps_within(deal.room, request, extent).is_empty() {
     fail Problem { message: "None of those months is missing, so there's nothing to waive." }
   }
 
-  deal.waive(@id, extent, entries.words(@reason, "Say why they're waived."), @today)
+  deal.waive(@original.id, extent, entries.words(@reason, "Say why they're waived."), @today)
 }
 
 pub fn CompanyDraft.of(company: Company) -> CompanyDraft {
-  Company { id, name, founded, ceased } = company
-  CompanyDraft { id, name, founded: month_text(founded), ceased: ceased.map(month_text) else "" }
+  Company { name, founded, ceased, .. } = company
+  CompanyDraft {
+    original: company,
+    name,
+    founded: month_text(founded),
+    ceased: ceased.map(month_text) else "",
+  }
 }
 
 fn CompanyDraft.save(self, edit deal: Deal) {
-  if @id is some(id) and deal.company(id) is none { fail entries.deleted() }
+  if @original is some(original) and deal.company(original.id) is none { fail entries.deleted() }
   name = entries.words(@name, "Give the company's name.")
-  if deal.room.companies.any(other => other.id != @id and entries.is_same_name(other.name, name)) {
+  if deal.room.companies.any(
+    other => other.id != @original?.id and entries.is_same_name(other.name, name)
+  ) {
     fail Problem { message: "There's already a company with this name." }
   }
 
@@ -180,10 +226,10 @@ fn CompanyDraft.save(self, edit deal: Deal) {
     fail Problem { message: "It can't have ceased before it was founded." }
   }
 
-  deal.put_company(Company { id: @id else deal.new_company_id(), name, founded, ceased })
+  deal.put_company(Company { id: @original?.id else deal.new_company_id(), name, founded, ceased })
 }
 
 fn DealDraft.save(self, edit deal: Deal) {
   target = entries.words(@target, "Give the company's name.")
-  if @is_new { deal = Deal(target) } else { deal.rename(target) }
+  if @original is none { deal = Deal(target) } else { deal.rename(target) }
 }

@@ -57,7 +57,7 @@ view Source(document: Document, extent: Extent) {
     <button
       class="small"
       aria-label="Report months missing from {document.name}"
-      on.click={forms.open(:hole(HoleDraft { id: document.id, extent: entries.typed(extent) }))}
+      on.click={forms.open(:hole(HoleDraft { original: document, extent: entries.typed(extent) }))}
     >
       "Report months missing"
     </button>
@@ -73,6 +73,6 @@ view Gap(request: Request, extent: Extent, faulty: List<Document>) {
     <button class="primary small" on.click={forms.log_document(request.subject, extent)}>
       "Log what arrived"
     </button>
-    <button class="small" on.click={forms.waive(request.id, extent)}>"Waive"</button>
+    <button class="small" on.click={forms.waive(request, extent)}>"Waive"</button>
   </div>
 }

@@ -11,7 +11,11 @@ import ../rules/deal { Deal }
 import ../rules/drafts { DealDraft }
 import ../store
 
-pub fn start_new_deal() { forms.open(:deal(DealDraft { is_new: true })) }
+pub fn start_new_deal() { forms.open(:deal(DealDraft {})) }
+
+fn rename() {
+  forms.open(:deal(DealDraft { original: store.deal.target, target: store.deal.target }))
+}
 
 fn download_backup() {
   Files.download(File([backup.write(store.deal)], "gap-board-{store.today()}.json"))
@@ -49,7 +53,7 @@ pub view DealMenu() {
   <menus.Popover class="icon" aria-label="This deal" popup_label="This deal">
     view label() { <Icon name={icons.ellipsis}/> }
     <div class="choices">
-      <button class="ghost" on.click={forms.open(:deal(DealDraft { target: store.deal.target }))}>
+      <button class="ghost" on.click={rename()}>
         <Icon name={icons.pencil}/>"Rename…"
       </button>
       <button class="ghost" on.click={download_backup()}>

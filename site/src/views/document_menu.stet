@@ -9,8 +9,6 @@ import ../store
 import ./words
 
 pub view DocumentMenu(document: Document) {
-  id = document.id
-
   <menus.Menu class="ghost icon small" aria-label="Actions for {document.name}">
     view label() { <Icon name={icons.ellipsis}/> }
     <menus.MenuItem on.click={forms.open(:document(DocumentDraft.of(document)))}>
@@ -23,7 +21,7 @@ pub view DocumentMenu(document: Document) {
           "It does have {words.extent(store.room, hole.extent)}"
         </menus.MenuItem>
       }
-      <menus.MenuItem on.click={forms.open(:rejection(RejectionDraft { id }))}>
+      <menus.MenuItem on.click={forms.open(:rejection(RejectionDraft { original: document }))}>
         "Reject…"
       </menus.MenuItem>
     } else {
@@ -35,7 +33,7 @@ pub view DocumentMenu(document: Document) {
 
 fn report_hole(document: Document) {
   extent = TypedExtent { companies: document.extent.companies }
-  forms.open(:hole(HoleDraft { id: document.id, extent }))
+  forms.open(:hole(HoleDraft { original: document, extent }))
 }
 
 fn withdraw_report(document: Document, hole: Hole) {

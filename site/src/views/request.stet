@@ -67,7 +67,7 @@ view StagePicker(card: Card) {
 
 fn waive_the_rest(request: Request) {
   companies = store.room.companies.map(company => company.id).filter(id => request.scope.has(id))
-  forms.waive(request.id, Extent { companies, period: request.period })
+  forms.waive(request, Extent { companies, period: request.period })
 }
 
 fn delete(request: Request) {
