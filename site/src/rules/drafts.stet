@@ -92,6 +92,7 @@ pub fn Draft.applied_to(self, take deal: Deal) -> Deal fails Problem {
     @spares_the_unseen(result, old deal)
   }
 
+  @check_original(deal)
   match self {
     :document(draft) => draft.save(edit deal)
     :hole(draft) => draft.save(edit deal)
@@ -103,6 +104,22 @@ pub fn Draft.applied_to(self, take deal: Deal) -> Deal fails Problem {
   }
 
   deal
+}
+
+// Another tab may have changed the record, or opened a deal in which its id means something else.
+fn Draft.check_original(self, deal: Deal) {
+  match self {
+    :document(DocumentDraft { original: some(was), .. })
+      | :hole(HoleDraft { original: was, .. })
+      | :rejection(RejectionDraft { original: was, .. }) =>
+      entries.check_unchanged(was, deal.document(was.id))
+    :request(RequestDraft { original: some(was), .. }) | :waiver(WaiverDraft { original: was, .. }) =>
+      entries.check_unchanged(was, deal.card(was.id)?.request)
+    :company(CompanyDraft { original: some(was), .. }) =>
+      entries.check_unchanged(was, deal.company(was.id))
+    :deal(DealDraft { original: some(was), .. }) => entries.check_unchanged(was, deal.target)
+    else => {}
+  }
 }
 
 pub fn DocumentDraft.of(document: Document) -> DocumentDraft {
@@ -117,15 +134,14 @@ fn DocumentDraft.save(self, edit deal: Deal) {
   extent = @extent.read(deal)
   received = @received else fail Problem { message: "Give the day that it was received." }
   if @original is some(original) {
-    earlier = deal.document(original.id) else fail entries.deleted()
-    deal.put_document(Document { ..earlier, name, subject, extent, received })
+    deal.put_document(Document { ..original, name, subject, extent, received })
   } else {
     deal.put_document(Document { id: deal.new_document_id(), name, subject, extent, received })
   }
 }
 
 fn HoleDraft.save(self, edit deal: Deal) {
-  claimed = (deal.document(@original.id) else fail entries.deleted()).extent.period
+  claimed = @original.extent.period
   typed = @extent.read(deal)
   period = typed.period.overlap(claimed)
     else fail Problem { message: "This document is only for {claimed.text()}." }
@@ -145,7 +161,6 @@ fn RejectionDraft.save(self, edit deal: Deal) {
     }
   }
 
-  if deal.document(@original.id) is none { fail entries.deleted() }
   reason = entries.words(@reason, "Say why it's rejected.")
   deal.set_rejection(@original.id, reason)
 }
@@ -165,7 +180,6 @@ pub fn RequestDraft.of(request: Request) -> RequestDraft {
 
 fn RequestDraft.save(self, edit deal: Deal) {
   entries.check_has_companies(deal)
-  if @original is some(original) and deal.card(original.id) is none { fail entries.deleted() }
   request = Request {
     id: @original?.id else deal.new_request_id(),
     title: entries.words(@title, "Say what you're asking for."),
@@ -192,9 +206,8 @@ fn WaiverDraft.save(self, edit deal: Deal) {
       and now.request.waivers.last() is some(added)
       and not added.reason.is_empty())
 
-  request = (deal.card(@original.id) else fail entries.deleted()).request
   extent = @extent.read(deal)
-  if coverage.gaps_within(deal.room, request, extent).is_empty() {
+  if coverage.gaps_within(deal.room, @original, extent).is_empty() {
     fail Problem { message: "None of those months is missing, so there's nothing to waive." }
   }
 
@@ -212,7 +225,6 @@ pub fn CompanyDraft.of(company: Company) -> CompanyDraft {
 }
 
 fn CompanyDraft.save(self, edit deal: Deal) {
-  if @original is some(original) and deal.company(original.id) is none { fail entries.deleted() }
   name = entries.words(@name, "Give the company's name.")
   if deal.room.companies.any(
     other => other.id != @original?.id and entries.is_same_name(other.name, name)

@@ -70,6 +70,11 @@ pub fn is_same_name(a: Str, b: Str) -> Bool {
   unicode.name_key(tidied(a)) == unicode.name_key(tidied(b))
 }
 
-pub fn deleted() -> Problem {
-  Problem { message: "This has been deleted since the form was opened." }
+pub fn check_unchanged<T: Equal>(original: T, current: T?) {
+  now = current else fail Problem { message: "This has been deleted since the form was opened." }
+  if now != original {
+    fail Problem {
+      message: "This has been changed since the form was opened. Cancel, and open it again.",
+    }
+  }
 }
