@@ -87,6 +87,17 @@ pub fn Draft.applied_to(self, take deal: Deal) -> Deal fails Problem {
     }
   }
 
+  // Once someone has been told that a document is rejected, no card can be resting on it.
+  claim if succeeds and self is :rejection(draft) {
+    every document in result.room.documents {
+      every company: Company {
+        every month: Month {
+          document.id != draft.original.id or not meaning.covers(document, company, month)
+        }
+      }
+    }
+  }
+
   // No form overwrites what it never showed, such as another tab's work, unless it starts a deal.
   claim if succeeds and self is not :deal(DealDraft { original: none, .. }) {
     @spares_the_unseen(result, old deal)
@@ -112,9 +123,10 @@ fn Draft.check_original(self, deal: Deal) {
     :document(DocumentDraft { original: some(was), .. })
       | :hole(HoleDraft { original: was, .. })
       | :rejection(RejectionDraft { original: was, .. }) =>
-      entries.check_unchanged(was, deal.document(was.id))
-    :request(RequestDraft { original: some(was), .. }) | :waiver(WaiverDraft { original: was, .. }) =>
-      entries.check_unchanged(was, deal.card(was.id)?.request)
+        entries.check_unchanged(was, deal.document(was.id))
+    :request(RequestDraft { original: some(was), .. })
+      | :waiver(WaiverDraft { original: was, .. }) =>
+        entries.check_unchanged(was, deal.card(was.id)?.request)
     :company(CompanyDraft { original: some(was), .. }) =>
       entries.check_unchanged(was, deal.company(was.id))
     :deal(DealDraft { original: some(was), .. }) => entries.check_unchanged(was, deal.target)
@@ -150,17 +162,6 @@ fn HoleDraft.save(self, edit deal: Deal) {
 }
 
 fn RejectionDraft.save(self, edit deal: Deal) {
-  // Once someone has been told that a document is rejected, no card can be resting on it.
-  claim if succeeds {
-    every document in deal.room.documents {
-      every company: Company {
-        every month: Month {
-          document.id != @original.id or not meaning.covers(document, company, month)
-        }
-      }
-    }
-  }
-
   reason = entries.words(@reason, "Say why it's rejected.")
   deal.set_rejection(@original.id, reason)
 }
