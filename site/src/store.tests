@@ -32,3 +32,42 @@ test "a form that can't be saved, for a change that this tab missed, stays open 
   expect tab.count(css("dialog")) == 1 and tab.value("Reason") == "It's unsigned."
   expect pages.problem(tab) == "This has been deleted since the form was opened."
 }
+
+// Gets ready to change the deal in one of the page's ways, and returns what to click last.
+fn prepare(tab: BrowserTab, way: Str) -> Text {
+  match way {
+    "undo" | "redo" => {
+      tab.click("Close R-9")
+      if way == "undo" { return "Undo the last change" }
+      tab.click("Undo the last change")
+      "Redo"
+    }
+    "move" => "Close R-9"
+    "menu" => {
+      tab.click("Minutes of the board")
+      tab.click("Actions for R-8")
+      "Delete the request"
+    }
+    "form" => {
+      tab.click("Start your own")
+      tab.type("The company that's being bought", "Acme")
+      "Start it"
+    }
+    else => {
+      tab.click("This deal")
+      "Open the example"
+    }
+  }
+}
+
+test "no change is made to a deal other than the one on the screen" {
+  tab = open_tab("/")
+  last_click = prepare(tab, each("undo", "redo", "move", "menu", "form", "replace"))
+  missed = miss_a_change(tab)
+  address = tab.address()
+  tab.click(last_click)
+  expect tab.stored(:local, "deal") == missed
+  expect pages.toast(tab).starts_with("Another tab had changed the deal")
+  expect tab.address() == address
+    and pages.figures(tab)[0] == if address == "/" { "292" } else { "36" }
+}
