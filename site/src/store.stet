@@ -34,29 +34,43 @@ pub fn today() -> time.Date {
   locale.local_date(Clock.now()) else panic("the clock has a date")
 }
 
-// Makes a change, and announces it as `done`, along with the cards that it moved.
-pub fn change(done: Str, make_change: pure fn(edit Deal)) {
-  before = save(make_change) else return
-  announce(([copy done] + news.of(before, @deal)).join(" "))
+// Makes a change, and announces it as `done`, along with the cards that it moved. Returns false if
+// another tab got there first.
+pub fn change(done: Str, make_change: pure fn(edit Deal)) -> ignorable Bool {
+  var after = copy @deal
+  make_change(edit after)
+  take_step(after, ([copy done] + news.of(@deal, after)).join(" "))
 }
 
 // The other deal's cards have nothing to do with these, so none is said to have moved.
-pub fn replace(done: Str, other: Deal) {
-  if save(deal => deal = copy other) is not none { announce(done) }
+pub fn replace(done: Str, other: Deal) { _ = take_step(other, done) }
+
+// Saves a deal as a step that can be undone.
+fn take_step(after: Deal, done: Text?) -> Bool {
+  before = copy @deal
+  if not save(after) { return false }
+  if after == before { return true }
+  @history.record(before)
+  if done is some(text) { announce(text) } else { announce.stop() }
+  true
 }
 
-// Returns the deal as it was, or none if nothing changed.
-fn save(make_change: pure fn(edit Deal)) -> Deal? {
-  before = @saved.change(deal => {
-    was = copy deal
-    make_change(edit deal)
-    was
+// Every write comes through here. A tab that was frozen hasn't heard what the others saved, and
+// mustn't write over that, or act on an id that may now mean something else.
+fn save(after: Deal) -> Bool {
+  shown = copy @deal
+  was_current = @saved.change(newest => {
+    if newest != shown { return false }
+    newest = copy after
+    true
   })
 
-  if before == @deal { return none }
-  announce.stop()
-  @history.record(before)
-  before
+  if not was_current {
+    forget_history()
+    toasts.show("Another tab had changed the deal. Check it, and try again.", kind: :warning)
+  }
+
+  was_current
 }
 
 // Only the latest change has a toast, so its button can't undo any other.
@@ -77,8 +91,7 @@ pub fn redo() {
 }
 
 fn travel_to(deal: Deal) {
-  @saved.set(deal)
-  announce.stop()
+  if save(deal) { announce.stop() }
 }
 
 fn forget_history() {
@@ -89,10 +102,12 @@ fn forget_history() {
 // Moves a card, or says why it can't go there.
 pub fn move(id: RequestId, stage: Stage, before: RequestId? = none) {
   moved = copy (@deal.card(id) else return)
-  if card.refusal(@room, moved.request, stage) is some(refusal) {
+  var after = copy @deal
+  if after.move(id, stage, before) is some(refusal) {
     toasts.show(explain(refusal, moved.request), kind: :warning)
-  } else if save(deal => _ = deal.move(id, stage, before)) is not none and stage != moved.stage {
-    announce("Moved {moved.request.number()} to {stage.label}.")
+  } else {
+    done = "Moved {moved.request.number()} to {stage.label}."
+    _ = take_step(after, if stage != moved.stage { done } else { none })
   }
 }
 

@@ -28,10 +28,8 @@ pub view Frame(
 
   fn submit() {
     @has_tried = true
-    if @outcome is :not_ready(_) { return }
-    saved = copy draft
-    store.change(done, deal => if outcome_of(saved, deal) is :ready(after) { deal = after })
-    forms.go_on()
+    :ready(after) = copy @outcome else return
+    if store.change(done, deal => deal = copy after) { forms.go_on() }
   }
 
   <dialog.AlertDialog class="form-dialog" aria-label={title} on.close={forms.cancel()}>

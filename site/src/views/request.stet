@@ -71,8 +71,9 @@ fn waive_the_rest(request: Request) {
 }
 
 fn delete(request: Request) {
-  store.change("Deleted {request.number()}.", deal => deal.remove_request(request.id))
-  router.push("/")
+  if store.change("Deleted {request.number()}.", deal => deal.remove_request(request.id)) {
+    router.push("/")
+  }
 }
 
 view RequestMenu(request: Request) {
