@@ -71,3 +71,25 @@ test "no change is made to a deal other than the one on the screen" {
   expect tab.address() == address
     and pages.figures(tab)[0] == if address == "/" { "292" } else { "36" }
 }
+
+test "the browser asks before it drops changes that couldn't be saved, and only then" {
+  tab = open_tab("/")
+  tab.click("Close R-9")
+  tab.reload()
+  expect tab.browser_messages().is_empty()
+
+  tab.set_storage_full(true)
+  tab.click("Minutes of the board")
+  tab.click("In review")
+  tab.click("Board")
+  expect tab.has_text(css("body"), "couldn't be saved") and tab.browser_messages().is_empty()
+  if each(false, true) {
+    tab.set_storage_full(false)
+    tab.click("Close R-8")
+    tab.reload()
+    expect tab.browser_messages().is_empty()
+  } else {
+    tab.reload()
+    expect tab.browser_messages() == ["Leave site?"]
+  }
+}
