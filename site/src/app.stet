@@ -1,4 +1,5 @@
 // The frame round every screen.
+import browser
 import calls { CallError }
 import icons { Icon }
 import router
@@ -15,13 +16,18 @@ import ./views/documents
 import ./views/follow_up_screen
 import ./views/request
 
+// A link within the page loses nothing, so this isn't router.ask_before_leaving.
+fn ask_before_losing_changes(leaving: BeforeUnloadEvent) {
+  if store.has_unsaved_changes { leaving.prevent_default() }
+}
+
 pub view Layout(children: view()) {
   <uploads.DropZone
     class="whole-page"
     on.files={forms.log_files(value)}
     on.keydown={commands.press(event)}
   >
-    <div class="shell">
+    <div class="shell" on.mount={window.on_beforeunload(it => ask_before_losing_changes(it))}>
       <header>
         <a class="brand" href="/"><Icon name={icons.chart_no_axes_gantt}/>"Gap Board"</a>
         <Navigation/>

@@ -24,6 +24,7 @@ var history = undo.History<Deal>.new(max_steps: 100)
 pub live deal: Deal = @saved.value
 pub live room = @deal.room
 pub live is_unreadable = @saved.is_unreadable
+pub live has_unsaved_changes = @saved.has_failed
 
 // The example can be replaced without asking, until someone has worked on it.
 pub live is_untouched = @deal == example_deal
