@@ -1,4 +1,4 @@
-import test_tabs { BrowserTab, css, open_tab }
+import test_tabs { BrowserTab, css, open_blank_tab, open_tab, role }
 import ./pages
 import ./rules/records
 
@@ -92,4 +92,11 @@ test "the browser asks before it drops changes that couldn't be saved, and only 
     tab.reload()
     expect tab.browser_messages() == ["Leave site?"]
   }
+}
+
+test "every screen says so if the saved deal can't be read" {
+  tab = open_blank_tab()
+  tab.store(:local, "deal", "damaged")
+  tab.visit(each("/", "/requests/1", "/documents", "/follow-up", "/companies"))
+  expect tab.texts(role(:alert)).any(text => text.contains("couldn't be read"))
 }
