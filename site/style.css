@@ -19,6 +19,7 @@ body, .shell { background: var(--paper) }
 h1 { font-size: 2.1rem; letter-spacing: -0.01em; overflow-wrap: anywhere }
 main.flow { max-width: 84rem }
 main > .alert { max-width: none }
+.shell > .alert { max-width: none; margin: 1rem 1rem 0 }
 .brand { white-space: nowrap }
 
 @media (min-width: 62rem) { .shell > header { padding-inline: max(2.5rem, 50% - 39.5rem) } }

@@ -47,6 +47,11 @@ pub view Layout(children: view()) {
           </button>
         </div>
       </header>
+      if store.is_unreadable {
+        <p class="alert danger" role="alert">
+          "The deal that was saved in this browser couldn't be read, so this isn't it. Open a backup if you have one."
+        </p>
+      }
       children()
       <forms.OpenForm/>
       <commands.Palette/>

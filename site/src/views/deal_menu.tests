@@ -83,7 +83,7 @@ test "a saved deal that can't be read is reported, and set aside" {
   tab = open_blank_tab()
   tab.store(:local, "deal", "damaged")
   tab.visit("/")
-  expect tab.has_text(css("main"), "couldn't be read")
+  expect tab.has_text(css(".alert"), "couldn't be read")
   tab.click("Close R-9")
   expect tab.stored(:local, "deal.unread") == "damaged"
 }

@@ -6,11 +6,7 @@ import ../store
 import ./deal_menu
 
 pub view Welcome() {
-  if store.is_unreadable {
-    <p class="alert danger" role="alert">
-      "The deal that was saved in this browser couldn't be read, so this is the example. Open a backup if you have one."
-    </p>
-  } else if store.deal.target == example.target {
+  if not store.is_unreadable and store.deal.target == example.target {
     <p class="welcome">
       <span>
         <b>"This is a made-up deal to try. "</b>
