@@ -100,3 +100,11 @@ test "every screen says so if the saved deal can't be read" {
   tab.visit(each("/", "/requests/1", "/documents", "/follow-up", "/companies"))
   expect tab.texts(role(:alert)).any(text => text.contains("couldn't be read"))
 }
+
+// A test's browser can't be killed, so this only checks where the deal is put.
+test "the deal is kept in the area that outlasts a crash" {
+  tab = open_tab("/")
+  tab.click("Close R-9")
+  kept = backup.read(tab.stored(:unsent, "deal") else "")
+  expect kept?.card(records.RequestId(9))?.stage == Stage.closed
+}
