@@ -15,15 +15,23 @@ import ./views/figures
 
 pub const example_deal = example.harbourline()
 
-// An Undo after another tab's change would erase that tab's work.
-live saved =
-  storage.slot("deal", example_deal, from_text: backup.read, on.outside_change: forget_history())
+// Older versions of the page saved here. Their deal stands in until the first change.
+live older = storage.slot("deal", example_deal, from_text: backup.read)
+
+// Only :unsent outlasts a crash. An Undo after another tab's change would erase that tab's work.
+live saved = storage.slot(
+  "deal",
+  @older.value,
+  from_text: backup.read,
+  area: :unsent,
+  on.outside_change: forget_history(),
+)
 
 var history = undo.History<Deal>.new(max_steps: 100)
 
 pub live deal: Deal = @saved.value
 pub live room = @deal.room
-pub live is_unreadable = @saved.is_unreadable
+pub live is_unreadable = @saved.is_unreadable or (@saved.found is none and @older.is_unreadable)
 pub live has_unsaved_changes = @saved.has_failed
 
 // The example can be replaced without asking, until someone has worked on it.

@@ -1,15 +1,19 @@
-import test_tabs { BrowserTab, css, open_blank_tab, open_tab, role }
+import test_tabs { BrowserTab, TabStorageArea, css, open_blank_tab, open_tab, role }
 import ./pages
 import ./rules/records
 
 with test_tabs
 
-// Saves the example without its board pack, as another tab might while this one is frozen.
+fn example_without_board_pack() -> Text {
+  var changed = copy example_deal
+  changed.remove_document(records.DocumentId(4))
+  backup.write(changed)
+}
+
+// Saves a deal as another tab might while this one is frozen.
 fn miss_a_change(tab: BrowserTab) -> Text {
-  var elsewhere = copy example_deal
-  elsewhere.remove_document(records.DocumentId(4))
-  text = backup.write(elsewhere)
-  tab.store(:local, "deal", text, is_heard: false)
+  text = example_without_board_pack()
+  tab.store(:unsent, "deal", text, is_heard: false)
   text
 }
 
@@ -66,7 +70,7 @@ test "no change is made to a deal other than the one on the screen" {
   missed = miss_a_change(tab)
   address = tab.address()
   tab.click(last_click)
-  expect tab.stored(:local, "deal") == missed
+  expect tab.stored(:unsent, "deal") == missed
   expect pages.toast(tab).starts_with("Another tab had changed the deal")
   expect tab.address() == address
     and pages.figures(tab)[0] == if address == "/" { "292" } else { "36" }
@@ -95,8 +99,8 @@ test "the browser asks before it drops changes that couldn't be saved, and only 
 }
 
 test "every screen says so if the saved deal can't be read" {
-  tab = open_blank_tab()
-  tab.store(:local, "deal", "damaged")
+  tab = open_tab("/")
+  tab.store(each(TabStorageArea.local, TabStorageArea.unsent), "deal", "damaged")
   tab.visit(each("/", "/requests/1", "/documents", "/follow-up", "/companies"))
   expect tab.texts(role(:alert)).any(text => text.contains("couldn't be read"))
 }
@@ -107,4 +111,19 @@ test "the deal is kept in the area that outlasts a crash" {
   tab.click("Close R-9")
   kept = backup.read(tab.stored(:unsent, "deal") else "")
   expect kept?.card(records.RequestId(9))?.stage == Stage.closed
+}
+
+test "a deal that an older version saved is carried on from, and left as it was" {
+  tab = open_blank_tab()
+  tab.store(:local, "deal", example_without_board_pack())
+  tab.visit("/")
+  other = open_tab("/")
+  expect pages.columns(tab) == ["R-6 R-7 R-8", "R-1 R-2 R-4", "R-9 R-3", "R-5"]
+  tab.click("Close R-9")
+  tab.reload()
+  for one in [tab, other] {
+    expect pages.columns(one) == ["R-6 R-7 R-8", "R-1 R-2 R-4", "R-3", "R-5 R-9"]
+  }
+
+  expect tab.stored(:local, "deal") == example_without_board_pack()
 }

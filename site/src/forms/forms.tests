@@ -21,11 +21,11 @@ test "a form that was left open doesn't put back the months that another tab cor
   choose(other, menu, item)
   other.type(months_field, months)
   other.click("Save")
-  corrected = other.stored(:local, "deal")
+  corrected = other.stored(:unsent, "deal")
 
   tab.type(name_field, "A better name")
   tab.click("Save")
-  expect tab.stored(:local, "deal") == corrected and corrected is not none
+  expect tab.stored(:unsent, "deal") == corrected and corrected is not none
   expect pages.problem(tab) == changed and tab.value(name_field) == "A better name"
 }
 

@@ -1,4 +1,4 @@
-import test_tabs { BrowserTab, css, open_blank_tab, open_tab }
+import test_tabs { BrowserTab, css, open_tab }
 import ../pages
 
 with test_tabs
@@ -80,12 +80,12 @@ test "a file that isn't a backup changes nothing" {
 }
 
 test "a saved deal that can't be read is reported, and set aside" {
-  tab = open_blank_tab()
-  tab.store(:local, "deal", "damaged")
-  tab.visit("/")
+  tab = open_tab("/")
+  tab.store(:unsent, "deal", "damaged")
+  tab.reload()
   expect tab.has_text(css(".alert"), "couldn't be read")
   tab.click("Close R-9")
-  expect tab.stored(:local, "deal.unread") == "damaged"
+  expect tab.stored(:unsent, "deal.unread") == "damaged"
 }
 
 test "two tabs keep each other's work, and neither can undo past the other's" {
