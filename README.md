@@ -11,17 +11,30 @@ It's a web page with no server, written in Stet. Stet's pages are experimental, 
 
 It needs Node 22.15 or later. A host has to serve the site at its top, and answer addresses such as /follow-up with index.html.
 
+## Questions for the owner
+
+The brief doesn't settle these, and every claim allows what the page does today. The first three can leave a card closed that shouldn't be, so they need an answer before a release.
+
+1. **Should removing a company need a reason?** Today it drops all that the company owed, with no question and no record, and its cards can then close. Narrowing a request or a company's dates does the same. A company that's added back has lost its documents. Instead, the page could refuse while months are owed, or record a waiver.
+2. **Should a closed card go back to review when it comes to rest on other documents?** Today it stays closed as long as something covers each month, even if its subject is changed or the document that was reviewed is rejected.
+3. **May a document cover months that haven't happened?** Today "Payroll 2027", logged in January 2027, covers the whole year. That suits a budget, but not payroll. The form could warn, or stop at the month of receipt. A follow-up asks for such months too.
+4. **Is "2023-2024" two calendar years?** It's read that way, typed or in a file's name, and "2011-12" is December 2011. A seller may mean one financial year by either. They could be refused.
+5. **May Undo give a request's number out again?** Undoing a new R-10 frees that number, though a follow-up may have gone out with it. Deleting a request doesn't.
+6. **Should a deal that can't be read be offered as a download?** Today the page warns until the next change, and the text can be reached only with the browser's developer tools.
+
 ## Using it
 
 The first visit shows a made-up deal. Choose **Start your own**, add the companies, and then add requests.
 
-- **Log a document** with its subject, companies and months, such as `2025`, `Q2 2025` or `Nov 2024 to Mar 2025`. Before you save, the form shows each card that it will fill. Or drop files on the page, and each form is filled in from the file's name. The files themselves aren't read or kept.
+- **Log a document** with its subject, companies and months, such as `2025`, `Q2 2025` or `Nov 2024 to Mar 2025`. Before you save, the form shows each card that it will fill. Or drop files on the page, and each form is filled in from the file's name. A field is left blank if the name is in doubt, and the rest are guesses to check. The files themselves aren't read or kept.
 - **Open a card** for its timeline. Click a gap to fill it or waive it, or a document to report months that it lacks. A document's menu can reject it.
 - **Close a card** once you've reviewed it, by its button or by dragging.
 - **Follow-up** has the letter to copy, print or download as a spreadsheet, for the whole group or for one company.
 - Ctrl+Z undoes a change, and Ctrl+K finds a request and lists the other keys.
 
-One deal is kept, in this browser alone. The board's ⋯ menu downloads a backup, which a colleague can open. Backups replace a deal, and don't merge.
+One deal is kept, in this browser alone. The board's ⋯ menu downloads a backup, which a colleague can open. Backups replace a deal, and don't merge. If a change can't be saved, the page says so, and the browser asks before you leave.
+
+Several tabs can be open at once. A form is refused if its company, document or request has changed since it was opened, and so is any change from a tab that had missed another's.
 
 ## The rules
 
@@ -36,14 +49,17 @@ These are proved for every deal. site/src/rules/meaning.stet defines *required*,
 7. **The follow-up list has exactly the missing months** of the companies that it's for, on every request. It lists a request once, in order of number, and never one that's closed or has nothing to ask for. Under each, a company is named once, each run of months is as long as it can be, and companies with the same gaps share a line.
 8. **That list never has a month before a company existed,** or after it ceased to.
 9. **A rejected document covers nothing,** from the moment that its form is saved. No document covers the months that were reported missing from it.
+10. **A form overwrites nothing that it wasn't opened on.** It changes no other company, document or request, nor its own if that has changed since. The same goes for the deal's name. Starting a new deal is the exception.
 
 **Where the proofs stop.** They're about the functions in site/src/rules/, and about calls that return. They don't say that a button calls the right function, that a form passes on what was typed, or that the follow-up screen passes the right companies. Undo, a backup and a new deal replace the whole deal, so rules 3 to 6 aren't about those.
 
-**Checked as the page runs.** A saved deal or a backup is refused as it's read if a card's stage is untrue, or an id is repeated or was never given out.
+**Checked as the page runs.** A saved deal or a backup is refused as it's read if a card's stage is untrue, or if a company's, a document's or a request's own id is repeated or is higher than the last one given out. A file that was edited by hand can still hold what no form would save, such as a waiver with no reason.
 
-**Only tested.** That's the buttons and the rest of the forms, the counts and drawings, the previews and toasts, the Reopened mark, the order of cards in a column, matching a subject's capitals, reading typed months and file names, saving, and Undo. So is putting the follow-up list into words, into the spreadsheet and onto paper.
+**Only tested.** That's the buttons and the rest of the forms, the counts and drawings, the previews and toasts, the Reopened mark, the order of cards in a column, matching a subject's capitals and spaces, reading typed months and file names, saving, keeping tabs in step, and Undo. So is putting the follow-up list into words, into the spreadsheet and onto paper.
 
 - Random histories, with every kind of change in rules 3 to 6, run beside a plain model over months that cross the end of a year. The stages, the counts, the timeline, the letter's own text and the spreadsheet are compared with it at each step.
+- Typed ranges and file names are built from random pieces, and have to be read as what they were built from, or else refused.
+- A test checks that the deal is put in the storage that outlasts a crash. Killing the browser has been tried only by hand.
 - Page tests read back what's shown, and compare it with answers that were worked out by hand.
 - With Chromium's print styles on, the follow-up has to show the words of the copied letter and nothing else. No test sees its colors, its page breaks, or the header and footer that a browser may add.
 
@@ -52,6 +68,7 @@ These are proved for every deal. site/src/rules/meaning.stet defines *required*,
 - **Stages follow the documents.** A card goes to Partly answered with its first months, and to In review when nothing is missing. You can begin a review sooner, and its gaps stay in the follow-up. Only a person closes a card. A move that would be untrue is refused, with the reason.
 - **A card in review goes back** if it loses a month, as a closed one does. It loses one whenever a company's month is missing that wasn't before, so a wider request or a new subsidiary counts too.
 - **A document has one subject and one run of whole months.** It counts toward every request on that subject, however the subject's letters were capitalized. Log a mixed bundle once for each subject.
+- **A range needs both ends, with a dash, "to" or "through" between them.** So "through Mar 2024" and "Jan/Mar 2024" are refused.
 - **A waiver needs a reason, and is for one request.** It takes in only the months that are missing when it's granted, so it can't hide a later rejection of the others. Changing a request's subject drops its waivers.
 - **A request of every company** takes in a subsidiary that's added later, and reopens if it has to. A document covers only the companies that it was logged for.
 - **A company's first and last months are both required.** Months that are still to come are asked for like any others, if a request includes them.
