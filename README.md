@@ -11,17 +11,6 @@ It's a web page with no server, written in Stet. Stet's pages are experimental, 
 
 It needs Node 22.15 or later. A host has to serve the site at its top, and answer addresses such as /follow-up with index.html.
 
-## Questions for the owner
-
-The brief doesn't settle these, and every claim allows what the page does today. The first three can leave a card closed that shouldn't be, so they need an answer before a release.
-
-1. **Should removing a company need a reason?** Today it drops all that the company owed, with no question and no record, and its cards can then close. Narrowing a request or a company's dates does the same. A company that's added back has lost its documents. Instead, the page could refuse while months are owed, or record a waiver.
-2. **Should a closed card go back to review when it comes to rest on other documents?** Today it stays closed as long as something covers each month, even if its subject is changed or the document that was reviewed is rejected.
-3. **May a document cover months that haven't happened?** Today "Payroll 2027", logged in January 2027, covers the whole year. That suits a budget, but not payroll. The form could warn, or stop at the month of receipt. A follow-up asks for such months too.
-4. **Is "2023-2024" two calendar years?** It's read that way, typed or in a file's name, and "2011-12" is December 2011. A seller may mean one financial year by either. They could be refused.
-5. **May Undo give a request's number out again?** Undoing a new R-10 frees that number, though a follow-up may have gone out with it. Deleting a request doesn't.
-6. **Should a deal that can't be read be offered as a download?** Today the page warns until the next change, and the text can be reached only with the browser's developer tools.
-
 ## Using it
 
 The first visit shows a made-up deal. Choose **Start your own**, add the companies, and then add requests.
@@ -32,7 +21,7 @@ The first visit shows a made-up deal. Choose **Start your own**, add the compani
 - **Follow-up** has the letter to copy, print or download as a spreadsheet, for the whole group or for one company.
 - Ctrl+Z undoes a change, and Ctrl+K finds a request and lists the other keys.
 
-One deal is kept, in this browser alone. The board's ⋯ menu downloads a backup, which a colleague can open. Backups replace a deal, and don't merge. If a change can't be saved, the page says so, and the browser asks before you leave.
+One deal is kept, in this browser alone. The board's ⋯ menu downloads a backup, which a colleague can open. Backups replace a deal, and don't merge. If a change can't be saved, the page says so, and the browser asks before you leave. If the saved deal can't be read, a warning offers its text as a download, until your next change.
 
 Several tabs can be open at once. A form is refused if its company, document or request has changed since it was opened, and so is any change from a tab that had missed another's.
 
@@ -43,13 +32,14 @@ These are proved for every deal. site/src/rules/meaning.stet defines *required*,
 1. **A request closes only when every required company and month is covered or waived.** No deal can hold a closed card that lacks a month, and no form closes a card.
 2. **The open stages are true too.** A card in Asked has gaps and nothing received, one in Partly answered has gaps and something received, and one In review has something received or no gaps.
 3. **A move is refused just when the stage would be untrue,** and then changes nothing. Otherwise the card ends in that stage. No other card changes.
-4. **A card that's closed or in review goes back as soon as it loses a month,** even if the same change fills others. A change to a company, a document, a request or a waiver that leaves a closed card complete leaves it closed. A card in review that loses no month stays there, for as long as that stage is true.
+4. **A card that's closed or in review goes back as soon as it loses a month,** even if the same change fills others. A closed card that's left complete goes to In review if its subject changed, if it requires a company's month that it didn't before, or if a document or a waiver stopped counting for a month that it still requires. Any other change to a company, a document, a request or a waiver leaves it closed. A card in review that loses no month stays there, for as long as that stage is true.
 5. **Each of those changes is recorded, and leaves the other companies, documents and requests alone.** That covers adding, editing and removing each, rejecting or accepting a document, reporting months missing from one, waiving, and withdrawing a report or a waiver. No two companies, documents or requests share an id.
 6. **A new waiver takes in exactly those of the chosen months that are missing.** Its form saves none without a reason. An edit to a request keeps its waivers, unless the subject changes, which drops them.
 7. **The follow-up list has exactly the missing months** of the companies that it's for, on every request. It lists a request once, in order of number, and never one that's closed or has nothing to ask for. Under each, a company is named once, each run of months is as long as it can be, and companies with the same gaps share a line.
 8. **That list never has a month before a company existed,** or after it ceased to.
 9. **A rejected document covers nothing,** from the moment that its form is saved. No document covers the months that were reported missing from it.
 10. **A form overwrites nothing that it wasn't opened on.** It changes no other company, document or request, nor its own if that has changed since. The same goes for the deal's name. Starting a new deal is the exception.
+11. **No form saves a document whose last month is after its month of receipt,** unless you've ticked that it looks ahead, or the document already had those months and that day of receipt.
 
 **Where the proofs stop.** They're about the functions in site/src/rules/, and about calls that return. They don't say that a button calls the right function, that a form passes on what was typed, or that the follow-up screen passes the right companies. Undo, a backup and a new deal replace the whole deal, so rules 3 to 6 aren't about those.
 
@@ -66,9 +56,15 @@ These are proved for every deal. site/src/rules/meaning.stet defines *required*,
 ## Where the brief was silent
 
 - **Stages follow the documents.** A card goes to Partly answered with its first months, and to In review when nothing is missing. You can begin a review sooner, and its gaps stay in the follow-up. Only a person closes a card. A move that would be untrue is refused, with the reason.
-- **A card in review goes back** if it loses a month, as a closed one does. It loses one whenever a company's month is missing that wasn't before, so a wider request or a new subsidiary counts too.
+- **A card in review goes back** if it loses a month, as a closed one does. "Loses a month" means any company's month that's newly missing, so a wider request or a new subsidiary counts too.
+- **A closed card that needs a new review** (rule 4) is marked Reopened, with the cause, until it's moved or loses a month. A form says so before it's saved, and the notice says so afterward.
+- **A document may look ahead,** as a budget does. Its form says so, and asks for a tick (rule 11). Documents that were saved without one cover what they did.
+- **Removing a company asks first** if it has missing months, or if any document names it, even a rejected one. It needs no reason and keeps no record, and neither does narrowing a request or a company's dates.
 - **A document has one subject and one run of whole months.** It counts toward every request on that subject, however the subject's letters were capitalized. Log a mixed bundle once for each subject.
 - **A range needs both ends, with a dash, "to" or "through" between them.** So "through Mar 2024" and "Jan/Mar 2024" are refused.
+- **"2023-2024" is two calendar years,** typed or in a file's name, and "2011-12" is December 2011.
+- **Undo may free a request's number.** Deleting a request doesn't.
+- **A saved deal with an untrue stage is refused,** and not mended.
 - **A waiver needs a reason, and is for one request.** It takes in only the months that are missing when it's granted, so it can't hide a later rejection of the others. Changing a request's subject drops its waivers.
 - **A request of every company** takes in a subsidiary that's added later, and reopens if it has to. A document covers only the companies that it was logged for.
 - **A company's first and last months are both required.** Months that are still to come are asked for like any others, if a request includes them.
