@@ -2,7 +2,9 @@
 import json { Json }
 import ./coverage
 import ./meaning
+import ./period { Month }
 import ./records { DataRoom, Request }
+import ./review
 
 pub table Stage   | label: Str {
   asked           | "Asked"
@@ -13,7 +15,7 @@ pub table Stage   | label: Str {
 
 pub Stage is Json
 
-// `reopened` says why a card was sent back, until nothing is missing again or someone moves it.
+// `reopened` says why a card was sent back, until its last gap is filled or someone moves it.
 pub data Card is Json { request: Request, stage: Stage, reopened: Text? = none }
 
 pub type Refusal = months_missing | nothing_missing | nothing_arrived | something_arrived
@@ -55,13 +57,41 @@ pub fn Card.settled(self, earlier: DataRoom, room: DataRoom, request: Request, c
   // Whatever that rule says, a card never looks further along than it is.
   claim meaning.is_true_of(result.stage, room, request)
   claim (result.stage == :closed)
-    == (@stage == :closed and meaning.nothing_is_missing(room, request))
+    == (@stage == :closed
+      and meaning.nothing_is_missing(room, request)
+      and not meaning.needs_new_review(room, request, earlier, @request))
   claim if meaning.has_lost_a_month(room, request, earlier, @request) {
     result.stage is :asked | :partly_answered
   }
 
+  // No month of a closed card rests only on what came after its review.
+  claim if result.stage == :closed and meaning.nothing_is_missing(earlier, @request) {
+    every company in room.companies {
+      every month: Month {
+        has_its_document = any was in earlier.documents {
+          meaning.counts_for(was, @request, company, month)
+            and meaning.still_counts(was.id, room, request, company, month)
+        }
+
+        has_its_waiver = any waiver in @request.waivers {
+          meaning.waives(waiver, company, month) and request.waivers.has(waiver)
+        }
+
+        if meaning.is_required(request, company, month) { has_its_document or has_its_waiver }
+      }
+    }
+  }
+
+  // No card leaves Closed without saying why.
+  claim if @stage == :closed and result.stage != :closed { result.reopened == cause }
+
   if coverage.is_complete(room, request) {
-    return Card { request, stage: if @stage == :closed { :closed } else { :in_review } }
+    if @stage is :asked | :partly_answered { return Card { request, stage: :in_review } }
+    if @stage == :closed and review.is_outdated(room, request, earlier, @request) {
+      return Card { request, stage: :in_review, reopened: copy cause }
+    }
+
+    return Card { ..self, request }
   }
 
   stage = natural_stage(room, request)

@@ -128,10 +128,13 @@ fn Deal.set_room(edit self, take room: DataRoom, cause: Str) {
   proved require @last_ids.fits_room(room)
   claim identical(@room, old room) and changes.cards_follow(self, old self)
 
-  // A closed card reopens if it now lacks something, and otherwise stays closed.
+  // A closed card reopens if it now lacks something or needs a new review, and otherwise stays
+  // closed.
   claim every at, card in @cards {
     (card.stage == :closed)
-      == (old @cards[at].stage == :closed and meaning.nothing_is_missing(@room, card.request))
+      == (old @cards[at].stage == :closed
+        and meaning.nothing_is_missing(@room, card.request)
+        and not meaning.needs_new_review(@room, card.request, old @room, card.request))
   }
 
   @cards = @cards.map(card => card.settled(@room, room, card.request, cause))

@@ -62,11 +62,11 @@ test "a hole reopens only the cards that needed those months" {
   expect stages(deal) == [:in_review, :closed] and deal.card(first)?.reopened is none
 }
 
-test "a rejection reopens a card unless another document covers it" {
+test "a rejection sends a closed card back, but only to review if another document covers it" {
   var deal = both_closed()
   deal.put_document(payroll(2, [ash], 1, 6))
   deal.set_rejection(DocumentId(1), "Unsigned")
-  expect stages(deal) == [:partly_answered, :closed]
+  expect stages(deal) == [:partly_answered, :in_review]
   deal.remove_document(DocumentId(2))
   expect stages(deal) == [:asked, :asked]
 }
@@ -140,4 +140,42 @@ test "a card stays in review when a company that owes months is renamed" {
   expect deal.move(first, :in_review) is none
   deal.put_company(Company { ..ash, name: "Rowan" })
   expect stages(deal) == [:in_review, :asked]
+}
+
+test "a closed card goes to review, with the cause, when its document stops counting" {
+  var deal = both_closed()
+  deal.put_document(payroll(2, [ash], 1, 12))
+  expect stages(deal) == [:closed, :closed]
+  what_happened = each("was corrected", "proved incomplete")
+  if what_happened == "was corrected" {
+    deal.put_document(payroll(1, [ash], 1, 11))
+  } else {
+    deal.report_hole(DocumentId(1), Hole { extent: extent([ash], 12, 12), note: "" })
+  }
+
+  // The mark outlasts other changes.
+  deal.put_document(payroll(3, [ash], 1, 12))
+  expect stages(deal) == [:in_review, :closed]
+  expect deal.card(first)?.reopened == "“Payroll 1” {what_happened}."
+  expect deal.move(first, :closed) is none and deal.card(first)?.reopened is none
+}
+
+test "a closed card goes to review if a company's dates take in a month that's already covered" {
+  var deal = two_requests()
+  deal.put_company(cedar)
+  deal.put_document(payroll(1, [ash, cedar], 1, 12))
+  expect deal.move(first, :closed) is none and deal.move(second, :closed) is none
+  deal.put_company(Company { ..cedar, ceased: none })
+  expect stages(deal) == [:in_review, :closed]
+  expect deal.card(first)?.reopened == "The dates of Cedar changed."
+}
+
+test "a closed card stays closed for a new name, a new day of receipt or fewer months" {
+  var deal = both_closed()
+  received = today.with_day(1)
+  deal.put_document(Document { ..payroll(1, [ash], 1, 12), name: "Wages", received })
+  deal.put_company(Company { ..ash, name: "Rowan", ceased: in_2024(11, 11).last })
+  deal.put_request(Request { ..payroll_request(1, 2, 12), title: "Wages" })
+  deal.put_document(payroll(1, [ash], 1, 11))
+  expect stages(deal) == [:closed, :closed]
 }

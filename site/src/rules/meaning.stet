@@ -2,7 +2,7 @@
 // never run. The code in coverage.stet subtracts whole periods, and is proved to agree with them.
 import ./card { Card, Stage }
 import ./period { Month }
-import ./records { Company, CompanyId, DataRoom, Document, Extent, Request, Waiver }
+import ./records { Company, CompanyId, DataRoom, Document, DocumentId, Extent, Request, Waiver }
 
 pub spec fn existed(company: Company, month: Month) -> Bool {
   company.founded <= month and if company.ceased is some(last) { month <= last }
@@ -25,6 +25,15 @@ pub spec fn covers(document: Document, company: Company, month: Month) -> Bool {
   document.rejection is none
     and includes(document.extent, company, month)
     and every hole in document.holes { not includes(hole.extent, company, month) }
+}
+
+pub spec fn counts_for(
+  document: Document,
+  request: Request,
+  company: Company,
+  month: Month,
+) -> Bool {
+  document.subject == request.subject and covers(document, company, month)
 }
 
 pub spec fn is_covered(room: DataRoom, request: Request, company: Company, month: Month) -> Bool {
@@ -97,10 +106,54 @@ pub spec fn has_lost_a_month(
   }
 }
 
+pub spec fn was_required(room: DataRoom, request: Request, id: CompanyId, month: Month) -> Bool {
+  any company in room.companies { company.id == id and is_required(request, company, month) }
+}
+
+// A document is known by its id, since a change may have corrected it.
+pub spec fn still_counts(
+  id: DocumentId,
+  room: DataRoom,
+  request: Request,
+  company: Company,
+  month: Month,
+) -> Bool {
+  any document in room.documents {
+    document.id == id and counts_for(document, request, company, month)
+  }
+}
+
+// Whether a review from before a change no longer vouches for a request, complete though it may be.
+pub spec fn needs_new_review(
+  room: DataRoom,
+  request: Request,
+  earlier_room: DataRoom,
+  earlier_request: Request,
+) -> Bool {
+  opaque
+  request.subject != earlier_request.subject or any company in room.companies {
+    any month: Month {
+      is_new = not was_required(earlier_room, earlier_request, company.id, month)
+      lost_a_document = any was in earlier_room.documents {
+        counts_for(was, request, company, month)
+          and not still_counts(was.id, room, request, company, month)
+      }
+
+      lost_a_waiver = any waiver in earlier_request.waivers {
+        waives(waiver, company, month) and not request.waivers.has(waiver)
+      }
+
+      is_required(request, company, month) and (is_new or lost_a_document or lost_a_waiver)
+    }
+  }
+}
+
 // Where a card belongs after any change but a move. `was` and `earlier` are from before the change.
 pub spec fn stage_after(was: Card, earlier: DataRoom, room: DataRoom, request: Request) -> Stage {
   if nothing_is_missing(room, request) {
-    if was.stage == :closed { :closed } else { :in_review }
+    stays_closed =
+      was.stage == :closed and not needs_new_review(room, request, earlier, was.request)
+    if stays_closed { :closed } else { :in_review }
   } else if not has_answer(room, request) {
     :asked
   } else if was.stage == :in_review and not has_lost_a_month(room, request, earlier, was.request) {

@@ -46,6 +46,8 @@ type Step =
 // A company's number and a month's.
 type Cell = (Int, Int)
 
+type Source = document(Int) | waiver(List<Cell>)
+
 data Asked {
   subject: Subject,
   cells: List<Cell>,
@@ -111,6 +113,35 @@ fn Model.allows(self, request: Asked, stage: Stage) -> Bool {
   if @has_answer(request) { stage is :partly_answered | :in_review } else { stage == :asked }
 }
 
+fn Model.required(self, request: Asked) -> List<Cell> {
+  @cells(request, [:received, :waived, :missing, :sent_back])
+}
+
+// Each document and waiver that counts for a cell.
+fn Model.sources(self, request: Asked, cell: Cell) -> List<Source> {
+  var found = List<Source>()
+  for id, it in @documents {
+    is_sound = not it.is_rejected and not it.holes.any(hole => hole.has(cell))
+    if it.subject == request.subject and it.cells.has(cell) and is_sound {
+      found.push(:document(id))
+    }
+  }
+
+  for waiver in request.waivers {
+    if waiver.has(cell) { found.push(:waiver(waiver)) }
+  }
+
+  found
+}
+
+fn Model.needs_new_review(self, request: Asked, before: Model, was: Asked) -> Bool {
+  was_required = before.required(was)
+  request.subject != was.subject or @required(request).any(cell => {
+    not was_required.has(cell)
+      or before.sources(was, cell).any(source => not @sources(request, cell).has(source))
+  })
+}
+
 fn Model.record(edit self, step: Step) {
   match step {
     :put_company(id, life) => @companies[id] = life
@@ -155,8 +186,13 @@ fn Model.run(edit self, step: Step) {
     was_missing = before.requests.get(id).map(it => before.missing(it)) else List<Cell>()
     waiting: Stage = if @has_answer(request) { :partly_answered } else { :asked }
     if missing.is_empty() {
-      if request.stage == :closed { continue }
-      @requests[id] = Asked { ..request, stage: :in_review, is_reopened: false }
+      if request.stage is :asked | :partly_answered {
+        @requests[id] = Asked { ..request, stage: :in_review, is_reopened: false }
+      } else if request.stage == :closed
+          and before.requests.get(id) is some(was)
+          and @needs_new_review(request, before, was) {
+        @requests[id] = Asked { ..request, stage: :in_review, is_reopened: true }
+      }
     } else if request.stage is :asked | :partly_answered {
       @requests[id] = Asked { ..request, stage: waiting }
     } else if waiting == :asked or missing.any(cell => not was_missing.has(cell)) {
@@ -328,5 +364,27 @@ test "a deal agrees with the model through a long, busy history" (seed: u32) {
   set_time_limit(120s)
   var dice = random.new(seed), steps = List<Step>()
   for _ in 0..80 { steps.push(busy_step(edit dice)) }
+  compare_history(steps)
+}
+
+// Even a busy history seldom has a closed card that's covered twice over, so this begins with one.
+// It has a waiver, there are documents on both subjects, and it's closed again after most steps.
+test "a closed card with documents to spare agrees with the model" (seed: u32) {
+  set_time_limit(120s)
+  everything = Area { left_out: none, span: Span { from: 9, to: 16 } }
+  var dice = random.new(seed)
+  var steps: List<Step> = [
+    :ask(1, :payroll, Area { left_out: none, span: Span { from: 9, to: 14 } }),
+    :waive(1, Area { left_out: 1, span: Span { from: 13, to: 14 } }),
+    :log(1, :payroll, everything),
+    :log(2, :payroll, everything),
+    :log(3, :tax, everything),
+  ]
+
+  for _ in 0..8 {
+    if dice.below(4) > 0 { steps.push(:move(1, :closed)) }
+    steps.push(busy_step(edit dice))
+  }
+
   compare_history(steps)
 }
