@@ -28,6 +28,23 @@ pub fn blocks(tab: BrowserTab, company: Str) -> List<Text> {
   })
 }
 
+pub fn choose(tab: BrowserTab, menu: Str, item: Str) {
+  tab.click("Actions for {menu}")
+  tab.click(item)
+}
+
+// The stage that a request's own screen shows.
+pub fn stage(tab: BrowserTab) -> Text { tab.texts(css("[aria-pressed=true]")).join("") }
+
+// Fills in the form for a new document, without saving it.
+pub fn begin_document(tab: BrowserTab, name: Str, subject: Str, company: Str, months: Str) {
+  tab.click("Log a document")
+  tab.type("Name", name)
+  tab.type("Subject", subject)
+  pick_company(tab, company)
+  tab.type("Months", months)
+}
+
 pub fn pick_company(tab: BrowserTab, name: Str) {
   tab.type("Companies", name)
   tab.click(role(:option, name))

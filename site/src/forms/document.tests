@@ -169,3 +169,37 @@ test "files wait for a form that's half filled, and Cancel drops them all" {
   tab.click("Log a document")
   expect not tab.is_visible("1 more file to log")
 }
+
+test "rejecting the copy that was reviewed sends a closed card to review" {
+  tab = open_tab("/requests/8")
+  pages.begin_document(
+    tab,
+    "Minutes resent.pdf",
+    "Minutes",
+    "Harbourline Holdings",
+    "Jan 2024 to Dec 2026",
+  )
+  tab.click("Log it")
+  expect pages.stage(tab) == "Closed"
+  pages.choose(tab, "Board pack.pdf", "Reject…")
+  tab.type("Reason", "It's unsigned.")
+  expect pages.effects(tab) == ["R-8 Minutes of the board 0 → 0 missing, goes to In review"]
+  tab.click("Reject it")
+  expect pages.toast(tab).starts_with("Rejected “Board pack.pdf”. Reopened for review: R-8.")
+  expect tab.is_visible("Reopened. “Board pack.pdf” was rejected.")
+
+  tab.click("Follow-up")
+  expect tab.texts(css(".letter h3 a")) == ["R-1", "R-2", "R-3", "R-4", "R-6", "R-7"]
+  tab.click("Board")
+  mark = css("[data-number='8'] .reopened")
+  expect pages.columns(tab)[2..] == ["R-9 R-8 R-3", "R-5"]
+  expect pages.verdict(tab, 8) == "36 months received"
+  expect tab.texts(mark) == ["Reopened. “Board pack.pdf” was rejected."]
+  tab.click("Undo the last change")
+  expect pages.columns(tab)[3] == "R-5 R-8" and tab.count(mark) == 0
+  tab.click("Redo")
+  tab.reload()
+  expect tab.count(mark) == 1
+  tab.click("Close R-8")
+  expect pages.columns(tab)[3] == "R-5 R-8" and tab.count(mark) == 0
+}

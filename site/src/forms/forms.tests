@@ -1,14 +1,9 @@
-import test_tabs { BrowserTab, open_tab }
-import ../pages
+import test_tabs { open_tab }
+import ../pages { choose }
 
 with test_tabs
 
 const changed = "This has been changed since the form was opened. Cancel, and open it again."
-
-fn choose(tab: BrowserTab, menu: Str, item: Str) {
-  tab.click("Actions for {menu}")
-  tab.click(item)
-}
 
 test "a form that was left open doesn't put back the months that another tab corrected" {
   (address, menu, item, name_field, months_field, months) = each(

@@ -83,3 +83,40 @@ test "a deleted request comes back with Undo, and its number isn't used again" {
   tab.click("Add it")
   expect pages.columns(tab)[0] == "R-6 R-7 R-10"
 }
+
+fn edit_minutes(tab: BrowserTab, subject: Str, months: Str) {
+  pages.choose(tab, "R-8", "Edit the request…")
+  tab.type("Subject", subject)
+  tab.type("Months", months)
+  tab.click("Save")
+}
+
+test "a closed request stays closed if it's narrowed, but not for a new month or a new subject" {
+  tab = open_tab("/requests/8")
+  edit_minutes(tab, "Minutes", "2025")
+  expect pages.stage(tab) == "Closed" and pages.figures(tab) == ["0", "12", "0"]
+  pages.choose(tab, "Board pack.pdf", "Report missing months…")
+  tab.type("Months", "Mar 2024")
+  tab.type("What's wrong", "The pages are blank.")
+  tab.click("Report them")
+  expect pages.stage(tab) == "Closed" and tab.count(css(".fault")) == 1
+
+  edit_minutes(tab, "Minutes", "Jan 2025 – Dec 2026")
+  expect pages.stage(tab) == "In review" and pages.figures(tab) == ["0", "24", "0"]
+  tab.click("Closed")
+  expect pages.stage(tab) == "Closed"
+  edit_minutes(tab, "Payroll", "2025")
+  expect pages.stage(tab) == "In review" and pages.figures(tab) == ["0", "12", "0"]
+  expect tab.is_visible("Reopened. The request was changed.")
+}
+
+test "withdrawing a waiver sends a closed request to review, even if its months have arrived" {
+  tab = open_tab("/requests/5")
+  pages.begin_document(tab, "Late VAT.pdf", "VAT", "Saltmarsh Marine", "Jan–Jun 2025")
+  tab.click("Log it")
+  expect pages.stage(tab) == "Closed" and pages.figures(tab) == ["0", "91", "0"]
+  tab.click("Withdraw waiver 1")
+  expect pages.stage(tab) == "In review" and pages.figures(tab) == ["0", "91", "0"]
+  expect pages.toast(tab).starts_with("Withdrew the waiver. Reopened for review: R-5.")
+  expect tab.is_visible("Reopened. A waiver was withdrawn.")
+}

@@ -22,3 +22,19 @@ test "a preview has each card whose gaps change, even if it lacks as many months
   expect effects(before, after)
     == [Effect { card: after.cards[0], was_missing: 9, missing: 9, new_stage: none }]
 }
+
+test "the news tells a closed card that needs a new review from one that has a gap" {
+  var before = Deal("Forest")
+  before.put_company(ash)
+  before.put_document(payroll(1, [ash], 1, 12))
+  before.put_document(payroll(2, [ash], 1, 8))
+  for number in 1..=3 {
+    request = payroll_request(number, 1, number * 4)
+    before.put_request(request)
+    expect before.move(request.id, :closed) is none
+  }
+
+  var after = copy before
+  after.put_document(payroll(1, [ash], 1, 4))
+  expect of(before, after) == ["Reopened: R-3.", "Reopened for review: R-2."]
+}
