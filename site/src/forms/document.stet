@@ -6,6 +6,7 @@ import ./frame { Frame }
 
 pub view DocumentForm(start: DocumentDraft) {
   var draft = start
+  live outlook = @draft.outlook()
 
   is_new = start.original is none
 
@@ -29,6 +30,16 @@ pub view DocumentForm(start: DocumentDraft) {
     </div>
     <CompaniesField chosen={edit @draft.extent.companies} among={store.room.companies}/>
     <MonthsField months={edit @draft.extent.months}/>
+    if @outlook != :not_ahead {
+      <p class="alert warning" role="status">
+        "Its last month is after the month in which it was received."
+      </p>
+    }
+    if @outlook == :newly_ahead {
+      <label>
+        <input type="checkbox" checked={edit @draft.looks_ahead}/>"It looks ahead, as a budget does"
+      </label>
+    }
   </Frame>
 }
 

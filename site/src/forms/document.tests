@@ -203,3 +203,63 @@ test "rejecting the copy that was reviewed sends a closed card to review" {
   tab.click("Close R-8")
   expect pages.columns(tab)[3] == "R-5 R-8" and tab.count(mark) == 0
 }
+
+const warning = "Its last month is after the month in which it was received."
+const tick = "It looks ahead, as a budget does"
+const needs_tick = "Correct the months or the day of receipt, or tick that it looks ahead."
+
+test "a document covers months after its receipt only once it's ticked as looking ahead" {
+  tab = open_tab("/")
+  tab.click("New request")
+  tab.type("What you're asking for", "Next year's budget")
+  tab.type("Subject", "Budget")
+  tab.click("Every company, including any added later")
+  pages.pick_company(tab, "Tern Freight")
+  tab.type("Months", "2027")
+  tab.click("Add it")
+  tab.click("Next year's budget")
+  pages.begin_document(tab, "Budget.xlsx", "Budget", "Tern Freight", "Jan 2027")
+  tab.type("Received on", "2027-01-09")
+  expect not tab.is_visible(warning) and not tab.is_visible(tick)
+  tab.click("Log it")
+  expect pages.figures(tab) == ["11", "1", "0"]
+
+  pages.choose(tab, "Budget.xlsx", "Edit…")
+  tab.type("Months", "Jan–Feb 2027")
+  expect tab.is_visible(warning)
+  tab.click("Save")
+  expect pages.problem(tab) == needs_tick and tab.value("Months") == "Jan–Feb 2027"
+  expect pages.figures(tab) == ["11", "1", "0"]
+  tab.click(tick)
+  tab.click("Save")
+  expect pages.figures(tab) == ["10", "2", "0"]
+
+  pages.choose(tab, "Budget.xlsx", "Edit…")
+  tab.type("Name", "Plan.xlsx")
+  expect tab.is_visible(warning) and not tab.is_visible(tick)
+  tab.click("Save")
+  expect tab.texts(css(".documents b")) == ["Plan.xlsx"]
+  tab.click("Follow-up")
+  expect tab.texts(css(".letter li")).last() == "Tern Freight: Mar–Dec 2027"
+}
+
+test "a day of receipt that's moved to before the last month needs the tick" {
+  tab = open_tab("/documents")
+  pages.choose(tab, "Tern pay runs.pdf", "Edit…")
+  tab.type("Received on", "2026-11-30")
+  tab.click("Save")
+  expect pages.problem(tab) == needs_tick
+  tab.click(tick)
+  tab.click("Save")
+  expect pages.toast(tab).starts_with("Saved “Tern pay runs.pdf”.")
+}
+
+test "one file's tick isn't carried over to the next" {
+  tab = open_tab("/")
+  names: List<Text> = ["Tern payroll 2027.pdf", "Puffin payroll 2027.pdf"]
+  for name in names { tab.add_file(name, "application/pdf", "x".bytes) }
+  tab.drop_files(css("h1"), names)
+  tab.click(tick)
+  tab.click("Log it")
+  expect tab.value("Name") == "Puffin payroll 2027.pdf" and not tab.is_checked(tick)
+}

@@ -6,6 +6,7 @@ import ./entries { Problem, TypedExtent }
 import ./meaning
 import ./period { Month, month_text }
 import ./records { Company, CompanyId, Document, Extent, Hole, Request }
+import ./typed_period
 
 // `original` is the record as it was when the form opened, or none if the draft is of a new one.
 pub data DocumentDraft {
@@ -14,7 +15,11 @@ pub data DocumentDraft {
   subject: Text = "",
   extent: TypedExtent = TypedExtent {},
   received: time.Date?,
+  looks_ahead: Bool = false,  // This is the form's tick, which isn't saved.
 }
+
+// Whether a draft's months run past its month of receipt, and if so whether that needs the tick.
+pub type Outlook = not_ahead | newly_ahead | ahead_as_before
 
 pub data HoleDraft { original: Document, extent: TypedExtent, note: Text = "" }
 pub data RejectionDraft { original: Document, reason: Text = "" }
@@ -98,6 +103,18 @@ pub fn Draft.applied_to(self, take deal: Deal) -> Deal fails Problem {
     }
   }
 
+  // No form makes a document claim a month that hadn't begun when it came, without the tick.
+  claim if succeeds and self is not :document(DocumentDraft { looks_ahead: true, .. }) {
+    every document in result.room.documents {
+      not meaning.is_after(document.extent.period.last, document.received)
+        or any was in (old deal).room.documents {
+          was.id == document.id
+            and was.extent.period == document.extent.period
+            and was.received == document.received
+        }
+    }
+  }
+
   // No form overwrites what it never showed, such as another tab's work, unless it starts a deal.
   claim if succeeds and self is not :deal(DealDraft { original: none, .. }) {
     @spares_the_unseen(result, old deal)
@@ -139,12 +156,26 @@ pub fn DocumentDraft.of(document: Document) -> DocumentDraft {
   DocumentDraft { original: document, name, subject, extent: entries.typed(extent), received }
 }
 
+pub fn DocumentDraft.outlook(self) -> Outlook {
+  period = typed_period.read(@extent.months) else return :not_ahead
+  received = @received else return :not_ahead
+  if period.last < Int(received.year) * 12 + received.month { return :not_ahead }
+  is_as_before = @original is some(was) and was.extent.period == period and was.received == received
+  if is_as_before { :ahead_as_before } else { :newly_ahead }
+}
+
 fn DocumentDraft.save(self, edit deal: Deal) {
   entries.check_has_companies(deal)
   name = entries.words(@name, "Give the document a name.")
   subject = entries.subject(deal, @subject)
   extent = @extent.read(deal)
   received = @received else fail Problem { message: "Give the day that it was received." }
+  if @outlook() == :newly_ahead and not @looks_ahead {
+    fail Problem {
+      message: "Correct the months or the day of receipt, or tick that it looks ahead.",
+    }
+  }
+
   if @original is some(original) {
     deal.put_document(Document { ..original, name, subject, extent, received })
   } else {

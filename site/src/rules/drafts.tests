@@ -1,4 +1,4 @@
-import ./fixtures { ash, extent, payroll_request, today }
+import ./fixtures { ash, birch, extent, payroll, payroll_request, today }
 
 test "a subject in other capitals is the same subject, for documents and for waivers" {
   request = Request { ..payroll_request(1, 1, 12), subject: "Löhne" }
@@ -36,4 +36,56 @@ test "an edit keeps its subject's spelling, if a saved deal has two" {
   deal.put_request(Request { ..payroll_request(1, 1, 12), subject: "Bank statements" })
   deal.put_request(Request { ..payroll_request(2, 1, 12), subject: "Bank\u{a0}statements" })
   expect entries.subject(deal, subject) == subject
+}
+
+test "a document needs the tick just when its last month is after its month of receipt" {
+  (months, received, needs_tick) = each(
+    ("2026", "2026-12-01", false),
+    ("2026", "2027-01-01", false),
+    ("2026", "2026-11-30", true),
+    ("Jan 2027", "2026-12-31", true),
+    ("2023 to 2062", "2027-01-09", true),
+    ("2026", "0026-12-31", true),
+    ("Dec 9999", "9999-12-01", false),
+  )
+  var deal = Deal("Forest")
+  deal.put_company(ash)
+  typed = TypedExtent { companies: [ash.id], months }
+  draft = DocumentDraft {
+    name: "Plan",
+    subject: "Budget",
+    extent: typed,
+    received: time.Date.parse(received),
+  }
+
+  expect Draft.document(DocumentDraft { ..draft, looks_ahead: true })
+      .applied_to(deal).room.documents.size
+    == 1
+  if needs_tick {
+    expect draft.outlook() == :newly_ahead
+    expect Draft.document(draft).applied_to(deal) fails Problem { .. }
+  } else {
+    expect draft.outlook() == :not_ahead
+    expect Draft.document(draft).applied_to(deal).room.documents.size == 1
+  }
+}
+
+test "a saved document that looks ahead needs a tick only for new months or a new day of receipt" {
+  (document, request) = (payroll(1, [ash], 1, 48), payroll_request(1, 1, 48))
+  var deal = Deal("Forest")
+  for company in [ash, birch] { deal.put_company(company) }
+  deal.put_request(request)
+  deal.put_document(document)
+
+  draft = DocumentDraft.of(document)
+  retyped = TypedExtent { companies: [ash.id, birch.id], months: "2024 to 2027" }
+  after = Draft.document(DocumentDraft { ..draft, name: "Plan", extent: retyped }).applied_to(deal)
+  expect coverage.is_complete(after.room, request)
+  for changed in [
+    DocumentDraft { ..draft, received: today.with_day(10) },
+    DocumentDraft { ..draft, extent: TypedExtent { ..retyped, months: "2025 to 2027" } },
+    DocumentDraft { ..draft, extent: TypedExtent { ..retyped, months: "Jan 2024 to Feb 2027" } },
+  ] {
+    expect Draft.document(changed).applied_to(deal) fails Problem { .. }
+  }
 }

@@ -1,7 +1,8 @@
 // What the brief's words mean, for one company in one month. These definitions are for claims, and
 // never run. The code in coverage.stet subtracts whole periods, and is proved to agree with them.
+import time
 import ./card { Card, Stage }
-import ./period { Month }
+import ./period { Month, year_of }
 import ./records { Company, CompanyId, DataRoom, Document, DocumentId, Extent, Request, Waiver }
 
 pub spec fn existed(company: Company, month: Month) -> Bool {
@@ -25,6 +26,11 @@ pub spec fn covers(document: Document, company: Company, month: Month) -> Bool {
   document.rejection is none
     and includes(document.extent, company, month)
     and every hole in document.holes { not includes(hole.extent, company, month) }
+}
+
+// Whether a month hadn't yet begun on a day.
+pub spec fn is_after(month: Month, day: time.Date) -> Bool {
+  year_of(month) > day.year or (year_of(month) == day.year and month % 12 + 1 > day.month)
 }
 
 pub spec fn counts_for(
