@@ -2,7 +2,9 @@
 import fields
 import icons { Icon }
 import extra/data_table
+import widgets/dialog
 import widgets/menus
+import widgets/toasts
 import ../app { Layout }
 import ../forms/forms
 import ../rules/coverage { Tally }
@@ -74,7 +76,35 @@ view Cell(row: Row, field: Text) {
   }
 }
 
-fn remove(company: Company) {
+// What removing a company would drop, or none if that's nothing.
+fn warning_for(deal: Deal, company: Company) -> Text? {
+  missing = tally_of(deal, company).missing
+  naming = deal.room.documents.count(document => document.extent.companies.has(company.id))
+  if missing == 0 and naming == 0 { return none }
+  months = missing.with_noun("month is", "months are")
+  documents = naming.with_noun("document names", "documents name")
+  "{months} missing, and {documents} it. Waiving the months keeps a record, and removing the company doesn't."
+}
+
+action remove(company: Company) {
+  skip if running
+
+  if warning_for(store.deal, company) is some(warning) {
+    question = "Remove {company.name}?"
+    if not await dialog.confirm(question, warning, accept: "Remove it", is_destructive: true) {
+      return
+    }
+
+    // The answer was about this company and these counts, and holds for no others.
+    if store.deal.company(company.id) != company or warning_for(store.deal, company) != warning {
+      toasts.show(
+        "Another tab has changed {company.name}. Check it, and try again.",
+        kind: :warning,
+      )
+      return
+    }
+  }
+
   store.change("Removed {company.name}.", deal => deal.remove_company(company.id))
 }
 

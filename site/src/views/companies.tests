@@ -1,4 +1,4 @@
-import test_tabs { open_tab }
+import test_tabs { BrowserTab, css, open_tab }
 import ../pages
 
 with test_tabs
@@ -49,6 +49,78 @@ test "a company that's removed owes nothing" {
   tab = open_tab("/companies")
   tab.click("Actions for Tern Freight")
   tab.click("Remove")
+  tab.click("Remove it")
   expect pages.toast(tab).starts_with("Removed Tern Freight. Ready for review: R-4.")
   expect pages.table_column(tab, 4) == ["56", "71", "32", "36"]
+}
+
+const advice = "Waiving the months keeps a record, and removing the company doesn't."
+
+fn question(tab: BrowserTab) -> List<Text> { tab.texts(css("dialog :is(h2, p)")) }
+
+test "removing a company asks first, with both counts, and declining changes nothing" {
+  tab = open_tab("/companies")
+  pages.choose(tab, "Kestrel Cold Storage", "Remove")
+
+  // One of the five is rejected.
+  expect question(tab)
+    == ["Remove Kestrel Cold Storage?", "71 months are missing, and 5 documents name it. {advice}"]
+  if each(false, true) { tab.click("Cancel") } else { tab.press("escape") }
+  expect tab.stored(:unsent, "deal") is none and tab.is_disabled("Undo the last change")
+  expect pages.table_column(tab, 4) == ["56", "61", "71", "32", "36"]
+
+  pages.choose(tab, "Kestrel Cold Storage", "Remove")
+  tab.click("Remove it")
+  tab.click("Board")
+  expect pages.columns(tab) == ["R-6", "R-1 R-2 R-4", "R-7 R-9 R-3", "R-5 R-8"]
+  expect pages.verdict(tab, 1) == "27 of 111 months missing"
+}
+
+fn add_gannet(tab: BrowserTab, founded: Str) {
+  tab.click("New company")
+  tab.type("Name", "Gannet")
+  tab.type("Founded in", founded)
+  tab.click("Add it")
+}
+
+test "a company that owes nothing and has no documents is removed with no question" {
+  tab = open_tab("/companies")
+  add_gannet(tab, "Jan 2030")
+  pages.choose(tab, "Gannet", "Remove")
+  expect question(tab).is_empty() and pages.toast(tab).starts_with("Removed Gannet.")
+  expect pages.table_column(tab, 4) == ["56", "61", "71", "32", "36"]
+}
+
+test "missing months alone, or a document alone, are enough for the question" {
+  tab = open_tab("/companies")
+  counts = if each(false, true) {
+    add_gannet(tab, "Dec 2026")
+    "4 months are missing, and 0 documents name it."
+  } else {
+    add_gannet(tab, "Jan 2030")
+    pages.begin_document(tab, "Charter.pdf", "Charters", "Gannet", "2026")
+    tab.click("Log it")
+    "0 months are missing, and 1 document names it."
+  }
+
+  pages.choose(tab, "Gannet", "Remove")
+  expect question(tab) == ["Remove Gannet?", "{counts} {advice}"]
+}
+
+test "a company isn't removed if another tab has changed what the question said" {
+  (tab, other) = (open_tab("/companies"), open_tab("/companies"))
+  pages.choose(tab, "Kestrel Cold Storage", "Remove")
+  if each(false, true) {
+    pages.choose(other, "Kestrel Cold Storage", "Edit…")
+    other.type("Name", "Merlin")
+    other.click("Save")
+  } else {
+    pages.begin_document(other, "Claims.pdf", "Insurance", "Kestrel Cold Storage", "2026")
+    other.click("Log it")
+  }
+
+  changed = other.stored(:unsent, "deal")
+  tab.click("Remove it")
+  expect tab.stored(:unsent, "deal") == changed and changed is not none
+  expect pages.toast(tab).starts_with("Another tab has changed Kestrel Cold Storage.")
 }
