@@ -47,11 +47,7 @@ pub view Layout(children: view()) {
           </button>
         </div>
       </header>
-      if store.is_unreadable {
-        <p class="alert danger" role="alert">
-          "The deal that was saved in this browser couldn't be read, so this isn't it. Open a backup if you have one."
-        </p>
-      }
+      if store.is_unreadable { <UnreadableWarning/> }
       children()
       <forms.OpenForm/>
       <commands.Palette/>
@@ -60,6 +56,21 @@ pub view Layout(children: view()) {
       <tooltips.Tooltips/>
     </div>
   </uploads.DropZone>
+}
+
+fn download_unreadable() {
+  text = store.unreadable_text() else return
+  Files.download(File([text], "gap-board-unreadable-{store.today()}.json"))
+}
+
+view UnreadableWarning() {
+  <p class="alert danger" role="alert">
+    <span>
+      "The deal that was saved in this browser couldn't be read, so this isn't it. "
+      <button class="link" on.click={download_unreadable()}>"Download the saved text"</button>
+      " before you change anything, and open a backup if you have one."
+    </span>
+  </p>
 }
 
 view Navigation() {

@@ -39,6 +39,11 @@ pub live is_untouched = @deal == example_deal
 pub live can_undo = @history.can_undo()
 pub live can_redo = @history.can_redo()
 
+// The text that `is_unreadable` is about, exactly as it was saved.
+pub fn unreadable_text() -> Text? {
+  Storage.get(if @saved.is_unreadable { :unsent } else { :local }, "deal")
+}
+
 pub fn today() -> time.Date {
   locale.local_date(Clock.now()) else panic("the clock has a date")
 }

@@ -105,6 +105,18 @@ test "every screen says so if the saved deal can't be read" {
   expect tab.texts(role(:alert)).any(text => text.contains("couldn't be read"))
 }
 
+test "the warning offers the saved text as a download, exactly as it is" {
+  text = each(`{"target":"Acme`, "", "\u{feff} Société\r\n\u{0}")
+  tab = open_tab("/")
+  area = each(TabStorageArea.local, TabStorageArea.unsent)
+  tab.store(:local, "deal", "what an older version saved")
+  tab.store(area, "deal", text)
+  tab.visit("/follow-up")
+  tab.click("Download the saved text")
+  expect tab.downloads().map(file => file.text()) == [text]
+  expect tab.stored(area, "deal") == text
+}
+
 // A test's browser can't be killed, so this only checks where the deal is put.
 test "the deal is kept in the area that outlasts a crash" {
   tab = open_tab("/")
