@@ -1,4 +1,4 @@
-import test_tabs { css, open_tab, wait }
+import test_tabs { BrowserTab, css, open_tab, wait }
 import ../pages
 
 with test_tabs
@@ -26,4 +26,31 @@ test "the search finds a document by its company and its months" {
   tab.type(css("input[type=search]"), "saltmarsh oct")
   wait(1s)
   expect tab.texts(css("tbody b")) == ["Consolidation workbook.xlsx"]
+}
+
+const bundle = "Bank statements bundle.zip"
+
+// Corrects the bundle's months, and returns its status and what it's said to lack.
+fn correct_bundle(tab: BrowserTab, months: Str) -> (Text, List<Text>) {
+  tab.click("Documents")
+  pages.choose(tab, bundle, "Edit…")
+  tab.type("Months", months)
+  tab.click("Save")
+  (pages.table_column(tab, 6)[11], tab.texts(css("tbody tr:nth-child(12) .fault")))
+}
+
+test "a report shows only for the months that its document now claims" {
+  tab = open_tab("/documents")
+  expect correct_bundle(tab, "Jan–Jul 2026")
+    == ("Incomplete", ["Lacks Tern Freight: Jul 2026. It has only the cover pages."])
+  expect correct_bundle(tab, "Jan–Jun 2026") == ("Counted", [])
+  tab.click("Follow-up")
+  tab.click("Say why documents were sent back")
+  expect tab.texts(css(".note"))
+    == ["Note: We couldn't accept “Freezer logs.csv”: The readings have no dates."]
+
+  expect correct_bundle(tab, "2026")
+    == ("Incomplete", ["Lacks Tern Freight: Jul–Aug 2026. It has only the cover pages."])
+  tab.click("Board")
+  expect pages.verdict(tab, 4) == "2 of 48 months missing"
 }
