@@ -39,8 +39,10 @@ pub fn reasons(item: Item, documents: [Document]) -> List<Text> {
       continue
     }
 
-    for hole in document.holes {
-      if touches(item, hole.extent) { found.push("“{document.name}” is incomplete: {hole.note}") }
+    for report in document.reports() {
+      if touches(item, report.lacking) {
+        found.push("“{document.name}” is incomplete: {report.hole.note}")
+      }
     }
   }
 

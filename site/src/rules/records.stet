@@ -13,7 +13,8 @@ pub data Company is Json { key id: CompanyId, name: Text, founded: Month, ceased
 // Every month of a period, for each of some companies.
 pub data Extent is Json { companies: List<CompanyId>, period: Period }
 
-// A part of a document that turned out not to be in it.
+// A part of a document that turned out not to be in it. It's kept whole if the document is
+// corrected, so show `Document.reports` and not this.
 pub data Hole is Json { extent: Extent, note: Text }
 
 pub data Document is Json {
@@ -46,6 +47,38 @@ pub data DataRoom is Json { companies: List<Company> = [], documents: List<Docum
 
 pub fn Extent.has(self, company: CompanyId, month: Month) -> Bool {
   @companies.has(company) and @period.has(month)
+}
+
+// Returns none if the two share no company's month.
+fn Extent.overlap(self, other: Extent) -> Extent? {
+  claim every id: CompanyId {
+    every month: Month {
+      (result is some(shared) and shared.has(id, month)) == (@has(id, month) and other.has(id, month))
+    }
+  }
+
+  claim if result is some(shared) { not shared.companies.is_empty() }
+
+  companies = @companies.filter(id => other.companies.has(id))
+  if companies.is_empty() { return none }
+  Extent { companies, period: try @period.overlap(other.period) }
+}
+
+// `lacking` is the part of the hole that its document now claims.
+pub data Report { hole: Hole, lacking: Extent }
+
+pub fn Document.reports(self) -> List<Report> {
+  // They name just the months that were reported missing and are still claimed, and none is blank.
+  claim every id: CompanyId {
+    every month: Month {
+      result.any(report => report.lacking.has(id, month))
+        == (@extent.has(id, month) and @holes.any(hole => hole.extent.has(id, month)))
+    }
+  }
+
+  claim every report in result { @holes.has(report.hole) and not report.lacking.companies.is_empty() }
+
+  @holes.filter_map(hole => Report { hole, lacking: try hole.extent.overlap(@extent) })
 }
 
 pub fn Scope.has(self, company: CompanyId) -> Bool {

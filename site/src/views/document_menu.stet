@@ -16,9 +16,9 @@ pub view DocumentMenu(document: Document) {
     </menus.MenuItem>
     if document.rejection is none {
       <menus.MenuItem on.click={report_hole(document)}>"Report missing months…"</menus.MenuItem>
-      for at, hole in document.holes key at {
-        <menus.MenuItem on.click={withdraw_report(document, hole)}>
-          "It does have {words.extent(store.room, hole.extent)}"
+      for at, report in document.reports() key at {
+        <menus.MenuItem on.click={withdraw_report(document, report.hole)}>
+          "It does have {words.extent(store.room, report.lacking)}"
         </menus.MenuItem>
       }
       <menus.MenuItem on.click={forms.open(:rejection(RejectionDraft { original: document }))}>

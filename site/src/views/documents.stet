@@ -50,7 +50,7 @@ table Standing | label: Str   | tone: Literal {
 
 fn standing_of(deal: Deal, document: Document) -> Standing {
   if document.rejection is not none { return :rejected }
-  if not document.holes.is_empty() { return :incomplete }
+  if not document.reports().is_empty() { return :incomplete }
   if deal.served_by(document).is_empty() { :unmatched } else { :counted }
 }
 

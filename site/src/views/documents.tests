@@ -54,3 +54,11 @@ test "a report shows only for the months that its document now claims" {
   tab.click("Board")
   expect pages.verdict(tab, 4) == "2 of 48 months missing"
 }
+
+test "a report that shows in part can be withdrawn, and then all of it is gone" {
+  tab = open_tab("/documents")
+  _ = correct_bundle(tab, "Jan–Jul 2026")
+  pages.choose(tab, bundle, "It does have Tern Freight: Jul 2026")
+  expect pages.table_column(tab, 6)[11] == "Counted"
+  expect correct_bundle(tab, "2026") == ("Counted", [])
+}

@@ -28,8 +28,8 @@ pub view Faults(document: Document) {
   if document.rejection is some(reason) {
     <small class="fault">"Rejected. {reason}"</small>
   } else {
-    for at, hole in document.holes key at {
-      <small class="fault">"Lacks {extent(store.room, hole.extent)}. {hole.note}"</small>
+    for at, report in document.reports() key at {
+      <small class="fault">"Lacks {extent(store.room, report.lacking)}. {report.hole.note}"</small>
     }
   }
 }

@@ -1,5 +1,4 @@
-import test_tabs { BrowserTab, css, open_tab }
-import ../pages
+import test_tabs { BrowserTab, open_tab }
 import ../rules/backup
 import ../rules/deal { Deal }
 import ../rules/fixtures { ash, birch, payroll, payroll_request }
@@ -11,13 +10,14 @@ with test_tabs
 fn everything_shown(tab: BrowserTab, deal: Deal) -> List<Text> {
   tab.store(:unsent, "deal", backup.write(deal))
   var shown = List<Text>()
-  for address in ["/", "/companies", "/documents", "/requests/1", "/follow-up"] {
-    tab.visit(address)
-    if address == "/follow-up" { tab.click("Say why documents were sent back") }
-    if address == "/requests/1" { tab.click("Actions for Payroll 1") }
+  for link in ["Companies", "Documents", "Follow-up", "Board", "Payroll records"] {
+    tab.click(link)
+    if link == "Follow-up" { tab.click("Say why documents were sent back") }
+    if link == "Payroll records" { tab.click("Actions for Payroll 1") }
     shown.push(tab.screen())
   }
 
+  tab.press("escape")
   shown
 }
 
