@@ -1,4 +1,5 @@
 import test_tabs { BrowserTab, becomes_true, css, open_tab, wait }
+import ../pages
 
 with test_tabs
 
@@ -47,6 +48,22 @@ test "the team's own notes stay out of the letter unless they're asked for" {
 
   tab.click("Copy the text")
   expect (tab.copied() else "").contains("cover pages")
+}
+
+test "a name with a comma doesn't read as two companies" {
+  tab = open_tab("/companies")
+  pages.choose(tab, "Tern Freight", "Edit…")
+  tab.type("Name", "Tern Freight, Inc.")
+  tab.click("Save")
+  tab.click("Follow-up")
+  is_alone = each(false, true)
+  if is_alone { tab.type("Ask about", "Tern Freight, Inc.") }
+  names = if is_alone { "Tern Freight, Inc." } else { "Harbourline Holdings; Tern Freight, Inc." }
+  expect tab.texts(css(".letter li")).has("{names}: Jan 2023 – Dec 2026")
+  tab.click("Copy the text")
+  expect (tab.copied() else "").contains(
+    "R-6 Insurance claims history\n- {names}: Jan 2023 – Dec 2026\n"
+  )
 }
 
 test "a link to a company that has gone shows every company" {
