@@ -1,7 +1,7 @@
 import test_tabs { BrowserTab, open_tab }
 import ../rules/backup
 import ../rules/deal { Deal }
-import ../rules/fixtures { ash, birch, payroll, payroll_request }
+import ../rules/fixtures { ash, birch, cedar, payroll, payroll_request }
 import ../rules/records { Hole }
 
 with test_tabs
@@ -53,4 +53,35 @@ test "every screen reads as if only what a document now claims had been reported
   shown = everything_shown(tab, with_reports(document, [fixtures.extent(reported, 6, 8)]))
   expect shown == everything_shown(tab, with_reports(document, left))
   expect shown.count(screen => screen.contains("Blank.")) == if left.is_empty() { 0 } else { 3 }
+}
+
+// All that the page says about Ash, Birch and Cedar, if one of them has a comma in its name. Its
+// lists are of all three, or of the first two.
+fn shown_with_comma(tab: BrowserTab, name: Str) -> Text {
+  var deal = Deal("Forest")
+  for it in [ash, birch, cedar] {
+    deal.put_company(if it.name == name { Company { ..it, name: "{name}, Inc." } } else { it })
+  }
+
+  tab.store(:unsent, "deal", backup.write(deal))
+  tab.click("Board")
+  first_steps = tab.screen()
+  deal.put_request(payroll_request(1, 6, 9))
+  hole = Hole { extent: fixtures.extent([ash, birch], 7, 7), note: "Blank." }
+  deal.put_document(Document { ..payroll(1, [ash, birch, cedar], 6, 9), holes: [hole] })
+  first_steps + everything_shown(tab, deal).join("\n")
+}
+
+test "on every screen, a list of companies has semicolons just when one of its names has a comma" {
+  set_time_limit(120s)
+  (name, three, two) = each(
+    ("Ash", "Ash, Inc.; Birch; Cedar", "Ash, Inc.; Birch"),
+    ("Birch", "Ash; Birch, Inc.; Cedar", "Ash; Birch, Inc."),
+    ("Cedar", "Ash; Birch; Cedar, Inc.", "Ash, Birch"),
+  )
+  tab = open_tab("/")
+  plain = shown_with_comma(tab, "").replace("Ash, Birch, Cedar", "<3>").replace("Ash, Birch", "<2>")
+  expect plain.contains("<3>") and plain.contains("<2>")
+  expect shown_with_comma(tab, name)
+    == plain.replace(name, "{name}, Inc.").replace("<3>", three).replace("<2>", two)
 }
