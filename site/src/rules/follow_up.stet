@@ -115,4 +115,4 @@ pub fn items(deal: Deal, companies: [Company]) -> List<Item> {
 
 pub fn Line.month_count(self) -> Int { @companies.size * @months.count() }
 
-pub fn Line.names(self) -> Text { @companies.map(company => company.name).join(", ") }
+pub fn Line.names(self) -> Text { records.list_names(@companies) }

@@ -45,6 +45,12 @@ pub data Request is Json {
 // The seller's side of a deal, against which each request is measured.
 pub data DataRoom is Json { companies: List<Company> = [], documents: List<Document> = [] }
 
+// Every list of companies is written here, so that "Tern Freight, Inc." never reads as two.
+pub fn list_names(companies: [Company]) -> Text {
+  names = companies.map(company => company.name)
+  names.join(if names.any(name => name.has(',')) { "; " } else { ", " })
+}
+
 pub fn Extent.has(self, company: CompanyId, month: Month) -> Bool {
   @companies.has(company) and @period.has(month)
 }

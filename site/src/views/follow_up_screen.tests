@@ -61,9 +61,8 @@ test "a name with a comma doesn't read as two companies" {
   names = if is_alone { "Tern Freight, Inc." } else { "Harbourline Holdings; Tern Freight, Inc." }
   expect tab.texts(css(".letter li")).has("{names}: Jan 2023 – Dec 2026")
   tab.click("Copy the text")
-  expect (tab.copied() else "").contains(
-    "R-6 Insurance claims history\n- {names}: Jan 2023 – Dec 2026\n"
-  )
+  under_r6 = (tab.copied() else "").cut_text("R-6 Insurance claims history\n").1 else ""
+  expect under_r6.lines().first() == "- {names}: Jan 2023 – Dec 2026"
 }
 
 test "a link to a company that has gone shows every company" {

@@ -2,6 +2,7 @@
 import ../forms/forms
 import ../rules/drafts { CompanyDraft, RequestDraft }
 import ../rules/example
+import ../rules/records
 import ../store
 import ./deal_menu
 
@@ -27,7 +28,7 @@ pub view FirstSteps() {
         if companies.is_empty() {
           "Add the parent and each subsidiary, with the month in which it was founded."
         } else {
-          "So far: {companies.map(company => company.name).join(", ")}."
+          "So far: {records.list_names(companies)}."
         }
       </p>
       <button class.primary={companies.is_empty()} on.click={forms.open(:company(CompanyDraft {}))}>

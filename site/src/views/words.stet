@@ -5,7 +5,7 @@ import ../store
 
 pub fn names(room: DataRoom, ids: [CompanyId]) -> Text {
   named = room.companies.filter(company => ids.has(company.id))
-  if named.is_empty() { "A removed company" } else { named.map(company => company.name).join(", ") }
+  if named.is_empty() { "A removed company" } else { records.list_names(named) }
 }
 
 pub fn extent(room: DataRoom, extent: Extent) -> Text {
