@@ -1,5 +1,6 @@
 import test_tabs { BrowserTab, css, open_tab }
 import ../pages
+import ../rules/example
 
 with test_tabs
 
@@ -77,6 +78,16 @@ test "a file that isn't a backup changes nothing" {
   open_file(tab, "Name,Month")
   expect pages.toast(tab).starts_with("That file isn't a Gap Board backup")
   expect tab.is_disabled("Undo the last change")
+}
+
+test "a backup whose last number leaves no room for another is refused as damaged" {
+  (counter, last) = each(("request", 9), ("company", 5), ("document", 12))
+  sound = backup.write(example.harbourline())
+  edited = sound.replace("\"{counter}\":{last}", "\"{counter}\":72057594037927936")
+  tab = open_tab("/")
+  open_file(tab, edited)
+  expect pages.toast(tab).starts_with("That file isn't a Gap Board backup, or has been damaged.")
+  expect tab.stored(:unsent, "deal") is none and pages.figures(tab) == ["256", "423", "6"]
 }
 
 test "a saved deal that can't be read is reported, and set aside" {
