@@ -1,4 +1,7 @@
+import ./drafts { CompanyDraft, DocumentDraft, Draft, RequestDraft }
+import ./entries { TypedExtent }
 import ./example
+import ./fixtures { ash, today }
 
 test "a backup reads back as the same deal" {
   expect read(write(example.harbourline())) == example.harbourline()
@@ -18,5 +21,31 @@ test "a file is refused if it's cut short, or its ids or its periods are unsound
     text.replace(`"first":24288`, `"first":30000`),
   ] {
     expect damaged != text and read(damaged) is none
+  }
+}
+
+fn new_record(kind: Str, name: Str) -> Draft {
+  extent = TypedExtent { companies: [ash.id], months: "2026" }
+  match kind {
+    "company" => :company(CompanyDraft { name, founded: "Jan 2026" })
+    "document" => :document(DocumentDraft { name, subject: "Tax", extent, received: today })
+    else => :request(RequestDraft { title: name, subject: "Tax", extent })
+  }
+}
+
+test "a backup that opens can be added to without a panic, and its own backups open" {
+  (kind, was) = each(("company", 5), ("document", 12), ("request", 9))
+  last = each(1 << 31, 1 << 53, 1 << 56) - each(3, 2, 1, 0)
+  opened = read(write(example.harbourline()).replace("\"{kind}\":{was}", "\"{kind}\":{last}"))
+  expect (opened is none) == (last == 1 << 56)
+  var deal = opened else return
+  for count in 1..=3 {
+    draft = new_record(kind, "Number {count}")
+    if last + count < 1 << 56 {
+      deal = draft.applied_to(deal)
+      expect read(write(deal)) == deal
+    } else {
+      expect draft.applied_to(deal) fails entries.Problem { .. }
+    }
   }
 }
