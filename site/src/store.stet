@@ -16,13 +16,13 @@ import ./views/figures
 pub const example_deal = example.harbourline()
 
 // Older versions of the page saved here. Their deal stands in until the first change.
-live older = storage.slot("deal", example_deal, from_text: backup.read)
+live older = storage.slot("deal", example_deal, from_text: backup.read_saved)
 
 // Only :unsent outlasts a crash. An Undo after another tab's change would erase that tab's work.
 live saved = storage.slot(
   "deal",
   @older.value,
-  from_text: backup.read,
+  from_text: backup.read_saved,
   area: :unsent,
   on.outside_change: forget_history(),
 )

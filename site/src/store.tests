@@ -117,6 +117,21 @@ test "the warning offers the saved text as a download, exactly as it is" {
   expect tab.stored(area, "deal") == text
 }
 
+test "a saved deal with no numbers left still opens, and a form says why it can't add to it" {
+  tab = open_tab("/")
+  text = backup.write(example_deal).replace(`"request":9`, `"request":72057594037927936`)
+  tab.store(each(TabStorageArea.local, TabStorageArea.unsent), "deal", text)
+  tab.reload()
+  expect tab.texts(role(:alert)).is_empty() and pages.figures(tab) == ["256", "423", "6"]
+  tab.click("New request")
+  tab.type("What you're asking for", "Leases")
+  tab.type("Subject", "Leases")
+  tab.type("Months", "2025")
+  tab.click("Add it")
+  expect pages.problem(tab)
+    == "This deal has no numbers left to give out. It may have been damaged."
+}
+
 // A test's browser can't be killed, so this only checks where the deal is put.
 test "the deal is kept in the area that outlasts a crash" {
   tab = open_tab("/")

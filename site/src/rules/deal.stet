@@ -99,6 +99,14 @@ pub fn Deal.new_request_id(self) -> RequestId {
   RequestId(@last_ids.request + 1)
 }
 
+// The forms stop short of the highest number that LastIds can hold.
+pub fn is_usable_id(id: Int) -> Bool { id < Size.largest() }
+
+// Only a deal that was edited by hand has counted further.
+pub fn Deal.has_usable_ids(self) -> Bool {
+  is_usable_id(max(@last_ids.company, max(@last_ids.document, @last_ids.request)))
+}
+
 pub fn Deal.company(self, id: CompanyId) -> Company? {
   @room.companies.first_where(it => it.id == id)
 }

@@ -115,6 +115,9 @@ pub fn Draft.applied_to(self, take deal: Deal) -> Deal fails Problem {
     }
   }
 
+  // No form counts so far that the deal's backup would be refused.
+  claim if succeeds and (old deal).has_usable_ids() { result.has_usable_ids() }
+
   // No form overwrites what it never showed, such as another tab's work, unless it starts a deal.
   claim if succeeds and self is not :deal(DealDraft { original: none, .. }) {
     @spares_the_unseen(result, old deal)
@@ -179,7 +182,9 @@ fn DocumentDraft.save(self, edit deal: Deal) {
   if @original is some(original) {
     deal.put_document(Document { ..original, name, subject, extent, received })
   } else {
-    deal.put_document(Document { id: deal.new_document_id(), name, subject, extent, received })
+    id = deal.new_document_id()
+    entries.check_new_id(Int(id))
+    deal.put_document(Document { id, name, subject, extent, received })
   }
 }
 
@@ -228,6 +233,7 @@ fn RequestDraft.save(self, edit deal: Deal) {
     fail Problem { message: "None of these companies existed in those months." }
   }
 
+  if @original is none { entries.check_new_id(Int(request.id)) }
   deal.put_request(request)
 }
 
@@ -270,7 +276,9 @@ fn CompanyDraft.save(self, edit deal: Deal) {
     fail Problem { message: "It can't have ceased before it was founded." }
   }
 
-  deal.put_company(Company { id: @original?.id else deal.new_company_id(), name, founded, ceased })
+  id = @original?.id else deal.new_company_id()
+  if @original is none { entries.check_new_id(Int(id)) }
+  deal.put_company(Company { id, name, founded, ceased })
 }
 
 fn DealDraft.save(self, edit deal: Deal) {

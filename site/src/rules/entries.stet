@@ -1,6 +1,6 @@
 // Checks what has been typed in a form's fields, and says what's wrong in a sentence.
 import unicode
-import ./deal { Deal }
+import ./deal { Deal, is_usable_id }
 import ./period { Month, Period }
 import ./records { CompanyId, Extent }
 import ./typed_period
@@ -41,6 +41,12 @@ pub fn month(text: Str, event: Str) -> Month {
 pub fn check_has_companies(deal: Deal) {
   if deal.room.companies.is_empty() {
     fail Problem { message: "Add a company first, on the Companies screen." }
+  }
+}
+
+pub fn check_new_id(id: Int) {
+  if not is_usable_id(id) {
+    fail Problem { message: "This deal has no numbers left to give out. It may have been damaged." }
   }
 }
 
