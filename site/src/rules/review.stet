@@ -22,17 +22,21 @@ pub fn is_outdated(
   })
 }
 
-// The earlier documents on a subject that have been changed or deleted.
+// The earlier documents on a subject that may have been changed or deleted. A preview asks this of
+// each closed card at each key, so a document is looked for only where one change could leave it.
 fn changed_documents(room: DataRoom, earlier_room: DataRoom, subject: Str) -> List<Document> {
-  claim every document: Document {
-    result.has(document)
-      == (document.subject == subject
-        and earlier_room.documents.has(document)
-        and not room.documents.has(document))
+  claim every was in result { was.subject == subject and earlier_room.documents.has(was) }
+  claim every was in earlier_room.documents {
+    was.subject != subject or room.documents.has(was) or result.has(was)
   }
 
-  kept = Set.of(room.documents.filter(it => it.subject == subject))
-  earlier_room.documents.filter(it => it.subject == subject and not kept.has(it))
+  var changed = List<Document>()
+  for at, was in earlier_room.documents {
+    if was.subject != subject { continue }
+    if room.documents.get(at) != was and room.documents.get(at - 1) != was { changed.push(was) }
+  }
+
+  changed
 }
 
 fn requires_more(
