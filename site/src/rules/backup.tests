@@ -1,3 +1,4 @@
+import ./coverage
 import ./drafts { CompanyDraft, DocumentDraft, Draft, RequestDraft }
 import ./entries { TypedExtent }
 import ./example
@@ -22,6 +23,27 @@ test "a file is refused if it's cut short, or its ids or its periods are unsound
   ] {
     expect damaged != text and read(damaged) is none
   }
+}
+
+// The document looks ahead with no tick, and has a report of months that it no longer claims.
+const saved_earlier = [
+  `{"target":"Forest","room":{"companies":[{"id":1,"name":"Ash","founded":24012}],`,
+  `"documents":[{"id":1,"name":"Wages","subject":"Payroll",`,
+  `"extent":{"companies":[1],"period":{"first":24324,"last":24335}},"received":"2027-01-05",`,
+  `"holes":[{"extent":{"companies":[1],"period":{"first":24318,"last":24319}},"note":"Blank"}]}]},`,
+  `"cards":[{"request":{"id":1,"title":"2027","subject":"Payroll","scope":"every_company",`,
+  `"period":{"first":24324,"last":24335},"waivers":[]},"stage":"closed"},`,
+  `{"request":{"id":2,"title":"2026 and 2027","subject":"Payroll","scope":"every_company",`,
+  `"period":{"first":24312,"last":24335},"waivers":[]},"stage":"in_review"}],`,
+  `"last_ids":{"company":1,"document":1,"request":2}}`,
+].join("")
+
+test "a deal from an earlier version opens with the same stages and the same missing months" {
+  deal = read(saved_earlier) else panic("it opens")
+  expect deal.cards.map(card => card.stage) == [:closed, :in_review]
+  expect deal.cards.map(card => coverage.gaps(deal.room, card.request, ash).text())
+    == ["", "Jan–Dec 2026"]
+  expect write(deal) == saved_earlier
 }
 
 fn new_record(kind: Str, name: Str) -> Draft {

@@ -4,6 +4,8 @@ test "years, halves, quarters and months are all understood" {
   for (typed, meant) in [
     ("2024", "Jan–Dec 2024"),
     ("2022-2024", "Jan 2022 – Dec 2024"),
+    ("2023-2024", "Jan 2023 – Dec 2024"),
+    ("2011-12", "Dec 2011"),
     ("h2 2024", "Jul–Dec 2024"),
     ("2024Q2", "Apr–Jun 2024"),
     ("Q3 2023 to Q1 2024", "Jul 2023 – Mar 2024"),
