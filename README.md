@@ -23,7 +23,7 @@ The first visit shows a made-up deal. Choose **Start your own**, add the compani
 
 One deal is kept, in this browser alone. The board's ⋯ menu downloads a backup, which a colleague can open. Backups replace a deal, and don't merge. If a change can't be saved, the page says so, and the browser asks before you leave. If the saved deal can't be read, a warning offers its text as a download, until your next change.
 
-Several tabs can be open at once. A form is refused if its company, document or request has changed since it was opened, and so is any change from a tab that had missed another's.
+Several tabs can be open at once. A form is refused if its company, document or request has changed since it was opened, and so is any change from a tab that had missed another's. So is removing a company, if it or the question's counts changed while you were being asked.
 
 ## The rules
 
@@ -32,7 +32,7 @@ These are proved for every deal. site/src/rules/meaning.stet defines *required*,
 1. **A request closes only when every required company and month is covered or waived.** No deal can hold a closed card that lacks a month, and no form closes a card.
 2. **The open stages are true too.** A card in Asked has gaps and nothing received, one in Partly answered has gaps and something received, and one In review has something received or no gaps.
 3. **A move is refused just when the stage would be untrue,** and then changes nothing. Otherwise the card ends in that stage. No other card changes.
-4. **A card that's closed or in review goes back as soon as it loses a month,** even if the same change fills others. A closed card that's left complete goes to In review if its subject changed, if it requires a company's month that it didn't before, or if a document or a waiver stopped counting for a month that it still requires. Any other change to a company, a document, a request or a waiver leaves it closed. A card in review that loses no month stays there, for as long as that stage is true.
+4. **A card that's closed or in review goes back as soon as it loses a month,** even if the same change fills others. A closed card that's left complete goes to In review if its subject changed, if it requires a company's month that it didn't before, or if a document or a waiver stopped counting for a month that it still requires. Any other change to a company, a document, a request or a waiver that leaves it complete leaves it closed. A card in review that loses no month stays there, for as long as that stage is true.
 5. **Each of those changes is recorded, and leaves the other companies, documents and requests alone.** That covers adding, editing and removing each, rejecting or accepting a document, reporting months missing from one, waiving, and withdrawing a report or a waiver. No two companies, documents or requests share an id.
 6. **A new waiver takes in exactly those of the chosen months that are missing.** Its form saves none without a reason. An edit to a request keeps its waivers, unless the subject changes, which drops them.
 7. **The follow-up list has exactly the missing months** of the companies that it's for, on every request. It lists a request once, in order of number, and never one that's closed or has nothing to ask for. Under each, a company is named once, each run of months is as long as it can be, and companies with the same gaps share a line.
@@ -40,16 +40,18 @@ These are proved for every deal. site/src/rules/meaning.stet defines *required*,
 9. **A rejected document covers nothing,** from the moment that its form is saved. No document covers the months that were reported missing from it.
 10. **A form overwrites nothing that it wasn't opened on.** It changes no other company, document or request, nor its own if that has changed since. The same goes for the deal's name. Starting a new deal is the exception.
 11. **No form saves a document whose last month is after its month of receipt,** unless you've ticked that it looks ahead, or the document already had those months and that day of receipt.
+12. **A document's reports name exactly the reported months that it now claims,** for the companies that it now claims, and a report with none is left out. That the screens and the follow-up show just those is only tested.
 
-**Where the proofs stop.** They're about the functions in site/src/rules/, and about calls that return. They don't say that a button calls the right function, that a form passes on what was typed, or that the follow-up screen passes the right companies. Undo, a backup and a new deal replace the whole deal, so rules 3 to 6 aren't about those.
+**Where the proofs stop.** They're about the functions in site/src/rules/, and about calls that return. They don't say that a button calls the right function, that a form passes on what was typed, or that the follow-up screen passes the right companies. Undo, a backup and a new deal replace the whole deal, so rules 3 to 6 and 11 aren't about those.
 
-**Checked as the page runs.** A saved deal or a backup is refused as it's read if a card's stage is untrue, or if a company's, a document's or a request's own id is repeated or is higher than the last one given out. A file that was edited by hand can still hold what no form would save, such as a waiver with no reason.
+**Checked as the page runs.** A saved deal or a backup is refused as it's read if a card's stage is untrue, or if a company's, a document's or a request's own id is repeated or is higher than the last one given out. A backup is also refused if one of its last ids is 2^56 or more, and it's proved that no form counts that far. A deal that the browser had already saved with 2^56 still opens, but can't have more of that kind added. A file that was edited by hand can still hold what no form would save, such as a waiver with no reason.
 
-**Only tested.** That's the buttons and the rest of the forms, the counts and drawings, the previews and toasts, the Reopened mark, the order of cards in a column, matching a subject's capitals and spaces, reading typed months and file names, saving, keeping tabs in step, and Undo. So is putting the follow-up list into words, into the spreadsheet and onto paper.
+**Only tested.** That's the buttons and the rest of the forms, the counts and drawings, the previews and toasts, the question before a company is removed, the download of a deal that can't be read, the Reopened mark and its cause, that a document which doesn't look ahead needs no tick, the order of cards in a column, matching a subject's capitals and spaces, reading typed months and file names, saving, keeping tabs in step, and Undo. So is putting the follow-up list into words, into the spreadsheet and onto paper.
 
 - Random histories, with every kind of change in rules 3 to 6, run beside a plain model over months that cross the end of a year. The stages, the counts, the timeline, the letter's own text and the spreadsheet are compared with it at each step.
 - Typed ranges and file names are built from random pieces, and have to be read as what they were built from, or else refused.
 - A test checks that the deal is put in the storage that outlasts a crash. Killing the browser has been tried only by hand.
+- Every screen is compared with a plainer deal's, for a report that reaches past its document and for a name with a comma.
 - Page tests read back what's shown, and compare it with answers that were worked out by hand.
 - With Chromium's print styles on, the follow-up has to show the words of the copied letter and nothing else. No test sees its colors, its page breaks, or the header and footer that a browser may add.
 
@@ -61,6 +63,8 @@ These are proved for every deal. site/src/rules/meaning.stet defines *required*,
 - **A document may look ahead,** as a budget does. Its form says so, and asks for a tick (rule 11). Documents that were saved without one cover what they did.
 - **Removing a company asks first** if it has missing months, or if any document names it, even a rejected one. It needs no reason and keeps no record, and neither does narrowing a request or a company's dates.
 - **A document has one subject and one run of whole months.** It counts toward every request on that subject, however the subject's letters were capitalized. Log a mixed bundle once for each subject.
+- **A report of missing months is kept whole** when its document is corrected. It shows only for what the document now claims, and holds again if the document claims the rest again. Withdrawing it withdraws all of it, even if only a part shows. Removing a company doesn't correct its documents, so its reports still show, as of "A removed company".
+- **A list of companies has semicolons** if one of its names has a comma, and otherwise commas.
 - **A range needs both ends, with a dash, "to" or "through" between them.** So "through Mar 2024" and "Jan/Mar 2024" are refused.
 - **"2023-2024" is two calendar years,** typed or in a file's name, and "2011-12" is December 2011.
 - **Undo may free a request's number.** Deleting a request doesn't.
