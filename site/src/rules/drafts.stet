@@ -162,7 +162,10 @@ pub fn DocumentDraft.of(document: Document) -> DocumentDraft {
 pub fn DocumentDraft.outlook(self) -> Outlook {
   period = typed_period.read(@extent.months) else return :not_ahead
   received = @received else return :not_ahead
-  if period.last < Int(received.year) * 12 + received.month { return :not_ahead }
+
+  // This isn't month_of, since a typed date can have any year.
+  month_of_receipt = Int(received.year) * 12 + received.month - 1
+  if period.last <= month_of_receipt { return :not_ahead }
   is_as_before = @original is some(was) and was.extent.period == period and was.received == received
   if is_as_before { :ahead_as_before } else { :newly_ahead }
 }

@@ -59,7 +59,8 @@ pub fn Extent.has(self, company: CompanyId, month: Month) -> Bool {
 fn Extent.overlap(self, other: Extent) -> Extent? {
   claim every id: CompanyId {
     every month: Month {
-      (result is some(shared) and shared.has(id, month)) == (@has(id, month) and other.has(id, month))
+      (result is some(shared) and shared.has(id, month))
+        == (@has(id, month) and other.has(id, month))
     }
   }
 
@@ -82,7 +83,9 @@ pub fn Document.reports(self) -> List<Report> {
     }
   }
 
-  claim every report in result { @holes.has(report.hole) and not report.lacking.companies.is_empty() }
+  claim every report in result {
+    @holes.has(report.hole) and not report.lacking.companies.is_empty()
+  }
 
   @holes.filter_map(hole => Report { hole, lacking: try hole.extent.overlap(@extent) })
 }
