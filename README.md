@@ -25,6 +25,38 @@ One deal is kept, in this browser alone. The board's ⋯ menu downloads a backup
 
 Several tabs can be open at once. A form is refused if its company, document or request has changed since it was opened, and so is any change from a tab that had missed another's. So is removing a company, if it or the question's counts changed while you were being asked.
 
+## Importing a spreadsheet
+
+The board imports requests, and Documents imports documents. Paste a spreadsheet's cells, or choose a UTF-8 CSV file with commas or semicolons. A file that's dropped is still logged as a document.
+
+Row 1 names the columns, in any order and capitals. Requests need **Title, Subject, Companies** and **Months**. Documents need **Name**, and may have **Ref, Subject, Companies, Months, Received** and **Looks ahead**. Other columns and blank rows are ignored. A sheet that can't be read, or lacks a column that it needs, is refused whole.
+
+Cells mean what they do in the forms, and also:
+
+- **Companies** has whole names between semicolons, or `Every company`. For a document, that means today's companies.
+- **Months** may be `Mar-25`.
+- **Received** is like `2027-01-04` or `4 Jan 2027`, or blank for today. `04/01/2027` isn't read.
+- **Looks ahead** is `Yes` for the form's tick.
+- **Ref** is the data room's number, as text, so 3.1 isn't 3.10. The document keeps it, and Documents shows and searches it.
+- A document's blank Subject, Companies or Months is guessed from its Name, less any Ref and space that it starts with.
+
+Each row is the first of these that fits.
+
+1. **Known.** The deal has it. A request is known by its title. A document is known by its Ref, or by its name where either side has no Ref. Capitals and stray spaces don't matter. The row changes nothing.
+2. **Held.** Its form would refuse it, a cell can't be read or guessed, it names an unknown company, or it repeats an earlier row that's To check or New.
+3. **To check.** It has a guess, or the name of a rejected or incomplete document under another Ref. It's added only if you tick it. One tick takes all whose only doubt is a guess.
+4. **New.** It's added.
+
+The preview shows each row and how each card would change. It points out documents that would serve no request, and Known rows that differ from the deal. Rows that aren't Known and won't be added download as a spreadsheet, to mend and import. Saving adds the rows in order, as their forms would, and is one step for Undo. It only adds, and closes and reopens no card.
+
+**A document won't be recognized,** and its row will come in as a second document, if:
+
+- it has no Ref, or its row has none, and it has been renamed here or in the data room. A document that was logged by its form has no Ref, and a Known row doesn't give it one;
+- the data room has given it another Ref. If it was rejected or is incomplete, and its name is the same, the row is To check;
+- you deleted it. To keep a document out, reject it.
+
+A spreadsheet may turn a Ref of 3.10 into 3.1 before you copy it, and the row is then taken for the document with that Ref. So keep that column as text.
+
 ## The rules
 
 These are proved for every deal. site/src/rules/meaning.stet defines *required*, *covered*, *waived* and *missing* for one company in one month, and what each stage says. changes.stet defines what a change may touch. The claims are in those terms.
