@@ -53,6 +53,7 @@ main > .alert { max-width: none }
 }
 .panel b { font-weight: 600 }
 @media (min-width: 48rem) { .panel td { padding-block: 0.45rem } }
+.ref { display: block }
 .fault { display: block; color: var(--sent-back-text) }
 
 /* Each status has a pattern as well as a color, for paper and for those who can't tell them apart. */

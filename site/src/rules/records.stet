@@ -25,6 +25,7 @@ pub data Document is Json {
   received: time.Date,
   holes: List<Hole> = [],
   rejection: Text? = none,  // This is the reason, if the document has been rejected.
+  ref: Text? = none,  // This is the data room's number for it, which only an import gives.
 }
 
 // A request of every company takes in those that are found later. A document never does.

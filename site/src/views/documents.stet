@@ -18,6 +18,7 @@ import ./words
 data Row {
   id: Int,
   name: Text,
+  ref: Text,
   subject: Text,
   companies: Text,
   first_month: Month,
@@ -29,7 +30,7 @@ data Row {
 Row is fields.Fields
 
 const columns: List<data_table.Column> = [
-  data_table.column("name", "Document", cell_class: "wrap"),
+  data_table.column("name", "Document", cell_class: "wrap", also_shows: ["ref"]),
   data_table.column("subject", "Subject", filter: true),
   data_table.column("companies", "Companies", cell_class: "wrap"),
   data_table.column("first_month", "Months", searchable: false, also_shows: ["months"]),
@@ -58,6 +59,7 @@ fn row_of(deal: Deal, document: Document) -> Row {
   Row {
     id: Int(document.id),
     name: document.name,
+    ref: document.ref else "",
     subject: document.subject,
     companies: words.names(deal.room, document.extent.companies),
     first_month: document.extent.period.first,
@@ -99,7 +101,9 @@ view Cell(row: Row, field: Text, text: Text) {
   document = store.deal.document(DocumentId(row.id)) else return
 
   match field {
-    "name" => <div><b>{row.name}</b><words.Faults document={document}/></div>
+    "name" => {
+      <div><b>{row.name}</b><words.Ref ref={row.ref}/><words.Faults document={document}/></div>
+    }
     "first_month" => "{row.months}"
     "received" => "{locale.date(row.received)}"
     "standing" => <span class="badge {standing_of(store.deal, document).tone}">{row.standing}</span>

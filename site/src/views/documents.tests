@@ -1,5 +1,7 @@
 import test_tabs { BrowserTab, css, open_tab, wait }
 import ../pages
+import ../rules/backup
+import ../rules/example
 
 with test_tabs
 
@@ -61,4 +63,22 @@ test "a report that shows in part can be withdrawn, and then all of it is gone" 
   pages.choose(tab, bundle, "It does have Tern Freight: Jul 2026")
   expect pages.table_column(tab, 6)[11] == "Counted"
   expect correct_bundle(tab, "2026") == ("Counted", [])
+}
+
+test "a Ref is shown and searched as text, and outlasts an edit and a reload" {
+  var deal = example.harbourline()
+  for (at, ref) in [(10, "3.1"), (11, "3.10")] {
+    deal.put_document(Document { ..deal.room.documents[at], ref })
+  }
+
+  tab = open_tab("/documents")
+  tab.store(:unsent, "deal", backup.write(deal))
+  pages.choose(tab, "Tern pay runs.pdf", "Edit…")
+  tab.type("Name", "Tern wages.pdf")
+  tab.click("Save")
+  tab.reload()
+  expect tab.texts(css(".ref")) == ["Ref 3.10", "Ref 3.1"]
+  tab.type(css("input[type=search]"), "3.10")
+  wait(1s)
+  expect tab.texts(css("tbody b")) == ["Tern wages.pdf"]
 }

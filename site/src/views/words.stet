@@ -24,6 +24,10 @@ pub view RequestLinks(requests: List<Request>) {
   }
 }
 
+pub view Ref(ref: Str) {
+  if not ref.is_empty() { <small class="ref muted">"Ref {ref}"</small> }
+}
+
 pub view Faults(document: Document) {
   if document.rejection is some(reason) {
     <small class="fault">"Rejected. {reason}"</small>
