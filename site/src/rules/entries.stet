@@ -18,7 +18,7 @@ pub fn TypedExtent.read(self, deal: Deal) -> Extent {
   Extent { companies: companies(deal, @companies), period: months(@months) }
 }
 
-fn tidied(text: Str) -> Text { unicode.words(text).join(" ") }
+pub fn tidied(text: Str) -> Text { unicode.words(text).join(" ") }
 
 // Returns the text without stray spaces, or fails with `if_blank`.
 pub fn words(text: Str, if_blank: Str) -> Text {
@@ -72,9 +72,10 @@ pub fn subjects(deal: Deal) -> List<Text> {
   found.keys().sorted_by(name => unicode.name_key(name))
 }
 
-pub fn is_same_name(a: Str, b: Str) -> Bool {
-  unicode.name_key(tidied(a)) == unicode.name_key(tidied(b))
-}
+// Two names have the same key if they differ only in capitals and stray spaces.
+pub fn key_of(name: Str) -> Text { unicode.name_key(tidied(name)) }
+
+pub fn is_same_name(a: Str, b: Str) -> Bool { key_of(a) == key_of(b) }
 
 pub fn check_unchanged<T: Equal>(original: T, current: T?) {
   now = current else fail Problem { message: "This has been deleted since the form was opened." }

@@ -1,0 +1,150 @@
+// Splits a spreadsheet, pasted or from a CSV file, into its rows and named columns.
+import csv
+import unicode
+import ./entries { Problem }
+
+pub table Topic | one: Str   | many: Str {
+  requests      | "request"  | "requests"
+  documents     | "document" | "documents"
+}
+
+pub table Column | label: Str {
+  title          | "Title"
+  ref            | "Ref"
+  name           | "Name"
+  subject        | "Subject"
+  companies      | "Companies"
+  months         | "Months"
+  received       | "Received"
+  looks_ahead    | "Looks ahead"
+}
+
+pub fn Topic.columns(self) -> List<Column> {
+  match self {
+    :requests => [:title, :subject, :companies, :months]
+    :documents => [:ref, :name, :subject, :companies, :months, :received, :looks_ahead]
+  }
+}
+
+fn Topic.required(self) -> List<Column> {
+  if self == :requests { @columns() } else { [:name] }
+}
+
+// A row's cells by their columns. One that's blank, or whose column isn't there, is empty.
+pub data Line {
+  number: Int,      // This is the number that a spreadsheet shows beside the row.
+  name: Text = "",  // A request's title is here.
+  ref: Text = "",
+  subject: Text = "",
+  companies: Text = "",
+  months: Text = "",
+  received: Text = "",
+  looks_ahead: Text = "",
+  overflows: Bool = false,   // It has a cell past the last column, so one may have been split.
+  written: List<Text> = [],  // These are all its cells, in the sheet's order.
+}
+
+pub data Sheet { topic: Topic, headings: List<Text> = [], lines: List<Line> = [] }
+
+pub fn read(text: Str, topic: Topic) -> Sheet fails Problem {
+  separator = separators.max_by(it => count_columns(text, it, topic)) else panic("there are three")
+  strict = repaired(text, separator)
+  var reader = csv.reader(strict, separator)
+  if not advance(edit reader) { fail Problem { message: "This sheet is empty." } }
+  headings = copy reader.row
+  places = find_columns(headings, topic)
+
+  var lines = List<Line>()
+  while advance(edit reader) {
+    line = line_of(reader.row_number, reader.row, places, headings.size)
+    if not line.is_blank() { lines.push(line) }
+  }
+
+  Sheet { topic, headings, lines }
+}
+
+// The one that gives the most columns wins. A tab is first, so that a sheet of one column isn't
+// split at the commas in its names.
+const separators: List<csv.Separator> = ['\t', ',', ';']
+
+fn count_columns(text: Str, separator: csv.Separator, topic: Topic) -> Int {
+  strict = repaired(text, separator)
+  var reader = csv.reader(strict, separator)
+  _ = advance(edit reader) catch _ { return 0 }
+  topic.columns().count(column => reader.row.any(it => entries.is_same_name(it, column.label)))
+}
+
+// A spreadsheet leaves a cell's own quotation marks bare when it's copied, but not when it's saved.
+fn repaired(text: Str, separator: csv.Separator) -> Text {
+  quotes: csv.QuoteMode = if separator == '\t' { :allow_stray } else { :strict }
+  csv.repair(text, separator, csv.Leniency { quotes, trim_around_quotes: true })
+}
+
+// Moves to the next row that has anything in it, or returns false.
+fn advance(edit reader: csv.Reader) -> Bool fails Problem {
+  loop {
+    has_row = reader.next() catch error {
+      fail Problem {
+        message: "This sheet can't be read. On line {error.line}, {error.kind.message()}.",
+      }
+    }
+
+    if not has_row or not reader.row.all(is_blank) { return has_row }
+  }
+}
+
+fn find_columns(headings: [Text], topic: Topic) -> Map<Column, Int> fails Problem {
+  var places = Map<Column, Int>()
+  for at, heading in headings {
+    column =
+      topic.columns().first_where(it => entries.is_same_name(heading, it.label)) else continue
+    if places.has(column) {
+      fail Problem { message: "This sheet has two columns named {column.label}." }
+    }
+
+    places[column] = at
+  }
+
+  lacking = topic.required().filter(it => not places.has(it)).map(it => copy it.label)
+  if not lacking.is_empty() {
+    fail Problem { message: "Row 1 has to name the columns, and it has no {lacking.join(" or ")}." }
+  }
+
+  places
+}
+
+fn line_of(number: Int, row: [Text], places: Map<Column, Int>, width: Int) -> Line {
+  var line = Line { number, written: row }
+  for column, at in places {
+    cell = unmarked(row.get(at) else continue, column)
+    if is_blank(cell) { continue }
+    line.written[at] = cell
+    match column {
+      :title | :name => line.name = cell
+      :ref => line.ref = cell
+      :subject => line.subject = cell
+      :companies => line.companies = cell
+      :months => line.months = cell
+      :received => line.received = cell
+      :looks_ahead => line.looks_ahead = cell
+    }
+  }
+
+  line.overflows = row.size > width and not row[width..].all(is_blank)
+  line
+}
+
+fn is_blank(cell: Str) -> Bool { unicode.words(cell).is_empty() }
+
+// The other columns are ignored, so a row that has only those is blank too.
+fn Line.is_blank(self) -> Bool { self == Line { number: @number, written: @written } }
+
+// A spreadsheet would turn 7.10 into 7.1, and a date into its own form, unless a ' comes first.
+fn Column.is_code(self) -> Bool { self is :ref | :months | :received }
+
+// Takes off the ' that a download put before a code or a formula. "'24 accounts" keeps its own.
+fn unmarked(cell: Str, column: Column) -> Text {
+  is_own = cell.strip_prefix("'") is some(rest)
+    and not unicode.split_prefix_where(rest, unicode.is_word_char).0.is_empty()
+  if is_own and not column.is_code() { cell } else { csv.unescape_formula(cell) }
+}

@@ -1,0 +1,55 @@
+// Each row's number and name, or why the sheet is refused.
+fn names(text: Str, topic: Topic = :documents) -> Text {
+  sheet = read(text, topic) catch problem { return problem.message }
+  sheet.lines.map(line => "{line.number}:{line.name}").join(" | ")
+}
+
+test "columns are found in any order and capitals, and the others are ignored" {
+  sheet =
+    read(" MONTHS \tOwner\ttitle\tRef\tCompanies\tsubject\n2025\tHR\tPay\t3.1\tAsh\tTax", :requests)
+  expect sheet.lines.map(line => Line { ..line, written: [] })
+    == [Line { number: 2, name: "Pay", subject: "Tax", companies: "Ash", months: "2025" }]
+}
+
+test "a row has the number that a spreadsheet gives it, whatever is blank or on two lines" {
+  expect names("Name\tOwner\na\n\n \t\u{a0}\n\tHR\n\"b\nc\"\nd\n") == "2:a | 6:b\nc | 7:d"
+  expect names(",\nName,Owner\na,") == "3:a"
+  expect names("Name") == ""
+}
+
+test "a file may have commas or semicolons, a byte order mark, and any line endings" {
+  (separator, mark, end) = (each(",", ";"), each("", "\u{feff}"), each("\n", "\r\n", "\r"))
+  rows = [[`"Name"`, "Companies"], [`"Claims, 2025.pdf"`, `"Ash, Inc.; Birch"`]]
+  sheet = read(mark + rows.map(row => row.join(separator) + end).join(""), :documents)
+  expect sheet.lines.map(it => (it.number, it.name, it.companies))
+    == [(2, "Claims, 2025.pdf", "Ash, Inc.; Birch")]
+}
+
+test "pasted cells keep their commas, semicolons, quotation marks and apostrophes" {
+  name = each("Claims, 2025; final.pdf", `12" pipe.pdf`, `"Final" draft.pdf`, "'24 accounts.pdf")
+  expect names("Name\n{name}") == "2:{name}"
+  expect names("Ref\tName\n1\t{name}") == "2:{name}"
+}
+
+test "a sheet is refused whole if it's unreadable or lacks a column" {
+  expect names(" \n\n") == "This sheet is empty."
+  expect names("File,Subject\na,b") == "Row 1 has to name the columns, and it has no Name."
+  expect names("Title\tMonths", topic: :requests)
+    == "Row 1 has to name the columns, and it has no Subject or Companies."
+  expect names("Name,Months,NAME") == "This sheet has two columns named Name."
+  for text in ["Name,Months\na,2025\n\"b,2025\nc,2025", "Name\na\n\"b\nc"] {
+    expect names(text) == "This sheet can't be read. On line 3, a quote isn't closed."
+  }
+}
+
+test "a row is marked if it has a cell past the last column" {
+  sheet = read("Name;Companies\na;Ash;Birch\nb;Ash;\nc", :documents)
+  expect sheet.lines.map(line => line.overflows) == [true, false, false]
+}
+
+test "any text is read or refused" (pieces: List<u8>) {
+  parts = ["Name", "Ref", "\t", ",", ";", "\"", "'", "\n", "\r", " ", "é", "\u{feff}"]
+  text = "Name" + pieces.map(it => parts[it % 12]).join("")
+  sheet = read(text, :documents) catch _ { return }
+  expect sheet.lines.all(line => line.number >= 2)
+}
