@@ -1,7 +1,7 @@
 // Reads a period as people write one: "2024", "Q2 2024", "Jan–Mar 2024" or "2023-04 to 2024-03".
 import ./period { Month, Period, Year, month_names, month_of }
 
-type MonthNumber = Int where 1 <= it <= 12
+pub type MonthNumber = Int where 1 <= it <= 12
 
 // Some months of a year that isn't known yet. `is_named` is false for a bare number.
 data Part { first: MonthNumber, last: MonthNumber, is_named: Bool = true }
@@ -112,9 +112,14 @@ fn token(word: Str) -> Token? {
   }
 
   if named_part(word) is some(part) { return :part(part) }
-  if word.size < 3 { return none }
-  month = 1 + try month_names.find_where(name => name.lower_ascii().starts_with(word))
+  month = try named_month(word)
   :part(Part { first: month, last: month })
+}
+
+// Reads a word such as "mar" or "sept". January is 1.
+pub fn named_month(word: Str) -> MonthNumber? {
+  if word.size < 3 { return none }
+  1 + try month_names.find_where(name => name.lower_ascii().starts_with(word))
 }
 
 table named_part(word: Str) -> Part? {
