@@ -2,7 +2,7 @@
 import time
 import ./coverage
 import ./deal { Deal }
-import ./entries { Problem, TypedExtent }
+import ./entries { Problem, Spellings, TypedExtent }
 import ./meaning
 import ./period { Month, month_text }
 import ./records { Company, CompanyId, Document, Extent, Hole, Request }
@@ -170,10 +170,13 @@ pub fn DocumentDraft.outlook(self) -> Outlook {
   if is_as_before { :ahead_as_before } else { :newly_ahead }
 }
 
-fn DocumentDraft.save(self, edit deal: Deal) {
+fn DocumentDraft.save(self, edit deal: Deal) { deal.put_document(@read(deal, Spellings.of(deal))) }
+
+// The document that this form would save.
+pub fn DocumentDraft.read(self, deal: Deal, spellings: Spellings) -> Document fails Problem {
   entries.check_has_companies(deal)
   name = entries.words(@name, "Give the document a name.")
-  subject = entries.subject(deal, @subject)
+  subject = spellings.subject(@subject)
   extent = @extent.read(deal)
   received = @received else fail Problem { message: "Give the day that it was received." }
   if @outlook() == :newly_ahead and not @looks_ahead {
@@ -183,12 +186,12 @@ fn DocumentDraft.save(self, edit deal: Deal) {
   }
 
   if @original is some(original) {
-    deal.put_document(Document { ..original, name, subject, extent, received })
-  } else {
-    id = deal.new_document_id()
-    entries.check_new_id(Int(id))
-    deal.put_document(Document { id, name, subject, extent, received })
+    return Document { ..original, name, subject, extent, received }
   }
+
+  id = deal.new_document_id()
+  entries.check_new_id(Int(id))
+  Document { id, name, subject, extent, received }
 }
 
 fn HoleDraft.save(self, edit deal: Deal) {
@@ -218,12 +221,15 @@ pub fn RequestDraft.of(request: Request) -> RequestDraft {
   }
 }
 
-fn RequestDraft.save(self, edit deal: Deal) {
+fn RequestDraft.save(self, edit deal: Deal) { deal.put_request(@read(deal, Spellings.of(deal))) }
+
+// The request that this form would save.
+pub fn RequestDraft.read(self, deal: Deal, spellings: Spellings) -> Request fails Problem {
   entries.check_has_companies(deal)
   request = Request {
     id: @original?.id else deal.new_request_id(),
     title: entries.words(@title, "Say what you're asking for."),
-    subject: entries.subject(deal, @subject),
+    subject: spellings.subject(@subject),
     scope: if @is_of_every_company {
       :every_company
     } else {
@@ -232,12 +238,12 @@ fn RequestDraft.save(self, edit deal: Deal) {
     period: entries.months(@extent.months),
   }
 
-  if coverage.tally(deal.room, request).required() == 0 {
+  if deal.room.companies.all(company => coverage.required(request, company).is_empty()) {
     fail Problem { message: "None of these companies existed in those months." }
   }
 
   if @original is none { entries.check_new_id(Int(request.id)) }
-  deal.put_request(request)
+  request
 }
 
 fn WaiverDraft.save(self, edit deal: Deal) {

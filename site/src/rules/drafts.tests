@@ -35,7 +35,7 @@ test "an edit keeps its subject's spelling, if a saved deal has two" {
   deal.put_company(ash)
   deal.put_request(Request { ..payroll_request(1, 1, 12), subject: "Bank statements" })
   deal.put_request(Request { ..payroll_request(2, 1, 12), subject: "Bank\u{a0}statements" })
-  expect entries.subject(deal, subject) == subject
+  expect entries.Spellings.of(deal).subject(subject) == subject
 }
 
 test "a document needs the tick just when its last month is after its month of receipt" {

@@ -57,12 +57,26 @@ pub fn companies(deal: Deal, chosen: [CompanyId]) -> List<CompanyId> {
   found
 }
 
+// A deal's subjects by their keys, so that a sheet's rows needn't each search the deal.
+pub type Spellings { by_key: Map<Text, List<Text>> = Map() }
+
+pub fn Spellings.of(deal: Deal) -> Spellings {
+  var spellings = Spellings {}
+  for known in subjects(deal) { spellings.by_key.get_or_insert(key_of(known), []).push(known) }
+
+  spellings
+}
+
 // A subject keeps the spelling that it first had, so that "payroll" answers a request for
 // "Payroll". If a saved deal has two spellings, an edit that leaves the field alone keeps its own.
-pub fn subject(deal: Deal, text: Str) -> Text {
+fn Spellings.find(self, text: Str) -> Text? {
+  same = try @by_key.get(key_of(text))
+  same.first_where(known => known == text) else try same.first()
+}
+
+pub fn Spellings.subject(self, text: Str) -> Text {
   tidy = words(text, "Give the subject, such as Payroll.")
-  same = subjects(deal).filter(known => is_same_name(known, tidy))
-  same.first_where(known => known == text) else same.first() else tidy
+  @find(text) else tidy
 }
 
 pub fn subjects(deal: Deal) -> List<Text> {

@@ -3,29 +3,48 @@
 import ./deal { Deal }
 import ./entries { TypedExtent }
 import ./period { Period, year_of }
+import ./records { CompanyId }
 import ./typed_period
 
 pub data Guess { subject: Text, extent: TypedExtent }
 
-pub fn from_name(deal: Deal, file_name: Str) -> Guess {
-  seen = words(file_name)
+pub fn from_name(deal: Deal, file_name: Str) -> Guess { Guesser.of(deal).guess(file_name) }
+
+// The words in a deal's names, which are found once for all of a sheet's rows.
+pub type Guesser {
+  ids: List<CompanyId>,
+  names: List<List<Text>>,  // These are in the order of `ids`.
+  subjects: List<Subject>,
+  subject_words: Set<Text>,
+}
+
+data Subject { name: Text, stems: List<Text> }
+
+pub fn Guesser.of(deal: Deal) -> Guesser {
   subjects = entries.subjects(deal)
-  names = deal.room.companies.map(company => words(company.name))
-  subject_words = subjects.flat_map(words)
-  companies =
-    deal.room.companies.filter(company => is_named(words(company.name), names, subject_words, seen))
-  extent = TypedExtent {
-    companies: companies.map(it => it.id),
-    months: period(file_name)?.text() else "",
+  Guesser {
+    ids: deal.room.companies.map(company => company.id),
+    names: deal.room.companies.map(company => words(company.name)),
+    subjects: subjects.map(name => Subject { name, stems: words(name).map(stem) }),
+    subject_words: Set.of(subjects.flat_map(words)),
+  }
+}
+
+pub fn Guesser.guess(self, file_name: Str) -> Guess {
+  seen = words(file_name)
+  var companies = List<CompanyId>()
+  for at, name in @names {
+    if is_named(name, @names, @subject_words, seen) { companies.push(@ids[at]) }
   }
 
-  Guess { subject: subject(subjects, seen), extent }
+  extent = TypedExtent { companies, months: period(file_name)?.text() else "" }
+  Guess { subject: subject(@subjects, seen.map(stem)), extent }
 }
 
 fn words(name: Str) -> List<Text> { typed_period.words(name).filter(word => word != "-") }
 
 // A company is known by its whole name, or by a first word that's in no other name or subject.
-fn is_named(name: [Text], all: [List<Text>], subject_words: [Text], seen: [Text]) -> Bool {
+fn is_named(name: [Text], all: [List<Text>], subject_words: Set<Text>, seen: [Text]) -> Bool {
   first = name.first() else return false
   is_own = all.count(other => other.has(first)) == 1 and not subject_words.has(first)
   if is_own and first.size > 3 { return seen.has(first) }
@@ -39,16 +58,15 @@ fn is_named(name: [Text], all: [List<Text>], subject_words: [Text], seen: [Text]
 }
 
 // The one subject that has the most of its words in the name, if that's all of them.
-fn subject(known: [Text], seen: [Text]) -> Text {
-  scores =
-    known.map(name => words(name).count(word => seen.any(other => stem(other) == stem(word))))
+fn subject(known: [Subject], seen_stems: [Text]) -> Text {
+  scores = known.map(it => it.stems.count(word => seen_stems.has(word)))
   best = scores.max() else 0
   if best == 0 or scores.count(score => score == best) > 1 { return "" }
   found = known[scores.find(best) else panic("the best score is one of them")]
-  if words(found).size == best { found } else { "" }
+  if found.stems.size == best { found.name } else { "" }
 }
 
-fn stem(word: Str) -> Str { word.strip_suffix("s") else word }
+fn stem(word: Str) -> Text { word.strip_suffix("s") else word }
 
 // All that the name says about time has to be in one run of words, which reads as a period.
 // Otherwise the 2024 of "March payroll 2024" would pass for the whole year.
