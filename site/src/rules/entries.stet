@@ -62,7 +62,9 @@ pub type Spellings { by_key: Map<Text, List<Text>> = Map() }
 
 pub fn Spellings.of(deal: Deal) -> Spellings {
   var spellings = Spellings {}
-  for known in subjects(deal) { spellings.by_key.get_or_insert(key_of(known), []).push(known) }
+  for known in subjects(deal) {
+    spellings.by_key.get_or_insert(key_of(known), []).push(known)
+  }
 
   spellings
 }

@@ -25,7 +25,7 @@ pub data Document is Json {
   received: time.Date,
   holes: List<Hole> = [],
   rejection: Text? = none,  // This is the reason, if the document has been rejected.
-  ref: Text? = none,  // This is the data room's number for it, which only an import gives.
+  ref: Text? = none,        // This is the data room's number for it, which only an import gives.
 }
 
 // A request of every company takes in those that are found later. A document never does.
@@ -50,6 +50,11 @@ pub data DataRoom is Json { companies: List<Company> = [], documents: List<Docum
 pub fn list_names(companies: [Company]) -> Text {
   names = companies.map(company => company.name)
   names.join(if names.any(name => name.has(',')) { "; " } else { ", " })
+}
+
+pub fn DataRoom.names(self, ids: [CompanyId]) -> Text {
+  named = @companies.filter(company => ids.has(company.id))
+  if named.is_empty() { "A removed company" } else { list_names(named) }
 }
 
 pub fn Extent.has(self, company: CompanyId, month: Month) -> Bool {

@@ -61,7 +61,7 @@ fn row_of(deal: Deal, document: Document) -> Row {
     name: document.name,
     ref: document.ref else "",
     subject: document.subject,
-    companies: words.names(deal.room, document.extent.companies),
+    companies: deal.room.names(document.extent.companies),
     first_month: document.extent.period.first,
     months: document.extent.period.text(),
     received: document.received,

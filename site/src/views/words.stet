@@ -1,15 +1,10 @@
 // Wording that several screens share.
 import ../rules/period { month_text }
-import ../rules/records { Company, CompanyId, DataRoom, Document, Extent, Request }
+import ../rules/records { Company, DataRoom, Document, Extent, Request }
 import ../store
 
-pub fn names(room: DataRoom, ids: [CompanyId]) -> Text {
-  named = room.companies.filter(company => ids.has(company.id))
-  if named.is_empty() { "A removed company" } else { records.list_names(named) }
-}
-
 pub fn extent(room: DataRoom, extent: Extent) -> Text {
-  "{names(room, extent.companies)}: {extent.period.text()}"
+  "{room.names(extent.companies)}: {extent.period.text()}"
 }
 
 pub fn lifespan(company: Company) -> Text {

@@ -1,0 +1,105 @@
+// Finds the request or the document that a sheet's row is about, and how the two differ.
+import ./cells { Roster }
+import ./deal { Deal }
+import ./entries
+import ./period { Period }
+import ./records { DataRoom, Document, Request, Scope }
+import ./sheet { Column, Line, Topic }
+
+pub type Record = request(Request) | document(Document)
+
+// These are keys, so capitals and stray spaces don't matter. `ref` is empty if there's none.
+pub data Identity { name: Text, ref: Text }
+
+fn identity_of(name: Str, ref: Str) -> Identity {
+  Identity { name: entries.key_of(name), ref: entries.key_of(ref) }
+}
+
+pub fn identity(line: Line) -> Identity {
+  identity_of(entries.tidied(line.name), entries.tidied(line.ref))
+}
+
+pub fn Record.identity(self) -> Identity {
+  match self {
+    :request(request) => identity_of(request.title, "")
+    :document(document) => identity_of(document.name, document.ref else "")
+  }
+}
+
+pub fn Identity.matches(self, other: Identity) -> Bool {
+  if @ref.is_empty() or other.ref.is_empty() { @name == other.name } else { @ref == other.ref }
+}
+
+// A record that's in the deal, with its keys.
+pub data Entry { identity: Identity, record: Record }
+
+pub fn entries_of(deal: Deal, topic: Topic) -> List<Entry> {
+  found = match topic {
+    :requests => deal.cards.map(card => Record.request(card.request))
+    :documents => deal.room.documents.map(document => Record.document(document))
+  }
+
+  found.map(record => Entry { identity: record.identity(), record })
+}
+
+// What a record has, or is guessed to have, under one of a sheet's columns.
+pub data Detail { column: Column, text: Text }
+
+// Returns none if the deal doesn't have the row, and otherwise what the deal says differently.
+// Several documents may share a name, so the row is compared with the one that's most like it.
+pub fn differences(line: Line, known: [Entry], room: DataRoom, roster: Roster) -> List<Detail>? {
+  wanted = identity(line)
+  same = known.filter(entry => entry.identity.matches(wanted))
+  compared = same.map(
+    entry => (
+      entry.identity.ref != wanted.ref and not wanted.ref.is_empty(),
+      entry.record.differences(line, room, roster),
+    )
+  )
+  compared.min_by(((lacks_the_ref, found)) => (lacks_the_ref, found.size))?.1
+}
+
+fn Record.differences(self, line: Line, room: DataRoom, roster: Roster) -> List<Detail> {
+  (name, subject, scope, period) = match self {
+    :request(it) => (it.title, it.subject, copy it.scope, it.period)
+    :document(it) => (it.name, it.subject, Scope.only(it.extent.companies), it.extent.period)
+  }
+
+  var found = List<Detail>()
+  if not line.name.is_empty() and not entries.is_same_name(line.name, name) {
+    found.push(Detail { column: :name, text: name })
+  }
+
+  if not line.subject.is_empty() and not entries.is_same_name(line.subject, subject) {
+    found.push(Detail { column: :subject, text: subject })
+  }
+
+  if not line.companies.is_empty() and not @has_companies(line.companies, room, roster) {
+    found.push(Detail { column: :companies, text: scope_text(room, scope) })
+  }
+
+  if not line.months.is_empty() and not means_period(line.months, period) {
+    found.push(Detail { column: :months, text: period.text() })
+  }
+
+  found
+}
+
+// A company that has been removed is left out, since no cell can name it.
+fn Record.has_companies(self, cell: Str, room: DataRoom, roster: Roster) -> Bool {
+  named = roster.scope(cell) catch _ { return false }
+  match self {
+    :request(it) => (named == :every_company) == (it.scope == :every_company)
+      and room.companies.all(company => named.has(company.id) == it.scope.has(company.id))
+    :document(it) =>
+      room.companies.all(company => named.has(company.id) == it.extent.companies.has(company.id))
+  }
+}
+
+fn means_period(cell: Str, period: Period) -> Bool {
+  period == (cells.months(cell) catch _ { return false })
+}
+
+pub fn scope_text(room: DataRoom, scope: Scope) -> Text {
+  if scope is :only(ids) { room.names(ids) } else { "Every company" }
+}

@@ -1,0 +1,58 @@
+import ./fixtures { ash, birch, cedar, payroll, payroll_request }
+
+fn forest(documents: [Document]) -> Deal {
+  var deal = Deal("Forest")
+  for company in [ash, birch] { deal.put_company(company) }
+  deal.put_request(payroll_request(1, 1, 12))
+  for document in documents { deal.put_document(document) }
+
+  deal
+}
+
+// What the deal says differently, or "unknown".
+fn compared(deal: Deal, line: Line, topic: Topic = :documents) -> Text {
+  found = differences(line, entries_of(deal, topic), deal.room, Roster.of(deal.room.companies))
+  (found else return "unknown").map(it => "{it.column.label}: {it.text}").join(", ")
+}
+
+test "a document is known by its Ref, or by its name where either side has none" {
+  deal = forest([Document { ..payroll(1, [ash], 1, 3), ref: "A 3.1" }, payroll(2, [ash], 4, 6)])
+  (ref, name, answer) = each(
+    (" a  3.1", "PAYROLL\u{a0}1 ", ""),
+    ("A 3.1", "", ""),
+    ("A 3.1", "Payroll 2", "Name: Payroll 1"),
+    ("A 3.10", "Payroll 1", "unknown"),
+    ("", "payroll 1", ""),
+    ("9", "payroll 2", ""),
+    ("", "Payroll 3", "unknown"),
+    ("", "", "unknown"),
+  )
+  expect compared(deal, Line { number: 2, ref, name }) == answer
+}
+
+test "a known row differs only in the cells that are filled in, by what they mean" {
+  deal = forest([payroll(1, [ash, birch, cedar], 3, 3)])
+  line = Line { number: 2, name: "Payroll 1" }
+  for companies in ["birch; ASH", "Every company"] {
+    expect compared(deal, Line { ..line, subject: "payroll", companies, months: "Mar-24" }) == ""
+  }
+
+  for (companies, months) in [("Ash", "2024"), ("Ash; Birch; Oak", "soon")] {
+    expect compared(deal, Line { ..line, subject: "Tax", companies, months })
+      == "Subject: Payroll, Companies: Ash, Birch, Months: Mar 2024"
+  }
+}
+
+test "a row is compared with the likest of several documents that have its name" {
+  first = payroll(1, [ash], 1, 3)
+  deal = forest([first, Document { ..payroll(2, [ash], 1, 3), name: first.name, subject: "Tax" }])
+  expect compared(deal, Line { number: 2, name: first.name, subject: each("Payroll", "Tax") }) == ""
+}
+
+test "a request is known by its title, and a list of companies isn't every company" {
+  line = Line { number: 2, name: "payroll  RECORDS", companies: "every company" }
+  expect compared(forest([]), line, topic: :requests) == ""
+  expect compared(forest([]), Line { ..line, companies: "Ash; Birch" }, topic: :requests)
+    == "Companies: Every company"
+  expect compared(forest([]), line) == "unknown"
+}
