@@ -1,0 +1,213 @@
+// Sorts each of a sheet's rows into one of four kinds. Nothing here changes the deal.
+import time
+import ./cells { Roster }
+import ./coverage
+import ./deal { Deal }
+import ./drafts { DocumentDraft, RequestDraft }
+import ./entries { Problem, Spellings, TypedExtent }
+import ./guess { Guess, Guesser }
+import ./known { Detail, Entry, Identity, Record }
+import ./records { Document, DocumentId, Request, RequestId }
+import ./sheet { Line, Sheet, Topic }
+
+// A record has no id until it's added, so another tab's additions don't change its row.
+pub type Verdict =
+  | known(differences: List<Detail>)
+  | held(reason: Text)
+  | to_check(Record)
+  | new(Record)
+
+// `namesake` describes a rejected or incomplete document that has this name, under another Ref.
+pub data Row { line: Line, verdict: Verdict, guesses: List<Detail> = [], namesake: Text? = none }
+
+// What the row would add, if it's To check or New.
+pub fn Row.record(self) -> read Record? {
+  match @verdict {
+    :to_check(record) | :new(record) => record
+    else => none
+  }
+}
+
+pub fn Row.would_serve_nothing(self, deal: Deal) -> Bool {
+  @record() is some(:document(document))
+    and not deal.cards.any(card => coverage.serves(deal.room, document, card.request))
+}
+
+// What's worked out from the deal once, for all the rows.
+data Judge {
+  topic: Topic,
+  today: time.Date,
+  known: List<Entry>,
+  sent_back: List<Entry>,
+  roster: Roster,
+  spellings: Spellings,
+  guesser: Guesser,
+}
+
+// A row that's To check or New.
+data Earlier { identity: Identity, number: Int }
+
+pub fn of(deal: Deal, sheet: Sheet, today: time.Date) -> List<Row> {
+  all = known.entries_of(deal, sheet.topic)
+  judge = Judge {
+    topic: sheet.topic,
+    today,
+    sent_back: all.filter(it => it.record is :document(document) and fault(document) is not none),
+    known: all,
+    roster: Roster.of(deal.room.companies),
+    spellings: Spellings.of(deal),
+    guesser: Guesser.of(deal),
+  }
+
+  var rows = List<Row>(), earlier = List<Earlier>()
+  for line in sheet.lines {
+    row = judge.row(deal, line, earlier)
+    if row.record() is not none {
+      earlier.push(Earlier { identity: known.identity(line), number: line.number })
+    }
+
+    rows.push(row)
+  }
+
+  rows
+}
+
+fn Judge.row(self, deal: Deal, line: Line, earlier: [Earlier]) -> Row {
+  if known.differences(line, @known, deal.room, @roster) is some(differences) {
+    return Row { line, verdict: :known(differences) }
+  }
+
+  identity = known.identity(line)
+  if earlier.first_where(it => it.identity.matches(identity)) is some(first) {
+    return Row { line, verdict: :held("It repeats row {first.number}.") }
+  }
+
+  guessed = @guess(line)
+  guesses = guesses_used(deal, line, guessed)
+  record = @read(deal, line, guessed, earlier.size) catch problem {
+    return Row { line, verdict: :held(problem.message), guesses }
+  }
+
+  namesake = @namesake(identity)
+  is_sure = namesake is none and not has_blanks(line)
+  Row { line, verdict: if is_sure { :new(record) } else { :to_check(record) }, guesses, namesake }
+}
+
+fn has_blanks(line: Line) -> Bool {
+  line.subject.is_empty() or line.companies.is_empty() or line.months.is_empty()
+}
+
+fn Judge.guess(self, line: Line) -> Guess {
+  if @topic == :requests or not has_blanks(line) {
+    return Guess { subject: "", extent: TypedExtent {} }
+  }
+
+  // The numbers in "3.1.4 Payroll 2025" aren't months.
+  name = entries.tidied(line.name)
+  (words, size) = (name.split(' ').list(), entries.tidied(line.ref).words().list().size)
+  has_ref = size < words.size and entries.is_same_name(words[..size].join(" "), line.ref)
+  @guesser.guess(if has_ref { words[size..].join(" ") } else { name })
+}
+
+fn guesses_used(deal: Deal, line: Line, guessed: Guess) -> List<Detail> {
+  var used = List<Detail>()
+  if line.subject.is_empty() and not guessed.subject.is_empty() {
+    used.push(Detail { column: :subject, text: guessed.subject })
+  }
+
+  if line.companies.is_empty() and not guessed.extent.companies.is_empty() {
+    used.push(Detail { column: :companies, text: deal.room.names(guessed.extent.companies) })
+  }
+
+  if line.months.is_empty() and not guessed.extent.months.is_empty() {
+    used.push(Detail { column: :months, text: guessed.extent.months })
+  }
+
+  used
+}
+
+// Fills in the row's form, and returns what that would save after `ahead` others.
+fn Judge.read(self, deal: Deal, line: Line, guessed: Guess, ahead: Int) -> Record fails Problem {
+  if line.overflows {
+    fail Problem { message: "It has a cell past the last column. One may have been split in two." }
+  }
+
+  entries.check_has_companies(deal)
+  if @topic == :requests {
+    request = @request_form(line).read(deal, @spellings)
+    entries.check_new_id(Int(request.id) + ahead)
+    return :request(Request { ..request, id: RequestId(0) })
+  }
+
+  document = @document_form(deal, line, guessed).read(deal, @spellings)
+  entries.check_new_id(Int(document.id) + ahead)
+  ref = entries.tidied(line.ref)
+  :document(Document {
+    ..document,
+    id: DocumentId(0),
+    ref: if ref.is_empty() { none } else { some(ref) },
+  })
+}
+
+fn Judge.request_form(self, line: Line) -> RequestDraft fails Problem {
+  scope = @roster.scope(line.companies)
+  RequestDraft {
+    title: line.name,
+    subject: line.subject,
+    is_of_every_company: scope == :every_company,
+    extent: TypedExtent {
+      companies: if scope is :only(named) { named } else { [] },
+      months: if line.months.is_empty() { "" } else { cells.months(line.months).text() },
+    },
+  }
+}
+
+fn Judge.document_form(self, deal: Deal, line: Line, guessed: Guess) -> DocumentDraft
+    fails Problem {
+  var form = DocumentDraft {
+    name: line.name,
+    subject: if line.subject.is_empty() { guessed.subject } else { line.subject },
+    extent: guessed.extent,
+    received: cells.received(line.received, @today),
+    looks_ahead: cells.looks_ahead(line.looks_ahead),
+  }
+
+  if not line.companies.is_empty() {
+    scope = @roster.scope(line.companies)
+    form.extent.companies = deal.room.companies.map(it => it.id).filter(id => scope.has(id))
+  }
+
+  if not line.months.is_empty() { form.extent.months = cells.months(line.months).text() }
+
+  // The form would refuse these too, but in the words of its own fields.
+  if not line.name.is_empty() { check_guessed(line, form) }
+  if form.outlook() == :newly_ahead and not form.looks_ahead {
+    fail Problem {
+      message: "Its last month is after the month in which it was received. Correct one, or put Yes under Looks ahead.",
+    }
+  }
+
+  form
+}
+
+fn check_guessed(line: Line, form: DocumentDraft) fails Problem {
+  var lacking = List<Text>()
+  if form.subject.is_empty() { lacking.push("subject") }
+  if line.companies.is_empty() and form.extent.companies.is_empty() { lacking.push("companies") }
+  if form.extent.months.is_empty() { lacking.push("months") }
+  if not lacking.is_empty() {
+    fail Problem { message: "Its {lacking.join(" and ")} can't be guessed from its name." }
+  }
+}
+
+fn fault(document: Document) -> Str? {
+  if document.rejection is not none { return "was rejected" }
+  if document.reports().is_empty() { none } else { "is incomplete" }
+}
+
+// The row isn't Known, so any document with its name has another Ref.
+fn Judge.namesake(self, identity: Identity) -> Text? {
+  :document(other) =
+    (try @sent_back.first_where(it => it.identity.name == identity.name)).record else return none
+  "Ref {try other.ref} has the same name, and {try fault(other)}."
+}
