@@ -193,6 +193,18 @@ pub fn Deal.put_document(edit self, document: Document) {
   @set_room(room, "“{document.name}” {what_happened}.")
 }
 
+// Adds documents in order, under new ids. The cards are settled once, and not once for each.
+pub fn Deal.add_documents(edit self, documents: [Document]) {
+  var room = @room, last = @last_ids.document
+  for document in documents {
+    last += 1
+    room.documents.push(Document { ..document, id: DocumentId(last) })
+  }
+
+  @last_ids.document = last
+  @set_room(room, "Documents were imported.")
+}
+
 // Rejects a document for a reason, or accepts it after all if that's none.
 pub fn Deal.set_rejection(edit self, id: DocumentId, rejection: Text?) {
   claim if (old self).document(id) is some(was) {

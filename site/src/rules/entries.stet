@@ -81,6 +81,13 @@ pub fn Spellings.subject(self, text: Str) -> Text {
   @find(text) else tidy
 }
 
+// Returns a subject's spelling, which is its own from now on if it had none.
+pub fn Spellings.adopt(edit self, subject: Str) -> Text {
+  if @find(subject) is some(known) { return known }
+  @by_key[key_of(subject)] = [copy subject]
+  subject
+}
+
 pub fn subjects(deal: Deal) -> List<Text> {
   var found = Set<Text>()
   for card in deal.cards { found.add(card.request.subject) }

@@ -1,0 +1,55 @@
+// Adds a sheet's New rows to the deal, along with those that were ticked.
+import ./deal { Deal }
+import ./entries { Spellings }
+import ./known { Record }
+import ./records { Document, Request }
+import ./rows { Row }
+
+// A tick is for a row just as it was shown. It lapses if a change to the deal alters the row's
+// guess, or gives it another doubt.
+pub type Ticks { by_number: Map<Int, Row> = Map() }
+
+pub fn Ticks.new() -> Ticks { Ticks {} }
+
+pub fn Ticks.has(self, row: Row) -> Bool { @by_number.get(row.line.number) == row }
+
+pub fn Ticks.set(edit self, row: Row, is_ticked: Bool) {
+  if is_ticked {
+    @by_number[row.line.number] = row
+  } else {
+    _ = @by_number.swap_remove(row.line.number)
+  }
+}
+
+pub fn is_only_a_guess(row: Row) -> Bool { row.verdict is :to_check(_) and row.namesake is none }
+
+pub fn Ticks.set_guesses(edit self, rows: [Row], is_ticked: Bool) {
+  for row in rows {
+    if is_only_a_guess(row) { @set(row, is_ticked) }
+  }
+}
+
+pub fn is_added(row: Row, ticks: Ticks) -> Bool {
+  row.verdict is :new(_) or (row.verdict is :to_check(_) and ticks.has(row))
+}
+
+// `rows` are what `rows.of` made of a sheet, for this same deal.
+pub fn applied(take deal: Deal, rows: [Row], ticks: Ticks) -> Deal {
+  var spellings = Spellings.of(deal), documents = List<Document>()
+  for row in rows {
+    if not is_added(row, ticks) { continue }
+
+    // Only now is it known which row is the first to add a subject, and so gives its spelling.
+    match row.record() else panic("a row that's added has a record") {
+      :request(request) => {
+        subject = spellings.adopt(request.subject)
+        deal.put_request(Request { ..request, id: deal.new_request_id(), subject })
+      }
+      :document(document) =>
+        documents.push(Document { ..document, subject: spellings.adopt(document.subject) })
+    }
+  }
+
+  deal.add_documents(documents)
+  deal
+}
