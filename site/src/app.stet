@@ -14,6 +14,7 @@ import ./views/commands
 import ./views/companies
 import ./views/documents
 import ./views/follow_up_screen
+import ./views/import_screen
 import ./views/request
 
 // A link within the page loses nothing, so this isn't router.ask_before_leaving.

@@ -57,7 +57,7 @@ pub view Frame(
   </dialog.AlertDialog>
 }
 
-view Preview(after: Deal, no_effect: Str) {
+pub view Preview(after: Deal, no_effect: Str) {
   live effects = news.effects(store.deal, after)
 
   if @effects.is_empty() {

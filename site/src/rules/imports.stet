@@ -3,7 +3,8 @@ import ./deal { Deal }
 import ./entries { Spellings }
 import ./known { Record }
 import ./records { Document, Request }
-import ./rows { Row }
+import ./rows { Kind, Row }
+import ./sheet { Topic }
 
 // A tick is for a row just as it was shown. It lapses if a change to the deal alters the row's
 // guess, or gives it another doubt.
@@ -52,4 +53,18 @@ pub fn applied(take deal: Deal, rows: [Row], ticks: Ticks) -> Deal {
 
   deal.add_documents(documents)
   deal
+}
+
+pub fn notice(topic: Topic, rows: [Row], ticks: Ticks) -> Text {
+  added = rows.count(row => is_added(row, ticks)).with_noun(topic.one, topic.many)
+  left_out = Kind.all.filter_map(kind => {
+    count = rows.count(row => row.kind() == kind and not is_added(row, ticks))
+    if count > 0 { some("{count.with_commas()} {kind.label}") } else { none }
+  })
+
+  if left_out.is_empty() {
+    "Added {added}."
+  } else {
+    "Added {added}. Not added: {left_out.join(", ")}."
+  }
 }

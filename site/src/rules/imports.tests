@@ -5,7 +5,6 @@ import ./drafts { DocumentDraft, Draft, RequestDraft }
 import ./entries { TypedExtent }
 import ./fixtures { ash, birch, cedar, extent, payroll, payroll_request, today }
 import ./records { CompanyId, Hole, RequestId }
-import ./sheet { Topic }
 
 // The cards are closed, in review with a gap, reopened and asked. The documents are sound,
 // rejected, incomplete and without a Ref.
@@ -126,27 +125,18 @@ fn Sample.form(self, topic: Topic) -> Draft {
   })
 }
 
-fn Sample.kind(self, deal: Deal, topic: Topic, earlier: [Sample]) -> Text {
+fn Sample.kind(self, deal: Deal, topic: Topic, earlier: [Sample]) -> Kind {
   is_known = match topic {
     :requests => deal.cards.any(card => @is_same(card.request.title, ""))
     :documents => deal.room.documents.any(it => @is_same(it.name, it.ref else ""))
   }
 
-  if is_known { return "known" }
-  _ = @form(topic).applied_to(deal) catch _ { return "held" }
-  if earlier.any(it => @is_same(it.name, it.ref)) { return "held" }
+  if is_known { return :known }
+  _ = @form(topic).applied_to(deal) catch _ { return :held }
+  if earlier.any(it => @is_same(it.name, it.ref)) { return :held }
   has_guess = @subject == "" or @companies.0 == "" or @months.0 == ""
   has_namesake = topic == :documents and plain(@name) is "paper 2" | "ash payroll 2024"
-  if has_guess or has_namesake { "to check" } else { "new" }
-}
-
-fn kind(row: Row) -> Text {
-  match row.verdict {
-    :known(_) => "known"
-    :held(_) => "held"
-    :to_check(_) => "to check"
-    :new(_) => "new"
-  }
+  if has_guess or has_namesake { :to_check } else { :new }
 }
 
 const start = forest()
@@ -162,10 +152,10 @@ test "an import leaves the deal as its rows' forms would, and a second adds noth
   var model = copy start, earlier = List<Sample>(), ticks = Ticks(), added = List<Int>()
   for at, sample in drawn {
     expected = sample.kind(start, topic, earlier)
-    expect kind(found[at]) == expected
+    expect found[at].kind() == expected
     ticks.set(found[at], sample.is_ticked)
-    if expected is "to check" | "new" { earlier.push(sample) }
-    if expected == "new" or (expected == "to check" and sample.is_ticked) {
+    if expected is :to_check | :new { earlier.push(sample) }
+    if expected == :new or (expected == :to_check and sample.is_ticked) {
       added.push(at)
       model = sample.form(topic).applied_to(model)
       if sample.ref != "" {
@@ -178,7 +168,7 @@ test "an import leaves the deal as its rows' forms would, and a second adds noth
   after = applied(start, found, ticks)
   expect after == model
   again = rows.of(after, read, today)
-  expect added.all(at => kind(again[at]) == "known") and applied(after, again, Ticks()) == after
+  expect added.all(at => again[at].kind() == :known) and applied(after, again, Ticks()) == after
 }
 
 test "the model's deal has a card in each stage, and one that was reopened" {
@@ -206,5 +196,5 @@ test "a tick lapses if the row's guess or its doubts change, and not for any oth
   }
 
   changed = rows.of(deal, read, today)
-  expect kind(changed[0]) == "to check" and applied(deal, changed, ticks) == deal
+  expect changed[0].kind() == :to_check and applied(deal, changed, ticks) == deal
 }

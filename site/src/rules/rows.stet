@@ -10,6 +10,13 @@ import ./known { Detail, Entry, Identity, Record }
 import ./records { Document, DocumentId, Request, RequestId }
 import ./sheet { Line, Sheet, Topic }
 
+pub table Kind | label: Str {
+  new          | "New"
+  to_check     | "To check"
+  held         | "Held"
+  known        | "Known"
+}
+
 // A record has no id until it's added, so another tab's additions don't change its row.
 pub type Verdict =
   | known(differences: List<Detail>)
@@ -19,6 +26,23 @@ pub type Verdict =
 
 // `namesake` describes a rejected or incomplete document that has this name, under another Ref.
 pub data Row { line: Line, verdict: Verdict, guesses: List<Detail> = [], namesake: Text? = none }
+
+pub fn Row.kind(self) -> Kind {
+  match @verdict {
+    :known(_) => :known
+    :held(_) => :held
+    :to_check(_) => :to_check
+    :new(_) => :new
+  }
+}
+
+// Why the row is Held or To check, with each of its guesses.
+pub fn Row.doubts(self) -> List<Text> {
+  var found = List<Text>()
+  if @verdict is :held(reason) { found.push(reason) }
+  if @namesake is some(sentence) { found.push(sentence) }
+  found + @guesses.map(it => "{it.column.label} guessed: {it.text}.")
+}
 
 // What the row would add, if it's To check or New.
 pub fn Row.record(self) -> read Record? {
@@ -195,9 +219,9 @@ fn check_guessed(line: Line, form: DocumentDraft) fails Problem {
   if form.subject.is_empty() { lacking.push("subject") }
   if line.companies.is_empty() and form.extent.companies.is_empty() { lacking.push("companies") }
   if form.extent.months.is_empty() { lacking.push("months") }
-  if not lacking.is_empty() {
-    fail Problem { message: "Its {lacking.join(" and ")} can't be guessed from its name." }
-  }
+  last = lacking.pop() else return
+  listed = if lacking.is_empty() { last } else { "{lacking.join(", ")} and {last}" }
+  fail Problem { message: "Its {listed} can't be guessed from its name." }
 }
 
 fn fault(document: Document) -> Str? {

@@ -32,6 +32,7 @@ view Board() at "/" in Layout {
         >
           <Icon name={icons.plus}/>"New request"
         </button>
+        <a class="button" href="/requests/import"><Icon name={icons.sheet}/>"Import requests"</a>
         <DealMenu/>
       </div>
     </header>

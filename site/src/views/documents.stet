@@ -85,6 +85,7 @@ view Documents() at "/documents" in Layout {
         <uploads.FileButton on.files={forms.log_files(value)}>
           <Icon name={icons.folder_open}/>"Log files"
         </uploads.FileButton>
+        <a class="button" href="/documents/import"><Icon name={icons.sheet}/>"Import documents"</a>
       </div>
     </header>
     <div class="panel">
