@@ -4,7 +4,7 @@ import ./entries { Spellings }
 import ./known { Record }
 import ./records { Document, Request }
 import ./rows { Kind, Row }
-import ./sheet { Topic }
+import ./sheet { Sheet, Topic }
 
 // A tick is for a row just as it was shown. It lapses if a change to the deal alters the row's
 // guess, or gives it another doubt.
@@ -53,6 +53,15 @@ pub fn applied(take deal: Deal, rows: [Row], ticks: Ticks) -> Deal {
 
   deal.add_documents(documents)
   deal
+}
+
+pub fn is_left_to_mend(row: Row, ticks: Ticks) -> Bool {
+  row.verdict is not :known(_) and not is_added(row, ticks)
+}
+
+pub fn spreadsheet(sheet: Sheet, rows: [Row], ticks: Ticks) -> Text {
+  left = rows.filter(row => is_left_to_mend(row, ticks))
+  sheet.write(left.map(row => (row.line, row.doubts().join(" "))))
 }
 
 pub fn notice(topic: Topic, rows: [Row], ticks: Ticks) -> Text {

@@ -26,6 +26,10 @@ pub fn Topic.columns(self) -> List<Column> {
   }
 }
 
+fn Topic.column_named(self, heading: Str) -> Column? {
+  @columns().first_where(it => entries.is_same_name(heading, it.label))
+}
+
 fn Topic.required(self) -> List<Column> {
   if self == :requests { @columns() } else { [:name] }
 }
@@ -96,8 +100,7 @@ fn advance(edit reader: csv.Reader) -> Bool fails Problem {
 fn find_columns(headings: [Text], topic: Topic) -> Map<Column, Int> fails Problem {
   var places = Map<Column, Int>()
   for at, heading in headings {
-    column =
-      topic.columns().first_where(it => entries.is_same_name(heading, it.label)) else continue
+    column = topic.column_named(heading) else continue
     if places.has(column) {
       fail Problem { message: "This sheet has two columns named {column.label}." }
     }
@@ -147,4 +150,40 @@ fn unmarked(cell: Str, column: Column) -> Text {
   is_own = cell.strip_prefix("'") is some(rest)
     and not unicode.split_prefix_where(rest, unicode.is_word_char).0.is_empty()
   if is_own and not column.is_code() { cell } else { csv.unescape_formula(cell) }
+}
+
+const reason_heading = "Reason not added"
+
+// Writes some of the sheet's lines, each with a reason, as a file that can be mended and read
+// again. It gains any columns that the sheet lacked, since that's where a mend may have to go.
+pub fn Sheet.write(self, lines: [(Line, Text)]) -> Text {
+  kept = List
+    .filled_by(@headings.size, at => at)
+    .filter(at => not entries.is_same_name(@headings[at], reason_heading))
+  lacking =
+    @topic.columns().filter(it => not @headings.any(heading => @topic.column_named(heading) == it))
+  headings = kept.map(at => @headings[at]) + lacking.map(it => copy it.label) + [reason_heading]
+  formats: List<csv.ColumnFormat> = headings.map(heading => {
+    if @topic.column_named(heading) is some(column) and column.is_code() {
+      :codes
+    } else {
+      :general
+    }
+  })
+
+  var out = csv.Writer.for_people(',', formats)
+  out.write_row(headings)
+  for (line, reason) in lines {
+    for at in kept { out.write_cell(line.written.get(at) else "") }
+    for _ in lacking { out.write_cell("") }
+    out.write_cell(reason)
+    if line.overflows {
+      for cell in line.written[@headings.size..] { out.write_cell(cell) }
+    }
+
+    out.end_row()
+  }
+
+  // Excel garbles any letter that isn't ASCII, unless the file begins with this mark.
+  "\u{feff}{out.take_text()}"
 }

@@ -53,3 +53,22 @@ test "any text is read or refused" (pieces: List<u8>) {
   sheet = read(text, :documents) catch _ { return }
   expect sheet.lines.all(line => line.number >= 2)
 }
+
+test "a download has the sheet's own cells, the columns that it lacked, and one column of reasons" {
+  sheet = read("Owner;ref;Reason not added;Name\nHR;7.10;Old;=A1", :documents)
+  expect sheet.write([(sheet.lines[0], "Why")]).replace("\"", "").split_text("\r\n").list() == [
+    "\u{feff}Owner,ref,Name,Subject,Companies,Months,Received,Looks ahead,Reason not added",
+    "HR,'7.10,'=A1,,,,,,Why",
+    "",
+  ]
+}
+
+test "a download reads back as the same cells" (pieces: List<u8>, overflows: Bool) {
+  parts = ["7.10", "Mar", "\t", ",", ";", "\"", "'", "\n", " ", "é", "=", "-", "+", "@", "24"]
+  cell = pieces.map(it => parts[it % 15]).join("")
+  if is_blank(cell) { return }
+  written = List<Text>.filled(if overflows { 4 } else { 3 }, cell)
+  line = Line { number: 2, ref: cell, name: cell, months: cell, overflows, written }
+  text = Sheet { topic: :documents, headings: ["Ref", "Name", "Months"] }.write([(line, "Why")])
+  expect read(text, :documents).lines.map(it => Line { ..it, written }) == [line]
+}

@@ -1,4 +1,6 @@
 // What importing a sheet would do. It follows the deal, and saves just the deal that it shows.
+import browser
+import icons { Icon }
 import time
 import ../forms/frame
 import ../rules/imports { Ticks }
@@ -12,9 +14,15 @@ pub view ImportPreview(sheet: Sheet, today: time.Date, on.saved) {
   live sorted = rows.of(store.deal, sheet, today)
   live after = imports.applied(store.deal, @sorted, @ticks)
   live added = @sorted.count(row => imports.is_added(row, @ticks))
+  live to_mend = @sorted.count(row => imports.is_left_to_mend(row, @ticks))
   live guesses = @sorted.count(imports.is_only_a_guess)
   live has_all_guesses =
     @guesses > 0 and @sorted.all(row => not imports.is_only_a_guess(row) or @ticks.has(row))
+
+  fn download() {
+    text = imports.spreadsheet(sheet, @sorted, @ticks)
+    Files.download(File([text], "{sheet.topic.many}-to-mend-{today}.csv"))
+  }
 
   fn save() {
     shown = copy @after
@@ -33,6 +41,11 @@ pub view ImportPreview(sheet: Sheet, today: time.Date, on.saved) {
         }
       </dl>
       <div class="row">
+        if @to_mend > 0 {
+          <button on.click={download()}>
+            <Icon name={icons.download}/>"Download {@to_mend.with_noun("row", "rows")} to mend"
+          </button>
+        }
         <button class="primary" disabled={@added == 0} on.click={save()}>
           if @added == 0 {
             "Nothing to add"

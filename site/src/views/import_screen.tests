@@ -1,4 +1,5 @@
 // The ticket's cases. Its tables are written with bars, and pasted with tabs.
+import csv
 import test_tabs { BrowserTab, css, open_tab, wait }
 import ../pages
 
@@ -186,6 +187,50 @@ test "a guess is added only with its tick" {
   expect pages.toast(tab).starts_with("Added 1 document. Not added: 1 To check, 1 Held.")
   expect tab.is_visible("3.1.4 Tern payroll Q2 2025.pdf")
   expect totals(tab) == (13, "253") and pages.verdict(tab, 1).starts_with("37 of")
+}
+
+test "the rows that won't be added download, and can be mended and imported" {
+  tab = open_tab("/")
+  paste(tab, :documents, """
+    Ref|Name|Subject|Companies|Months|Received|Looks ahead
+    7.1|Plan.xlsx|Budget|Tern Freight|2027|2027-01-04|yes
+    ||||||
+    7.10|Outlook.xlsx|Budget|Tern Freight|2027|2027-01-04|
+    7.3|Old plan.xlsx|Budget|Tern Freight|2026|04/01/2027|
+    7.1|Plan copy.xlsx|Budget|Tern Freight|2026|2027-01-04|
+    """)
+  bad_day = "“04/01/2027” can't be read as a day. Write it like 2027-01-04 or 4 Jan 2027."
+  expect listed(tab) == [
+    "2 New / Serves no request.",
+    "4 Held / Its last month is after the month in which it was received. Correct one, or put Yes under Looks ahead.",
+    "5 Held / {bad_day}",
+    "6 Held / It repeats row 2.",
+  ]
+  tab.click("Download 3 rows to mend")
+  tab.click("Add 1 document")
+
+  var cells = csv.rows(tab.downloads()[0].text(), ',')
+  expect cells[3][7] == "It repeats row 2."
+  cells[1][6] = "Yes"
+  paste(tab, :documents, cells.map(row => row.join("|")).join("\n"))
+  expect listed(tab) == [
+    "2 New / Serves no request.",
+    "3 Held / {bad_day}",
+    "4 Known / Differs from the deal. / Name in the deal: Plan.xlsx / Months in the deal: Jan–Dec 2027",
+  ]
+  tab.click("Add 1 document")
+  expect tab.texts(css(".ref")) == ["Ref 7.10", "Ref 7.1"]
+}
+
+test "the download has a row that isn't ticked, with its guesses, but none that's Known or added" {
+  tab = open_tab("/")
+  paste(tab, :documents, names_only + "\n|Board pack.pdf")
+  tab.click("Add row 2")
+  tab.click("Download 2 rows to mend")
+  expect csv.rows(tab.downloads()[0].text(), ',').map(row => "{row[1]}: {row[7]}")[1..] == [
+    "Saltmarsh payroll H1 2025.pdf: Subject guessed: Payroll. Companies guessed: Saltmarsh Marine. Months guessed: Jan–Jun 2025.",
+    "Scan 0042.pdf: Its subject, companies and months can't be guessed from its name.",
+  ]
 }
 
 const claims_file = "\u{feff}Name,Subject,Companies,Months\r\n\"Claims, 2025.pdf\",Insurance,\"Tern Freight, Inc.; Puffin Couriers\",2025\r\n"
