@@ -2,6 +2,10 @@
 import csv
 import test_tabs { BrowserTab, css, open_tab, wait }
 import ../pages
+import ../rules/backup
+import ../rules/deal
+import ../rules/period
+import ../rules/records
 
 with test_tabs
 
@@ -317,4 +321,44 @@ test "a tick is taken off if another tab's change alters its guess" {
 
   expect listed(tab)[0].contains("Companies guessed: Tern Couriers.")
   expect not tab.is_checked("Add row 2") and tab.is_enabled("Add 1 document")
+}
+
+fn twenty_companies() -> Text {
+  var large = deal.Deal("Fleet")
+  for number in 1..=20 {
+    id = large.new_company_id()
+    large.put_company(records.Company {
+      id,
+      name: "Firm {number}",
+      founded: period.month_of(2020, 1),
+    })
+  }
+
+  backup.write(large)
+}
+
+test "a hundred requests and three thousand documents are imported, and are then all Known" {
+  set_time_limit(240s)
+  tab = open_tab("/")
+  tab.store(:unsent, "deal", twenty_companies())
+  requests = List.filled_by(100, at => "Request {at}|Subject {at}|Every company|2025")
+  paste(tab, :requests, "Title|Subject|Companies|Months\n{requests.join("\n")}")
+  tab.click("Add 100 requests")
+  expect pages.figures(tab)[0] == "24,000"
+
+  documents = List.filled_by(3000, at => {
+    "9.{at}|File {at}.pdf|Subject {at / 80}|Firm {at % 80 / 4 + 1}|Q{at % 4 + 1} 2025"
+  })
+
+  large = "Ref|Name|Subject|Companies|Months\n{documents.join("\n")}"
+  paste(tab, :documents, large)
+  expect counts(tab) == "3,000 0 0 0"
+  tab.click("Add 3,000 documents")
+  tab.click("Board")
+  expect tab.texts(css(".column .count")) == ["62", "1", "37", "0"]
+  expect pages.figures(tab)[0] == "15,000"
+
+  tab.reload()
+  paste(tab, :documents, large)
+  expect counts(tab) == "0 0 0 3,000" and alert(tab) == ""
 }
