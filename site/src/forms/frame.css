@@ -12,6 +12,8 @@ h2 { font: 600 1.4rem var(--font-heading); overflow-wrap: anywhere }
   display: grid; grid-template-columns: minmax(0, 1fr) 30%; align-items: center; gap: 1rem;
   margin: 0;
 }
+.compact { grid-template-columns: repeat(auto-fill, minmax(min(18rem, 100%), 1fr)) }
+.compact .effect { display: block }
 .effect p { margin: 0; overflow-wrap: anywhere }
 .effect b { display: block; font-weight: 600 }
 .effect small { color: var(--muted-foreground); font-size: 0.83rem }

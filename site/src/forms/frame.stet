@@ -57,18 +57,19 @@ pub view Frame(
   </dialog.AlertDialog>
 }
 
-pub view Preview(after: Deal, no_effect: Str) {
+// A long list is better without its pictures, which take far more time and room than its words.
+pub view Preview(after: Deal, no_effect: Str, is_compact: Bool = false) {
   live effects = news.effects(store.deal, after)
 
   if @effects.is_empty() {
     if not no_effect.is_empty() { <p class="preview muted">{no_effect}</p> }
   } else {
-    <ul class="preview" aria-label="What this will change">
+    <ul class="preview" class.compact={is_compact} aria-label="What this will change">
       for effect in @effects key effect.card.request.id {
         request = effect.card.request
         <li class="effect">
           <p><b>"{request.number()} {request.title}"</b>" "<small>{describe(effect)}</small></p>
-          <Thumbnail room={after.room} request={request}/>
+          if not is_compact { <Thumbnail room={after.room} request={request}/> }
         </li>
       }
     </ul>

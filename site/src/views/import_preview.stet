@@ -70,7 +70,7 @@ pub view ImportPreview(sheet: Sheet, today: time.Date, on.saved) {
   if @added > 0 {
     <div class="panel">
       <h2>"How the cards would change"</h2>
-      <frame.Preview after={@after} no_effect="No card would change."/>
+      <frame.Preview after={@after} no_effect="No card would change." is_compact={true}/>
     </div>
   }
 }
