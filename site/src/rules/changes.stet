@@ -36,6 +36,25 @@ pub spec fn sets_document(deal: Deal, earlier: Deal, id: DocumentId, wanted: Doc
     }
 }
 
+// Whatever was there is as it was, and in its place. No card has closed, or been sent back.
+pub spec fn only_adds(deal: Deal, earlier: Deal) -> Bool {
+  documents_are_kept = deal.room.documents.size >= earlier.room.documents.size
+    and every at, was in earlier.room.documents { identical(deal.room.documents[at], was) }
+  cards_are_kept = deal.cards.size >= earlier.cards.size and every at, was in earlier.cards {
+    now = deal.cards[at]
+    identical(now.request, was.request)
+      and (now.stage == :closed) == (was.stage == :closed)
+      and (if was.stage == :in_review { now.stage == :in_review })
+      and (now.reopened is none or now.reopened == was.reopened)
+  }
+
+  deal.keeps_name_and_ids(earlier)
+    and identical(deal.room.companies, earlier.room.companies)
+    and documents_are_kept
+    and cards_are_kept
+    and every at in earlier.cards.size..deal.cards.size { deal.cards[at].stage != :closed }
+}
+
 // Nothing has changed but the card with this id, and perhaps the order of the cards.
 pub spec fn touches_one_card(deal: Deal, earlier: Deal, id: RequestId) -> Bool {
   deal.keeps_name_and_ids(earlier) and identical(deal.room, earlier.room) and every other: Card {

@@ -195,10 +195,26 @@ pub fn Deal.put_document(edit self, document: Document) {
 
 // Adds documents in order, under new ids. The cards are settled once, and not once for each.
 pub fn Deal.add_documents(edit self, documents: [Document]) {
+  claim changes.only_adds(self, old self) and changes.cards_follow(self, old self)
+  claim @cards.size == old @cards.size
+    and @room.documents.size == old @room.documents.size + documents.size
+  claim every at, document in documents {
+    added = @room.documents[old @room.documents.size + at]
+    added == Document { ..document, id: added.id }
+  }
+
   var room = @room, last = @last_ids.document
   for document in documents {
     last += 1
     room.documents.push(Document { ..document, id: DocumentId(last) })
+  }
+
+  prove every card in @cards {
+    not meaning.has_lost_a_month(room, card.request, @room, card.request)
+      and not meaning.needs_new_review(room, card.request, @room, card.request)
+      and if meaning.has_answer(@room, card.request) { meaning.has_answer(room, card.request) }
+  } by {
+    meaning.more_documents_lose_nothing(room, @room, card.request)
   }
 
   @last_ids.document = last

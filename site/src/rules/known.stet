@@ -15,9 +15,7 @@ fn identity_of(name: Str, ref: Str) -> Identity {
   Identity { name: entries.key_of(name), ref: entries.key_of(ref) }
 }
 
-pub fn identity(line: Line) -> Identity {
-  identity_of(entries.tidied(line.name), entries.tidied(line.ref))
-}
+pub fn identity(line: Line) -> Identity { identity_of(entries.tidied(line.name), line.ref) }
 
 pub fn Record.identity(self) -> Identity {
   match self {
@@ -27,13 +25,38 @@ pub fn Record.identity(self) -> Identity {
 }
 
 pub fn Identity.matches(self, other: Identity) -> Bool {
+  claim result
+    == ((@ref != "" and @ref == other.ref)
+      or ((@ref == "" or other.ref == "") and @name == other.name))
+
   if @ref.is_empty() or other.ref.is_empty() { @name == other.name } else { @ref == other.ref }
+}
+
+pub spec fn is_in(deal: Deal, topic: Topic, wanted: Identity) -> Bool {
+  match topic {
+    :requests => any card in deal.cards { identity_of(card.request.title, "").matches(wanted) }
+    :documents => any it in deal.room.documents {
+      identity_of(it.name, it.ref else "").matches(wanted)
+    }
+  }
+}
+
+pub spec fn is_new_request(deal: Deal, request: Request) -> Bool {
+  not is_in(deal, :requests, identity_of(request.title, ""))
+}
+
+pub spec fn is_new_document(deal: Deal, document: Document) -> Bool {
+  not is_in(deal, :documents, identity_of(document.name, document.ref else ""))
 }
 
 // A record that's in the deal, with its keys.
 pub data Entry { identity: Identity, record: Record }
 
 pub fn entries_of(deal: Deal, topic: Topic) -> List<Entry> {
+  claim every wanted: Identity {
+    result.any(entry => entry.identity.matches(wanted)) == is_in(deal, topic, wanted)
+  }
+
   found = match topic {
     :requests => deal.cards.map(card => Record.request(card.request))
     :documents => deal.room.documents.map(document => Record.document(document))
@@ -48,6 +71,8 @@ pub data Detail { column: Column, text: Text }
 // Returns none if the deal doesn't have the row, and otherwise what the deal says differently.
 // Several documents may share a name, so the row is compared with the one that's most like it.
 pub fn differences(line: Line, known: [Entry], room: DataRoom, roster: Roster) -> List<Detail>? {
+  claim (result is not none) == known.any(entry => entry.identity.matches(identity(line)))
+
   wanted = identity(line)
   same = known.filter(entry => entry.identity.matches(wanted))
   compared = same.map(

@@ -168,3 +168,33 @@ pub spec fn stage_after(was: Card, earlier: DataRoom, room: DataRoom, request: R
     :partly_answered
   }
 }
+
+// The companies are the same, and so are the documents, apart from any that came afterward.
+pub spec fn has_grown(room: DataRoom, earlier: DataRoom) -> Bool {
+  identical(room.companies, earlier.companies)
+    and every document in earlier.documents { room.documents.has(document) }
+}
+
+pub proof fn more_documents_lose_nothing(room: DataRoom, earlier: DataRoom, request: Request) {
+  require has_grown(room, earlier)
+  claim not has_lost_a_month(room, request, earlier, request)
+  claim not needs_new_review(room, request, earlier, request)
+  claim if has_answer(earlier, request) { has_answer(room, request) }
+  claim if nothing_is_missing(earlier, request) { nothing_is_missing(room, request) }
+}
+
+// Two lots of documents leave a card in the same stage, whether they're added together or in turn.
+pub proof fn together_is_in_turn(was: Card, first: DataRoom, second: DataRoom, third: DataRoom) {
+  require has_grown(second, first) and has_grown(third, second)
+  require is_true_of(was.stage, first, was.request)
+  claim stage_after(was, first, third, was.request) == stage_after(
+    Card { ..was, stage: stage_after(was, first, second, was.request) },
+    second,
+    third,
+    was.request,
+  )
+
+  more_documents_lose_nothing(second, first, was.request)
+  more_documents_lose_nothing(third, second, was.request)
+  more_documents_lose_nothing(third, first, was.request)
+}

@@ -57,6 +57,37 @@ pub fn Row.would_serve_nothing(self, deal: Deal) -> Bool {
     and not deal.cards.any(card => coverage.serves(deal.room, document, card.request))
 }
 
+// What a row would add has the row's own name and Ref. If it's New, it had no blank to guess.
+pub spec fn Row.is_faithful(self, topic: Topic) -> Bool {
+  is_filled_in = @line.subject != "" and @line.companies != "" and @line.months != ""
+  (if @verdict is :new(_) { is_filled_in }) and match @record() {
+    some(:request(it)) => topic == :requests and it.title == entries.tidied(@line.name)
+    some(:document(it)) => topic == :documents
+      and it.name == entries.tidied(@line.name)
+      and (it.ref else "") == @line.ref
+    none => true
+  }
+}
+
+pub spec fn Row.adds_nothing_in(self, deal: Deal) -> Bool {
+  match @record() {
+    some(:request(it)) => known.is_new_request(deal, it)
+    some(:document(it)) => known.is_new_document(deal, it)
+    none => true
+  }
+}
+
+// No row that could be added repeats another.
+pub spec fn are_distinct(rows: [Row]) -> Bool {
+  every at, row in rows {
+    every before in 0..at {
+      if row.record() is not none and rows[before].record() is not none {
+        not known.identity(rows[before].line).matches(known.identity(row.line))
+      }
+    }
+  }
+}
+
 // What's worked out from the deal once, for all the rows.
 data Judge {
   topic: Topic,
@@ -72,6 +103,16 @@ data Judge {
 data Earlier { identity: Identity, number: Int }
 
 pub fn of(deal: Deal, sheet: Sheet, today: time.Date) -> List<Row> {
+  // Each line has one row, and so one kind. It's Known just when the deal has it.
+  claim result.size == sheet.lines.size and every at, row in result {
+    row.line == sheet.lines[at]
+      and (row.kind() == :known) == known.is_in(deal, sheet.topic, known.identity(row.line))
+  }
+
+  claim are_distinct(result) and every row in result { row.is_faithful(sheet.topic) }
+
+  claim every row in result { row.adds_nothing_in(deal) }
+
   all = known.entries_of(deal, sheet.topic)
   judge = Judge {
     topic: sheet.topic,
@@ -85,6 +126,13 @@ pub fn of(deal: Deal, sheet: Sheet, today: time.Date) -> List<Row> {
 
   var rows = List<Row>(), earlier = List<Earlier>()
   for line in sheet.lines {
+    invariant every done in rows {
+      if done.record() is not none { earlier.any(it => it.identity == known.identity(done.line)) }
+    }
+
+    invariant are_distinct(rows)
+    invariant every done in rows { done.adds_nothing_in(deal) }
+
     row = judge.row(deal, line, earlier)
     if row.record() is not none {
       earlier.push(Earlier { identity: known.identity(line), number: line.number })
@@ -97,6 +145,12 @@ pub fn of(deal: Deal, sheet: Sheet, today: time.Date) -> List<Row> {
 }
 
 fn Judge.row(self, deal: Deal, line: Line, earlier: [Earlier]) -> Row {
+  claim result.line == line and result.is_faithful(@topic)
+  claim (result.kind() == :known) == @known.any(it => it.identity.matches(known.identity(line)))
+  claim if result.record() is not none {
+    every it in earlier { not it.identity.matches(known.identity(line)) }
+  }
+
   if known.differences(line, @known, deal.room, @roster) is some(differences) {
     return Row { line, verdict: :known(differences) }
   }
@@ -128,7 +182,7 @@ fn Judge.guess(self, line: Line) -> Guess {
 
   // The numbers in "3.1.4 Payroll 2025" aren't months.
   name = entries.tidied(line.name)
-  (words, size) = (name.split(' ').list(), entries.tidied(line.ref).words().list().size)
+  (words, size) = (name.split(' ').list(), line.ref.words().list().size)
   has_ref = size < words.size and entries.is_same_name(words[..size].join(" "), line.ref)
   @guesser.guess(if has_ref { words[size..].join(" ") } else { name })
 }
@@ -165,11 +219,10 @@ fn Judge.read(self, deal: Deal, line: Line, guessed: Guess, ahead: Int) -> Recor
 
   document = @document_form(deal, line, guessed).read(deal, @spellings)
   entries.check_new_id(Int(document.id) + ahead)
-  ref = entries.tidied(line.ref)
   :document(Document {
     ..document,
     id: DocumentId(0),
-    ref: if ref.is_empty() { none } else { some(ref) },
+    ref: if line.ref.is_empty() { none } else { some(line.ref) },
   })
 }
 

@@ -38,7 +38,7 @@ fn Topic.required(self) -> List<Column> {
 pub data Line {
   number: Int,      // This is the number that a spreadsheet shows beside the row.
   name: Text = "",  // A request's title is here.
-  ref: Text = "",
+  ref: Text = "",   // No form reads this, so it has had its stray spaces taken out here.
   subject: Text = "",
   companies: Text = "",
   months: Text = "",
@@ -48,7 +48,13 @@ pub data Line {
   written: List<Text> = [],  // These are all its cells, in the sheet's order.
 }
 
-pub data Sheet { topic: Topic, headings: List<Text> = [], lines: List<Line> = [] }
+pub type Sheet {
+  pub readonly topic: Topic,
+  headings: List<Text> = [],
+  pub readonly lines: List<Line> = [],
+}
+  // A request is known by its title alone.
+  claim @topic == :documents or every line in @lines { line.ref == "" }
 
 pub fn read(text: Str, topic: Topic) -> Sheet fails Problem {
   separator = separators.max_by(it => count_columns(text, it, topic)) else panic("there are three")
@@ -98,6 +104,8 @@ fn advance(edit reader: csv.Reader) -> Bool fails Problem {
 }
 
 fn find_columns(headings: [Text], topic: Topic) -> Map<Column, Int> fails Problem {
+  claim if succeeds and topic == :requests { not result.has(:ref) }
+
   var places = Map<Column, Int>()
   for at, heading in headings {
     column = topic.column_named(heading) else continue
@@ -117,6 +125,8 @@ fn find_columns(headings: [Text], topic: Topic) -> Map<Column, Int> fails Proble
 }
 
 fn line_of(number: Int, row: [Text], places: Map<Column, Int>, width: Int) -> Line {
+  claim places.has(:ref) or result.ref == ""
+
   var line = Line { number, written: row }
   for column, at in places {
     cell = unmarked(row.get(at) else continue, column)
@@ -124,7 +134,7 @@ fn line_of(number: Int, row: [Text], places: Map<Column, Int>, width: Int) -> Li
     line.written[at] = cell
     match column {
       :title | :name => line.name = cell
-      :ref => line.ref = cell
+      :ref => line.ref = entries.tidied(cell)
       :subject => line.subject = cell
       :companies => line.companies = cell
       :months => line.months = cell

@@ -68,7 +68,7 @@ test "a download reads back as the same cells" (pieces: List<u8>, overflows: Boo
   cell = pieces.map(it => parts[it % 15]).join("")
   if is_blank(cell) { return }
   written = List<Text>.filled(if overflows { 4 } else { 3 }, cell)
-  line = Line { number: 2, ref: cell, name: cell, months: cell, overflows, written }
+  line = Line { number: 2, ref: entries.tidied(cell), name: cell, months: cell, overflows, written }
   text = Sheet { topic: :documents, headings: ["Ref", "Name", "Months"] }.write([(line, "Why")])
   expect read(text, :documents).lines.map(it => Line { ..it, written }) == [line]
 }
