@@ -209,12 +209,11 @@ pub fn Deal.add_documents(edit self, documents: [Document]) {
     room.documents.push(Document { ..document, id: DocumentId(last) })
   }
 
+  // More documents can't take anything from a card, so none is sent back.
   prove every card in @cards {
     not meaning.has_lost_a_month(room, card.request, @room, card.request)
       and not meaning.needs_new_review(room, card.request, @room, card.request)
       and if meaning.has_answer(@room, card.request) { meaning.has_answer(room, card.request) }
-  } by {
-    meaning.more_documents_lose_nothing(room, @room, card.request)
   }
 
   @last_ids.document = last

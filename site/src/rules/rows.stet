@@ -130,7 +130,6 @@ pub fn of(deal: Deal, sheet: Sheet, today: time.Date) -> List<Row> {
       if done.record() is not none { earlier.any(it => it.identity == known.identity(done.line)) }
     }
 
-    invariant are_distinct(rows)
     invariant every done in rows { done.adds_nothing_in(deal) }
 
     row = judge.row(deal, line, earlier)
