@@ -323,6 +323,25 @@ test "a tick is taken off if another tab's change alters its guess" {
   expect not tab.is_checked("Add row 2") and tab.is_enabled("Add 1 document")
 }
 
+test "the preview fits a phone" {
+  tab = open_tab("/")
+  tab.resize(360, 740)
+  paste(tab, :documents, index + "\n7|Tern VAT 2023\n8|Scan 0042.pdf")
+  expect counts(tab) == "4 1 1 1" and not tab.overflows_horizontally(css("html"))
+}
+
+test "a filter finds the rows that are pointed out, and a tick stays with its row" {
+  tab = open_tab("/")
+  paste(tab, :documents, index + "\n7|Tern VAT 2023\n8|Tern VAT 2024")
+  tab.click("Filter by Notes")
+  tab.click("Serves no request")
+  tab.press("escape")
+  expect pages.table_column(tab, 1) == ["6", "7"]
+  tab.click("Add row 7")
+  tab.click("Add 5 documents")
+  expect tab.is_visible("Tern VAT 2023") and not tab.is_visible("Tern VAT 2024")
+}
+
 fn twenty_companies() -> Text {
   var large = deal.Deal("Fleet")
   for number in 1..=20 {
