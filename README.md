@@ -73,13 +73,17 @@ These are proved for every deal. site/src/rules/meaning.stet defines *required*,
 10. **A form overwrites nothing that it wasn't opened on.** It changes no other company, document or request, nor its own if that has changed since. The same goes for the deal's name. Starting a new deal is the exception.
 11. **No form saves a document whose last month is after its month of receipt,** unless you've ticked that it looks ahead, or the document already had those months and that day of receipt.
 12. **A document's reports name exactly the reported months that it now claims,** for the companies that it now claims, and a report with none is left out. That the screens and the follow-up show just those is only tested.
+13. **An import only adds.** The companies, documents and requests that were there stay as they were. No card closes, none leaves Closed or In review, and none is marked as reopened. It adds one record for each row that's New or ticked, and nothing else.
+14. **Each row has one kind, and is Known just when the deal has it,** by the test above. No import adds a request or a document that the deal already had by that test, and no two rows that could be added match each other. What counts as capitals and stray spaces is only tested.
+15. **A row with a blank Subject, Companies or Months adds a document only if it was ticked,** just as it now reads.
 
-**Where the proofs stop.** They're about the functions in site/src/rules/, and about calls that return. They don't say that a button calls the right function, that a form passes on what was typed, or that the follow-up screen passes the right companies. Undo, a backup and a new deal replace the whole deal, so rules 3 to 6 and 11 aren't about those.
+**Where the proofs stop.** They're about the functions in site/src/rules/, and about calls that return. They don't say that a button calls the right function, that a form passes on what was typed, or that the follow-up screen passes the right companies. Undo, a backup and a new deal replace the whole deal, so rules 3 to 6 and 11 aren't about those. Rules 13 to 15 start from a sheet that has been split into cells.
 
 **Checked as the page runs.** A saved deal or a backup is refused as it's read if a card's stage is untrue, or if a company's, a document's or a request's own id is repeated or is higher than the last one given out. A backup is also refused if one of its last ids is 2^56 or more, and it's proved that no form counts that far. A deal that the browser had already saved with 2^56 still opens, but can't have more of that kind added. A file that was edited by hand can still hold what no form would save, such as a waiver with no reason.
 
-**Only tested.** That's the buttons and the rest of the forms, the counts and drawings, the previews and toasts, the question before a company is removed, the download of a deal that can't be read, the Reopened mark and its cause, that a document which doesn't look ahead needs no tick, the order of cards in a column, matching a subject's capitals and spaces, reading typed months and file names, saving, keeping tabs in step, and Undo. So is putting the follow-up list into words, into the spreadsheet and onto paper.
+**Only tested.** That's the buttons and the rest of the forms, the counts and drawings, the previews and toasts, the question before a company is removed, the download of a deal that can't be read, the Reopened mark and its cause, that a document which doesn't look ahead needs no tick, the order of cards in a column, matching a subject's capitals and spaces, reading typed months and file names, saving, keeping tabs in step, and Undo. So is putting the follow-up list into words, into the spreadsheet and onto paper. For an import, it's splitting the sheet, reading its cells, which rows are Held, the doubt about a rejected or incomplete document's name, what's pointed out, and the download.
 
+- Random sheets are imported beside a plain model that saves one form at a time. Each row's kind and the whole deal have to agree, and a second import has to add nothing. Of that, it's proved only that a card's stage is the same whether documents come together or in turn.
 - Random histories, with every kind of change in rules 3 to 6, run beside a plain model over months that cross the end of a year. The stages, the counts, the timeline, the letter's own text and the spreadsheet are compared with it at each step.
 - Typed ranges and file names are built from random pieces, and have to be read as what they were built from, or else refused.
 - A test checks that the deal is put in the storage that outlasts a crash. Killing the browser has been tried only by hand.
@@ -106,9 +110,16 @@ These are proved for every deal. site/src/rules/meaning.stet defines *required*,
 - **A company's first and last months are both required.** Months that are still to come are asked for like any others, if a request includes them.
 - **If two requests lack the same month,** the follow-up lists it under both.
 - **The reasons for sending a document back stay out of the follow-up** unless you tick the box, since they may have been written for the team.
+- **A Held row gives one reason at a time.** A row is also Held if it has a cell past the last column, since a stray comma or semicolon may have split one. A row that has cells only in ignored columns counts as blank. A sheet that names one of its columns twice is refused.
+- **`Mar-25` has a year from 1980 to 2079,** and only a sheet reads it. Looks ahead may also be `No`, and any other word holds the row.
+- **A sheet's guesses come from the deal as it stands,** and not from subjects that its own rows would add.
+- **The preview follows another tab's changes.** A tick is taken off if its row's guess or its doubts change.
+- **A Known row is pointed out as differing** if its companies or months can't be read, or if it lists companies for a request that's of every company.
+- **The download of rows to mend** keeps the sheet's other columns, and adds any that it lacked. It puts a `'` before a Ref, months or a day that a spreadsheet would change, and an import takes that off. Download it before you save, since saving leaves the preview.
+- **A Ref can't be edited.** To change one, delete the document and import its row again.
 
 ## The code
 
 site/src/rules/ has the rules, with no vars or views. store.stet holds the open deal and its history, views/ has the screens, and forms/ has the dialogs. Each file's tests are beside it. saved/ records the layout of a saved deal, so run `stet accept` after changing that.
 
-The page uses Stet's look, icons, data_table, sortable, undo, uploads, dialog, toasts, menus, tooltips, combobox and shortcuts. It leaves out tabs, since each screen has an address and is reached by a link; range_slider, since months are quicker and more exact to type; and panes, since nothing needs resizing. The timeline isn't a data_table, because its blocks span any number of months.
+The page uses Stet's look, icons, data_table, sortable, undo, uploads, dialog, toasts, menus, tooltips, combobox and shortcuts. It leaves out tabs, since each screen has an address and is reached by a link; range_slider, since months are quicker and more exact to type; panes, since nothing needs resizing; and data_table's clipboard_text, since it can't refuse a sheet and drops the apostrophe from a name such as `'24 accounts`, so csv reads pasted cells too. The timeline isn't a data_table, because its blocks span any number of months.
