@@ -170,7 +170,12 @@ pub fn DocumentDraft.outlook(self) -> Outlook {
   if is_as_before { :ahead_as_before } else { :newly_ahead }
 }
 
-fn DocumentDraft.save(self, edit deal: Deal) { deal.put_document(@read(deal, Spellings.of(deal))) }
+fn DocumentDraft.save(self, edit deal: Deal) {
+  spec is_in_deal = if @original is some(was) { (old deal).document(was.id) is not none }
+  claim if succeeds and is_in_deal and (old deal).has_usable_ids() { deal.has_usable_ids() }
+
+  deal.put_document(@read(deal, Spellings.of(deal)))
+}
 
 // The document that this form would save.
 pub fn DocumentDraft.read(self, deal: Deal, spellings: Spellings) -> Document fails Problem {
@@ -221,7 +226,12 @@ pub fn RequestDraft.of(request: Request) -> RequestDraft {
   }
 }
 
-fn RequestDraft.save(self, edit deal: Deal) { deal.put_request(@read(deal, Spellings.of(deal))) }
+fn RequestDraft.save(self, edit deal: Deal) {
+  spec is_in_deal = if @original is some(was) { (old deal).card(was.id) is not none }
+  claim if succeeds and is_in_deal and (old deal).has_usable_ids() { deal.has_usable_ids() }
+
+  deal.put_request(@read(deal, Spellings.of(deal)))
+}
 
 // The request that this form would save.
 pub fn RequestDraft.read(self, deal: Deal, spellings: Spellings) -> Request fails Problem {
