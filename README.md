@@ -25,6 +25,17 @@ One deal is kept, in this browser alone. The board's ⋯ menu downloads a backup
 
 Several tabs can be open at once. A form is refused if its company, document or request has changed since it was opened, and so is any change from a tab that had missed another's. So is removing a company, if it or the question's counts changed while you were being asked.
 
+## "Every company" in the follow-up
+
+Under a request of every company, the letter leaves out the names if more than half of the deal's companies owe the very same months. If they all do, there's one line, such as `Every company: Jan–Dec 2025`. Otherwise that line names the rest and comes first, and any of them that still owes something follows by name.
+
+    Every company except Alder, Cedar: Jan–Dec 2025
+    Alder: Jul–Dec 2025
+
+The screen, the copied text and the printed page have the same words. The names stay if half or fewer owe the same, under a request of named companies even if it names them all, in the follow-up for one company, in a deal with only one company, on a card's own screen and in the spreadsheet.
+
+**The line has the months that are owed, even if nothing has arrived.** Those are usually the request's months. But the follow-up never asks for a month that's waived, or in which a company didn't exist (rules 7 and 8). So a company that was founded or ceased during the request, or has a waiver, is excepted like any other that owes something different. If Elm was founded in April, the lines are `Every company except Elm: Jan–Dec 2025` and `Elm: Apr–Dec 2025`. A company that existed in none of the months is excepted too, and counts as one of the deal's.
+
 ## Importing a spreadsheet
 
 The board imports requests, and Documents imports documents. Paste a spreadsheet's cells, or choose a UTF-8 CSV file with commas or semicolons. A file that's dropped is still logged as a document.
