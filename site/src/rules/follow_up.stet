@@ -9,7 +9,13 @@ import ./records { Company, DataRoom, Request }
 // Companies that owe the very same months share a line.
 pub data Line { companies: List<Company>, months: Months }
 
-pub data Item { request: Request, lines: List<Line> }
+pub type Whom = named(List<Company>) | every_company_except(List<Company>)
+
+// A line as the letter gives it.
+pub data Bullet { whom: Whom, months: Months }
+
+// `bullets` ask for the same months as `lines`, which have every company by name.
+pub data Item { request: Request, lines: List<Line>, bullets: List<Bullet> }
 
 // Whether a line asks a company for a month.
 spec fn asks(lines: [Line], company: Company, month: Month) -> Bool {
@@ -79,6 +85,23 @@ pub fn lines(room: DataRoom, request: Request, companies: [Company]) -> List<Lin
   found
 }
 
+// Under a request of every company, a line that most of the group shares comes first, and names
+// the rest instead. It keeps its own months even if nothing has arrived, since the request's may
+// be waived, or be from before a company existed. `group` is all of the deal's companies.
+fn bullets(request: Request, owed: [Line], group: [Company]) -> List<Bullet> {
+  by_name = owed.map(line => Bullet { whom: :named(line.companies), months: line.months })
+  if request.scope != :every_company or group.size < 2 { return by_name }
+  at = owed.find_where(line => line.companies.size > group.size / 2) else return by_name
+  rest = group.filter(company => not owed[at].companies.has(company))
+  first = Bullet { whom: :every_company_except(rest), months: owed[at].months }
+  [first] + by_name[..at] + by_name[at + 1..]
+}
+
+fn item_for(room: DataRoom, request: Request, companies: [Company]) -> Item {
+  owed = lines(room, request, companies)
+  Item { request, lines: owed, bullets: bullets(request, owed, room.companies) }
+}
+
 // Each request on which any of these companies owes something, by number. A card's stage plays no
 // part, since a review may begin while months are still missing.
 pub fn items(deal: Deal, companies: [Company]) -> List<Item> {
@@ -108,7 +131,7 @@ pub fn items(deal: Deal, companies: [Company]) -> List<Item> {
   }
 
   deal.cards
-    .map(card => Item { request: card.request, lines: lines(deal.room, card.request, companies) })
+    .map(card => item_for(deal.room, card.request, companies))
     .filter(item => not item.lines.is_empty())
     .sorted_by(item => Int(item.request.id))
 }
@@ -116,3 +139,11 @@ pub fn items(deal: Deal, companies: [Company]) -> List<Item> {
 pub fn Line.month_count(self) -> Int { @companies.size * @months.count() }
 
 pub fn Line.names(self) -> Text { records.list_names(@companies) }
+
+pub fn Whom.text(self) -> Text {
+  match self {
+    :named(companies) => records.list_names(companies)
+    :every_company_except([]) => "Every company"
+    :every_company_except(rest) => "Every company except {records.list_names(rest)}"
+  }
+}

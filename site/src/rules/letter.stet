@@ -12,7 +12,7 @@ pub fn text(heading: Heading, items: [Item], documents: [Document]) -> Text {
   var lines: List<Text> = [heading.title(), "", heading.opening()]
   for item in items {
     lines += ["", "{item.request.number()} {item.request.title}"]
-    for line in item.lines { lines.push("- {line.names()}: {line.months.text()}") }
+    for bullet in item.bullets { lines.push("- {bullet.whom.text()}: {bullet.months.text()}") }
     for reason in reasons(item, documents) { lines.push("  Note: {reason}") }
   }
 

@@ -51,6 +51,7 @@ type Source = document(Int) | waiver(List<Cell>)
 data Asked {
   subject: Subject,
   cells: List<Cell>,
+  is_of_every_company: Bool = false,
   waivers: List<List<Cell>> = [],
   stage: Stage = :asked,
   is_reopened: Bool = false,
@@ -117,6 +118,15 @@ fn Model.required(self, request: Asked) -> List<Cell> {
   @cells(request, [:received, :waived, :missing, :sent_back])
 }
 
+// Whether more than half of several companies owe the same, on a request of every company.
+fn Model.says_every_company(self, request: Asked) -> Bool {
+  missing = @missing(request)
+  owed = @companies.keys().map(id => missing.filter(cell => cell.0 == id).map(cell => cell.1))
+  request.is_of_every_company
+    and owed.size > 1
+    and owed.any(months => not months.is_empty() and 2 * owed.count(it => it == months) > owed.size)
+}
+
 // Each document and waiver that counts for a cell.
 fn Model.sources(self, request: Asked, cell: Cell) -> List<Source> {
   var found = List<Source>()
@@ -150,6 +160,7 @@ fn Model.record(edit self, step: Step) {
       edit request = @requests.get_or_insert(id, Asked { subject, cells: [] })
       if request.subject != subject { request.waivers = [] }
       (request.subject, request.cells) = (subject, area.cells())
+      request.is_of_every_company = area.left_out is none
     }
     :remove_request(id) => _ = @requests.swap_remove(id)
     :log(id, subject, area) => @documents[id] = Logged { subject, cells: area.cells() }
@@ -250,15 +261,30 @@ fn cells_of(name: Str, period: Period) -> List<Cell> {
 
 fn typed(text: Str) -> Period { typed_period.read(text) else panic("no such period") }
 
-// Reads a letter as the seller would, and returns what it asks for under one request's number.
-fn asked_in_letter(text: Str, number: Str) -> List<Cell> {
-  var cells = List<Cell>(), is_under_number = false
+fn bullets_under(number: Str, text: Str) -> List<Text> {
+  var bullets = List<Text>(), is_under_number = false
   for line in text.lines() {
     if line.starts_with("R-") { is_under_number = line.trim() == number }
-    if not is_under_number { continue }
-    (named, some(periods)) = (line.strip_prefix("- ") else continue).cut(':') else panic("no colon")
-    for name in named.split(',') {
-      for months in periods.split(',') { cells += cells_of(name.trim(), typed(months)) }
+    if is_under_number { bullets.push(line.strip_prefix("- ") else continue) }
+  }
+
+  bullets
+}
+
+fn names_meant(whom: Str, group: [Text]) -> List<Text> {
+  if whom == "Every company" { return group }
+  excepted = whom.strip_prefix("Every company except ")
+  listed: List<Text> = (excepted else whom).split(',').map(name => copy name.trim())
+  if excepted is none { listed } else { group.filter(name => not listed.has(name)) }
+}
+
+// Reads a request's bullets as the seller of a group would, and returns what they ask for.
+fn asked_in_letter(bullets: [Text], group: [Text]) -> List<Cell> {
+  var cells = List<Cell>()
+  for bullet in bullets {
+    (whom, some(periods)) = bullet.cut(':') else panic("no colon")
+    for name in names_meant(whom, group) {
+      for months in periods.split(',') { cells += cells_of(name, typed(months)) }
     }
   }
 
@@ -299,7 +325,12 @@ fn compare(deal: Deal, model: Model) {
     expect (card.stage, card.reopened is not none) == (expected.stage, expected.is_reopened)
 
     missing = model.missing(expected)
-    expect asked_in_letter(text, request.number()) == missing
+    bullets = bullets_under(request.number(), text)
+    expect asked_in_letter(bullets, model.companies.keys().map(id => names[id - 1])) == missing
+    for at, bullet in bullets {
+      expect bullet.starts_with("Every") == (at == 0 and model.says_every_company(expected))
+    }
+
     expect asked_in_spreadsheet(spreadsheet, request.number()) == missing
     expect coverage.tally(deal.room, request) == coverage.Tally {
       received: model.cells(expected, [:received]).size,

@@ -105,8 +105,8 @@ view Letter(heading: Heading, items: List<Item>, explained: List<Document>) {
         " {item.request.title}"
       </h3>
       <ul>
-        for at, line in item.lines key at {
-          <li>"{line.names()}: "<mark>{line.months.text()}</mark></li>
+        for at, bullet in item.bullets key at {
+          <li>"{bullet.whom.text()}: "<mark>{bullet.months.text()}</mark></li>
         }
       </ul>
       for at, reason in letter.reasons(item, explained) key at {

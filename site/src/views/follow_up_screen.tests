@@ -9,7 +9,7 @@ test "the follow-up names every gap, and nothing that's closed or complete" {
   expect tab.texts(css(".letter h3 a")) == ["R-1", "R-2", "R-3", "R-4", "R-6", "R-7"]
   expect tab.texts(css(".letter li"))[5..] == [
     "Puffin Couriers: Oct–Dec 2026",
-    "Harbourline Holdings, Tern Freight, Kestrel Cold Storage, Puffin Couriers: Nov–Dec 2026",
+    "Every company except Saltmarsh Marine: Nov–Dec 2026",
     "Tern Freight: Jul–Aug 2026",
     "Harbourline Holdings, Tern Freight: Jan 2023 – Dec 2026",
     "Kestrel Cold Storage: Sep 2024 – Dec 2026",
