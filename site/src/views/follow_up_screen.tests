@@ -1,5 +1,10 @@
 import test_tabs { BrowserTab, becomes_true, css, open_tab, wait }
 import ../pages
+import ../rules/backup
+import ../rules/deal { Deal }
+import ../rules/fixtures
+import ../rules/period { month_of }
+import ../rules/records { Company }
 
 with test_tabs
 
@@ -89,6 +94,7 @@ test "the printout has the words of the letter, and nothing else" {
   expect becomes_true(5s, () => tab.count(css(".toast")) == 2)
   copied = (tab.copied() else "").replace("\n- ", "\n")
   expect copied.contains("Tern Freight: Jul–Aug 2026") and tab.is_visible("Log a document")
+  expect copied.contains("Every company except Saltmarsh Marine: Nov–Dec 2026")
 
   tab.set_printing(true)
   expect words_shown(tab) == copied.words().map(word => copy word)
@@ -104,4 +110,140 @@ test "a letter that was left open overnight is printed with today's date" {
   }
 
   expect tab.has_text(css(".letter"), "As of 2 March 2027")
+}
+
+const five: List<Text> = ["Alder", "Birch", "Cedar", "Dogwood", "Elm"]
+
+// R-1 asks every one of the five for its payroll for 2025, and nothing has arrived.
+fn open_five() -> BrowserTab {
+  var deal = Deal("Forest")
+  for name in five {
+    deal.put_company(Company { id: deal.new_company_id(), name, founded: month_of(2020, 1) })
+  }
+
+  deal.put_request(fixtures.payroll_request(1, 13, 24))
+  tab = open_tab("/")
+  tab.store(:unsent, "deal", backup.write(deal))
+  tab
+}
+
+fn log_payroll(tab: BrowserTab, companies: [Text], months: Str) {
+  pages.begin_document(tab, "Payslips", "Payroll", companies[0], months)
+  for name in companies[1..] { pages.pick_company(tab, name) }
+  tab.click("Log it")
+}
+
+fn remove_company(tab: BrowserTab, name: Str) {
+  tab.click("Companies")
+  pages.choose(tab, name, "Remove")
+  tab.click("Remove it")
+}
+
+// The lines and notes of the letter that's open, which have to be copied as they're shown.
+fn letter_lines(tab: BrowserTab) -> List<Text> {
+  shown = tab.texts(css(".letter :is(li, .note)"))
+  tab.click("Copy the text")
+  copied = (tab.copied() else "").lines()[4..].map(line => copy line)
+  expect copied.filter(line => not line.is_empty() and not line.starts_with("R-"))
+    == shown.map(line => if line.starts_with("Note: ") { "  {line}" } else { "- {line}" })
+  shown
+}
+
+fn follow_up_lines(tab: BrowserTab) -> List<Text> {
+  tab.click("Follow-up")
+  letter_lines(tab)
+}
+
+test "a request that nobody has answered has one line, and a spreadsheet row for each company" {
+  tab = open_five()
+  expect follow_up_lines(tab) == ["Every company: Jan–Dec 2025"]
+  expect tab.is_visible("60 months missing from 1 request, in 1 line.")
+  tab.click("Download a spreadsheet")
+  expect tab.downloads()[0].text().lines()[1..].map(row => copy row)
+    == five.map(name => "R-1,Payroll records,{name},Jan 2025,Dec 2025,12")
+}
+
+test "every company is asked for what's left, and a rejection's note follows that line" {
+  tab = open_five()
+  log_payroll(tab, five, "Q2 2025")
+  expect follow_up_lines(tab) == ["Every company: Jan–Mar 2025, Jul–Dec 2025"]
+  expect tab.is_visible("45 months missing from 1 request, in 1 line.")
+
+  tab.click("Documents")
+  pages.choose(tab, "Payslips", "Reject…")
+  tab.type("Reason", "It won't open.")
+  tab.click("Reject it")
+  tab.click("Follow-up")
+  tab.click("Say why documents were sent back")
+  expect letter_lines(tab)
+    == ["Every company: Jan–Dec 2025", "Note: We couldn't accept “Payslips”: It won't open."]
+}
+
+test "the companies that differ from most are excepted, and follow if they owe something" {
+  tab = open_five()
+  log_payroll(tab, ["Alder"], "Jan-Jun 2025")
+  log_payroll(tab, ["Cedar"], "2025")
+  expect follow_up_lines(tab)
+    == ["Every company except Alder, Cedar: Jan–Dec 2025", "Alder: Jul–Dec 2025"]
+  expect tab.is_visible("42 months missing from 1 request, in 2 lines.")
+
+  tab.click("Companies")
+  pages.choose(tab, "Cedar", "Edit…")
+  tab.type("Name", "Cedar, Inc.")
+  tab.click("Save")
+  expect follow_up_lines(tab)
+    == ["Every company except Alder; Cedar, Inc.: Jan–Dec 2025", "Alder: Jul–Dec 2025"]
+}
+
+test "the names stay until more than half of the deal's companies owe the same" {
+  tab = open_five()
+  log_payroll(tab, ["Alder"], "Jan-Jun 2025")
+  log_payroll(tab, ["Cedar"], "2025")
+  log_payroll(tab, ["Elm"], "2025")
+  by_name: List<Text> = ["Alder: Jul–Dec 2025", "Birch, Dogwood: Jan–Dec 2025"]
+  expect follow_up_lines(tab) == by_name
+  remove_company(tab, "Elm")
+  expect follow_up_lines(tab) == by_name
+  remove_company(tab, "Cedar")
+  expect follow_up_lines(tab) == ["Every company except Alder: Jan–Dec 2025", "Alder: Jul–Dec 2025"]
+}
+
+test "a reopened request excepts the company that owes nothing, and its own screen has the names" {
+  tab = open_five()
+  log_payroll(tab, five, "2025")
+  tab.click("Close R-1")
+  tab.click("Documents")
+  pages.choose(tab, "Payslips", "Report missing months…")
+  tab.click("Remove: Dogwood")
+  tab.type("Months", "Mar 2025")
+  tab.type("What's wrong", "March is blank.")
+  tab.click("Report them")
+  expect follow_up_lines(tab) == ["Every company except Dogwood: Mar 2025"]
+  tab.click("R-1")
+  expect tab.texts(css(".needed :is(b, small)")) == ["Mar 2025", "Alder, Birch, Cedar, Elm"]
+}
+
+test "a request that names them all keeps its names, and so does one company's follow-up" {
+  tab = open_five()
+  tab.click("New request")
+  tab.type("What you're asking for", "VAT returns")
+  tab.type("Subject", "VAT")
+  tab.click("Every company, including any added later")
+  for name in five { pages.pick_company(tab, name) }
+  tab.type("Months", "2025")
+  tab.click("Add it")
+  expect follow_up_lines(tab)
+    == ["Every company: Jan–Dec 2025", "Alder, Birch, Cedar, Dogwood, Elm: Jan–Dec 2025"]
+  tab.type("Ask about", "Birch")
+  expect letter_lines(tab) == ["Birch: Jan–Dec 2025", "Birch: Jan–Dec 2025"]
+}
+
+test "two companies are every company, but one alone is named" {
+  tab = open_five()
+  for name in five[2..] { remove_company(tab, name) }
+  expect follow_up_lines(tab) == ["Every company: Jan–Dec 2025"]
+  tab.type("Ask about", "Birch")
+  expect letter_lines(tab) == ["Birch: Jan–Dec 2025"]
+  remove_company(tab, "Birch")
+  expect follow_up_lines(tab) == ["Alder: Jan–Dec 2025"]
 }
