@@ -60,6 +60,7 @@ pub fn lines(room: DataRoom, request: Request, companies: [Company]) -> List<Lin
 
   // A company that's given once is named once, and not twice in one line or in two.
   claim if companies.all_distinct(it => it.id) { names_each_once(result) }
+  claim every line in result { line.companies.size <= companies.size }
 
   // Nobody is chased for a request that's complete.
   claim if meaning.nothing_is_missing(room, request)
@@ -73,6 +74,8 @@ pub fn lines(room: DataRoom, request: Request, companies: [Company]) -> List<Lin
       every named in line.companies { companies[..done].has(named) }
     }
 
+    invariant every line in found { line.companies.size <= done }
+
     months = coverage.gaps(room, request, company)
     if months.is_empty() { continue }
     if found.find_where(line => line.months == months) is some(at) {
@@ -85,10 +88,49 @@ pub fn lines(room: DataRoom, request: Request, companies: [Company]) -> List<Lin
   found
 }
 
+// Whether a reader would take a bullet to be for one of the group's companies.
+spec fn is_for(bullet: Bullet, company: Company) -> Bool {
+  match bullet.whom {
+    :named(companies) => companies.has(company)
+    :every_company_except(rest) => not rest.has(company)
+  }
+}
+
+spec fn reads_as_asking(listed: [Bullet], company: Company, month: Month) -> Bool {
+  any bullet in listed { is_for(bullet, company) and bullet.months.has(month) }
+}
+
+spec fn is_by_name(bullet: Bullet, line: Line) -> Bool {
+  bullet.whom is :named(companies) and companies == line.companies and bullet.months == line.months
+}
+
+spec fn speaks_for_group(line: Line, request: Request, group: [Company]) -> Bool {
+  request.scope is :every_company and group.size > 1 and 2 * line.companies.size > group.size
+}
+
 // Under a request of every company, a line that most of the group shares comes first, and names
 // the rest instead. It keeps its own months even if nothing has arrived, since the request's may
 // be waived, or be from before a company existed. `group` is all of the deal's companies.
 fn bullets(request: Request, owed: [Line], group: [Company]) -> List<Bullet> {
+  // The wording asks nobody for more or less than the names would.
+  claim every company in group {
+    every month: Month {
+      reads_as_asking(result, company, month) == asks(owed, company, month)
+    }
+  }
+
+  claim result.size == owed.size
+  claim if owed.find_where(line => speaks_for_group(line, request, group)) is some(most) {
+    result[0].whom is :every_company_except(rest)
+      and rest == group.filter(company => not owed[most].companies.has(company))
+      and result[0].months == owed[most].months
+      and every at, line in owed {
+        at == most or is_by_name(result[if at < most { at + 1 } else { at }], line)
+      }
+  } else {
+    every at, line in owed { is_by_name(result[at], line) }
+  }
+
   by_name = owed.map(line => Bullet { whom: :named(line.companies), months: line.months })
   if request.scope != :every_company or group.size < 2 { return by_name }
   at = owed.find_where(line => line.companies.size > group.size / 2) else return by_name
@@ -108,6 +150,34 @@ pub fn items(deal: Deal, companies: [Company]) -> List<Item> {
   claim every item in result {
     item.lines == lines(deal.room, item.request, companies)
       and any card in deal.cards { card.request == item.request }
+  }
+
+  // As the letter words it, it asks the deal's companies for exactly what's missing.
+  claim every item in result {
+    item.bullets == bullets(item.request, item.lines, deal.room.companies)
+      and every company in deal.room.companies {
+        every month: Month {
+          reads_as_asking(item.bullets, company, month)
+            == (companies.has(company)
+              and meaning.is_missing(deal.room, item.request, company, month))
+        }
+      }
+  }
+
+  // "Every company" never takes in one for a month in which it didn't exist.
+  claim every item in result {
+    every company in deal.room.companies {
+      every month: Month {
+        if reads_as_asking(item.bullets, company, month) { meaning.existed(company, month) }
+      }
+    }
+  }
+
+  // One company's follow-up has its name, and doesn't tell it about the others.
+  claim if companies.size == 1 {
+    every item in result {
+      every bullet in item.bullets { bullet.whom is :named(_) }
+    }
   }
 
   claim every card in deal.cards {
