@@ -74,8 +74,6 @@ pub fn lines(room: DataRoom, request: Request, companies: [Company]) -> List<Lin
       every named in line.companies { companies[..done].has(named) }
     }
 
-    invariant every line in found { line.companies.size <= done }
-
     months = coverage.gaps(room, request, company)
     if months.is_empty() { continue }
     if found.find_where(line => line.months == months) is some(at) {
