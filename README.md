@@ -78,7 +78,7 @@ These are proved for every deal. site/src/rules/meaning.stet defines *required*,
 4. **A card that's closed or in review goes back as soon as it loses a month,** even if the same change fills others. A closed card that's left complete goes to In review if its subject changed, if it requires a company's month that it didn't before, or if a document or a waiver stopped counting for a month that it still requires. Any other change to a company, a document, a request or a waiver that leaves it complete leaves it closed. A card in review that loses no month stays there, for as long as that stage is true.
 5. **Each of those changes is recorded, and leaves the other companies, documents and requests alone.** That covers adding, editing and removing each, rejecting or accepting a document, reporting months missing from one, waiving, and withdrawing a report or a waiver. No two companies, documents or requests share an id.
 6. **A new waiver takes in exactly those of the chosen months that are missing.** Its form saves none without a reason. An edit to a request keeps its waivers, unless the subject changes, which drops them.
-7. **The follow-up list has exactly the missing months** of the companies that it's for, on every request. It lists a request once, in order of number, and never one that's closed or has nothing to ask for. Under each, a company is named once, each run of months is as long as it can be, and companies with the same gaps share a line. A line is for every company, or all but some, just when its request is of every company, the deal has two or more, and more than half of them share the line. It comes first, and the others keep their order. Read against the deal's companies, it asks for exactly what their names would. One company's follow-up has no such line.
+7. **The follow-up list has exactly the missing months** of the companies that it's for, on every request. It lists a request once, in order of number, and never one that's closed or has nothing to ask for. Under each, only one line asks a company for anything, each run of months is as long as it can be, and companies with the same gaps share a line. A line is for every company, or all but some, just when its request is of every company, the deal has two or more, and more than half of them share the line. It comes first, and the others keep their order. Read against the deal's companies, it asks for exactly what their names would. One company's follow-up has no such line.
 8. **That list never has a month before a company existed,** or after it ceased to, even where it's for every company.
 9. **A rejected document covers nothing,** from the moment that its form is saved. No document covers the months that were reported missing from it.
 10. **A form overwrites nothing that it wasn't opened on.** It changes no other company, document or request, nor its own if that has changed since. The same goes for the deal's name. Starting a new deal is the exception.
