@@ -70,25 +70,36 @@ A spreadsheet may turn a Ref of 3.10 into 3.1 before you copy it, and the row is
 
 ## The rules
 
-These are proved for every deal. site/src/rules/meaning.stet defines *required*, *covered*, *waived* and *missing* for one company in one month, and what each stage says. changes.stet defines what a change may touch. The claims are in those terms.
+These are proved for every deal, apart from what's listed under "Where the proofs stop". site/src/rules/meaning.stet defines *required*, *covered*, *waived* and *missing* for one company in one month, and what each stage says. changes.stet defines what a change may touch. The claims are in those terms.
 
 1. **A request closes only when every required company and month is covered or waived.** No deal can hold a closed card that lacks a month, and no form closes a card.
 2. **The open stages are true too.** A card in Asked has gaps and nothing received, one in Partly answered has gaps and something received, and one In review has something received or no gaps.
 3. **A move is refused just when the stage would be untrue,** and then changes nothing. Otherwise the card ends in that stage. No other card changes.
-4. **A card that's closed or in review goes back as soon as it loses a month,** even if the same change fills others. A closed card that's left complete goes to In review if its subject changed, if it requires a company's month that it didn't before, or if a document or a waiver stopped counting for a month that it still requires. Any other change to a company, a document, a request or a waiver that leaves it complete leaves it closed. A card in review that loses no month stays there, for as long as that stage is true.
-5. **Each of those changes is recorded, and leaves the other companies, documents and requests alone.** That covers adding, editing and removing each, rejecting or accepting a document, reporting months missing from one, waiving, and withdrawing a report or a waiver. No two companies, documents or requests share an id.
+4. **A card that's closed or in review goes back as soon as it loses a month,** to Asked or Partly answered, even if the same change fills other months. If it loses none, a card in review stays there for as long as that stage is true. A closed card stays closed, but goes to In review if:
+   - its subject changed;
+   - it requires a company's month that it didn't before; or
+   - a document or a waiver stopped counting for a month that it still requires.
+5. **A change takes effect, and leaves the other companies, documents and requests alone.** That covers adding, editing and removing each, rejecting or accepting a document, reporting months missing from one, waiving, and withdrawing a report or a waiver. No two companies, documents or requests share an id.
 6. **A new waiver takes in exactly those of the chosen months that are missing.** Its form saves none without a reason. An edit to a request keeps its waivers, unless the subject changes, which drops them.
-7. **The follow-up list has exactly the missing months** of the companies that it's for, on every request. It lists a request once, in order of number, and never one that's closed or has nothing to ask for. Under each, only one line asks a company for anything, each run of months is as long as it can be, and companies with the same gaps share a line. A line is for every company, or all but some, just when its request is of every company, the deal has two or more, and more than half of them share the line. It comes first, and the others keep their order. Read against the deal's companies, it asks for exactly what their names would. One company's follow-up has no such line.
-8. **That list never has a month before a company existed,** or after it ceased to, even where it's for every company.
-9. **A rejected document covers nothing,** from the moment that its form is saved. No document covers the months that were reported missing from it.
+7. **The follow-up list has exactly the missing months** of the companies that it's for, on every request.
+   - It lists a request once, in order of number, and never one that's closed or has nothing to ask for.
+   - Under a request, only one line asks a company for anything. Companies with the same gaps share a line, and each run of months is as long as it can be.
+   - An "Every company" line is used just when the section on it says, and comes first. It asks each of the deal's companies for exactly what its name would.
+8. **That list never asks one of the deal's companies for a month before it existed,** or after it ceased to, even in an "Every company" line.
+9. **A rejected document covers nothing,** from the moment that its rejection is saved. No document covers the months that were reported missing from it.
 10. **A form overwrites nothing that it wasn't opened on.** It changes no other company, document or request, nor its own if that has changed since. The same goes for the deal's name. Starting a new deal is the exception.
 11. **No form saves a document whose last month is after its month of receipt,** unless you've ticked that it looks ahead, or the document already had those months and that day of receipt.
-12. **A document's reports name exactly the reported months that it now claims,** for the companies that it now claims, and a report with none is left out. That the screens and the follow-up show just those is only tested.
-13. **An import only adds.** The companies, documents and requests that were there stay as they were. No card closes, none leaves Closed or In review, and none is marked as reopened. It adds one record for each row that's New or ticked, and nothing else.
-14. **Each row has one kind, and is Known just when the deal has it,** by the test above. No import adds a request or a document that the deal already had by that test, and no two rows that could be added match each other. What counts as capitals and stray spaces is only tested.
-15. **A row with a blank Subject, Companies or Months adds a document only if it was ticked,** just as it now reads.
+12. **A report of missing months follows its document.** It names just the reported companies and months that the document is now logged for, and is left out if there are none.
+13. **An import only adds.** The companies, documents and requests that were there stay as they were. No card closes, none leaves Closed or In review, and none is marked as reopened. It adds as many records as there are New or ticked rows, and each has the name and Ref of such a row.
+14. **Each row has one kind, and is Known just when the deal has it,** as "Importing a spreadsheet" defines that. No import adds a request or a document that the deal already had, and no two rows that could be added match each other.
+15. **A row with a blank Subject, Companies or Months adds a document only if it was ticked,** and its guesses haven't changed since.
 
-**Where the proofs stop.** They're about the functions in site/src/rules/, and about calls that return. They don't say that a button calls the right function, that a form passes on what was typed, or that the follow-up screen passes the right companies. Undo, a backup and a new deal replace the whole deal, so rules 3 to 6 and 11 aren't about those. Rules 13 to 15 start from a sheet that has been split into cells.
+**Where the proofs stop.** They're about the functions in site/src/rules/, and about calls that return.
+
+- **The screens.** It's only tested that a button calls the right function, that a form accepts and passes on what was typed, that the follow-up screen passes the right companies, and that the screens and the letter show what the rules worked out.
+- **Editing a document.** It's only tested that an edit keeps the document's reports. That a rejected one stays rejected through an edit has been tried only by hand.
+- **An import.** Rules 13 to 15 start from a sheet that has been split into rows and cells, so they don't say that every row was found. It's only tested that each New or ticked row is added exactly once, that it gets the subject, companies and months in its cells, and that it keeps rule 11. So is what counts as capitals and stray spaces.
+- **Undo, a backup and a new deal** replace the whole deal, so rules 3 to 6 and 11 aren't about those.
 
 **Checked as the page runs.** A saved deal or a backup is refused as it's read if a card's stage is untrue, or if a company's, a document's or a request's own id is repeated or is higher than the last one given out. A backup is also refused if one of its last ids is 2^56 or more, and it's proved that no form counts that far. A deal that the browser had already saved with 2^56 still opens, but can't have more of that kind added. A file that was edited by hand can still hold what no form would save, such as a waiver with no reason.
 
