@@ -50,6 +50,22 @@ pub fn pick_company(tab: BrowserTab, name: Str) {
   tab.click(role(:option, name))
 }
 
+// Types in the Companies field, and leaves it without picking anything.
+pub fn leave_company(tab: BrowserTab, text: Str) {
+  tab.type("Companies", text)
+  tab.press("tab")
+}
+
+pub fn not_offered(text: Str) -> Text {
+  "“{text}” isn't one of the companies that you can choose here. Pick one, or clear it."
+}
+
+// Goes to the follow-up, and reads its lines for one request.
+pub fn follow_up_lines(tab: BrowserTab, number: Int) -> List<Text> {
+  tab.click("Follow-up")
+  tab.texts(css(".letter h3:has(a[href='/requests/{number}']) + ul li"))
+}
+
 // What the open form says that saving it would do to each card.
 pub fn effects(tab: BrowserTab) -> List<Text> { tab.texts(css(".effect p")) }
 

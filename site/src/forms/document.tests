@@ -263,3 +263,27 @@ test "one file's tick isn't carried over to the next" {
   tab.click("Log it")
   expect tab.value("Name") == "Puffin payroll 2027.pdf" and not tab.is_checked(tick)
 }
+
+test "a document is logged for a company whose name was typed and not picked" {
+  tab = open_tab("/requests/1")
+  pages.begin_document(tab, "Spring wages.pdf", "Payroll", "Tern Freight", "Q2 2025")
+  pages.leave_company(tab, "puffin couriers")
+  expect pages.effects(tab) == ["R-1 Three years of payroll records 40 → 34 missing"]
+  tab.click("Log it")
+  expect pages.figures(tab) == ["34", "105", "0"]
+}
+
+test "a report takes in a name that was typed and not picked, if its document has that company" {
+  tab = open_tab("/requests/9")
+  tab.click("Tern Freight, Jan 2025 – Dec 2026: Received")
+  tab.click("Report months missing from Workshop job cards.pdf")
+  tab.type("Months", "Q4 2026")
+  tab.type("What's wrong", "The pages are blank.")
+  pages.leave_company(tab, "Kestrel Cold Storage")
+  tab.click("Report them")
+  expect pages.problem(tab) == pages.not_offered("Kestrel Cold Storage")
+  pages.leave_company(tab, "puffin couriers")
+  tab.click("Report them")
+  expect pages.stage(tab) == "Partly answered"
+  expect pages.follow_up_lines(tab, 9) == ["Tern Freight, Puffin Couriers: Oct–Dec 2026"]
+}

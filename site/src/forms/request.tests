@@ -120,3 +120,45 @@ test "withdrawing a waiver sends a closed request to review, even if its months 
   expect pages.toast(tab).starts_with("Withdrew the waiver. Reopened for review: R-5.")
   expect tab.is_visible("Reopened. A waiver was withdrawn.")
 }
+
+const every_company = "Every company, including any added later"
+
+fn begin_minutes(tab: BrowserTab, typed: Str) {
+  tab.click("New request")
+  tab.type("What you're asking for", "Minutes")
+  tab.type("Subject", "Minutes")
+  tab.type("Months", "2025")
+  tab.click(every_company)
+  pages.pick_company(tab, "Harbourline Holdings")
+  pages.leave_company(tab, typed)
+}
+
+test "a request asks a company whose name was typed and not picked" {
+  tab = open_tab("/")
+  begin_minutes(tab, "Tern Freight")
+  expect pages.effects(tab) == ["R-10 Minutes 12 missing, goes to Partly answered"]
+  tab.click("Add it")
+  expect pages.columns(tab)[1] == "R-1 R-2 R-4 R-10"
+  expect pages.follow_up_lines(tab, 10) == ["Tern Freight: Jan–Dec 2025"]
+}
+
+test "a part of a name refuses the request, and the form keeps all that was entered" {
+  tab = open_tab("/")
+  begin_minutes(tab, "Tern")
+  tab.click("Add it")
+  expect pages.problem(tab) == pages.not_offered("Tern")
+  expect ["What you're asking for", "Subject", "Companies", "Months"].map(it => tab.value(it))
+    == ["Minutes", "Minutes", "Tern", "2025"]
+  expect tab.has_text(css("dialog"), "Harbourline Holdings") and pages.verdict(tab, 10) == ""
+}
+
+test "a waiver takes in a company whose name was typed and not picked" {
+  tab = open_tab("/requests/1")
+  tab.click("Tern Freight, Oct 2024 – Jun 2025: Missing")
+  tab.click("Waive")
+  tab.type("Months", "Q2 2025")
+  tab.type("Reason", "They had no staff.")
+  pages.leave_company(tab, "puffin couriers")
+  tab.click("Waive them")
+  expect pages.figures(tab) == ["34", "99", "6"]
+}
