@@ -45,6 +45,8 @@ pub fn begin_document(tab: BrowserTab, name: Str, subject: Str, company: Str, mo
   tab.type("Months", months)
 }
 
+pub const every_company = "Every company, including any added later"
+
 pub fn pick_company(tab: BrowserTab, name: Str) {
   tab.type("Companies", name)
   tab.click(role(:option, name))

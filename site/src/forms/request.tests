@@ -121,14 +121,12 @@ test "withdrawing a waiver sends a closed request to review, even if its months 
   expect tab.is_visible("Reopened. A waiver was withdrawn.")
 }
 
-const every_company = "Every company, including any added later"
-
 fn begin_minutes(tab: BrowserTab, typed: Str) {
   tab.click("New request")
   tab.type("What you're asking for", "Minutes")
   tab.type("Subject", "Minutes")
   tab.type("Months", "2025")
-  tab.click(every_company)
+  tab.click(pages.every_company)
   pages.pick_company(tab, "Harbourline Holdings")
   pages.leave_company(tab, typed)
 }
