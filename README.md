@@ -16,6 +16,7 @@ It needs Node 22.15 or later. A host has to serve the site at its top, and answe
 The first visit shows a made-up deal. Choose **Start your own**, add the companies, and then add requests.
 
 - **Log a document** with its subject, companies and months, such as `2025`, `Q2 2025` or `Nov 2024 to Mar 2025`. Before you save, the form shows each card that it will fill. Or drop files on the page, and each form is filled in from the file's name. A field is left blank if the name is in doubt, and the rest are guesses to check. The files themselves aren't read or kept.
+- **Pick companies** from the list, or leave one whole name typed in the field, in any capitals. Any other text there refuses the save, and so does a company that the field doesn't offer. Text that "Every company" has hidden is dropped.
 - **Open a card** for its timeline. Click a gap to fill it or waive it, or a document to report months that it lacks. A document's menu can reject it.
 - **Close a card** once you've reviewed it, by its button or by dragging.
 - **Follow-up** has the letter to copy, print or download as a spreadsheet, for the whole group or for one company.
@@ -93,6 +94,7 @@ These are proved for every deal, apart from what's listed under "Where the proof
 13. **An import only adds.** The companies, documents and requests that were there stay as they were. No card closes, none leaves Closed or In review, and none is marked as reopened. It adds as many records as there are New or ticked rows, and each has the name and Ref of such a row.
 14. **Each row has one kind, and is Known just when the deal has it,** as "Importing a spreadsheet" defines that. No import adds a request or a document that the deal already had, and no two rows that could be added match each other.
 15. **A row with a blank Subject, Companies or Months adds a document only if it was ticked,** and its guesses haven't changed since.
+16. **Reading a Companies field ignores no text.** Unless the text is blank, either it's refused or the company that it names counts, along with the picked ones and no others. That each form passes its field's text to this reading, and accepts a whole name, is only tested.
 
 **Where the proofs stop.** They're about the functions in site/src/rules/, and about calls that return.
 

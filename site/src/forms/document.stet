@@ -28,7 +28,7 @@ pub view DocumentForm(start: DocumentDraft) {
       <SubjectField subject={edit @draft.subject}/>
       <label>"Received on" <input type="date" value={edit @draft.received}/></label>
     </div>
-    <CompaniesField chosen={edit @draft.extent.companies} among={store.room.companies}/>
+    <CompaniesField typed={edit @draft.extent} among={store.room.companies}/>
     <MonthsField months={edit @draft.extent.months}/>
     if @outlook != :not_ahead {
       <p class="alert warning" role="status">
@@ -47,8 +47,6 @@ const loses_nothing = "No request would lose a month."
 
 pub view HoleForm(start: HoleDraft) {
   var draft = start
-  live companies =
-    store.room.companies.filter(company => start.original.extent.companies.has(company.id))
 
   document = start.original
 
@@ -62,7 +60,7 @@ pub view HoleForm(start: HoleDraft) {
     <p class="muted">
       "“{document.name}” was logged for {document.extent.period.text()}. What isn't in it? The rest will still count."
     </p>
-    <CompaniesField chosen={edit @draft.extent.companies} among={@companies}/>
+    <CompaniesField typed={edit @draft.extent} among={start.offered(store.deal)}/>
     <MonthsField months={edit @draft.extent.months} autofocus={true}/>
     <label>"What's wrong" <input autocomplete="off" value={edit @draft.note}/></label>
   </Frame>

@@ -1,8 +1,8 @@
 // The fields that several forms have.
 import text_search
 import widgets/combobox
-import ../rules/entries
-import ../rules/records { Company, CompanyId }
+import ../rules/entries { TypedExtent }
+import ../rules/records { Company }
 import ../rules/typed_period
 import ../store
 import ../views/figures
@@ -46,17 +46,19 @@ fn option_for(company: Company) -> combobox.Option {
   combobox.Option { value: "{Int(company.id)}", label: company.name }
 }
 
-pub view CompaniesField(edit chosen: List<CompanyId>, among: List<Company>) {
-  var search = ""
-  live chips = among.filter(company => @chosen.has(company.id)).map(option_for)
+pub view CompaniesField(edit typed: TypedExtent, among: List<Company>) {
+  live search = entries.tidied(@typed.unpicked)
+  live chips = among.filter(company => @typed.companies.has(company.id)).map(option_for)
   live matches =
     among.filter(company => text_search.contains(company.name, @search)).map(option_for)
 
   fn choose(options: [combobox.Option]) {
-    @chosen = among.filter(company => options.has(option_for(company))).map(company => company.id)
+    @typed.companies =
+      among.filter(company => options.has(option_for(company))).map(company => company.id)
   }
 
-  <div class="field">
+  // A field that was hidden comes back with no text, so the draft mustn't keep any.
+  <div class="field" on.mount={@typed.unpicked = ""}>
     <div class="heading">
       <label for="companies">"Companies"</label>
       if @chips.size < among.size {
@@ -69,7 +71,7 @@ pub view CompaniesField(edit chosen: List<CompanyId>, among: List<Company>) {
       id="companies"
       chosen={@chips}
       options={@matches}
-      on.search={@search = value}
+      on.search={@typed.unpicked = value}
       on.change={choose(value)}
     />
   </div>

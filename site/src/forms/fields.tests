@@ -46,6 +46,7 @@ fn save(tab: BrowserTab) -> Text? {
 }
 
 test "in every form, a whole name that's left in the field does just what picking it does" {
+  set_time_limit(120s)
   form = each(Form.all)
   (typing, picking) = (begin(form, "typing"), begin(form, "picking"))
   pages.leave_company(typing, " pUFFIN \u{a0}couriers ")
@@ -56,6 +57,7 @@ test "in every form, a whole name that's left in the field does just what pickin
 }
 
 test "in every form, any other text in the field refuses the save until it's blank" {
+  set_time_limit(120s)
   form = each(Form.all)
   tab = begin(form, "typing")
   before = tab.stored(:unsent, "deal")

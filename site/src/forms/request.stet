@@ -29,7 +29,7 @@ pub view RequestForm(start: RequestDraft) {
       "Every company, including any added later"
     </label>
     if not @draft.is_of_every_company {
-      <CompaniesField chosen={edit @draft.extent.companies} among={store.room.companies}/>
+      <CompaniesField typed={edit @draft.extent} among={store.room.companies}/>
     }
     <MonthsField months={edit @draft.extent.months}/>
   </Frame>
@@ -37,7 +37,6 @@ pub view RequestForm(start: RequestDraft) {
 
 pub view WaiverForm(start: WaiverDraft) {
   var draft = start
-  live companies = store.room.companies.filter(company => start.original.scope.has(company.id))
 
   <Frame
     title="Waive months"
@@ -48,7 +47,7 @@ pub view WaiverForm(start: WaiverDraft) {
     <p class="muted">
       "They'll no longer be asked for on this request. Only months that are missing now are waived."
     </p>
-    <CompaniesField chosen={edit @draft.extent.companies} among={@companies}/>
+    <CompaniesField typed={edit @draft.extent} among={start.offered(store.deal)}/>
     <MonthsField months={edit @draft.extent.months}/>
     <label>"Reason" <input autofocus autocomplete="off" value={edit @draft.reason}/></label>
   </Frame>

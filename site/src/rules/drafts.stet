@@ -182,7 +182,7 @@ pub fn DocumentDraft.read(self, deal: Deal, spellings: Spellings) -> Document fa
   entries.check_has_companies(deal)
   name = entries.words(@name, "Give the document a name.")
   subject = spellings.subject(@subject)
-  extent = @extent.read(deal)
+  extent = @extent.read(deal.room.companies)
   received = @received else fail Problem { message: "Give the day that it was received." }
   if @outlook() == :newly_ahead and not @looks_ahead {
     fail Problem {
@@ -199,9 +199,13 @@ pub fn DocumentDraft.read(self, deal: Deal, spellings: Spellings) -> Document fa
   Document { id, name, subject, extent, received }
 }
 
+pub fn HoleDraft.offered(self, deal: Deal) -> List<Company> {
+  deal.room.companies.filter(company => @original.extent.companies.has(company.id))
+}
+
 fn HoleDraft.save(self, edit deal: Deal) {
   claimed = @original.extent.period
-  typed = @extent.read(deal)
+  typed = @extent.read(@offered(deal))
   period = typed.period.overlap(claimed)
     else fail Problem { message: "This document is only for {claimed.text()}." }
   note = entries.words(@note, "Say what's wrong.")
@@ -243,7 +247,7 @@ pub fn RequestDraft.read(self, deal: Deal, spellings: Spellings) -> Request fail
     scope: if @is_of_every_company {
       :every_company
     } else {
-      :only(entries.companies(deal, @extent.companies))
+      :only(@extent.read_companies(deal.room.companies))
     },
     period: entries.months(@extent.months),
   }
@@ -256,6 +260,10 @@ pub fn RequestDraft.read(self, deal: Deal, spellings: Spellings) -> Request fail
   request
 }
 
+pub fn WaiverDraft.offered(self, deal: Deal) -> List<Company> {
+  deal.room.companies.filter(company => @original.scope.has(company.id))
+}
+
 fn WaiverDraft.save(self, edit deal: Deal) {
   // Nothing is waived without a reason.
   claim identical(deal, old deal)
@@ -263,7 +271,7 @@ fn WaiverDraft.save(self, edit deal: Deal) {
       and now.request.waivers.last() is some(added)
       and not added.reason.is_empty())
 
-  extent = @extent.read(deal)
+  extent = @extent.read(@offered(deal))
   if coverage.gaps_within(deal.room, @original, extent).is_empty() {
     fail Problem { message: "None of those months is missing, so there's nothing to waive." }
   }

@@ -2,20 +2,21 @@
 import unicode
 import ./deal { Deal, is_usable_id }
 import ./period { Month, Period }
-import ./records { CompanyId, Extent }
+import ./records { Company, CompanyId, Extent }
 import ./typed_period
 
 pub data Problem { message: Text }
 
-// Companies and months, as they stand in a form.
-pub data TypedExtent { companies: List<CompanyId> = [], months: Text = "" }
+// Companies and months, as they stand in a form. `unpicked` is the text beside the picked
+// companies.
+pub data TypedExtent { companies: List<CompanyId> = [], unpicked: Text = "", months: Text = "" }
 
 pub fn typed(extent: Extent) -> TypedExtent {
   TypedExtent { companies: extent.companies, months: extent.period.text() }
 }
 
-pub fn TypedExtent.read(self, deal: Deal) -> Extent {
-  Extent { companies: companies(deal, @companies), period: months(@months) }
+pub fn TypedExtent.read(self, offered: [Company]) -> Extent {
+  Extent { companies: @read_companies(offered), period: months(@months) }
 }
 
 pub fn tidied(text: Str) -> Text { unicode.words(text).join(" ") }
@@ -50,9 +51,40 @@ pub fn check_new_id(id: Int) {
   }
 }
 
-// Another tab may have removed a company since it was chosen.
-pub fn companies(deal: Deal, chosen: [CompanyId]) -> List<CompanyId> {
-  found = deal.room.companies.map(company => company.id).filter(id => chosen.has(id))
+// `offered` are the field's choices. Another tab may have removed a company since it was picked.
+pub fn TypedExtent.read_companies(self, offered: [Company]) -> List<CompanyId> {
+  // Text in the field is never ignored: either it's refused, or the company that it names is in.
+  claim if succeeds and tidied(@unpicked) != "" {
+    any company in offered {
+      is_same_name(company.name, @unpicked) and result.has(company.id)
+    }
+  }
+
+  // No company that was picked is left out, and none is in unless it was picked or named.
+  claim if succeeds {
+    every company in offered { not @companies.has(company.id) or result.has(company.id) }
+  }
+
+  claim if succeeds {
+    every id in result {
+      any company in offered {
+        company.id == id and (@companies.has(id) or is_same_name(company.name, @unpicked))
+      }
+    }
+  }
+
+  var chosen = copy @companies
+  text = tidied(@unpicked)
+  if not text.is_empty() {
+    named = offered.first_where(company => is_same_name(company.name, @unpicked))
+      else fail Problem {
+        message: "“{text}” isn't one of the companies that you can choose here. Pick one, or clear it.",
+      }
+
+    chosen.push(named.id)
+  }
+
+  found = offered.map(company => company.id).filter(id => chosen.has(id))
   if found.is_empty() { fail Problem { message: "Choose at least one company." } }
   found
 }
