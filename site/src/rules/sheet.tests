@@ -72,3 +72,16 @@ test "a download reads back as the same cells" (pieces: List<u8>, overflows: Boo
   text = Sheet { topic: :documents, headings: ["Ref", "Name", "Months"] }.write([(line, "Why")])
   expect read(text, :documents).lines.map(it => Line { ..it, written }) == [line]
 }
+
+fn takes_in_a_tab(line: Int) -> Text {
+  "This sheet can't be read. On line {line}, a quotation mark opens a cell that would take in a tab. If it's a ditto mark, save the sheet as a CSV file, and choose that."
+}
+
+test "pasted ditto marks refuse the sheet, whichever columns they're in" {
+  table = each(
+    "Name|Folder|Months\na|\"|Mar 2025\nb|\"|Q4 2026",
+    "Name|Months|Folder\na|Mar 2025|\"\nb|Q4 2026|\"",
+    "Name|Folder|Months|Owner\na|\"|Mar 2025|\"\nb|HR|Q4 2026|Ann",
+  )
+  expect names(table.replace("|", "\t")) == takes_in_a_tab(2)
+}

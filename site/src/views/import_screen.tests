@@ -381,3 +381,32 @@ test "a hundred requests and three thousand documents are imported, and are then
   paste(tab, :documents, large)
   expect counts(tab) == "0 0 0 3,000" and alert(tab) == ""
 }
+
+const dittos = """
+  Ref|Name|Folder|Subject|Companies|Months
+  1|Tern March.pdf|"|Payroll|Tern Freight|Mar 2025
+  2|Puffin Q4.pdf|"|Payroll|Puffin Couriers|Q4 2026
+  """
+
+test "ditto marks refuse a pasted sheet, and the same cells come in from a CSV file" {
+  tab = open_tab("/")
+  paste(tab, :documents, dittos)
+  expect alert(tab)
+    == "This sheet can't be read. On line 2, a quotation mark opens a cell that would take in a tab. If it's a ditto mark, save the sheet as a CSV file, and choose that."
+  expect counts(tab) == "" and tab.count(css("main button.primary")) == 0
+
+  choose_file(tab, dittos.replace("|", ",").replace(`"`, `""""`).bytes)
+  expect listed(tab) == ["2 New", "3 New"] and tab.count(css("main button.primary")) == 1
+  expect pages.table_column(tab, 4).map(it => copy it.cut_text(" Received").0)
+    == ["Payroll · Tern Freight · Mar 2025", "Payroll · Puffin Couriers · Oct–Dec 2026"]
+}
+
+test "a pasted row may have a quotation mark in its name, and a quoted cell of two lines" {
+  tab = open_tab("/")
+  paste(tab, :documents, """
+    Ref|Name|Folder|Subject|Companies|Months
+    1|12" pipe.pdf|"Payroll
+    2025"|Payroll|Tern Freight|Mar 2025
+    """)
+  expect listed(tab) == ["2 New"] and tab.texts(css("tbody b")) == [`12" pipe.pdf`]
+}
