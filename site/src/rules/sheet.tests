@@ -85,3 +85,61 @@ test "pasted ditto marks refuse the sheet, whichever columns they're in" {
   )
   expect names(table.replace("|", "\t")) == takes_in_a_tab(2)
 }
+
+// What a cell holds, and how it comes in a paste. One that isn't sound opens a quoted cell that
+// runs on to a tab.
+table Cell    | held: Str        | pasted: Str                  | is_sound: Bool {
+  plain       | "HR"             | "HR"                         | true
+  blank       | ""               | ""                           | true
+  inches      | `12" pipe`       | `12" pipe`                   | true
+  quoted_word | `"Final" draft`  | `"Final" draft`              | true
+  two_lines   | "a \"b\"\n\"c\"" | "\"a \"\"b\"\"\n\"\"c\"\"\"" | true
+  ditto       | `"`              | `"`                          | false
+  spaced      | ` " `            | ` " `                        | false
+  unclosed    | `"Final draft`   | `"Final draft`               | false
+  tabbed      | "a\nb\tc"        | "\"a\nb\tc\""                | false
+}
+
+// The cells of a sheet that has these two in each row, with one more row after them.
+fn grid(drawn: [(Cell, Cell)], write: fn(Cell) -> Str) -> List<List<Text>> {
+  var found: List<List<Text>> = [["Ref", "Folder", "Name", "Owner"]]
+  for at, (folder, owner) in drawn + [(Cell.plain, Cell.plain)] {
+    found.push(["{at}", write(folder), "File {at}", write(owner)])
+  }
+
+  found
+}
+
+test "a paste gives every row its own cells, or is refused at the line where a quote runs on" (
+  drawn: List<(Cell, Cell)>,
+  has_crs: Bool,
+) {
+  end = if has_crs { "\r\n" } else { "\n" }
+  text = grid(drawn, cell => cell.pasted).map(row => row.join("\t")).join(end)
+  var line = 2
+  for (folder, owner) in drawn {
+    for cell in [folder, owner] {
+      if not cell.is_sound {
+        expect names(text) == takes_in_a_tab(line)
+        return
+      }
+
+      line += cell.pasted.bytes.count(byte => byte == '\n')
+    }
+
+    line += 1
+  }
+
+  expect read(text, :documents).lines.map(it => it.written) == grid(drawn, cell => cell.held)[1..]
+}
+
+test "a CSV file gives every row its own cells, whatever they hold" (drawn: List<(Cell, Cell)>) {
+  held = grid(drawn, cell => cell.held)
+  var out = csv.Writer.for_programs(each(',', ';'))
+  for row in held { out.write_row(row) }
+  expect read(out.take_text(), :documents).lines.map(it => it.written) == held[1..]
+}
+
+test "a sheet of one column has no tabs between its cells, so one of them may hold a tab" {
+  expect names("Name\n\"a\tb\"\nc") == "2:a\tb | 3:c"
+}
