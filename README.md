@@ -43,6 +43,8 @@ The board imports requests, and Documents imports documents. Paste a spreadsheet
 
 Row 1 names the columns, in any order and capitals. Requests need **Title, Subject, Companies** and **Months**. Documents need **Name**, and may have **Ref, Subject, Companies, Months, Received** and **Looks ahead**. Other columns and blank rows are ignored. A sheet that can't be read, or lacks a column that it needs, is refused whole.
 
+**A pasted cell can't hold a tab.** Pasted text doesn't tell a ditto mark (`"`) from the start of a quoted cell. So where tabs part the cells, a sheet is refused whole if a quoted cell would take in a tab, and the message names the line on which it opens. Two ditto marks with no tab between them, as in a sheet of one column, are still read as one quoted cell. A pasted cell also loses quotation marks that surround it, so `"Project Falcon"` comes in as `Project Falcon`. A CSV file has none of these limits.
+
 Cells mean what they do in the forms, and also:
 
 - **Companies** has whole names between semicolons, or `Every company`. For a document, that means today's companies.
@@ -109,6 +111,7 @@ These are proved for every deal, apart from what's listed under "Where the proof
 
 - Random sheets are imported beside a plain model that saves one form at a time. Each row's kind and the whole deal have to agree, and a second import has to add nothing. Of that, it's proved only that a card's stage is the same whether documents come together or in turn.
 - Random histories, with every kind of change in rules 3 to 6, run beside a plain model over months that cross the end of a year. The stages, the counts, the timeline, the letter's own text, where it says "Every company", and the spreadsheet are compared with it at each step.
+- Random sheets with ditto marks and other quotation marks have to give each row its own cells, or else be refused at the right line.
 - Typed ranges and file names are built from random pieces, and have to be read as what they were built from, or else refused.
 - A test checks that the deal is put in the storage that outlasts a crash. Killing the browser has been tried only by hand.
 - Every screen is compared with a plainer deal's, for a report that reaches past its document and for a name with a comma.

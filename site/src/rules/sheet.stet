@@ -59,6 +59,12 @@ pub type Sheet {
 pub fn read(text: Str, topic: Topic) -> Sheet fails Problem {
   separator = separators.max_by(it => count_columns(text, it, topic)) else panic("there are three")
   strict = repaired(text, separator)
+  if separator == '\t' and line_of_quoted_tab(strict) is some(number) {
+    fail Problem {
+      message: "This sheet can't be read. On line {number}, a quotation mark opens a cell that would take in a tab. If it's a ditto mark, save the sheet as a CSV file, and choose that.",
+    }
+  }
+
   var reader = csv.reader(strict, separator)
   if not advance(edit reader) { fail Problem { message: "This sheet is empty." } }
   headings = copy reader.row
@@ -88,6 +94,24 @@ fn count_columns(text: Str, separator: csv.Separator, topic: Topic) -> Int {
 fn repaired(text: Str, separator: csv.Separator) -> Text {
   quotes: csv.QuoteMode = if separator == '\t' { :allow_stray } else { :strict }
   csv.repair(text, separator, csv.Leniency { quotes, trim_around_quotes: true })
+}
+
+// A pasted ditto mark looks like the start of a quoted cell, which would swallow the cells after
+// it. This finds the line that opens the first quoted cell with a tab in it, even if it never
+// closes. A sheet of one column has no tabs between cells, and so nothing to swallow.
+fn line_of_quoted_tab(strict: Str) -> Int? {
+  var opened: Int? = none, found: Int? = none, has_columns = false
+  for index, line in (strict.strip_prefix("\u{feff}") else strict).lines() {
+    for at, piece in line.split('\t').list() {
+      if at > 0 and opened is none { has_columns = true }
+      if at > 0 and found is none { found = opened }
+      inside = if opened is none { piece.strip_prefix(`"`) else continue } else { piece }
+      is_closed = inside.replace(`""`, "").has('"')
+      opened = if is_closed { none } else { some(opened else index + 1) }
+    }
+  }
+
+  if has_columns { found } else { none }
 }
 
 // Moves to the next row that has anything in it, or returns false.
