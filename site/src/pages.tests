@@ -19,6 +19,9 @@ pub fn figures(tab: BrowserTab) -> List<Text> { tab.texts(css(".summary dd")) }
 // The newest toast.
 pub fn toast(tab: BrowserTab) -> Text { tab.texts(css(".toast")).first() else "" }
 
+// The words of each toast, newest first.
+pub fn notices(tab: BrowserTab) -> List<Text> { tab.texts(css(".toast > span")) }
+
 // What each block in a company's row of the timeline says that it is.
 pub fn blocks(tab: BrowserTab, company: Str) -> List<Text> {
   row = ".line[aria-label='{company}'] .block"

@@ -154,3 +154,9 @@ test "a deal that an older version saved is carried on from, and left as it was"
 
   expect tab.stored(:local, "deal") == example_without_board_pack()
 }
+
+test "with nothing to undo or redo, the keys change nothing and say nothing" {
+  tab = open_tab("/")
+  tab.press(each("ctrl+z", "ctrl+shift+z"))
+  expect pages.notices(tab).is_empty() and tab.stored(:unsent, "deal") is none
+}

@@ -410,3 +410,15 @@ test "a pasted row may have a quotation mark in its name, and a quoted cell of t
     """)
   expect listed(tab) == ["2 New"] and tab.texts(css("tbody b")) == [`12" pipe.pdf`]
 }
+
+test "Ctrl+Z on a row's tick says that it undid a rejection, and Redo says that it redid it" {
+  tab = open_tab("/documents")
+  reject(tab, "Board pack.pdf")
+  paste(tab, :documents, "Name\nTern payroll Q2 2025.pdf")
+  tab.click("Add row 2")
+  tab.press("ctrl+z")
+  expect pages.notices(tab) == ["The rejection of “Board pack.pdf” was undone. R-8 is Closed."]
+  expect tab.address() == "/documents/import" and tab.is_checked("Add row 2")
+  tab.click("Redo")
+  expect pages.notices(tab)[0] == "The rejection of “Board pack.pdf” was redone. R-8 is in Asked."
+}
