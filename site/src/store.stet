@@ -94,12 +94,17 @@ action announce(text: Text) {
   if await toasts.show_with_button(text, "Undo", duration: 7s) { undo() }
 }
 
+// No Undo or Redo changes the deal without saying so. Only these two step through the history.
 pub fn undo() {
+  claim not old @can_undo or toasts.show called
+
   var earlier = copy @deal
   if @history.undo(edit earlier) { travel_to(earlier) }
 }
 
 pub fn redo() {
+  claim not old @can_redo or toasts.show called
+
   var later = copy @deal
   if @history.redo(edit later) { travel_to(later) }
 }

@@ -160,3 +160,173 @@ test "with nothing to undo or redo, the keys change nothing and say nothing" {
   tab.press(each("ctrl+z", "ctrl+shift+z"))
   expect pages.notices(tab).is_empty() and tab.stored(:unsent, "deal") is none
 }
+
+// Each way to change the deal, with the name that the change goes by.
+table Way         | called: Str {
+  move            | "The move of R-9 to Closed"
+  reorder         | "The move of R-4 within Partly answered"
+  log             | "The logging of “Wages.pdf”"
+  edit_document   | "The edit of “Board pack.pdf”"
+  report          | "The report of months missing from “Board pack.pdf”"
+  withdraw_report | "The withdrawal of a report on “Bank statements bundle.zip”"
+  reject          | "The rejection of “Board pack.pdf”"
+  accept          | "The acceptance of “Freezer logs.csv”"
+  delete_document | "The deletion of “Board pack.pdf”"
+  ask             | "The new request for “Leases”"
+  edit_request    | "The edit of R-8"
+  delete_request  | "The deletion of R-8"
+  waive           | "The waiver on R-2"
+  withdraw_waiver | "The withdrawal of a waiver on R-5"
+  add_company     | "The addition of Gannet"
+  edit_company    | "The edit of Puffin Couriers"
+  remove_company  | "The removal of Tern Freight"
+  import_sheet    | "The import of 2 documents"
+  rename          | "The renaming of the deal to Acme"
+  new_deal        | "The start of a new deal for Acme"
+  open_backup     | "The opening of Harbourline Group"
+}
+
+fn Way.address(self) -> Str {
+  match self {
+    :move | :reorder | :log | :ask | :rename | :new_deal | :open_backup => "/"
+    :edit_document | :report | :reject | :delete_document | :edit_request | :delete_request =>
+      "/requests/8"
+    :withdraw_report => "/requests/4"
+    :accept => "/requests/7"
+    :waive => "/requests/2"
+    :withdraw_waiver => "/requests/5"
+    :add_company | :edit_company | :remove_company => "/companies"
+    :import_sheet => "/documents/import"
+  }
+}
+
+fn submit(tab: BrowserTab, fields: [(Str, Str)]) {
+  for (field, text) in fields { tab.type(field, text) }
+  tab.press("enter")
+}
+
+fn Way.make(self, tab: BrowserTab) {
+  match self {
+    :move => tab.click("Close R-9")
+    :reorder => for key in ["space", "up", "space"] { tab.press_in("Move R-4", key) }
+    :log => {
+      pages.begin_document(tab, "Wages.pdf", "Payroll", "Puffin Couriers", "Q4 2026")
+      tab.click("Log it")
+    }
+    :edit_document => {
+      pages.choose(tab, "Board pack.pdf", "Edit…")
+      submit(tab, [("Months", "2024")])
+    }
+    :report => {
+      pages.choose(tab, "Board pack.pdf", "Report missing months…")
+      submit(tab, [("Months", "2024"), ("What's wrong", "The pages are blank.")])
+    }
+    :withdraw_report =>
+      pages.choose(tab, "Bank statements bundle.zip", "It does have Tern Freight: Jul–Aug 2026")
+    :reject => {
+      pages.choose(tab, "Board pack.pdf", "Reject…")
+      submit(tab, [("Reason", "It's unsigned.")])
+    }
+    :accept => pages.choose(tab, "Freezer logs.csv", "Accept after all")
+    :delete_document => pages.choose(tab, "Board pack.pdf", "Delete")
+    :ask => {
+      tab.click("New request")
+      submit(tab, [("What you're asking for", "Leases"), ("Subject", "Tax"), ("Months", "2025")])
+    }
+    :edit_request => {
+      pages.choose(tab, "R-8", "Edit the request…")
+      submit(tab, [("Months", "2023-2026")])
+    }
+    :delete_request => pages.choose(tab, "R-8", "Delete the request")
+    :waive => {
+      pages.choose(tab, "R-2", "Waive what's left…")
+      submit(tab, [("Reason", "It had no staff.")])
+    }
+    :withdraw_waiver => tab.click("Withdraw waiver 1")
+    :add_company => {
+      tab.click("New company")
+      submit(tab, [("Name", "Gannet"), ("Founded in", "Nov 2025")])
+    }
+    :edit_company => {
+      pages.choose(tab, "Puffin Couriers", "Edit…")
+      submit(tab, [("Founded in", "Jan 2027")])
+    }
+    :remove_company => {
+      pages.choose(tab, "Tern Freight", "Remove")
+      tab.click("Remove it")
+    }
+    :import_sheet => {
+      rows = "a,Insurance,Tern Freight,2025\nb,Payroll,Puffin Couriers,2026\nc,Tax,Nobody,2025"
+      tab.paste("Paste the cells", "Name,Subject,Companies,Months\n{rows}")
+      tab.click("Add 2 documents")
+    }
+    :rename | :new_deal => {
+      tab.click("This deal")
+      tab.click(if self == :rename { "Rename…" } else { "Start a new deal…" })
+      submit(tab, [("The company that's being bought", "Acme")])
+    }
+    :open_backup => {
+      tab.add_file("backup.json", "application/json", example_without_board_pack().bytes)
+      tab.click("This deal")
+      tab.type(css("input[type=file]"), "backup.json")
+    }
+  }
+}
+
+fn stored_deal(tab: BrowserTab) -> Deal {
+  backup.read(tab.stored(:unsent, "deal") else "") else panic("a deal has been saved")
+}
+
+// Takes a step through the history, and checks its notice against the deals on either side.
+fn expect_notice(tab: BrowserTab, way: Way, verb: Str, travel: fn()) {
+  before = stored_deal(tab)
+  travel()
+  after = stored_deal(tab)
+  (opening, some(cards)) = copy pages.notices(tab)[0].cut_text(" was {verb}.")
+    else panic("the notice says that something was {verb}")
+  expect opening == way.called
+
+  sentences = cards.split('.').list()
+  for number in 1..=10 {
+    id = records.RequestId(number)
+    naming = sentences.filter(it => it.replace(",", " ").words().list().has("R-{number}"))
+    if way != :open_backup
+        and (before.card(id), after.card(id)) is (some(was), some(now))
+        and was.stage != now.stage {
+      expect naming.size == 1 and naming[0].ends_with(now.stage.label)
+    } else {
+      expect naming.is_empty()
+    }
+  }
+}
+
+test "every Undo and Redo names its change, and just the cards whose stage changed" {
+  way = each(Way.all)
+  tab = open_tab(way.address())
+  way.make(tab)
+  changed = stored_deal(tab)
+  expect_notice(tab, way, "undone", () => tab.click("Undo the last change"))
+  expect stored_deal(tab) == example_deal
+  expect_notice(tab, way, "redone", () => tab.click("Redo"))
+  expect stored_deal(tab) == changed
+}
+
+fn from_palette(tab: BrowserTab, command: Str) {
+  tab.press("ctrl+k")
+  submit(tab, [(css("dialog input"), command)])
+}
+
+test "each way to undo and redo has a notice, of the right change in a longer history" {
+  tab = open_tab("/")
+  ways: List<Way> = [:move, :ask, :log]
+  for way in ways { way.make(tab) }
+  expect_notice(tab, :log, "undone", () => tab.click("Undo"))
+  expect_notice(tab, :ask, "undone", () => tab.press("ctrl+z"))
+  expect_notice(tab, :ask, "redone", () => tab.press("ctrl+shift+z"))
+  expect_notice(tab, :ask, "undone", () => from_palette(tab, "Undo"))
+  Way.rename.make(tab)
+  expect_notice(tab, :rename, "undone", () => tab.click("Undo the last change"))
+  expect_notice(tab, :move, "undone", () => tab.click("Undo the last change"))
+  expect_notice(tab, :move, "redone", () => from_palette(tab, "Redo"))
+  expect_notice(tab, :rename, "redone", () => tab.click("Redo"))
+}
