@@ -20,7 +20,8 @@ The first visit shows a made-up deal. Choose **Start your own**, add the compani
 - **Open a card** for its timeline. Click a gap to fill it or waive it, or a document to report months that it lacks. A document's menu can reject it.
 - **Close a card** once you've reviewed it, by its button or by dragging.
 - **Follow-up** has the letter to copy, print or download as a spreadsheet, for the whole group or for one company.
-- Ctrl+Z undoes a change, and Ctrl+K finds a request and lists the other keys.
+- **Undo and Redo** act on the deal from any screen, by their buttons or by Ctrl+Z and Ctrl+Shift+Z. They don't untick a row of an import. Each shows a notice that names the change, and each card whose stage changed, with its new stage. If the change replaced the whole deal, it names no cards.
+- Ctrl+K finds a request and lists the other keys.
 
 One deal is kept, in this browser alone. The board's ⋯ menu downloads a backup, which a colleague can open. Backups replace a deal, and don't merge. If a change can't be saved, the page says so, and the browser asks before you leave. If the saved deal can't be read, a warning offers its text as a download, until your next change.
 
@@ -97,8 +98,9 @@ These are proved for every deal, apart from what's listed under "Where the proof
 14. **Each row has one kind, and is Known just when the deal has it,** as "Importing a spreadsheet" defines that. No import adds a request or a document that the deal already had, and no two rows that could be added match each other.
 15. **A row with a blank Subject, Companies or Months adds a document only if it was ticked,** and its guesses haven't changed since.
 16. **Reading a Companies field ignores no text.** Unless the text is blank, either it's refused or the company that it names counts, along with the picked ones and no others. That each form passes its field's text to this reading, and accepts a whole name, is only tested.
+17. **Undo and Redo show a notice** whenever there's a change to undo or redo. What it says is only tested.
 
-**Where the proofs stop.** They're about the functions in site/src/rules/, and about calls that return.
+**Where the proofs stop.** They're about the functions in site/src/rules/, or in store.stet for rule 17, and about calls that return.
 
 - **The screens.** It's only tested that a button calls the right function, that a form accepts and passes on what was typed, that the follow-up screen passes the right companies, and that the screens and the letter show what the rules worked out.
 - **Editing a document.** It's only tested that an edit keeps the document's reports. That a rejected one stays rejected through an edit has been tried only by hand.
@@ -107,12 +109,13 @@ These are proved for every deal, apart from what's listed under "Where the proof
 
 **Checked as the page runs.** A saved deal or a backup is refused as it's read if a card's stage is untrue, or if a company's, a document's or a request's own id is repeated or is higher than the last one given out. A backup is also refused if one of its last ids is 2^56 or more, and it's proved that no form counts that far. A deal that the browser had already saved with 2^56 still opens, but can't have more of that kind added. A file that was edited by hand can still hold what no form would save, such as a waiver with no reason.
 
-**Only tested.** That's the buttons and the rest of the forms, the counts and drawings, the previews and toasts, the question before a company is removed, the download of a deal that can't be read, the Reopened mark and its cause, that a document which doesn't look ahead needs no tick, the order of cards in a column, matching a subject's capitals and spaces, reading typed months and file names, saving, keeping tabs in step, and Undo. So is putting the follow-up list into words, into the spreadsheet and onto paper. For an import, it's splitting the sheet, reading its cells, which rows are Held, the doubt about a rejected or incomplete document's name, what's pointed out, and the download.
+**Only tested.** That's the buttons and the rest of the forms, the counts and drawings, the previews and toasts, the question before a company is removed, the download of a deal that can't be read, the Reopened mark and its cause, that a document which doesn't look ahead needs no tick, the order of cards in a column, matching a subject's capitals and spaces, reading typed months and file names, saving, keeping tabs in step, and what Undo does to the deal. So is putting the follow-up list into words, into the spreadsheet and onto paper. For an import, it's splitting the sheet, reading its cells, which rows are Held, the doubt about a rejected or incomplete document's name, what's pointed out, and the download.
 
 - Random sheets are imported beside a plain model that saves one form at a time. Each row's kind and the whole deal have to agree, and a second import has to add nothing. Of that, it's proved only that a card's stage is the same whether documents come together or in turn.
 - Random histories, with every kind of change in rules 3 to 6, run beside a plain model over months that cross the end of a year. The stages, the counts, the timeline, the letter's own text, where it says "Every company", and the spreadsheet are compared with it at each step.
 - Random sheets with ditto marks and other quotation marks have to give each row its own cells, or else be refused at the right line.
 - Typed ranges and file names are built from random pieces, and have to be read as what they were built from, or else refused.
+- Each kind of change is undone and redone, and the notice's cards are compared with the deals before and after.
 - A test checks that the deal is put in the storage that outlasts a crash. Killing the browser has been tried only by hand.
 - Every screen is compared with a plainer deal's, for a report that reaches past its document and for a name with a comma.
 - Page tests read back what's shown, and compare it with answers that were worked out by hand.

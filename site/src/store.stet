@@ -9,7 +9,7 @@ import ./rules/card { Refusal, Stage }
 import ./rules/coverage
 import ./rules/deal { Deal }
 import ./rules/example
-import ./rules/news
+import ./rules/news { Change }
 import ./rules/records { Request, RequestId }
 import ./views/figures
 
@@ -27,7 +27,11 @@ live saved = storage.slot(
   on.outside_change: forget_history(),
 )
 
-var history = undo.History<Deal>.new(max_steps: 100)
+// A deal, with the change that led to it. The oldest has none.
+data Version { deal: Deal, change: Change? }
+
+var history = undo.History<Version>.new(max_steps: 100)
+var latest_change: Change? = none
 
 pub live deal: Deal = @saved.value
 pub live room = @deal.room
@@ -48,23 +52,29 @@ pub fn today() -> time.Date {
   locale.local_date(Clock.now()) else panic("the clock has a date")
 }
 
-// Makes a change, and announces it as `done`, along with the cards that it moved. Returns false if
-// another tab got there first.
-pub fn change(done: Str, make_change: pure fn(edit Deal)) -> ignorable Bool {
+// Makes a change, and announces it as `done`, along with the cards that it moved. Undo and Redo
+// will call it by `name`. Returns false if another tab got there first.
+pub fn change(name: Str, done: Str, make_change: pure fn(edit Deal)) -> ignorable Bool {
   var after = copy @deal
   make_change(edit after)
-  take_step(after, ([copy done] + news.of(@deal, after)).join(" "))
+  take_step(after, Change { name }, ([copy done] + news.of(@deal, after)).join(" "))
 }
 
 // The other deal's cards have nothing to do with these, so none is said to have moved.
-pub fn replace(done: Str, other: Deal) { _ = take_step(other, done) }
+pub fn replace(other: Deal) {
+  opening = Change { name: "The opening of {other.target}", replaces_deal: true }
+  _ = take_step(other, opening, "Opened {other.target}.")
+}
+
+fn current_version() -> Version { Version { deal: @deal, change: @latest_change } }
 
 // Saves a deal as a step that can be undone.
-fn take_step(after: Deal, done: Text?) -> Bool {
-  before = copy @deal
+fn take_step(after: Deal, made: Change, done: Text?) -> Bool {
+  before = current_version()
   if not save(after) { return false }
-  if after == before { return true }
+  if after == before.deal { return true }
   @history.record(before)
+  @latest_change = made
   if done is some(text) { announce(text) } else { announce.stop() }
   true
 }
@@ -98,19 +108,24 @@ action announce(text: Text) {
 pub fn undo() {
   claim not old @can_undo or toasts.show called
 
-  var earlier = copy @deal
-  if @history.undo(edit earlier) { travel_to(earlier) }
+  var earlier = current_version()
+  if @history.undo(edit earlier) { travel_to(earlier, copy @latest_change, "undone") }
 }
 
 pub fn redo() {
   claim not old @can_redo or toasts.show called
 
-  var later = copy @deal
-  if @history.redo(edit later) { travel_to(later) }
+  var later = current_version()
+  if @history.redo(edit later) { travel_to(later, later.change, "redone") }
 }
 
-fn travel_to(deal: Deal) {
-  if save(deal) { announce.stop() }
+fn travel_to(version: Version, crossed: Change?, verb: Str) {
+  notice =
+    (crossed else panic("a change lies between two versions")).notice(verb, @deal, version.deal)
+  if not save(version.deal) { return }
+  @latest_change = version.change
+  toasts.show(notice, duration: 7s)
+  announce.stop()
 }
 
 fn forget_history() {
@@ -121,12 +136,15 @@ fn forget_history() {
 // Moves a card, or says why it can't go there.
 pub fn move(id: RequestId, stage: Stage, before: RequestId? = none) {
   moved = copy (@deal.card(id) else return)
+  number = moved.request.number()
   var after = copy @deal
   if after.move(id, stage, before) is some(refusal) {
     toasts.show(explain(refusal, moved.request), kind: :warning)
+  } else if stage == moved.stage {
+    _ = take_step(after, Change { name: "The move of {number} within {stage.label}" }, none)
   } else {
-    done = "Moved {moved.request.number()} to {stage.label}."
-    _ = take_step(after, if stage != moved.stage { done } else { none })
+    name = "The move of {number} to {stage.label}"
+    _ = take_step(after, Change { name }, "Moved {number} to {stage.label}.")
   }
 }
 

@@ -11,6 +11,7 @@ pub view CompanyForm(start: CompanyDraft) {
     title={if is_new { "New company" } else { "Edit the company" }}
     button={if is_new { "Add it" } else { "Save" }}
     done="{if is_new { "Added" } else { "Saved" }} {@draft.name.trim()}."
+    change="The {if is_new { "addition" } else { "edit" }} of {@draft.name.trim()}"
     draft={:company(@draft)}
   >
     <label>"Name" <input autofocus autocomplete="off" value={edit @draft.name}/></label>

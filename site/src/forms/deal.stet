@@ -12,6 +12,7 @@ pub view DealForm(start: DealDraft) {
     title={if is_new { "Start a new deal" } else { "Rename the deal" }}
     button={if is_new { "Start it" } else { "Save" }}
     done={if is_new { "Started a new deal." } else { "Renamed the deal." }}
+    change="The {if is_new { "start of a new deal for" } else { "renaming of the deal to" }} {@draft.target.trim()}"
     draft={:deal(@draft)}
   >
     <label>

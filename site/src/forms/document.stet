@@ -14,6 +14,7 @@ pub view DocumentForm(start: DocumentDraft) {
     title={if is_new { "Log a document" } else { "Edit the document" }}
     button={if is_new { "Log it" } else { "Save" }}
     done="{if is_new { "Logged" } else { "Saved" }} “{@draft.name.trim()}”."
+    change="The {if is_new { "logging" } else { "edit" }} of “{@draft.name.trim()}”"
     draft={:document(@draft)}
     no_effect={
       if is_new {
@@ -54,6 +55,7 @@ pub view HoleForm(start: HoleDraft) {
     title="Report missing months"
     button="Report them"
     done="Reported the missing months."
+    change="The report of months missing from “{document.name}”"
     draft={:hole(@draft)}
     no_effect={loses_nothing}
   >
@@ -75,6 +77,7 @@ pub view RejectionForm(start: RejectionDraft) {
     title="Reject “{name}”"
     button="Reject it"
     done="Rejected “{name}”."
+    change="The rejection of “{name}”"
     draft={:rejection(@draft)}
     no_effect={loses_nothing}
   >

@@ -13,12 +13,14 @@ fn outcome_of(draft: Draft, deal: Deal) -> Outcome {
   :ready(draft.applied_to(deal) catch problem { return :not_ready(problem.message) })
 }
 
-// `done` is announced once the draft is saved, and `no_effect` is the preview if no card would
-// change. A click outside does nothing, so that a slip can't lose what has been typed.
+// `done` is announced once the draft is saved, and `change` is what Undo and Redo will call that.
+// `no_effect` is the preview if no card would change. A click outside does nothing, so that a slip
+// can't lose what has been typed.
 pub view Frame(
   title: Str,
   button: Str,
   done: Str,
+  change: Str,
   draft: Draft,
   no_effect: Str = "",
   children: view(),
@@ -29,7 +31,7 @@ pub view Frame(
   fn submit() {
     @has_tried = true
     :ready(after) = copy @outcome else return
-    if store.change(done, deal => deal = copy after) { forms.go_on() }
+    if store.change(change, done, deal => deal = copy after) { forms.go_on() }
   }
 
   <dialog.AlertDialog class="form-dialog" aria-label={title} on.close={forms.cancel()}>

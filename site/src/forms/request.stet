@@ -13,6 +13,13 @@ pub view RequestForm(start: RequestDraft) {
     title={if is_new { "New request" } else { "Edit the request" }}
     button={if is_new { "Add it" } else { "Save" }}
     done="{if is_new { "Asked for" } else { "Saved" }} “{@draft.title.trim()}”."
+    change={
+      if start.original is some(request) {
+        "The edit of {request.number()}"
+      } else {
+        "The new request for “{@draft.title.trim()}”"
+      }
+    }
     draft={:request(@draft)}
   >
     <label>
@@ -42,6 +49,7 @@ pub view WaiverForm(start: WaiverDraft) {
     title="Waive months"
     button="Waive them"
     done="Waived the missing months."
+    change="The waiver on {start.original.number()}"
     draft={:waiver(@draft)}
   >
     <p class="muted">

@@ -2,6 +2,7 @@
 import ./card { Card, Stage }
 import ./coverage
 import ./deal { Deal }
+import ./records { Request }
 
 // Each sentence names the cards that moved in one way.
 pub fn of(before: Deal, after: Deal) -> List<Text> {
@@ -24,6 +25,35 @@ pub fn of(before: Deal, after: Deal) -> List<Text> {
 
   if not ready.is_empty() { sentences.push("Ready for review: {ready.join(", ")}.") }
   sentences
+}
+
+// What Undo and Redo know of a change. `name` begins a sentence, as "The deletion of R-8" does.
+pub data Change { name: Text, replaces_deal: Bool = false }
+
+// Says that the change was undone or redone, which led from `before` to `after`.
+pub fn Change.notice(self, verb: Str, before: Deal, after: Deal) -> Text {
+  var notice = "{@name} was {verb}."
+
+  // Two deals' cards have nothing to do with each other, even if they share their numbers.
+  if @replaces_deal { return notice }
+  for stage in Stage.all {
+    numbers = moved_to(stage, before, after).map(request => request.number())
+    if numbers.is_empty() { continue }
+    are = if numbers.size == 1 { "is" } else { "are" }
+    notice.add(
+      " {numbers.join(", ")} {are} {if stage == :asked { "in " } else { "" }}{stage.label}."
+    )
+  }
+
+  notice
+}
+
+fn moved_to(stage: Stage, before: Deal, after: Deal) -> List<Request> {
+  moved = after.cards.filter(card => {
+    card.stage == stage and before.card(card.request.id) is some(was) and was.stage != stage
+  })
+
+  moved.map(card => card.request).sorted_by(request => Int(request.id))
 }
 
 // How a change would leave one card. `was_missing` is none for a card that's new.

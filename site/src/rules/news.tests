@@ -38,3 +38,18 @@ test "the news tells a closed card that needs a new review from one that has a g
   after.put_document(payroll(1, [ash], 1, 4))
   expect of(before, after) == ["Reopened: R-3.", "Reopened for review: R-2."]
 }
+
+test "an Undo's notice lists the cards that moved by their new stage, unless the deal was replaced" {
+  var asked = Deal("Forest")
+  asked.put_company(ash)
+  for number in [3, 1, 2] { asked.put_request(payroll_request(number, 1, number * 4)) }
+  asked.put_request(payroll_request(4, 12, 12))
+  var answered = copy asked
+  answered.put_document(payroll(1, [ash], 1, 8))
+  change = Change { name: "It" }
+  expect change.notice("redone", asked, answered)
+    == "It was redone. R-3 is Partly answered. R-1, R-2 are In review."
+  expect change.notice("undone", answered, asked) == "It was undone. R-1, R-2, R-3 are in Asked."
+  expect Change { ..change, replaces_deal: true }.notice("undone", answered, asked)
+    == "It was undone."
+}

@@ -105,7 +105,11 @@ action remove(company: Company) {
     }
   }
 
-  store.change("Removed {company.name}.", deal => deal.remove_company(company.id))
+  store.change(
+    "The removal of {company.name}",
+    "Removed {company.name}.",
+    deal => deal.remove_company(company.id),
+  )
 }
 
 view CompanyMenu(company: Company) {

@@ -45,7 +45,7 @@ fn replace_with(other: Deal) {
   detail = "To keep what's on the board now, download a backup first."
   if store.is_untouched
       or await dialog.confirm(question, detail, accept: "Replace it", is_destructive: true) {
-    store.replace("Opened {other.target}.", other)
+    store.replace(other)
   }
 }
 

@@ -38,15 +38,24 @@ fn report_hole(document: Document) {
 
 fn withdraw_report(document: Document, hole: Hole) {
   store.change(
+    "The withdrawal of a report on “{document.name}”",
     "Withdrew the report on “{document.name}”.",
     deal => deal.withdraw_hole(document.id, hole),
   )
 }
 
 fn accept(document: Document) {
-  store.change("Accepted “{document.name}”.", deal => deal.set_rejection(document.id, none))
+  store.change(
+    "The acceptance of “{document.name}”",
+    "Accepted “{document.name}”.",
+    deal => deal.set_rejection(document.id, none),
+  )
 }
 
 fn delete(document: Document) {
-  store.change("Deleted “{document.name}”.", deal => deal.remove_document(document.id))
+  store.change(
+    "The deletion of “{document.name}”",
+    "Deleted “{document.name}”.",
+    deal => deal.remove_document(document.id),
+  )
 }

@@ -26,7 +26,8 @@ pub view ImportPreview(sheet: Sheet, today: time.Date, on.saved) {
 
   fn save() {
     shown = copy @after
-    if store.change(imports.notice(sheet.topic, @sorted, @ticks), deal => deal = copy shown) {
+    name = "The import of {@added.with_noun(sheet.topic.one, sheet.topic.many)}"
+    if store.change(name, imports.notice(sheet.topic, @sorted, @ticks), deal => deal = copy shown) {
       on.saved()
     }
   }

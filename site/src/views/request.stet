@@ -71,7 +71,12 @@ fn waive_the_rest(request: Request) {
 }
 
 fn delete(request: Request) {
-  if store.change("Deleted {request.number()}.", deal => deal.remove_request(request.id)) {
+  number = request.number()
+  if store.change(
+    "The deletion of {number}",
+    "Deleted {number}.",
+    deal => deal.remove_request(request.id),
+  ) {
     router.push("/")
   }
 }
@@ -108,8 +113,12 @@ view StillNeeded(request: Request) {
   </section>
 }
 
-fn withdraw(id: RequestId, waiver: Waiver) {
-  store.change("Withdrew the waiver.", deal => deal.withdraw_waiver(id, waiver))
+fn withdraw(request: Request, waiver: Waiver) {
+  store.change(
+    "The withdrawal of a waiver on {request.number()}",
+    "Withdrew the waiver.",
+    deal => deal.withdraw_waiver(request.id, waiver),
+  )
 }
 
 view Waivers(request: Request) {
@@ -128,7 +137,7 @@ view Waivers(request: Request) {
           <button
             class="ghost small"
             aria-label="Withdraw waiver {at + 1}"
-            on.click={withdraw(request.id, waiver)}
+            on.click={withdraw(request, waiver)}
           >
             "Withdraw"
           </button>
