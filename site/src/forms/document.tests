@@ -287,3 +287,10 @@ test "a report takes in a name that was typed and not picked, if its document ha
   expect pages.stage(tab) == "Partly answered"
   expect pages.follow_up_lines(tab, 9) == ["Tern Freight, Puffin Couriers: Oct–Dec 2026"]
 }
+
+test "a file's name may have signs around its months, though typed months may not" {
+  tab = open_tab("/")
+  tab.add_file("Tern_payroll_(2025).pdf", "application/pdf", "x".bytes)
+  tab.drop_files(css("h1"), ["Tern_payroll_(2025).pdf"])
+  expect tab.value("Months") == "Jan–Dec 2025"
+}

@@ -160,3 +160,10 @@ test "a waiver takes in a company whose name was typed and not picked" {
   tab.click("Waive them")
   expect pages.figures(tab) == ["34", "99", "6"]
 }
+
+test "a request for months with only one end is refused" {
+  tab = open_tab("/")
+  begin_request(tab, "Tax", ">2023")
+  tab.click("Add it")
+  expect pages.problem(tab).starts_with("Give one run of months") and pages.verdict(tab, 10) == ""
+}

@@ -124,3 +124,12 @@ test "a company isn't removed if another tab has changed what the question said"
   expect tab.stored(:unsent, "deal") == changed and changed is not none
   expect pages.toast(tab).starts_with("Another tab has changed Kestrel Cold Storage.")
 }
+
+test "a month with only one end is refused as a company's first or last" {
+  (field, event) = each(("Founded in", "was founded"), ("Ceased in", "ceased"))
+  tab = open_tab("/companies")
+  pages.choose(tab, "Tern Freight", "Edit…")
+  tab.type(field, "<Mar 2024")
+  tab.click("Save")
+  expect pages.problem(tab) == "Give the month and year that it {event}, such as Mar 2019."
+}

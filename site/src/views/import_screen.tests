@@ -422,3 +422,32 @@ test "Ctrl+Z on a row's tick says that it undid a rejection, and Redo says that 
   tab.click("Redo")
   expect pages.notices(tab)[0] == "The rejection of “Board pack.pdf” was redone. R-8 is in Asked."
 }
+
+test "a row whose months have one end or a doubt is Held, and the usual ways are still read" {
+  held: List<Text> = [">2023", "<2025", ">= Mar 2024", "2023...", "2023…", "~2023", "2023?"]
+  new: List<Text> = [
+    "2023-2024",
+    "3/2024",
+    "Sept. 2024",
+    "Nov 2024 – Mar 2025",
+    "Mar-25",
+    "'Q2 2025",
+  ]
+
+  tab = open_tab("/")
+  rows = (held + new).map(months => "Tax for {months}|Tax|Tern Freight|{months}")
+  paste(tab, :requests, "Title|Subject|Companies|Months\n{rows.join("\n")}")
+  expect tab.texts(css("tbody .badge"))
+    == List<Text>.filled(held.size, "Held") + List<Text>.filled(new.size, "New")
+  expect listed(tab)[0]
+    == "2 Held / “>2023” isn't one run of months, such as 2025, Q2 2025 or Mar-25."
+  expect pages.table_column(tab, 4)[held.size..].map(it => it.replace("Tax · Tern Freight · ", ""))
+    == [
+      "Jan 2023 – Dec 2024",
+      "Mar 2024",
+      "Sep 2024",
+      "Nov 2024 – Mar 2025",
+      "Mar 2025",
+      "Apr–Jun 2025",
+    ]
+}
