@@ -44,3 +44,20 @@ test "only Yes is the tick for looking ahead" {
   expect looks_ahead(" yES ") and not looks_ahead("No") and not looks_ahead("")
   expect looks_ahead("maybe") fails Problem { .. }
 }
+
+test "no sign that could change a cell's months or its day is passed over" {
+  sign = each("<", ">", ">=", "~", "?", "+", "*", "(", "..", "…", "›")
+  for around in [(sign, ""), ("", sign)] {
+    for plain in ["2025", "Q2 2025", "Mar-25"] {
+      expect months("{around.0}{plain}{around.1}") fails Problem { .. }
+    }
+
+    for plain in ["2027-01-04", "4 Jan 2027"] {
+      expect received("{around.0}{plain}{around.1}", today) fails Problem { .. }
+    }
+  }
+}
+
+test "a day of receipt may have a comma or full stops" {
+  expect "{received(each("4 Jan, 2027", "4. Jan. 2027"), today)}" == "2027-01-04"
+}

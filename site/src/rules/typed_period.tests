@@ -1,3 +1,5 @@
+import unicode
+
 fn reread(text: Str) -> Text { read(text)?.text() else "unreadable" }
 
 test "years, halves, quarters and months are all understood" {
@@ -105,4 +107,28 @@ test "two ends are a range just when they're in order, with a range's sign betwe
 test "\"to\" is never read as a part of one month or quarter" (end: Written) {
   expect read(end.text()) == end.period()
   if words(end.text()) is [first, second] { expect read("{first} to {second}") is none }
+}
+
+// Every mark of punctuation and every symbol in Unicode, less the dashes, slash and full stop.
+fn other_signs() -> List<Text> {
+  all = List.filled_by(0x20000, code => code).filter_map(code => Char.of(code))
+  all
+    .filter(c => unicode.is_punctuation_or_symbol(c) and c is not '-' | '‐'..='―' | '/' | '.')
+    .map(c => "{c}")
+}
+
+test "no other sign is passed over, wherever it is in the months" {
+  for sign in other_signs() + ["..", "...", ". . ."] {
+    for typed in ["{sign}2023", "2023{sign}", "Mar{sign} 2024", "2023 {sign}- 2024"] {
+      expect reread(typed) == "unreadable"
+    }
+  }
+}
+
+test "spaces, dashes, slashes and single full stops may part a month from its year" {
+  for sign in [" ", "\t", "\u{a0}", "\u{202f}", "-", "‑", "–", " — ", "/", " / ", ".", ". "] {
+    expect reread("Mar{sign}2024") == "Mar 2024"
+  }
+
+  expect reread("Jan. 2024 - Mar. 2024.") == "Jan–Mar 2024"
 }
