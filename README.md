@@ -114,7 +114,7 @@ These are proved for every deal, apart from what's listed under "Where the proof
 - Random sheets are imported beside a plain model that saves one form at a time. Each row's kind and the whole deal have to agree, and a second import has to add nothing. Of that, it's proved only that a card's stage is the same whether documents come together or in turn.
 - Random histories, with every kind of change in rules 3 to 6, run beside a plain model over months that cross the end of a year. The stages, the counts, the timeline, the letter's own text, where it says "Every company", and the spreadsheet are compared with it at each step.
 - Random sheets with ditto marks and other quotation marks have to give each row its own cells, or else be refused at the right line.
-- Typed ranges and file names are built from random pieces, and have to be read as what they were built from, or else refused.
+- Typed ranges and file names are built from random pieces, and have to be read as what they were built from, or else refused. Unicode's marks of punctuation and symbols are each tried in typed months.
 - Each kind of change is undone and redone, and the notice's cards are compared with the deals before and after.
 - A test checks that the deal is put in the storage that outlasts a crash. Killing the browser has been tried only by hand.
 - Every screen is compared with a plainer deal's, for a report that reaches past its document and for a name with a comma.
@@ -132,6 +132,7 @@ These are proved for every deal, apart from what's listed under "Where the proof
 - **A report of missing months is kept whole** when its document is corrected. It shows only for what the document now claims, and holds again if the document claims the rest again. Withdrawing it withdraws all of it, even if only a part shows. Removing a company doesn't correct its documents, so its reports still show, as of "A removed company".
 - **A list of companies has semicolons** if one of its names has a comma, and otherwise commas.
 - **A range needs both ends, with a dash, "to" or "through" between them.** So "through Mar 2024" and "Jan/Mar 2024" are refused.
+- **Typed months have only letters, digits, spaces, dashes, slashes and single full stops.** With any other sign, as in ">2023" or "2023...", a form refuses them and a row is Held. The same goes for a sheet's day of receipt, which may also have commas. A file's name may have any sign.
 - **"2023-2024" is two calendar years,** typed or in a file's name, and "2011-12" is December 2011.
 - **Undo may free a request's number.** Deleting a request doesn't.
 - **A saved deal with an untrue stage is refused,** and not mended.

@@ -48,7 +48,8 @@ pub fn received(cell: Str, today: time.Date) -> time.Date fails Problem {
 
 // Reads "4 Jan 2027". The month has to be a name, since "04/01/2027" may be in January or April.
 fn named_day(cell: Str) -> time.Date? {
-  [day, month, year] = typed_period.words(cell).filter(word => word != "-") else return none
+  words = try typed_period.typed_words(cell.replace(",", " "))
+  [day, month, year] = words.filter(word => word != "-") else return none
   if year.size != 4 { return none }
   time.Date.of(
     try year.parse_digits(10),
