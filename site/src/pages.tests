@@ -1,5 +1,5 @@
 // What the page's tests share. Their answers were worked out by hand from rules/example.stet.
-import test_tabs { BrowserTab, css, role }
+import test_tabs { BrowserTab, css, role, wait }
 
 // The numbers of the requests in each column, from Asked to Closed.
 pub fn columns(tab: BrowserTab) -> List<Text> {
@@ -34,6 +34,16 @@ pub fn blocks(tab: BrowserTab, company: Str) -> List<Text> {
 pub fn choose(tab: BrowserTab, menu: Str, item: Str) {
   tab.click("Actions for {menu}")
   tab.click(item)
+}
+
+// Clicks a control, and then whatever is under the pointer after a pause.
+pub fn click_twice(tab: BrowserTab, target: Str, pause: Duration) {
+  tab.hover(target)
+  for _ in 0..2 {
+    tab.pointer_down()
+    tab.pointer_up()
+    wait(pause)
+  }
 }
 
 // The stage that a request's own screen shows.

@@ -97,3 +97,28 @@ test "companies that owe the same months are named together" {
     "Saltmarsh Marine",
   ]
 }
+
+fn waive(tab: BrowserTab, months: Str) {
+  pages.choose(tab, "R-2", "Waive what's left…")
+  tab.type("Months", months)
+  tab.type("Reason", "No staff in {months}")
+  tab.click("Waive them")
+}
+
+test "a double click withdraws only the first of two waivers, and two single clicks take both" {
+  tab = open_tab("/requests/2")
+  for months in ["Oct 2026", "Nov 2026"] { waive(tab, months) }
+  both = tab.texts(css(".waivers li"))
+  expect pages.figures(tab)[0] == "1"
+
+  pause = each(80ms, 200ms, 350ms, 1s)
+  pages.click_twice(tab, "Withdraw waiver 1", pause)
+  if pause == 1s {
+    expect pages.figures(tab)[0] == "3"
+    return
+  }
+
+  expect tab.texts(css(".waivers li")) == both[1..] and pages.figures(tab)[0] == "2"
+  tab.click("Undo the last change")
+  expect tab.texts(css(".waivers li")) == both
+}
