@@ -1,5 +1,10 @@
 import test_tabs { css, open_tab }
 import ./pages
+import ./rules/backup
+import ./rules/example
+import ./rules/fixtures
+import ./rules/records { CompanyId, DocumentId, Extent, Hole, RequestId }
+import ./rules/typed_period
 
 with test_tabs
 
@@ -51,4 +56,48 @@ test "every screen fits a phone" {
   tab.visit("/requests/1")
   expect not tab.overflows_horizontally(css(".timeline"))
   expect tab.bounding_box(css(".name", text: "Harbourline Holdings")).height < 30.0
+}
+
+fn extent(company: Int, months: Str) -> Extent {
+  period = typed_period.read(months) else panic("that's a period")
+  Extent { companies: [CompanyId(company)], period }
+}
+
+// R-7 has three waivers, R-2 is next to R-9 in review, and the bank statements have three reports.
+// R-7 has other gaps, so a withdrawal doesn't reopen it, which would move its waivers down.
+fn deal_with_longer_lists() -> Text {
+  var deal = example.harbourline()
+  deal.waive(RequestId(2), extent(4, "Q4 2026"), "It had no staff.", fixtures.today)
+  for month in ["Oct 2026", "Nov 2026", "Dec 2026"] {
+    deal.waive(RequestId(7), extent(3, month), "The freezer was off.", fixtures.today)
+  }
+
+  for month in ["Jan 2026", "Feb 2026"] {
+    deal.report_hole(DocumentId(1), Hole { extent: extent(2, month), note: "It's blank." })
+  }
+
+  backup.write(deal)
+}
+
+test "a double click that takes a row out of a list does just what one click does" {
+  set_time_limit(120s)
+  (address, menu, control) = each(
+    ("/requests/7", "", "Withdraw waiver 1"),
+    ("/requests/7", "", "Withdraw waiver 2"),
+    ("/requests/7", "", "Withdraw waiver 3"),
+    ("/requests/4", "Bank statements bundle.zip", "It does have Tern Freight: Jan 2026"),
+    ("/requests/1", "Head office payroll.xlsx", "Delete"),
+    ("/documents", "Tern pay runs.pdf", "Delete"),
+    ("/", "", "Close R-2"),
+  )
+  start = deal_with_longer_lists()
+  deals = ["once", "twice"].map(clicks => {
+    tab = open_tab(address, browser: clicks)
+    tab.store(:unsent, "deal", start)
+    if menu != "" { tab.click("Actions for {menu}") }
+    if clicks == "once" { tab.click(control) } else { tab.double_click(control) }
+    tab.stored(:unsent, "deal")
+  })
+
+  expect deals[0] != start and deals[1] == deals[0]
 }
