@@ -18,6 +18,7 @@ The first visit shows a made-up deal. Choose **Start your own**, add the compani
 - **Log a document** with its subject, companies and months, such as `2025`, `Q2 2025` or `Nov 2024 to Mar 2025`. Before you save, the form shows each card that it will fill. Or drop files on the page, and each form is filled in from the file's name. A field is left blank if the name is in doubt, and the rest are guesses to check. The files themselves aren't read or kept.
 - **Pick companies** from the list, or leave one whole name typed in the field, in any capitals. Any other text there refuses the save, and so does a company that the field doesn't offer. Text that "Every company" has hidden is dropped.
 - **Open a card** for its timeline. Click a gap to fill it or waive it, or a document to report months that it lacks. A document's menu can reject it.
+- **Withdraw a waiver** on its card's screen. A double click withdraws only the one that you aimed at, so wait half a second before the next.
 - **Close a card** once you've reviewed it, by its button or by dragging.
 - **Follow-up** has the letter to copy, print or download as a spreadsheet, for the whole group or for one company.
 - **Undo and Redo** act on the deal from any screen, by their buttons or by Ctrl+Z and Ctrl+Shift+Z. They don't untick a row of an import. Each shows a notice that names the change, and each card whose stage changed, with its new stage. If the change replaced the whole deal, it names no cards.

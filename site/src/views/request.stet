@@ -121,7 +121,23 @@ fn withdraw(request: Request, waiver: Waiver) {
   )
 }
 
+const double_click_ms = 500.0
+
 view Waivers(request: Request) {
+  // The waiver that was last aimed at, and when.
+  var aimed: (Waiver, F64)? = none
+
+  // The next waiver moves up under the pointer, and mustn't get the rest of a double click. A
+  // browser counts clicks by its own setting, so their times are compared too.
+  fn press(waiver: Waiver, click: PointerEvent) {
+    is_too_soon = @aimed is some((other, time))
+      and other != waiver
+      and click.time_stamp - time < double_click_ms
+    if is_too_soon or click.click_count > 1 { return }
+    @aimed = (waiver, click.time_stamp)
+    withdraw(request, waiver)
+  }
+
   if request.waivers.is_empty() { return }
   <section class="panel waivers">
     <h2>"Waivers"</h2>
@@ -137,7 +153,7 @@ view Waivers(request: Request) {
           <button
             class="ghost small"
             aria-label="Withdraw waiver {at + 1}"
-            on.click={withdraw(request, waiver)}
+            on.click={press(waiver, event)}
           >
             "Withdraw"
           </button>
