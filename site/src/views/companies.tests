@@ -133,3 +133,24 @@ test "a month with only one end is refused as a company's first or last" {
   tab.click("Save")
   expect pages.problem(tab) == "Give the month and year that it {event}, such as Mar 2019."
 }
+
+test "a company can't be given a name that begins with Every company" {
+  tab = open_tab("/companies")
+  if each(false, true) {
+    pages.choose(tab, "Tern Freight", "Edit…")
+  } else {
+    tab.click("New company")
+    tab.type("Founded in", "Jan 2025")
+  }
+
+  for name in ["Every company", "EVERY  COMPANY except Tern Freight"] {
+    tab.type("Name", name)
+    tab.press("enter")
+    expect pages.problem(tab)
+      == "A name can't begin with “Every company”, which the follow-up uses for the whole group."
+  }
+
+  tab.type("Name", "Everyday Company")
+  tab.press("enter")
+  expect pages.table_column(tab, 1).has("Everyday Company")
+}

@@ -123,3 +123,10 @@ test "a renamed deal keeps its cards, and the example can be brought back" {
   tab.click("Replace it")
   expect tab.texts(css("h1")) == ["Harbourline Group"]
 }
+
+test "a backup that has a company named Every company opens, and is kept through a reload" {
+  tab = open_tab("/")
+  open_file(tab, backup.write(example.harbourline()).replace("Tern Freight", "Every company"))
+  tab.visit("/companies")
+  expect pages.table_column(tab, 1)[1] == "Every company"
+}
