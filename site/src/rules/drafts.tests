@@ -1,4 +1,5 @@
 import ./fixtures { ash, birch, extent, payroll, payroll_request, today }
+import ./follow_up { Whom }
 
 test "a subject in other capitals is the same subject, for documents and for waivers" {
   request = Request { ..payroll_request(1, 1, 12), subject: "Löhne" }
@@ -87,5 +88,38 @@ test "a saved document that looks ahead needs a tick only for new months or a ne
     DocumentDraft { ..draft, extent: TypedExtent { ..retyped, months: "Jan 2024 to Feb 2027" } },
   ] {
     expect Draft.document(changed).applied_to(deal) fails Problem { .. }
+  }
+}
+
+// Each word, and whether it's the one that the follow-up uses for the group.
+const first_words: List<(Text, Bool)> = [
+  ("every", true),
+  (" \u{a0}EVERY", true),
+  ("Everyday", false),
+  ("Not every", false),
+]
+
+const second_words: List<(Text, Bool)> = [
+  ("company", true), ("CoMPANY", true), ("Companies", false), ("Companyhouse", false),
+]
+
+test "the company form refuses just the names that the letter would take for the whole group" {
+  original = each(none, some(ash))
+  var deal = Deal("Forest")
+  deal.put_company(ash)
+  (first, is_every) = each(first_words)
+  (second, is_company) = each(second_words)
+  for gap in [" ", "  ", "\u{a0}", "\t"] {
+    for rest in ["", " ", " except Ash", ", Inc.", ": Jan 2025", "."] {
+      name = "{first}{gap}{second}{rest}"
+      form = Draft.company(CompanyDraft { original, name, founded: "Jan 2001" })
+      if is_every and is_company {
+        expect form.applied_to(deal) fails Problem { .. }
+      } else {
+        saved = form.applied_to(deal).room.companies.last() else panic("it has a company")
+        line = "{Whom.named([saved]).text()} ".lower_ascii()
+        expect not line.starts_with("{Whom.every_company_except([]).text()} ".lower_ascii())
+      }
+    }
   }
 }
