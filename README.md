@@ -39,6 +39,8 @@ The screen, the copied text and the printed page have the same words. The names 
 
 **The line has the months that are owed, even if nothing has arrived.** Those are usually the request's months. But the follow-up never asks for a month that's waived, or in which a company didn't exist (rules 7 and 8). So a company that was founded or ceased during the request, or has a waiver, is excepted like any other that owes something different. If Elm was founded in April, the lines are `Every company except Elm: Jan–Dec 2025` and `Elm: Apr–Dec 2025`. A company that existed in none of the months is excepted too, and counts as one of the deal's.
 
+The company form refuses a name that begins with the words "Every company", whatever its capitals and stray spaces. A deal or a backup that already has such a name still opens, and that company's line still reads as if it asked everyone. Rename it, since its form saves nothing else until you do.
+
 ## Importing a spreadsheet
 
 The board imports requests, and Documents imports documents. Paste a spreadsheet's cells, or choose a UTF-8 CSV file with commas or semicolons. A file that's dropped is still logged as a document.

@@ -291,6 +291,12 @@ pub fn CompanyDraft.of(company: Company) -> CompanyDraft {
 
 fn CompanyDraft.save(self, edit deal: Deal) {
   name = entries.words(@name, "Give the company's name.")
+  if entries.begins_with_every_company(name) {
+    fail Problem {
+      message: "A name can't begin with “Every company”, which the follow-up uses for the whole group.",
+    }
+  }
+
   if deal.room.companies.any(
     other => other.id != @original?.id and entries.is_same_name(other.name, name)
   ) {

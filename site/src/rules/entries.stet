@@ -132,6 +132,12 @@ pub fn key_of(name: Str) -> Text { unicode.name_key(tidied(name)) }
 
 pub fn is_same_name(a: Str, b: Str) -> Bool { key_of(a) == key_of(b) }
 
+// "Every company, Inc." does, and "Every Companyhouse" doesn't.
+pub fn begins_with_every_company(name: Str) -> Bool {
+  key_of(name).strip_prefix("every company") is some(rest)
+    and unicode.split_prefix_where(rest, unicode.is_word_char).0.is_empty()
+}
+
 pub fn check_unchanged<T: Equal>(original: T, current: T?) {
   now = current else fail Problem { message: "This has been deleted since the form was opened." }
   if now != original {
