@@ -26,7 +26,9 @@ The first visit shows a made-up deal. Choose **Start your own**, add the compani
 
 One deal is kept, in this browser alone. The board's ⋯ menu downloads a backup, which a colleague can open. Backups replace a deal, and don't merge. If a change can't be saved, the page says so, and the browser asks before you leave. If the saved deal can't be read, a warning offers its text as a download, until your next change.
 
-Several tabs can be open at once. A form is refused if its company, document or request has changed since it was opened, and so is any change from a tab that had missed another's. So is removing a company, if it or the question's counts changed while you were being asked.
+Several tabs can be open at once. A form is refused if its company, document or request has changed since it was opened, and so is a change from a tab that had missed another's. So is removing a company, if it or the question's counts changed while you were being asked.
+
+**Those checks don't hold in a tab whose save has failed,** as when the browser's storage is full. It says that it couldn't save, but not that it's behind. It may go on showing its own deal and taking changes, without the other tabs' work, and lose those changes on a reload. Download a backup from it, and reload.
 
 ## "Every company" in the follow-up
 
@@ -75,6 +77,25 @@ The preview shows each row and how each card would change. It points out documen
 
 A spreadsheet may turn a Ref of 3.10 into 3.1 before you copy it, and the row is then taken for the document with that Ref. So keep that column as text.
 
+## Known limits
+
+The reviews found these, and the owner has accepted them for now. REVIEWS.md has the details.
+
+- **A renumbered data room can get around a rejection.** If a row's name changes with its Ref, it's New, with no note. A sound document that's renumbered comes in twice, so rejecting one copy leaves its months covered.
+- **A document with no Ref makes every row with its name Known,** even another company's, or a corrected copy.
+- **Any text is a Ref.** Once a row with "n/a" is saved, every later one is Known. A mixed bundle can't be imported for each subject under its one Ref, so log it by the form.
+- **A request that has been renamed** is imported again, under its old title.
+- **A column with nearly the right name,** such as "Received on" or "Company", is ignored, and the preview doesn't say so.
+- **A cell past the last column holds its row only if row 1 is shorter.** If the download of such a row is pasted back unmended, the row is New without that cell.
+- **A guess can be the opposite of a name,** as with "pre-2025" or "excl Puffin". The one tick for all guesses takes those too.
+- **A day of receipt may be in the future,** and a document then needs no tick for the months up to it.
+- **"Every company" means those on the board,** which the seller can't see. One that you've removed is no longer excepted.
+- **A company's name may have a semicolon.** A sheet can't name it, and the letter may seem to list two.
+- **Removing a request's only company makes it ready to close,** and adding that company again doesn't put it back in the request.
+- **The Reopened mark can outlast its cause,** as when a rejected document is accepted after all.
+- **Turkish capitals don't match,** so "KİRA" and "Kira" are two subjects.
+- **A very large deal is slow.** With 21,600 documents, opening or saving takes a few seconds, and 26,000 were more than the browser would store.
+
 ## The rules
 
 These are proved for every deal, apart from what's listed under "Where the proofs stop". site/src/rules/meaning.stet defines *required*, *covered*, *waived* and *missing* for one company in one month, and what each stage says. changes.stet defines what a change may touch. The claims are in those terms.
@@ -119,6 +140,7 @@ These are proved for every deal, apart from what's listed under "Where the proof
 - Random sheets with ditto marks and other quotation marks have to give each row its own cells, or else be refused at the right line.
 - Typed ranges and file names are built from random pieces, and have to be read as what they were built from, or else refused. Unicode's marks of punctuation and symbols are each tried in typed months.
 - Each kind of change is undone and redone, and the notice's cards are compared with the deals before and after.
+- Each form with a Companies field has to save the same deal for a typed name as for a picked one. A double click on Withdraw, Delete or Close has to do what one click does.
 - A test checks that the deal is put in the storage that outlasts a crash. Killing the browser has been tried only by hand.
 - Every screen is compared with a plainer deal's, for a report that reaches past its document and for a name with a comma.
 - Page tests read back what's shown, and compare it with answers that were worked out by hand.
