@@ -21,7 +21,7 @@ The first visit shows a made-up deal. Choose **Start your own**, add the compani
 - **Withdraw a waiver** on its card's screen. A double click withdraws only the one that you aimed at, so wait half a second before the next.
 - **Close a card** once you've reviewed it, by its button or by dragging.
 - **Follow-up** has the letter to copy, print or download as a spreadsheet, for the whole group or for one company.
-- **Undo and Redo** act on the deal from any screen, by their buttons or by Ctrl+Z and Ctrl+Shift+Z. They don't untick a row of an import. Each shows a notice that names the change, and each card whose stage changed, with its new stage. If the change replaced the whole deal, it names no cards.
+- **Undo and Redo** act on the deal from any screen, by their buttons or by Ctrl+Z and Ctrl+Shift+Z. They don't untick a row of an import. Each shows a notice that names the change, and each card whose stage changed, with its new stage. If the change replaced the whole deal, it names no cards. Up to three notices show at once, with the newest on top.
 - Ctrl+K finds a request and lists the other keys.
 
 One deal is kept, in this browser alone. The board's ⋯ menu downloads a backup, which a colleague can open. Backups replace a deal, and don't merge. If a change can't be saved, the page says so, and the browser asks before you leave. If the saved deal can't be read, a warning offers its text as a download, until your next change.
@@ -121,7 +121,7 @@ These are proved for every deal, apart from what's listed under "Where the proof
 13. **An import only adds.** The companies, documents and requests that were there stay as they were. No card closes, none leaves Closed or In review, and none is marked as reopened. It adds as many records as there are New or ticked rows, and each has the name and Ref of such a row.
 14. **Each row has one kind, and is Known just when the deal has it,** as "Importing a spreadsheet" defines that. No import adds a request or a document that the deal already had, and no two rows that could be added match each other.
 15. **A row with a blank Subject, Companies or Months adds a document only if it was ticked,** and its guesses haven't changed since.
-16. **Reading a Companies field ignores no text.** Unless the text is blank, either it's refused or the company that it names counts, along with the picked ones and no others. That each form passes its field's text to this reading, and accepts a whole name, is only tested.
+16. **Reading a Companies field ignores no text.** Unless the text is blank, either it's refused or the company that it names counts, along with the picked ones and no others. That each form passes its field's text to this reading, and accepts a whole name, is only tested. So is what counts as blank, or as the same name.
 17. **Undo and Redo show a notice** whenever there's a change to undo or redo. What it says is only tested.
 
 **Where the proofs stop.** They're about the functions in site/src/rules/, or in store.stet for rule 17, and about calls that return.
