@@ -58,6 +58,57 @@ pub fn begin_document(tab: BrowserTab, name: Str, subject: Str, company: Str, mo
   tab.type("Months", months)
 }
 
+// Fills in the form for a new request, without saving it. With no companies, it's of every one.
+pub fn begin_request(
+  tab: BrowserTab,
+  title: Str,
+  subject: Str,
+  months: Str,
+  companies: List<Text> = [],
+  button: Str = "New request",
+) {
+  tab.click(button)
+  tab.type("What you're asking for", title)
+  tab.type("Subject", subject)
+  tab.type("Months", months)
+  if not companies.is_empty() { tab.click(every_company) }
+  for name in companies { pick_company(tab, name) }
+}
+
+pub fn begin_company(tab: BrowserTab, name: Str, founded: Str, button: Str = "New company") {
+  tab.click(button)
+  tab.type("Name", name)
+  tab.type("Founded in", founded)
+}
+
+pub fn add_company(tab: BrowserTab, name: Str, founded: Str) {
+  begin_company(tab, name, founded)
+  tab.click("Add it")
+}
+
+pub fn begin_rejection(tab: BrowserTab, document: Str, reason: Str) {
+  choose(tab, document, "Reject…")
+  tab.type("Reason", reason)
+}
+
+pub fn reject(tab: BrowserTab, document: Str, reason: Str) {
+  begin_rejection(tab, document, reason)
+  tab.click("Reject it")
+}
+
+// Changes one field of a document or a company, and tries to save it.
+pub fn correct(tab: BrowserTab, name: Str, field: Str, text: Str) {
+  choose(tab, name, "Edit…")
+  tab.type(field, text)
+  tab.click("Save")
+}
+
+pub fn open_backup(tab: BrowserTab, text: Str) {
+  tab.add_file("backup.json", "application/json", text.bytes)
+  tab.click("This deal")
+  tab.type(css("input[type=file]"), "backup.json")
+}
+
 pub const every_company = "Every company, including any added later"
 
 pub fn pick_company(tab: BrowserTab, name: Str) {

@@ -28,9 +28,7 @@ test "Undo doesn't erase a change that this tab missed" {
 
 test "a form that can't be saved, for a change that this tab missed, stays open and says so" {
   tab = open_tab("/requests/8")
-  tab.click("Actions for Board pack.pdf")
-  tab.click("Reject…")
-  tab.type("Reason", "It's unsigned.")
+  pages.begin_rejection(tab, "Board pack.pdf", "It's unsigned.")
   _ = miss_a_change(tab)
   tab.click("Reject it")
   expect tab.count(css("dialog")) == 1 and tab.value("Reason") == "It's unsigned."
@@ -123,10 +121,7 @@ test "a saved deal with no numbers left still opens, and a form says why it can'
   tab.store(each(TabStorageArea.local, TabStorageArea.unsent), "deal", text)
   tab.reload()
   expect tab.texts(role(:alert)).is_empty() and pages.figures(tab) == ["256", "423", "6"]
-  tab.click("New request")
-  tab.type("What you're asking for", "Leases")
-  tab.type("Subject", "Leases")
-  tab.type("Months", "2025")
+  pages.begin_request(tab, "Leases", "Leases", "2025")
   tab.click("Add it")
   expect pages.problem(tab)
     == "This deal has no numbers left to give out. It may have been damaged."
@@ -224,14 +219,14 @@ fn Way.make(self, tab: BrowserTab) {
     :withdraw_report =>
       pages.choose(tab, "Bank statements bundle.zip", "It does have Tern Freight: Jul–Aug 2026")
     :reject => {
-      pages.choose(tab, "Board pack.pdf", "Reject…")
-      submit(tab, [("Reason", "It's unsigned.")])
+      pages.begin_rejection(tab, "Board pack.pdf", "It's unsigned.")
+      tab.press("enter")
     }
     :accept => pages.choose(tab, "Freezer logs.csv", "Accept after all")
     :delete_document => pages.choose(tab, "Board pack.pdf", "Delete")
     :ask => {
-      tab.click("New request")
-      submit(tab, [("What you're asking for", "Leases"), ("Subject", "Tax"), ("Months", "2025")])
+      pages.begin_request(tab, "Leases", "Tax", "2025")
+      tab.press("enter")
     }
     :edit_request => {
       pages.choose(tab, "R-8", "Edit the request…")
@@ -244,8 +239,8 @@ fn Way.make(self, tab: BrowserTab) {
     }
     :withdraw_waiver => tab.click("Withdraw waiver 1")
     :add_company => {
-      tab.click("New company")
-      submit(tab, [("Name", "Gannet"), ("Founded in", "Nov 2025")])
+      pages.begin_company(tab, "Gannet", "Nov 2025")
+      tab.press("enter")
     }
     :edit_company => {
       pages.choose(tab, "Puffin Couriers", "Edit…")
@@ -265,11 +260,7 @@ fn Way.make(self, tab: BrowserTab) {
       tab.click(if self == :rename { "Rename…" } else { "Start a new deal…" })
       submit(tab, [("The company that's being bought", "Acme")])
     }
-    :open_backup => {
-      tab.add_file("backup.json", "application/json", example_without_board_pack().bytes)
-      tab.click("This deal")
-      tab.type(css("input[type=file]"), "backup.json")
-    }
+    :open_backup => pages.open_backup(tab, example_without_board_pack())
   }
 }
 

@@ -5,11 +5,7 @@ with test_tabs
 
 test "one document fills gaps in two cards, just as its preview said" {
   tab = open_tab("/")
-  tab.click("Log a document")
-  tab.type("Name", "Courier wages.pdf")
-  tab.type("Subject", "  payroll ")
-  pages.pick_company(tab, "Puffin Couriers")
-  tab.type("Months", "2024 to 2026")
+  pages.begin_document(tab, "Courier wages.pdf", "  payroll ", "Puffin Couriers", "2024 to 2026")
   expect tab.is_visible("Jan 2024 – Dec 2026, 36 months")
   expect pages.effects(tab) == [
     "R-1 Three years of payroll records 40 → 34 missing",
@@ -32,7 +28,7 @@ test "a gap opens the form with its own subject, company and months" {
   tab.type("Name", "Summer statements")
   tab.press_in("Name", "enter")
   expect pages.blocks(tab, "Tern Freight")[1] == "Jul–Aug 2026: Received"
-  expect tab.texts(css("[aria-pressed=true]")) == ["In review"]
+  expect pages.stage(tab) == "In review"
   expect tab.count(css("dialog, .alert")) == 0
 }
 
@@ -75,16 +71,13 @@ test "a document that proves incomplete reopens a closed card, for just those mo
   expect tab.is_visible("Reopened. “Board pack.pdf” proved incomplete.")
   expect tab.texts(css(".needed b")) == ["Nov–Dec 2026"]
 
-  tab.click("Actions for Board pack.pdf")
-  tab.click("It does have Harbourline Holdings: Nov–Dec 2026")
-  expect tab.texts(css("[aria-pressed=true]")) == ["In review"]
+  pages.choose(tab, "Board pack.pdf", "It does have Harbourline Holdings: Nov–Dec 2026")
+  expect pages.stage(tab) == "In review"
 }
 
 test "a rejected document covers nothing on any card, until it's accepted" {
   tab = open_tab("/requests/2")
-  tab.click("Actions for Payroll bureau export.xlsx")
-  tab.click("Reject…")
-  tab.click("Reject it")
+  pages.reject(tab, "Payroll bureau export.xlsx", "")
   expect pages.problem(tab) == "Say why it's rejected."
   tab.type("Reason", "It's another client's.")
   expect pages.effects(tab) == [
@@ -95,40 +88,33 @@ test "a rejected document covers nothing on any card, until it's accepted" {
   tab.click("Reject it")
   expect pages.blocks(tab, "Puffin Couriers")
     == ["Jan–Sep 2026: Sent back", "Oct–Dec 2026: Missing"]
-  tab.click("Actions for Payroll bureau export.xlsx")
-  tab.click("Accept after all")
+  pages.choose(tab, "Payroll bureau export.xlsx", "Accept after all")
   expect pages.figures(tab) == ["3", "21", "0"]
 }
 
 test "an edit keeps what was reported about a document" {
   tab = open_tab("/requests/4")
-  tab.click("Actions for Bank statements bundle.zip")
-  tab.click("Edit…")
-  tab.type("Months", "Jan-Nov 2026")
-  tab.click("Save")
+  pages.correct(tab, "Bank statements bundle.zip", "Months", "Jan-Nov 2026")
   expect tab.texts(css(".needed b")) == ["Dec 2026", "Jul–Aug 2026, Dec 2026"]
 }
 
 test "an edit that loses a month sends a card in review back, though it fills other gaps" {
   tab = open_tab("/requests/3")
-  tab.click("Actions for Consolidation workbook.xlsx")
-  tab.click("Edit…")
+  pages.choose(tab, "Consolidation workbook.xlsx", "Edit…")
   tab.type("Months", "Feb 2025 to Dec 2026")
   expect pages.effects(tab)
     == ["R-3 Monthly management accounts 8 → 4 missing, goes to Partly answered"]
   tab.click("Save")
   expect pages.toast(tab).contains("Reopened: R-3.")
-  expect tab.texts(css("[aria-pressed=true]")) == ["Partly answered"]
+  expect pages.stage(tab) == "Partly answered"
   expect tab.is_visible("Reopened. “Consolidation workbook.xlsx” was corrected.")
   expect tab.texts(css(".needed b")) == ["Jan 2025"]
 }
 
 test "a form doesn't bring back a document that another tab has deleted" {
   (tab, other) = (open_tab("/requests/8"), open_tab("/requests/8"))
-  tab.click("Actions for Board pack.pdf")
-  tab.click("Edit…")
-  other.click("Actions for Board pack.pdf")
-  other.click("Delete")
+  pages.choose(tab, "Board pack.pdf", "Edit…")
+  pages.choose(other, "Board pack.pdf", "Delete")
   tab.click("Save")
   expect pages.problem(tab) == "This has been deleted since the form was opened."
   expect pages.figures(other) == ["36", "0", "0"]
@@ -181,8 +167,7 @@ test "rejecting the copy that was reviewed sends a closed card to review" {
   )
   tab.click("Log it")
   expect pages.stage(tab) == "Closed"
-  pages.choose(tab, "Board pack.pdf", "Reject…")
-  tab.type("Reason", "It's unsigned.")
+  pages.begin_rejection(tab, "Board pack.pdf", "It's unsigned.")
   expect pages.effects(tab) == ["R-8 Minutes of the board 0 → 0 missing, goes to In review"]
   tab.click("Reject it")
   expect pages.toast(tab).starts_with("Rejected “Board pack.pdf”. Reopened for review: R-8.")
@@ -210,12 +195,7 @@ const needs_tick = "Correct the months or the day of receipt, or tick that it lo
 
 test "a document covers months after its receipt only once it's ticked as looking ahead" {
   tab = open_tab("/")
-  tab.click("New request")
-  tab.type("What you're asking for", "Next year's budget")
-  tab.type("Subject", "Budget")
-  tab.click("Every company, including any added later")
-  pages.pick_company(tab, "Tern Freight")
-  tab.type("Months", "2027")
+  pages.begin_request(tab, "Next year's budget", "Budget", "2027", companies: ["Tern Freight"])
   tab.click("Add it")
   tab.click("Next year's budget")
   pages.begin_document(tab, "Budget.xlsx", "Budget", "Tern Freight", "Jan 2027")
@@ -245,9 +225,7 @@ test "a document covers months after its receipt only once it's ticked as lookin
 
 test "a day of receipt that's moved to before the last month needs the tick" {
   tab = open_tab("/documents")
-  pages.choose(tab, "Tern pay runs.pdf", "Edit…")
-  tab.type("Received on", "2026-11-30")
-  tab.click("Save")
+  pages.correct(tab, "Tern pay runs.pdf", "Received on", "2026-11-30")
   expect pages.problem(tab) == needs_tick
   tab.click(tick)
   tab.click("Save")

@@ -9,13 +9,7 @@ type Form = new_request | old_request | new_document | old_document | report | w
 fn begin(form: Form, browser: Str) -> BrowserTab {
   tab = open_tab(if form == :new_request { "/" } else { "/requests/2" }, browser: browser)
   match form {
-    :new_request => {
-      tab.click("New request")
-      tab.type("What you're asking for", "Leases")
-      tab.type("Subject", "Leases")
-      tab.click(pages.every_company)
-      pages.pick_company(tab, "Tern Freight")
-    }
+    :new_request => pages.begin_request(tab, "Leases", "Leases", "", companies: ["Tern Freight"])
     :old_request => {
       pages.choose(tab, "R-2", "Edit the request…")
       tab.click("Remove: Puffin Couriers")

@@ -3,16 +3,9 @@ import ../pages
 
 with test_tabs
 
-fn begin_request(tab: BrowserTab, subject: Str, months: Str) {
-  tab.click("New request")
-  tab.type("What you're asking for", "Bonus runs")
-  tab.type("Subject", subject)
-  tab.type("Months", months)
-}
-
 test "a new request counts the documents that have already arrived" {
   tab = open_tab("/")
-  begin_request(tab, "PAYROLL", "Q4 2024")
+  pages.begin_request(tab, "Bonus runs", "PAYROLL", "Q4 2024")
   expect pages.effects(tab) == ["R-10 Bonus runs 6 missing, goes to Partly answered"]
   tab.click("Add it")
   expect pages.verdict(tab, 10) == "6 of 12 months missing"
@@ -20,9 +13,7 @@ test "a new request counts the documents that have already arrived" {
 
 test "a request for months before its only company existed is refused" {
   tab = open_tab("/")
-  begin_request(tab, "Payroll", "Q1 2025")
-  tab.click("Every company, including any added later")
-  pages.pick_company(tab, "Puffin Couriers")
+  pages.begin_request(tab, "Bonus runs", "Payroll", "Q1 2025", companies: ["Puffin Couriers"])
   tab.click("Add it")
   expect pages.problem(tab) == "None of these companies existed in those months."
   tab.type("Months", "H1 2025")
@@ -32,8 +23,7 @@ test "a request for months before its only company existed is refused" {
 
 test "a closed request reopens when it asks for more" {
   tab = open_tab("/requests/8")
-  tab.click("Actions for R-8")
-  tab.click("Edit the request…")
+  pages.choose(tab, "R-8", "Edit the request…")
   tab.type("Months", "2023-2026")
   tab.click("Save")
   expect tab.is_visible("Reopened. The request was changed.")
@@ -51,7 +41,7 @@ test "a waiver needs a reason, lets a request close, and reopens it if it's with
     == ["R-2 Payroll for the earn-out year 3 → 0 missing, goes to In review"]
   tab.click("Waive them")
   tab.click("Closed")
-  expect tab.texts(css("[aria-pressed=true]")) == ["Closed"]
+  expect pages.stage(tab) == "Closed"
   expect pages.figures(tab) == ["0", "21", "3"]
   tab.click("Withdraw waiver 1")
   expect tab.is_visible("Reopened. A waiver was withdrawn.")
@@ -60,8 +50,7 @@ test "a waiver needs a reason, lets a request close, and reopens it if it's with
 
 test "waiving what's left records only the gaps" {
   tab = open_tab("/requests/4")
-  tab.click("Actions for R-4")
-  tab.click("Waive what's left…")
+  pages.choose(tab, "R-4", "Waive what's left…")
   tab.type("Reason", "The account was shut.")
   tab.type("Months", "Q1 2026")
   tab.click("Waive them")
@@ -73,13 +62,12 @@ test "waiving what's left records only the gaps" {
 
 test "a deleted request comes back with Undo, and its number isn't used again" {
   tab = open_tab("/requests/9")
-  tab.click("Actions for R-9")
-  tab.click("Delete the request")
+  pages.choose(tab, "R-9", "Delete the request")
   expect pages.columns(tab)[2] == "R-3"
   tab.click("Undo")
   expect pages.columns(tab)[2] == "R-9 R-3"
   tab.click("Redo")
-  begin_request(tab, "Bonuses", "2026")
+  pages.begin_request(tab, "Bonus runs", "Bonuses", "2026")
   tab.click("Add it")
   expect pages.columns(tab)[0] == "R-6 R-7 R-10"
 }
@@ -121,19 +109,10 @@ test "withdrawing a waiver sends a closed request to review, even if its months 
   expect tab.is_visible("Reopened. A waiver was withdrawn.")
 }
 
-fn begin_minutes(tab: BrowserTab, typed: Str) {
-  tab.click("New request")
-  tab.type("What you're asking for", "Minutes")
-  tab.type("Subject", "Minutes")
-  tab.type("Months", "2025")
-  tab.click(pages.every_company)
-  pages.pick_company(tab, "Harbourline Holdings")
-  pages.leave_company(tab, typed)
-}
-
 test "a request asks a company whose name was typed and not picked" {
   tab = open_tab("/")
-  begin_minutes(tab, "Tern Freight")
+  pages.begin_request(tab, "Minutes", "Minutes", "2025", companies: ["Harbourline Holdings"])
+  pages.leave_company(tab, "Tern Freight")
   expect pages.effects(tab) == ["R-10 Minutes 12 missing, goes to Partly answered"]
   tab.click("Add it")
   expect pages.columns(tab)[1] == "R-1 R-2 R-4 R-10"
@@ -142,7 +121,8 @@ test "a request asks a company whose name was typed and not picked" {
 
 test "a part of a name refuses the request, and the form keeps all that was entered" {
   tab = open_tab("/")
-  begin_minutes(tab, "Tern")
+  pages.begin_request(tab, "Minutes", "Minutes", "2025", companies: ["Harbourline Holdings"])
+  pages.leave_company(tab, "Tern")
   tab.click("Add it")
   expect pages.problem(tab) == pages.not_offered("Tern")
   expect ["What you're asking for", "Subject", "Companies", "Months"].map(it => tab.value(it))
@@ -163,7 +143,7 @@ test "a waiver takes in a company whose name was typed and not picked" {
 
 test "a request for months with only one end is refused" {
   tab = open_tab("/")
-  begin_request(tab, "Tax", ">2023")
+  pages.begin_request(tab, "Bonus runs", "Tax", ">2023")
   tab.click("Add it")
   expect pages.problem(tab).starts_with("Give one run of months") and pages.verdict(tab, 10) == ""
 }

@@ -12,10 +12,7 @@ test "each company's missing months are added up over every request" {
 
 test "a subsidiary that's found late reopens the closed request that's of every company" {
   tab = open_tab("/companies")
-  tab.click("New company")
-  tab.type("Name", "Gannet Leasing")
-  tab.type("Founded in", "Nov 2025")
-  tab.click("Add it")
+  pages.add_company(tab, "Gannet Leasing", "Nov 2025")
   expect pages.toast(tab).starts_with("Added Gannet Leasing. Reopened: R-3, R-5.")
   tab.click("Board")
   expect pages.verdict(tab, 5) == "2 of 93 months missing"
@@ -24,9 +21,7 @@ test "a subsidiary that's found late reopens the closed request that's of every 
 
 test "a company needs its own name, and months that make sense" {
   tab = open_tab("/companies")
-  tab.click("New company")
-  tab.type("Name", "tern  freight")
-  tab.click("Add it")
+  pages.add_company(tab, "tern  freight", "")
   expect pages.problem(tab) == "There's already a company with this name."
   tab.type("Name", "Gannet")
   tab.type("Founded in", "2025")
@@ -38,17 +33,13 @@ test "a company needs its own name, and months that make sense" {
 
 test "a corrected founding month changes what's asked for" {
   tab = open_tab("/companies")
-  tab.click("Actions for Puffin Couriers")
-  tab.click("Edit…")
-  tab.type("Founded in", "Jul 2025")
-  tab.click("Save")
+  pages.correct(tab, "Puffin Couriers", "Founded in", "Jul 2025")
   expect pages.table_column(tab, 4)[3] == "26"
 }
 
 test "a company that's removed owes nothing" {
   tab = open_tab("/companies")
-  tab.click("Actions for Tern Freight")
-  tab.click("Remove")
+  pages.choose(tab, "Tern Freight", "Remove")
   tab.click("Remove it")
   expect pages.toast(tab).starts_with("Removed Tern Freight. Ready for review: R-4.")
   expect pages.table_column(tab, 4) == ["56", "71", "32", "36"]
@@ -76,16 +67,9 @@ test "removing a company asks first, with both counts, and declining changes not
   expect pages.verdict(tab, 1) == "27 of 111 months missing"
 }
 
-fn add_gannet(tab: BrowserTab, founded: Str) {
-  tab.click("New company")
-  tab.type("Name", "Gannet")
-  tab.type("Founded in", founded)
-  tab.click("Add it")
-}
-
 test "a company that owes nothing and has no documents is removed with no question" {
   tab = open_tab("/companies")
-  add_gannet(tab, "Jan 2030")
+  pages.add_company(tab, "Gannet", "Jan 2030")
   pages.choose(tab, "Gannet", "Remove")
   expect question(tab).is_empty() and pages.toast(tab).starts_with("Removed Gannet.")
   expect pages.table_column(tab, 4) == ["56", "61", "71", "32", "36"]
@@ -94,10 +78,10 @@ test "a company that owes nothing and has no documents is removed with no questi
 test "missing months alone, or a document alone, are enough for the question" {
   tab = open_tab("/companies")
   counts = if each(false, true) {
-    add_gannet(tab, "Dec 2026")
+    pages.add_company(tab, "Gannet", "Dec 2026")
     "4 months are missing, and 0 documents name it."
   } else {
-    add_gannet(tab, "Jan 2030")
+    pages.add_company(tab, "Gannet", "Jan 2030")
     pages.begin_document(tab, "Charter.pdf", "Charters", "Gannet", "2026")
     tab.click("Log it")
     "0 months are missing, and 1 document names it."
@@ -111,9 +95,7 @@ test "a company isn't removed if another tab has changed what the question said"
   (tab, other) = (open_tab("/companies"), open_tab("/companies"))
   pages.choose(tab, "Kestrel Cold Storage", "Remove")
   if each(false, true) {
-    pages.choose(other, "Kestrel Cold Storage", "Edit…")
-    other.type("Name", "Merlin")
-    other.click("Save")
+    pages.correct(other, "Kestrel Cold Storage", "Name", "Merlin")
   } else {
     pages.begin_document(other, "Claims.pdf", "Insurance", "Kestrel Cold Storage", "2026")
     other.click("Log it")
@@ -128,9 +110,7 @@ test "a company isn't removed if another tab has changed what the question said"
 test "a month with only one end is refused as a company's first or last" {
   (field, event) = each(("Founded in", "was founded"), ("Ceased in", "ceased"))
   tab = open_tab("/companies")
-  pages.choose(tab, "Tern Freight", "Edit…")
-  tab.type(field, "<Mar 2024")
-  tab.click("Save")
+  pages.correct(tab, "Tern Freight", field, "<Mar 2024")
   expect pages.problem(tab) == "Give the month and year that it {event}, such as Mar 2019."
 }
 
@@ -139,8 +119,7 @@ test "a company can't be given a name that begins with Every company" {
   if each(false, true) {
     pages.choose(tab, "Tern Freight", "Edit…")
   } else {
-    tab.click("New company")
-    tab.type("Founded in", "Jan 2025")
+    pages.begin_company(tab, "", "Jan 2025")
   }
 
   for name in ["Every company", "EVERY  COMPANY except Tern Freight"] {

@@ -10,24 +10,13 @@ fn start_deal(tab: BrowserTab, target: Str) {
   tab.click("Start it")
 }
 
-fn open_file(tab: BrowserTab, text: Str) {
-  tab.add_file("backup.json", "application/json", text.bytes)
-  tab.click("This deal")
-  tab.type(css("input[type=file]"), "backup.json")
-}
-
 test "a new deal goes from nothing to a closed request" {
   tab = open_tab("/")
   start_deal(tab, "Acme")
   expect tab.is_disabled("Add a request") and not tab.is_visible("Start your own")
-  tab.click("Add a company")
-  tab.type("Name", "Acme Anvils")
-  tab.type("Founded in", "May 2025")
+  pages.begin_company(tab, "Acme Anvils", "May 2025", button: "Add a company")
   tab.click("Add it")
-  tab.click("Add a request")
-  tab.type("What you're asking for", "Leases")
-  tab.type("Subject", "Leases")
-  tab.type("Months", "2025")
+  pages.begin_request(tab, "Leases", "Leases", "2025", button: "Add a request")
   tab.click("Add it")
   tab.click("Follow-up")
   expect tab.texts(css(".letter li")) == ["Acme Anvils: May–Dec 2025"]
@@ -65,17 +54,17 @@ test "a backup carries a deal to another browser, which asks before losing its o
 
   other = open_tab("/", browser: "laptop")
   start_deal(other, "Acme")
-  open_file(other, text)
+  pages.open_backup(other, text)
   other.click("Cancel")
   expect other.texts(css("h1")) == ["Acme"]
-  open_file(other, text)
+  pages.open_backup(other, text)
   other.click("Replace it")
   expect pages.columns(other) == pages.columns(tab) and pages.columns(other)[3] == "R-5 R-8 R-9"
 }
 
 test "a file that isn't a backup changes nothing" {
   tab = open_tab("/")
-  open_file(tab, "Name,Month")
+  pages.open_backup(tab, "Name,Month")
   expect pages.toast(tab).starts_with("That file isn't a Gap Board backup")
   expect tab.is_disabled("Undo the last change")
 }
@@ -85,7 +74,7 @@ test "a backup whose last number leaves no room for another is refused as damage
   sound = backup.write(example.harbourline())
   edited = sound.replace("\"{counter}\":{last}", "\"{counter}\":72057594037927936")
   tab = open_tab("/")
-  open_file(tab, edited)
+  pages.open_backup(tab, edited)
   expect pages.toast(tab).starts_with("That file isn't a Gap Board backup, or has been damaged.")
   expect tab.stored(:unsent, "deal") is none and pages.figures(tab) == ["256", "423", "6"]
 }
@@ -126,7 +115,10 @@ test "a renamed deal keeps its cards, and the example can be brought back" {
 
 test "a backup that has a company named Every company opens, and is kept through a reload" {
   tab = open_tab("/")
-  open_file(tab, backup.write(example.harbourline()).replace("Tern Freight", "Every company"))
+  pages.open_backup(
+    tab,
+    backup.write(example.harbourline()).replace("Tern Freight", "Every company"),
+  )
   tab.visit("/companies")
   expect pages.table_column(tab, 1)[1] == "Every company"
 }

@@ -16,10 +16,7 @@ test "the log has the newest document first, with the requests that each one ser
 
 test "a document that no request needs is marked as unmatched" {
   tab = open_tab("/documents")
-  tab.click("Actions for Tern pay runs.pdf")
-  tab.click("Edit…")
-  tab.type("Months", "Q4 2016")
-  tab.click("Save")
+  pages.correct(tab, "Tern pay runs.pdf", "Months", "Q4 2016")
   expect (pages.table_column(tab, 6)[0], pages.table_column(tab, 7)[0]) == ("Unmatched", "")
 }
 
@@ -35,9 +32,7 @@ const bundle = "Bank statements bundle.zip"
 // Corrects the bundle's months, and returns its status and what it's said to lack.
 fn correct_bundle(tab: BrowserTab, months: Str) -> (Text, List<Text>) {
   tab.click("Documents")
-  pages.choose(tab, bundle, "Edit…")
-  tab.type("Months", months)
-  tab.click("Save")
+  pages.correct(tab, bundle, "Months", months)
   (pages.table_column(tab, 6)[11], tab.texts(css("tbody tr:nth-child(12) .fault")))
 }
 
@@ -73,9 +68,7 @@ test "a Ref is shown and searched as text, and outlasts an edit and a reload" {
 
   tab = open_tab("/documents")
   tab.store(:unsent, "deal", backup.write(deal))
-  pages.choose(tab, "Tern pay runs.pdf", "Edit…")
-  tab.type("Name", "Tern wages.pdf")
-  tab.click("Save")
+  pages.correct(tab, "Tern pay runs.pdf", "Name", "Tern wages.pdf")
   tab.reload()
   expect tab.texts(css(".ref")) == ["Ref 3.10", "Ref 3.1"]
   tab.type(css("input[type=search]"), "3.10")

@@ -57,9 +57,7 @@ test "the team's own notes stay out of the letter unless they're asked for" {
 
 test "a name with a comma doesn't read as two companies" {
   tab = open_tab("/companies")
-  pages.choose(tab, "Tern Freight", "Edit…")
-  tab.type("Name", "Tern Freight, Inc.")
-  tab.click("Save")
+  pages.correct(tab, "Tern Freight", "Name", "Tern Freight, Inc.")
   tab.click("Follow-up")
   is_alone = each(false, true)
   if is_alone { tab.type("Ask about", "Tern Freight, Inc.") }
@@ -149,14 +147,15 @@ fn letter_lines(tab: BrowserTab) -> List<Text> {
   shown
 }
 
-fn follow_up_lines(tab: BrowserTab) -> List<Text> {
+// Goes to the follow-up, and reads all of it.
+fn open_letter(tab: BrowserTab) -> List<Text> {
   tab.click("Follow-up")
   letter_lines(tab)
 }
 
 test "a request that nobody has answered has one line, and a spreadsheet row for each company" {
   tab = open_five()
-  expect follow_up_lines(tab) == ["Every company: Jan–Dec 2025"]
+  expect open_letter(tab) == ["Every company: Jan–Dec 2025"]
   expect tab.is_visible("60 months missing from 1 request, in 1 line.")
   tab.click("Download a spreadsheet")
   expect tab.downloads()[0].text().lines()[1..].map(row => copy row)
@@ -166,13 +165,11 @@ test "a request that nobody has answered has one line, and a spreadsheet row for
 test "every company is asked for what's left, and a rejection's note follows that line" {
   tab = open_five()
   log_payroll(tab, five, "Q2 2025")
-  expect follow_up_lines(tab) == ["Every company: Jan–Mar 2025, Jul–Dec 2025"]
+  expect open_letter(tab) == ["Every company: Jan–Mar 2025, Jul–Dec 2025"]
   expect tab.is_visible("45 months missing from 1 request, in 1 line.")
 
   tab.click("Documents")
-  pages.choose(tab, "Payslips", "Reject…")
-  tab.type("Reason", "It won't open.")
-  tab.click("Reject it")
+  pages.reject(tab, "Payslips", "It won't open.")
   tab.click("Follow-up")
   tab.click("Say why documents were sent back")
   expect letter_lines(tab)
@@ -183,15 +180,13 @@ test "the companies that differ from most are excepted, and follow if they owe s
   tab = open_five()
   log_payroll(tab, ["Alder"], "Jan-Jun 2025")
   log_payroll(tab, ["Cedar"], "2025")
-  expect follow_up_lines(tab)
+  expect open_letter(tab)
     == ["Every company except Alder, Cedar: Jan–Dec 2025", "Alder: Jul–Dec 2025"]
   expect tab.is_visible("42 months missing from 1 request, in 2 lines.")
 
   tab.click("Companies")
-  pages.choose(tab, "Cedar", "Edit…")
-  tab.type("Name", "Cedar, Inc.")
-  tab.click("Save")
-  expect follow_up_lines(tab)
+  pages.correct(tab, "Cedar", "Name", "Cedar, Inc.")
+  expect open_letter(tab)
     == ["Every company except Alder; Cedar, Inc.: Jan–Dec 2025", "Alder: Jul–Dec 2025"]
 }
 
@@ -201,11 +196,11 @@ test "the names stay until more than half of the deal's companies owe the same" 
   log_payroll(tab, ["Cedar"], "2025")
   log_payroll(tab, ["Elm"], "2025")
   by_name: List<Text> = ["Alder: Jul–Dec 2025", "Birch, Dogwood: Jan–Dec 2025"]
-  expect follow_up_lines(tab) == by_name
+  expect open_letter(tab) == by_name
   remove_company(tab, "Elm")
-  expect follow_up_lines(tab) == by_name
+  expect open_letter(tab) == by_name
   remove_company(tab, "Cedar")
-  expect follow_up_lines(tab) == ["Every company except Alder: Jan–Dec 2025", "Alder: Jul–Dec 2025"]
+  expect open_letter(tab) == ["Every company except Alder: Jan–Dec 2025", "Alder: Jul–Dec 2025"]
 }
 
 test "a reopened request excepts the company that owes nothing, and its own screen has the names" {
@@ -218,21 +213,16 @@ test "a reopened request excepts the company that owes nothing, and its own scre
   tab.type("Months", "Mar 2025")
   tab.type("What's wrong", "March is blank.")
   tab.click("Report them")
-  expect follow_up_lines(tab) == ["Every company except Dogwood: Mar 2025"]
+  expect open_letter(tab) == ["Every company except Dogwood: Mar 2025"]
   tab.click("R-1")
   expect tab.texts(css(".needed :is(b, small)")) == ["Mar 2025", "Alder, Birch, Cedar, Elm"]
 }
 
 test "a request that names them all keeps its names, and so does one company's follow-up" {
   tab = open_five()
-  tab.click("New request")
-  tab.type("What you're asking for", "VAT returns")
-  tab.type("Subject", "VAT")
-  tab.click("Every company, including any added later")
-  for name in five { pages.pick_company(tab, name) }
-  tab.type("Months", "2025")
+  pages.begin_request(tab, "VAT returns", "VAT", "2025", companies: five)
   tab.click("Add it")
-  expect follow_up_lines(tab)
+  expect open_letter(tab)
     == ["Every company: Jan–Dec 2025", "Alder, Birch, Cedar, Dogwood, Elm: Jan–Dec 2025"]
   tab.type("Ask about", "Birch")
   expect letter_lines(tab) == ["Birch: Jan–Dec 2025", "Birch: Jan–Dec 2025"]
@@ -241,9 +231,9 @@ test "a request that names them all keeps its names, and so does one company's f
 test "two companies are every company, but one alone is named" {
   tab = open_five()
   for name in five[2..] { remove_company(tab, name) }
-  expect follow_up_lines(tab) == ["Every company: Jan–Dec 2025"]
+  expect open_letter(tab) == ["Every company: Jan–Dec 2025"]
   tab.type("Ask about", "Birch")
   expect letter_lines(tab) == ["Birch: Jan–Dec 2025"]
   remove_company(tab, "Birch")
-  expect follow_up_lines(tab) == ["Alder: Jan–Dec 2025"]
+  expect open_letter(tab) == ["Alder: Jan–Dec 2025"]
 }

@@ -1,4 +1,5 @@
-// The ticket's cases. Its tables are written with bars, and pasted with tabs.
+// Imports sheets on the page, from the paste or the file to the saved deal. The sheets here are
+// written with bars between their cells, which `paste` turns into tabs.
 import csv
 import test_tabs { BrowserTab, css, open_tab, wait }
 import ../pages
@@ -78,10 +79,7 @@ test "requests are imported, and one of every company takes in a later company" 
   expect tab.is_visible("R-11 · Payroll") and pages.figures(tab)[0] == "307"
 
   tab.click("Companies")
-  tab.click("New company")
-  tab.type("Name", "Gannet")
-  tab.type("Founded in", "Jan 2025")
-  tab.click("Add it")
+  pages.add_company(tab, "Gannet", "Jan 2025")
   tab.click("Board")
   expect pages.verdict(tab, 10) == "63 of 63 months missing"
 }
@@ -118,17 +116,11 @@ test "documents are previewed, and imported as one step" {
   expect totals(tab) == (12, "256")
 }
 
-fn reject(tab: BrowserTab, name: Str) {
-  pages.choose(tab, name, "Reject…")
-  tab.type("Reason", "It's unsigned.")
-  tab.click("Reject it")
-}
-
 test "rows stay Known through a rejection, an edit and a backup, unless their Ref changes" {
   tab = open_tab("/")
   paste(tab, :documents, index)
   tab.click("Add 4 documents")
-  reject(tab, "Puffin Q4.pdf")
+  pages.reject(tab, "Puffin Q4.pdf", "It's unsigned.")
   pages.choose(tab, "Tern March.pdf", "Edit…")
   tab.type("Name", "Tern February.pdf")
   tab.type("Months", "Feb 2025")
@@ -139,9 +131,7 @@ test "rows stay Known through a rejection, an edit and a backup, unless their Re
   tab.click("Download a backup")
   tab.click("Open the example")
   tab.click("Replace it")
-  tab.add_file("backup.json", "application/json", tab.downloads()[0].body)
-  tab.click("This deal")
-  tab.type(css("input[type=file]"), "backup.json")
+  pages.open_backup(tab, tab.downloads()[0].text())
 
   paste(tab, :documents, index)
   expect listed(tab) == [
@@ -241,9 +231,7 @@ const claims_file = "\u{feff}Name,Subject,Companies,Months\r\n\"Claims, 2025.pdf
 
 test "a CSV file may have commas or semicolons" {
   tab = open_tab("/companies")
-  pages.choose(tab, "Tern Freight", "Edit…")
-  tab.type("Name", "Tern Freight, Inc.")
-  tab.click("Save")
+  pages.correct(tab, "Tern Freight", "Name", "Tern Freight, Inc.")
   begin_import(tab, :documents)
   choose_file(
     tab,
@@ -295,7 +283,7 @@ test "a document that another tab logged and rejected isn't added again" {
   paste(tab, :documents, index)
   pages.begin_document(other, "Puffin Q4.pdf", "Payroll", "Puffin Couriers", "Q4 2026")
   other.click("Log it")
-  reject(other, "Puffin Q4.pdf")
+  pages.reject(other, "Puffin Q4.pdf", "It's unsigned.")
   if not is_heard {
     tab.store(:unsent, "deal", other.stored(:unsent, "deal"), is_heard: false)
     tab.click("Add 4 documents")
@@ -314,9 +302,7 @@ test "a tick is taken off if another tab's change alters its guess" {
   paste(tab, :documents, names_only)
   tab.click(all_guesses)
   for (was, now) in [("Tern Freight", "Gannet Freight"), ("Puffin Couriers", "Tern Couriers")] {
-    pages.choose(other, was, "Edit…")
-    other.type("Name", now)
-    other.click("Save")
+    pages.correct(other, was, "Name", now)
   }
 
   expect listed(tab)[0].contains("Companies guessed: Tern Couriers.")
@@ -413,7 +399,7 @@ test "a pasted row may have a quotation mark in its name, and a quoted cell of t
 
 test "Ctrl+Z on a row's tick says that it undid a rejection, and Redo says that it redid it" {
   tab = open_tab("/documents")
-  reject(tab, "Board pack.pdf")
+  pages.reject(tab, "Board pack.pdf", "It's unsigned.")
   paste(tab, :documents, "Name\nTern payroll Q2 2025.pdf")
   tab.click("Add row 2")
   tab.press("ctrl+z")

@@ -44,9 +44,9 @@ test "the stage can be picked, but not Closed while a month is missing" {
   tab = open_tab("/requests/4")
   tab.click("Closed")
   expect pages.toast(tab).starts_with("R-4 can't close with 2 months missing.")
-  expect tab.texts(css("[aria-pressed=true]")) == ["Partly answered"]
+  expect pages.stage(tab) == "Partly answered"
   tab.click("In review")
-  expect tab.texts(css("[aria-pressed=true]")) == ["In review"]
+  expect pages.stage(tab) == "In review"
 }
 
 test "a request that doesn't exist says so" {
@@ -66,8 +66,7 @@ fn months_spanned(tab: BrowserTab, selector: Str, months: Int) -> (Int, Int) {
 
 test "each block lies under its own months, and a gap says how many it has" {
   tab = open_tab("/requests/1")
-  tab.click("Actions for R-1")
-  tab.click("Edit the request…")
+  pages.choose(tab, "R-1", "Edit the request…")
   tab.type("Months", "Oct 2024 to Nov 2026")
   tab.click("Save")
   expect tab.texts(css(".axis .months span")).join("") == "ONDJFMAMJJASONDJFMAMJJASON"
