@@ -1,4 +1,4 @@
-import ./fixtures { ash, birch, cedar, extent, in_2024, payroll, payroll_request, today }
+import ./fixtures { ash, birch, cedar, extent, forest, in_2024, payroll, payroll_request, today }
 import ./records { Hole }
 
 const first = RequestId(1)
@@ -6,11 +6,7 @@ const second = RequestId(2)
 
 // Ash is asked for its payroll twice: for all of 2024, and for its first half.
 fn two_requests() -> Deal {
-  var deal = Deal("Forest")
-  deal.put_company(ash)
-  deal.put_request(payroll_request(1, 1, 12))
-  deal.put_request(payroll_request(2, 1, 6))
-  deal
+  forest([ash], requests: [payroll_request(1, 1, 12), payroll_request(2, 1, 6)])
 }
 
 fn both_closed() -> Deal {

@@ -1,11 +1,9 @@
-import ./fixtures { ash, birch, extent, payroll, payroll_request, today }
+import ./fixtures { ash, birch, extent, forest, payroll, payroll_request, today }
 import ./follow_up { Whom }
 
 test "a subject in other capitals is the same subject, for documents and for waivers" {
   request = Request { ..payroll_request(1, 1, 12), subject: "Löhne" }
-  var deal = Deal("Forest")
-  deal.put_company(ash)
-  deal.put_request(request)
+  var deal = forest([ash], requests: [request])
   deal.waive(request.id, extent([ash], 12, 12), "Not yet run", today)
 
   RequestDraft { ..RequestDraft.of(request), subject: "löhne" }.save(edit deal)
@@ -18,9 +16,8 @@ test "a subject in other capitals is the same subject, for documents and for wai
 test "a subject or a name that's pasted with a no-break space is the same one" {
   (plain, pasted) = ("Bank statements", "Bank\u{a0}statements")
   (asked, logged) = each((plain, pasted), (pasted, plain))
-  var deal = Deal("Forest")
-  deal.put_company(Company { ..ash, name: "Ash Holdings" })
-  deal.put_request(Request { ..payroll_request(1, 1, 12), subject: asked })
+  request = Request { ..payroll_request(1, 1, 12), subject: asked }
+  var deal = forest([Company { ..ash, name: "Ash Holdings" }], requests: [request])
 
   typed = TypedExtent { companies: [ash.id], months: "2024" }
   DocumentDraft { name: "All", subject: logged, extent: typed, received: today }.save(edit deal)
@@ -32,10 +29,9 @@ test "a subject or a name that's pasted with a no-break space is the same one" {
 
 test "an edit keeps its subject's spelling, if a saved deal has two" {
   subject = each("Bank statements", "Bank\u{a0}statements")
-  var deal = Deal("Forest")
-  deal.put_company(ash)
-  deal.put_request(Request { ..payroll_request(1, 1, 12), subject: "Bank statements" })
-  deal.put_request(Request { ..payroll_request(2, 1, 12), subject: "Bank\u{a0}statements" })
+  plain = Request { ..payroll_request(1, 1, 12), subject: "Bank statements" }
+  pasted = Request { ..payroll_request(2, 1, 12), subject: "Bank\u{a0}statements" }
+  deal = forest([ash], requests: [plain, pasted])
   expect entries.Spellings.of(deal).subject(subject) == subject
 }
 
@@ -49,8 +45,7 @@ test "a document needs the tick just when its last month is after its month of r
     ("2026", "0026-12-31", true),
     ("Dec 9999", "9999-12-01", false),
   )
-  var deal = Deal("Forest")
-  deal.put_company(ash)
+  deal = forest([ash])
   typed = TypedExtent { companies: [ash.id], months }
   draft = DocumentDraft {
     name: "Plan",
@@ -73,10 +68,7 @@ test "a document needs the tick just when its last month is after its month of r
 
 test "a saved document that looks ahead needs a tick only for new months or a new day of receipt" {
   (document, request) = (payroll(1, [ash], 1, 48), payroll_request(1, 1, 48))
-  var deal = Deal("Forest")
-  for company in [ash, birch] { deal.put_company(company) }
-  deal.put_request(request)
-  deal.put_document(document)
+  deal = forest([ash, birch], requests: [request], documents: [document])
 
   draft = DocumentDraft.of(document)
   retyped = TypedExtent { companies: [ash.id, birch.id], months: "2024 to 2027" }
@@ -105,8 +97,7 @@ const second_words: List<(Text, Bool)> = [
 
 test "the company form refuses just the names that the letter would take for the whole group" {
   original = each(none, some(ash))
-  var deal = Deal("Forest")
-  deal.put_company(ash)
+  deal = forest([ash])
   (first, is_every) = each(first_words)
   (second, is_company) = each(second_words)
   for gap in [" ", "  ", "\u{a0}", "\t"] {

@@ -1,5 +1,6 @@
 // A small group of companies, for the tests of the rules.
 import time
+import ./deal { Deal }
 import ./period { Month, Period, Year, month_of }
 import ./records { Company, CompanyId, Document, DocumentId, Extent, Request, RequestId }
 
@@ -14,6 +15,11 @@ pub const cedar = Company {
   name: "Cedar",
   founded: month_of(2010, 6),
   ceased: month_of(2024, 9),
+}
+
+// Companies that have always been there, as Ash has, numbered from 1.
+pub fn companies_named(names: [Text]) -> List<Company> {
+  List.filled_by(names.size, at => Company { ..ash, id: CompanyId(at + 1), name: names[at] })
 }
 
 // The months from `first` to `last` of 2024, where 1 is January and 13 is the January after.
@@ -44,4 +50,18 @@ pub fn payroll_request(id: Int, first: Int, last: Int) -> Request {
     scope: :every_company,
     period: in_2024(first, last),
   }
+}
+
+// A deal that has these companies, and then gets these requests and documents in order.
+pub fn forest(
+  companies: [Company],
+  requests: List<Request> = [],
+  documents: List<Document> = [],
+) -> Deal {
+  var deal = Deal("Forest")
+  for company in companies { deal.put_company(company) }
+  for request in requests { deal.put_request(request) }
+  for document in documents { deal.put_document(document) }
+
+  deal
 }

@@ -1,8 +1,8 @@
 import random
 import ./example
-import ./fixtures { ash, payroll_request }
+import ./fixtures { companies_named, forest, payroll_request }
 import ./period
-import ./records { Company, Request }
+import ./records { Request }
 
 fn guessed(file_name: Str) -> Text {
   guess = from_name(example.harbourline(), file_name)
@@ -61,7 +61,7 @@ type MonthNumber = Int where 1 <= it <= 12
 type Day = Int where 1 <= it <= 28
 
 fn guessed_months(pieces: [Text], separator: Str) -> Text {
-  from_name(Deal("Forest"), "{pieces.join(separator)}.pdf").extent.months
+  from_name(forest([]), "{pieces.join(separator)}.pdf").extent.months
 }
 
 test "however a name is laid out, its months are guessed rightly or left blank" (
@@ -93,11 +93,7 @@ test "however a name is laid out, its months are guessed rightly or left blank" 
 }
 
 fn group_of(companies: [Text], subjects: [Text]) -> Deal {
-  var deal = Deal("Forest")
-  for name in companies {
-    deal.put_company(Company { ..ash, id: deal.new_company_id(), name })
-  }
-
+  var deal = forest(companies_named(companies))
   for at, subject in subjects {
     deal.put_request(Request { ..payroll_request(at + 1, 1, 12), subject })
   }

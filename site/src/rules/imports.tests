@@ -3,14 +3,13 @@ import random
 import time
 import ./drafts { DocumentDraft, Draft, RequestDraft }
 import ./entries { TypedExtent }
-import ./fixtures { ash, birch, cedar, extent, payroll, payroll_request, today }
+import ./fixtures { ash, birch, cedar, extent, forest, payroll, payroll_request, today }
 import ./records { CompanyId, Hole, RequestId }
 
 // The cards are closed, in review with a gap, reopened and asked. The documents are sound,
 // rejected, incomplete and without a Ref.
-fn forest() -> Deal {
-  var deal = Deal("Forest")
-  for company in [ash, birch, cedar] { deal.put_company(company) }
+fn deal_under_way() -> Deal {
+  var deal = forest([ash, birch, cedar])
   for (id, first, last) in [(1, 1, 3), (2, 1, 6), (3, 7, 9), (4, 10, 12)] {
     deal.put_request(Request { ..payroll_request(id, first, last), title: "Paper {id}" })
   }
@@ -139,7 +138,7 @@ fn Sample.kind(self, deal: Deal, topic: Topic, earlier: [Sample]) -> Kind {
   if has_guess or has_namesake { :to_check } else { :new }
 }
 
-const start = forest()
+const start = deal_under_way()
 
 test "an import leaves the deal as its rows' forms would, and a second adds nothing" (seed: u32) {
   set_time_limit(120s)

@@ -1,12 +1,7 @@
-import ./fixtures { ash, birch, cedar, payroll, payroll_request }
+import ./fixtures { ash, birch, cedar, forest, payroll, payroll_request }
 
-fn forest(documents: [Document]) -> Deal {
-  var deal = Deal("Forest")
-  for company in [ash, birch] { deal.put_company(company) }
-  deal.put_request(payroll_request(1, 1, 12))
-  for document in documents { deal.put_document(document) }
-
-  deal
+fn deal_with(documents: List<Document>) -> Deal {
+  forest([ash, birch], requests: [payroll_request(1, 1, 12)], documents: documents)
 }
 
 // What the deal says differently, or "unknown".
@@ -16,7 +11,7 @@ fn compared(deal: Deal, line: Line, topic: Topic = :documents) -> Text {
 }
 
 test "a document is known by its Ref, or by its name where either side has none" {
-  deal = forest([Document { ..payroll(1, [ash], 1, 3), ref: "A 3.1" }, payroll(2, [ash], 4, 6)])
+  deal = deal_with([Document { ..payroll(1, [ash], 1, 3), ref: "A 3.1" }, payroll(2, [ash], 4, 6)])
   (ref, name, answer) = each(
     (" a  3.1", "PAYROLL\u{a0}1 ", ""),
     ("A 3.1", "", ""),
@@ -31,7 +26,7 @@ test "a document is known by its Ref, or by its name where either side has none"
 }
 
 test "a known row differs only in the cells that are filled in, by what they mean" {
-  deal = forest([payroll(1, [ash, birch, cedar], 3, 3)])
+  deal = deal_with([payroll(1, [ash, birch, cedar], 3, 3)])
   line = Line { number: 2, name: "Payroll 1" }
   for companies in ["birch; ASH", "Every company"] {
     expect compared(deal, Line { ..line, subject: "payroll", companies, months: "Mar-24" }) == ""
@@ -45,14 +40,15 @@ test "a known row differs only in the cells that are filled in, by what they mea
 
 test "a row is compared with the likest of several documents that have its name" {
   first = payroll(1, [ash], 1, 3)
-  deal = forest([first, Document { ..payroll(2, [ash], 1, 3), name: first.name, subject: "Tax" }])
+  deal =
+    deal_with([first, Document { ..payroll(2, [ash], 1, 3), name: first.name, subject: "Tax" }])
   expect compared(deal, Line { number: 2, name: first.name, subject: each("Payroll", "Tax") }) == ""
 }
 
 test "a request is known by its title, and a list of companies isn't every company" {
   line = Line { number: 2, name: "payroll  RECORDS", companies: "every company" }
-  expect compared(forest([]), line, topic: :requests) == ""
-  expect compared(forest([]), Line { ..line, companies: "Ash; Birch" }, topic: :requests)
+  expect compared(deal_with([]), line, topic: :requests) == ""
+  expect compared(deal_with([]), Line { ..line, companies: "Ash; Birch" }, topic: :requests)
     == "Companies: Every company"
-  expect compared(forest([]), line) == "unknown"
+  expect compared(deal_with([]), line) == "unknown"
 }

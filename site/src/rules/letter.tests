@@ -1,13 +1,12 @@
 import ./deal { Deal }
-import ./fixtures { ash, birch, cedar, extent, payroll, payroll_request, today }
+import ./fixtures { ash, birch, cedar, extent, forest, payroll, payroll_request, today }
 import ./records { Company, CompanyId, Hole, Request, RequestId }
 
 const heading = Heading { target: "Forest", day: today }
 
 // Ash and Birch both lack June and the last quarter. R-2 is complete, and nothing has come for R-3.
 fn scrappy() -> Deal {
-  var deal = Deal("Forest")
-  for company in [ash, birch, cedar] { deal.put_company(company) }
+  var deal = forest([ash, birch, cedar])
   deal.put_request(Request { ..payroll_request(3, 1, 15), title: "Tax returns", subject: "Tax" })
   deal.put_request(payroll_request(1, 1, 12))
   deal.put_request(payroll_request(2, 1, 2))
@@ -44,10 +43,7 @@ const old_firms: List<Company> = [
 
 // Nothing has arrived for R-1, which asks every company for some months of 2024.
 fn unanswered(companies: [Company], first: Int, last: Int) -> Deal {
-  var deal = Deal("Forest")
-  for company in companies { deal.put_company(company) }
-  deal.put_request(payroll_request(1, first, last))
-  deal
+  forest(companies, requests: [payroll_request(1, first, last)])
 }
 
 fn bullets_in(deal: Deal) -> List<Text> {

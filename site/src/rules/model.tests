@@ -5,7 +5,7 @@ import ./backup
 import ./card { Stage }
 import ./coverage
 import ./deal { Deal }
-import ./fixtures { in_2024, today }
+import ./fixtures { forest, in_2024, today }
 import ./follow_up
 import ./letter
 import ./period { Period }
@@ -352,7 +352,7 @@ const founding: List<Step> = [
 ]
 
 fn compare_history(steps: [Step]) {
-  var deal = Deal("Forest"), model = Model {}
+  var deal = forest([]), model = Model {}
   for step in founding + steps {
     run(edit deal, step)
     model.run(step)

@@ -1,9 +1,7 @@
-import ./fixtures { ash, payroll, payroll_request }
+import ./fixtures { ash, forest, payroll, payroll_request }
 
 test "the news names each card that became ready or reopened" {
-  var asked = Deal("Forest")
-  asked.put_company(ash)
-  for number in 1..=3 { asked.put_request(payroll_request(number, 1, number * 4)) }
+  asked = forest([ash], requests: [1, 2, 3].map(number => payroll_request(number, 1, number * 4)))
   var answered = copy asked
   answered.put_document(payroll(1, [ash], 1, 8))
   expect of(asked, answered) == ["Ready for review: R-1, R-2."]
@@ -12,11 +10,11 @@ test "the news names each card that became ready or reopened" {
 }
 
 test "a preview has each card whose gaps change, even if it lacks as many months as before" {
-  var before = Deal("Forest")
-  before.put_company(ash)
-  before.put_request(payroll_request(1, 1, 12))
-  before.put_request(payroll_request(2, 10, 12))
-  before.put_document(payroll(1, [ash], 1, 3))
+  before = forest(
+    [ash],
+    requests: [payroll_request(1, 1, 12), payroll_request(2, 10, 12)],
+    documents: [payroll(1, [ash], 1, 3)],
+  )
   var after = copy before
   after.put_document(payroll(1, [ash], 4, 6))
   expect effects(before, after)
@@ -24,10 +22,7 @@ test "a preview has each card whose gaps change, even if it lacks as many months
 }
 
 test "the news tells a closed card that needs a new review from one that has a gap" {
-  var before = Deal("Forest")
-  before.put_company(ash)
-  before.put_document(payroll(1, [ash], 1, 12))
-  before.put_document(payroll(2, [ash], 1, 8))
+  var before = forest([ash], documents: [payroll(1, [ash], 1, 12), payroll(2, [ash], 1, 8)])
   for number in 1..=3 {
     request = payroll_request(number, 1, number * 4)
     before.put_request(request)
@@ -40,8 +35,7 @@ test "the news tells a closed card that needs a new review from one that has a g
 }
 
 test "an Undo's notice lists the cards that moved by their new stage, unless the deal was replaced" {
-  var asked = Deal("Forest")
-  asked.put_company(ash)
+  var asked = forest([ash])
   for number in [3, 1, 2] { asked.put_request(payroll_request(number, 1, number * 4)) }
   asked.put_request(payroll_request(4, 12, 12))
   var answered = copy asked

@@ -1,10 +1,7 @@
 import test_tabs { BrowserTab, becomes_true, css, open_tab, wait }
 import ../pages
 import ../rules/backup
-import ../rules/deal { Deal }
-import ../rules/fixtures
-import ../rules/period { month_of }
-import ../rules/records { Company }
+import ../rules/fixtures { companies_named, forest, payroll_request }
 
 with test_tabs
 
@@ -114,12 +111,7 @@ const five: List<Text> = ["Alder", "Birch", "Cedar", "Dogwood", "Elm"]
 
 // R-1 asks every one of the five for its payroll for 2025, and nothing has arrived.
 fn open_five() -> BrowserTab {
-  var deal = Deal("Forest")
-  for name in five {
-    deal.put_company(Company { id: deal.new_company_id(), name, founded: month_of(2020, 1) })
-  }
-
-  deal.put_request(fixtures.payroll_request(1, 13, 24))
+  deal = forest(companies_named(five), requests: [payroll_request(1, 13, 24)])
   tab = open_tab("/")
   tab.store(:unsent, "deal", backup.write(deal))
   tab

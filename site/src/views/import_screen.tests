@@ -4,9 +4,7 @@ import csv
 import test_tabs { BrowserTab, css, open_tab, wait }
 import ../pages
 import ../rules/backup
-import ../rules/deal
-import ../rules/period
-import ../rules/records
+import ../rules/fixtures { companies_named, forest }
 
 with test_tabs
 
@@ -328,24 +326,11 @@ test "a filter finds the rows that are pointed out, and a tick stays with its ro
   expect tab.is_visible("Tern VAT 2023") and not tab.is_visible("Tern VAT 2024")
 }
 
-fn twenty_companies() -> Text {
-  var large = deal.Deal("Fleet")
-  for number in 1..=20 {
-    id = large.new_company_id()
-    large.put_company(records.Company {
-      id,
-      name: "Firm {number}",
-      founded: period.month_of(2020, 1),
-    })
-  }
-
-  backup.write(large)
-}
-
 test "a hundred requests and three thousand documents are imported, and are then all Known" {
   set_time_limit(240s)
   tab = open_tab("/")
-  tab.store(:unsent, "deal", twenty_companies())
+  firms = companies_named(List.filled_by(20, at => "Firm {at + 1}"))
+  tab.store(:unsent, "deal", backup.write(forest(firms)))
   requests = List.filled_by(100, at => "Request {at}|Subject {at}|Every company|2025")
   paste(tab, :requests, "Title|Subject|Companies|Months\n{requests.join("\n")}")
   tab.click("Add 100 requests")

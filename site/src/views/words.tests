@@ -1,7 +1,7 @@
 import test_tabs { BrowserTab, open_tab }
 import ../rules/backup
 import ../rules/deal { Deal }
-import ../rules/fixtures { ash, birch, cedar, payroll, payroll_request }
+import ../rules/fixtures { ash, birch, cedar, forest, payroll, payroll_request }
 import ../rules/records { Hole }
 
 with test_tabs
@@ -22,15 +22,8 @@ fn everything_shown(tab: BrowserTab, deal: Deal) -> List<Text> {
 }
 
 fn with_reports(document: Document, extents: [Extent]) -> Deal {
-  var deal = Deal("Forest")
-  for company in [ash, birch] { deal.put_company(company) }
-  deal.put_request(payroll_request(1, 1, 12))
-  deal.put_document(Document {
-    ..document,
-    holes: extents.map(it => Hole { extent: it, note: "Blank." }),
-  })
-
-  deal
+  torn = Document { ..document, holes: extents.map(it => Hole { extent: it, note: "Blank." }) }
+  forest([ash, birch], requests: [payroll_request(1, 1, 12)], documents: [torn])
 }
 
 test "every screen reads as if only what a document now claims had been reported" {
@@ -58,10 +51,9 @@ test "every screen reads as if only what a document now claims had been reported
 // All that the page says about Ash, Birch and Cedar, if one of them has a comma in its name. Its
 // lists are of all three, or of the first two.
 fn shown_with_comma(tab: BrowserTab, name: Str) -> Text {
-  var deal = Deal("Forest")
-  for it in [ash, birch, cedar] {
-    deal.put_company(if it.name == name { Company { ..it, name: "{name}, Inc." } } else { it })
-  }
+  var deal = forest([ash, birch, cedar].map(it => {
+    if it.name == name { Company { ..it, name: "{name}, Inc." } } else { it }
+  }))
 
   tab.store(:unsent, "deal", backup.write(deal))
   tab.click("Board")
