@@ -30,6 +30,20 @@ test "the keys undo and redo, but leave a form and a search box alone" {
   expect tab.count(css("dialog")) == 0
 }
 
+test "g and a letter go to each screen, and n opens a new request" {
+  tab = open_tab("/")
+  for (letter, heading) in [
+    ("d", "Documents"), ("f", "Follow-up"), ("c", "Companies"), ("b", "Harbourline Group"),
+  ] {
+    tab.press("g")
+    tab.press(letter)
+    expect tab.texts(css("h1")) == [copy heading]
+  }
+
+  tab.press("n")
+  expect tab.texts(css("dialog h2")) == ["New request"]
+}
+
 test "the palette jumps to a request" {
   tab = open_tab("/")
   tab.press("ctrl+k")

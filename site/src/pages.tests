@@ -13,6 +13,14 @@ pub fn verdict(tab: BrowserTab, number: Int) -> Text {
   tab.texts(css(".request-card[data-number='{number}'] .verdict")).join("")
 }
 
+// Goes to the board, and reads a card's column and its verdict.
+pub fn card(tab: BrowserTab, number: Int) -> (Text, Text) {
+  tab.click("Board")
+  heading = tab.texts(css(".column:has([data-number='{number}']) h2")).join("")
+  count = tab.texts(css(".column:has([data-number='{number}']) .count")).join("")
+  ((heading.strip_suffix(count) else heading).trim(), verdict(tab, number))
+}
+
 // The months that are missing, received and waived.
 pub fn figures(tab: BrowserTab) -> List<Text> { tab.texts(css(".summary dd")) }
 
@@ -101,6 +109,12 @@ pub fn correct(tab: BrowserTab, name: Str, field: Str, text: Str) {
   choose(tab, name, "Edit…")
   tab.type(field, text)
   tab.click("Save")
+}
+
+pub fn remove_company(tab: BrowserTab, name: Str) {
+  tab.click("Companies")
+  choose(tab, name, "Remove")
+  tab.click("Remove it")
 }
 
 pub fn open_backup(tab: BrowserTab, text: Str) {

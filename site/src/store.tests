@@ -321,3 +321,25 @@ test "each way to undo and redo has a notice, of the right change in a longer hi
   expect_notice(tab, :move, "redone", () => from_palette(tab, "Redo"))
   expect_notice(tab, :rename, "redone", () => tab.click("Redo"))
 }
+
+test "only the notices of the last three Undos show, with the newest on top" {
+  tab = open_tab("/documents")
+  for name in [
+    "Board pack.pdf",
+    "Saltmarsh VAT.pdf",
+    "Workshop job cards.pdf",
+    "Tern pay runs.pdf",
+  ] {
+    pages.choose(tab, name, "Delete")
+  }
+
+  expect pages.card(tab, 8) == ("Asked", "36 of 36 months missing")
+  expect tab.texts(css("[data-number='8'] .reopened"))
+    == ["Reopened. “Board pack.pdf” was deleted."]
+  for _ in 0..4 { tab.click("Undo the last change") }
+  expect pages.notices(tab) == [
+    "The deletion of “Board pack.pdf” was undone. R-8 is Closed.",
+    "The deletion of “Saltmarsh VAT.pdf” was undone. R-5 is Closed.",
+    "The deletion of “Workshop job cards.pdf” was undone. R-9 is In review.",
+  ]
+}

@@ -98,6 +98,22 @@ test "a closed request stays closed if it's narrowed, but not for a new month or
   expect tab.is_visible("Reopened. The request was changed.")
 }
 
+test "a new subject drops a request's waivers, as its form says, and they don't come back" {
+  tab = open_tab("/requests/5")
+  pages.choose(tab, "R-5", "Edit the request…")
+  expect tab.has_text(css("dialog"), "A new subject drops its waivers.")
+  tab.type("Subject", "Sales tax")
+  tab.click("Save")
+  expect pages.stage(tab) == "Asked" and pages.figures(tab) == ["91", "0", "0"]
+
+  pages.choose(tab, "R-5", "Edit the request…")
+  expect not tab.has_text(css("dialog"), "A new subject drops its waivers.")
+  tab.type("Subject", "VAT")
+  tab.click("Save")
+  expect pages.stage(tab) == "Partly answered" and pages.figures(tab) == ["6", "85", "0"]
+  expect pages.follow_up_lines(tab, 5) == ["Saltmarsh Marine: Jan–Jun 2025"]
+}
+
 test "withdrawing a waiver sends a closed request to review, even if its months have arrived" {
   tab = open_tab("/requests/5")
   pages.begin_document(tab, "Late VAT.pdf", "VAT", "Saltmarsh Marine", "Jan–Jun 2025")

@@ -1,5 +1,7 @@
 import test_tabs { BrowserTab, css, open_tab }
 import ../pages
+import ../rules/backup
+import ../rules/example
 
 with test_tabs
 
@@ -114,6 +116,9 @@ test "a month with only one end is refused as a company's first or last" {
   expect pages.problem(tab) == "Give the month and year that it {event}, such as Mar 2019."
 }
 
+const reserved_name =
+  "A name can't begin with “Every company”, which the follow-up uses for the whole group."
+
 test "a company can't be given a name that begins with Every company" {
   tab = open_tab("/companies")
   if each(false, true) {
@@ -125,11 +130,23 @@ test "a company can't be given a name that begins with Every company" {
   for name in ["Every company", "EVERY  COMPANY except Tern Freight"] {
     tab.type("Name", name)
     tab.press("enter")
-    expect pages.problem(tab)
-      == "A name can't begin with “Every company”, which the follow-up uses for the whole group."
+    expect pages.problem(tab) == reserved_name
   }
 
   tab.type("Name", "Everyday Company")
   tab.press("enter")
   expect pages.table_column(tab, 1).has("Everyday Company")
+}
+
+test "a backup's company that's named Every company saves nothing until it's renamed" {
+  tab = open_tab("/")
+  text = backup.write(example.harbourline()).replace("Tern Freight", "Every company")
+  pages.open_backup(tab, text)
+  tab.click("Companies")
+  pages.correct(tab, "Every company", "Founded in", "Jul 2009")
+  expect pages.problem(tab) == reserved_name and tab.stored(:unsent, "deal") == text
+  tab.type("Name", "Tern Freight")
+  tab.click("Save")
+  expect [1, 2, 4].map(column => pages.table_column(tab, column)[1])
+    == ["Tern Freight", "Jul 2009", "61"]
 }

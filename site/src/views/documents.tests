@@ -29,11 +29,18 @@ test "the search finds a document by its company and its months" {
 
 const bundle = "Bank statements bundle.zip"
 
+// A document's status in the log, and what's said to be wrong with it.
+fn standing(tab: BrowserTab, name: Str) -> (Text, List<Text>) {
+  tab.click("Documents")
+  row = "tr:has([aria-label='Actions for {name}'])"
+  (tab.texts(css("{row} .badge")).join(""), tab.texts(css("{row} .fault")))
+}
+
 // Corrects the bundle's months, and returns its status and what it's said to lack.
 fn correct_bundle(tab: BrowserTab, months: Str) -> (Text, List<Text>) {
   tab.click("Documents")
   pages.correct(tab, bundle, "Months", months)
-  (pages.table_column(tab, 6)[11], tab.texts(css("tbody tr:nth-child(12) .fault")))
+  standing(tab, bundle)
 }
 
 test "a report shows only for the months that its document now claims" {
@@ -74,4 +81,44 @@ test "a Ref is shown and searched as text, and outlasts an edit and a reload" {
   tab.type(css("input[type=search]"), "3.10")
   wait(1s)
   expect tab.texts(css("tbody b")) == ["Tern wages.pdf"]
+}
+
+test "a rejected document stays rejected through an edit, which counts once it's accepted" {
+  tab = open_tab("/documents")
+  pages.choose(tab, "Freezer logs.csv", "Edit…")
+  tab.type("Name", "Freezer logs v2.csv")
+  tab.type("Months", "Sep 2024 to Dec 2026")
+  tab.click("Save")
+  expect standing(tab, "Freezer logs v2.csv")
+    == ("Rejected", ["Rejected. The readings have no dates."])
+  expect pages.card(tab, 7) == ("Asked", "28 of 28 months missing")
+  expect pages.follow_up_lines(tab, 7) == ["Kestrel Cold Storage: Sep 2024 – Dec 2026"]
+
+  tab.click("Documents")
+  pages.choose(tab, "Freezer logs v2.csv", "Accept after all")
+  expect pages.card(tab, 7) == ("In review", "28 months received")
+}
+
+test "a rejection hides a document's report, which holds again once it's accepted" {
+  tab = open_tab("/documents")
+  pages.reject(tab, bundle, "It's another client's.")
+  expect pages.card(tab, 4) == ("Asked", "48 of 48 months missing")
+  expect standing(tab, bundle) == ("Rejected", ["Rejected. It's another client's."])
+
+  pages.choose(tab, bundle, "Accept after all")
+  expect standing(tab, bundle)
+    == ("Incomplete", ["Lacks Tern Freight: Jul–Aug 2026. It has only the cover pages."])
+  expect pages.card(tab, 4) == ("Partly answered", "2 of 48 months missing")
+  expect pages.follow_up_lines(tab, 4) == ["Tern Freight: Jul–Aug 2026"]
+}
+
+test "a removed company's documents and reports stay in the log, without its name" {
+  tab = open_tab("/")
+  pages.remove_company(tab, "Tern Freight")
+  expect standing(tab, "Tern pay runs.pdf") == ("Unmatched", [])
+  expect (tab.texts(css("tbody b"))[0], pages.table_column(tab, 3)[0])
+    == ("Tern pay runs.pdf", "A removed company")
+  expect standing(tab, bundle)
+    == ("Incomplete", ["Lacks A removed company: Jul–Aug 2026. It has only the cover pages."])
+  expect pages.card(tab, 4) == ("In review", "36 months received")
 }

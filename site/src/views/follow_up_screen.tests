@@ -123,12 +123,6 @@ fn log_payroll(tab: BrowserTab, companies: [Text], months: Str) {
   tab.click("Log it")
 }
 
-fn remove_company(tab: BrowserTab, name: Str) {
-  tab.click("Companies")
-  pages.choose(tab, name, "Remove")
-  tab.click("Remove it")
-}
-
 // The lines and notes of the letter that's open, which have to be copied as they're shown.
 fn letter_lines(tab: BrowserTab) -> List<Text> {
   shown = tab.texts(css(".letter :is(li, .note)"))
@@ -189,9 +183,9 @@ test "the names stay until more than half of the deal's companies owe the same" 
   log_payroll(tab, ["Elm"], "2025")
   by_name: List<Text> = ["Alder: Jul–Dec 2025", "Birch, Dogwood: Jan–Dec 2025"]
   expect open_letter(tab) == by_name
-  remove_company(tab, "Elm")
+  pages.remove_company(tab, "Elm")
   expect open_letter(tab) == by_name
-  remove_company(tab, "Cedar")
+  pages.remove_company(tab, "Cedar")
   expect open_letter(tab) == ["Every company except Alder: Jan–Dec 2025", "Alder: Jul–Dec 2025"]
 }
 
@@ -222,10 +216,10 @@ test "a request that names them all keeps its names, and so does one company's f
 
 test "two companies are every company, but one alone is named" {
   tab = open_five()
-  for name in five[2..] { remove_company(tab, name) }
+  for name in five[2..] { pages.remove_company(tab, name) }
   expect open_letter(tab) == ["Every company: Jan–Dec 2025"]
   tab.type("Ask about", "Birch")
   expect letter_lines(tab) == ["Birch: Jan–Dec 2025"]
-  remove_company(tab, "Birch")
+  pages.remove_company(tab, "Birch")
   expect open_letter(tab) == ["Alder: Jan–Dec 2025"]
 }

@@ -40,6 +40,14 @@ test "a block explains itself" {
   expect tab.is_visible("Founded in Apr 2025, so these months are never asked for.")
 }
 
+test "a block after a company ceased gives both of its dates" {
+  tab = open_tab("/requests/1")
+  tab.click("Saltmarsh Marine, Jul 2025 – Dec 2026: Didn't exist")
+  expect tab.is_visible(
+    "Founded in Feb 2012 and ceased in Jun 2025, so these months are never asked for."
+  )
+}
+
 test "the stage can be picked, but not Closed while a month is missing" {
   tab = open_tab("/requests/4")
   tab.click("Closed")
