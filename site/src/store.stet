@@ -5,13 +5,11 @@ import time
 import extra/undo
 import widgets/toasts
 import ./rules/backup
-import ./rules/card { Refusal, Stage }
-import ./rules/coverage
+import ./rules/card { Stage }
 import ./rules/deal { Deal }
 import ./rules/example
 import ./rules/news { Change }
-import ./rules/records { Request, RequestId }
-import ./views/figures
+import ./rules/records { RequestId }
 
 pub const example_deal = example.harbourline()
 
@@ -52,32 +50,37 @@ pub fn today() -> time.Date {
   locale.local_date(Clock.now()) else panic("the clock has a date")
 }
 
-// Makes a change, and announces it as `done`, along with the cards that it moved. Undo and Redo
-// will call it by `name`. Returns false if another tab got there first.
-pub fn change(name: Str, done: Str, make_change: pure fn(edit Deal)) -> ignorable Bool {
+// Makes a change, as `change_to` does.
+pub fn change(made: Change, make_change: pure fn(edit Deal)) -> ignorable Bool {
   var after = copy @deal
   make_change(edit after)
-  take_step(after, Change { name }, ([copy done] + news.of(@deal, after)).join(" "))
+  change_to(made, after)
 }
 
-// The other deal's cards have nothing to do with these, so none is said to have moved.
-pub fn replace(other: Deal) {
-  opening = Change { name: "The opening of {other.target}", replaces_deal: true }
-  _ = take_step(other, opening, "Opened {other.target}.")
-}
-
-fn current_version() -> Version { Version { deal: @deal, change: @latest_change } }
-
-// Saves a deal as a step that can be undone.
-fn take_step(after: Deal, made: Change, done: Text?) -> Bool {
+// Saves a deal as a step that can be undone, and announces it. Returns false if another tab got
+// there first.
+pub fn change_to(made: Change, after: Deal) -> ignorable Bool {
   before = current_version()
   if not save(after) { return false }
   if after == before.deal { return true }
   @history.record(before)
   @latest_change = made
-  if done is some(text) { announce(text) } else { announce.stop() }
+  if made.announcement(before.deal, after) is some(text) { announce(text) } else { announce.stop() }
   true
 }
+
+// Moves a card, or says why it can't go there.
+pub fn move(id: RequestId, stage: Stage, before: RequestId? = none) {
+  moved = copy (@deal.card(id) else return)
+  var after = copy @deal
+  if after.move(id, stage, before) is some(reason) {
+    toasts.show(news.refusal(reason, @room, moved.request), kind: :warning)
+  } else {
+    change_to(news.move(moved, stage), after)
+  }
+}
+
+fn current_version() -> Version { Version { deal: @deal, change: @latest_change } }
 
 // Every write comes through here. A tab that was frozen hasn't heard what the others saved, and
 // mustn't write over that, or act on an id that may now mean something else.
@@ -131,34 +134,4 @@ fn travel_to(version: Version, crossed: Change?, verb: Str) {
 fn forget_history() {
   @history.clear()
   announce.stop()
-}
-
-// Moves a card, or says why it can't go there.
-pub fn move(id: RequestId, stage: Stage, before: RequestId? = none) {
-  moved = copy (@deal.card(id) else return)
-  number = moved.request.number()
-  var after = copy @deal
-  if after.move(id, stage, before) is some(refusal) {
-    toasts.show(explain(refusal, moved.request), kind: :warning)
-  } else if stage == moved.stage {
-    _ = take_step(after, Change { name: "The move of {number} within {stage.label}" }, none)
-  } else {
-    name = "The move of {number} to {stage.label}"
-    _ = take_step(after, Change { name }, "Moved {number} to {stage.label}.")
-  }
-}
-
-fn explain(refusal: Refusal, request: Request) -> Text {
-  number = request.number()
-  match refusal {
-    :months_missing => {
-      missing = figures.months(coverage.tally(@room, request).missing)
-      "{number} can't close with {missing} missing. Log a document, or waive what won't come."
-    }
-    :nothing_missing =>
-      "{number} has no gaps. To send it back, reject a document or report missing months."
-    :nothing_arrived =>
-      "Nothing usable has arrived for {number}. It moves on when you log a document."
-    :something_arrived => "Part of {number} has already arrived, so it counts as partly answered."
-  }
 }

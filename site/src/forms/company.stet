@@ -1,19 +1,29 @@
 // The form that adds a company, or corrects its dates.
 import ../rules/drafts { CompanyDraft }
-import ./frame { Frame }
+import ../rules/news { Change }
+import ./frame { Frame, Wording }
+
+fn wording(draft: CompanyDraft) -> Wording {
+  name = draft.name.trim()
+  if draft.original is none {
+    Wording {
+      title: "New company",
+      button: "Add it",
+      change: Change { name: "The addition of {name}", done: "Added {name}." },
+    }
+  } else {
+    Wording {
+      title: "Edit the company",
+      button: "Save",
+      change: Change { name: "The edit of {name}", done: "Saved {name}." },
+    }
+  }
+}
 
 pub view CompanyForm(start: CompanyDraft) {
   var draft = start
 
-  is_new = start.original is none
-
-  <Frame
-    title={if is_new { "New company" } else { "Edit the company" }}
-    button={if is_new { "Add it" } else { "Save" }}
-    done="{if is_new { "Added" } else { "Saved" }} {@draft.name.trim()}."
-    change="The {if is_new { "addition" } else { "edit" }} of {@draft.name.trim()}"
-    draft={:company(@draft)}
-  >
+  <Frame wording={wording(@draft)} draft={:company(@draft)}>
     <label>"Name" <input autofocus autocomplete="off" value={edit @draft.name}/></label>
     <div class="pair">
       <label>

@@ -1,25 +1,35 @@
 // The form that starts a deal, or renames the one that's open.
 import ../rules/drafts { DealDraft }
+import ../rules/news { Change }
 import ../store
-import ./frame { Frame }
+import ./frame { Frame, Wording }
+
+fn wording(draft: DealDraft) -> Wording {
+  target = draft.target.trim()
+  if draft.original is none {
+    Wording {
+      title: "Start a new deal",
+      button: "Start it",
+      change: Change { name: "The start of a new deal for {target}", done: "Started a new deal." },
+    }
+  } else {
+    Wording {
+      title: "Rename the deal",
+      button: "Save",
+      change: Change { name: "The renaming of the deal to {target}", done: "Renamed the deal." },
+    }
+  }
+}
 
 pub view DealForm(start: DealDraft) {
   var draft = start
 
-  is_new = start.original is none
-
-  <Frame
-    title={if is_new { "Start a new deal" } else { "Rename the deal" }}
-    button={if is_new { "Start it" } else { "Save" }}
-    done={if is_new { "Started a new deal." } else { "Renamed the deal." }}
-    change="The {if is_new { "start of a new deal for" } else { "renaming of the deal to" }} {@draft.target.trim()}"
-    draft={:deal(@draft)}
-  >
+  <Frame wording={wording(@draft)} draft={:deal(@draft)}>
     <label>
       "The company that's being bought"
       <input autofocus autocomplete="off" value={edit @draft.target}/>
     </label>
-    if is_new and not store.is_untouched {
+    if start.original is none and not store.is_untouched {
       <p class="alert warning">
         "This replaces {store.deal.target}. To keep that, download a backup first."
       </p>

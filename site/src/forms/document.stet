@@ -1,29 +1,33 @@
 // The forms that log a document, and that record what's wrong with one.
 import ../rules/drafts { DocumentDraft, HoleDraft, RejectionDraft }
+import ../rules/news { Change }
 import ../store
 import ./fields { CompaniesField, MonthsField, SubjectField }
-import ./frame { Frame }
+import ./frame { Frame, Wording }
+
+fn document_wording(draft: DocumentDraft) -> Wording {
+  name = draft.name.trim()
+  if draft.original is none {
+    Wording {
+      title: "Log a document",
+      button: "Log it",
+      change: Change { name: "The logging of “{name}”", done: "Logged “{name}”." },
+      no_effect: "This fills no gap in any request. Check its subject, companies and months.",
+    }
+  } else {
+    Wording {
+      title: "Edit the document",
+      button: "Save",
+      change: Change { name: "The edit of “{name}”", done: "Saved “{name}”." },
+    }
+  }
+}
 
 pub view DocumentForm(start: DocumentDraft) {
   var draft = start
   live outlook = @draft.outlook()
 
-  is_new = start.original is none
-
-  <Frame
-    title={if is_new { "Log a document" } else { "Edit the document" }}
-    button={if is_new { "Log it" } else { "Save" }}
-    done="{if is_new { "Logged" } else { "Saved" }} “{@draft.name.trim()}”."
-    change="The {if is_new { "logging" } else { "edit" }} of “{@draft.name.trim()}”"
-    draft={:document(@draft)}
-    no_effect={
-      if is_new {
-        "This fills no gap in any request. Check its subject, companies and months."
-      } else {
-        ""
-      }
-    }
-  >
+  <Frame wording={document_wording(@draft)} draft={:document(@draft)}>
     <label>"Name" <input autofocus autocomplete="off" value={edit @draft.name}/></label>
     <div class="pair">
       <SubjectField subject={edit @draft.subject}/>
@@ -46,19 +50,24 @@ pub view DocumentForm(start: DocumentDraft) {
 
 const loses_nothing = "No request would lose a month."
 
+fn hole_wording(draft: HoleDraft) -> Wording {
+  Wording {
+    title: "Report missing months",
+    button: "Report them",
+    change: Change {
+      name: "The report of months missing from “{draft.original.name}”",
+      done: "Reported the missing months.",
+    },
+    no_effect: loses_nothing,
+  }
+}
+
 pub view HoleForm(start: HoleDraft) {
   var draft = start
 
   document = start.original
 
-  <Frame
-    title="Report missing months"
-    button="Report them"
-    done="Reported the missing months."
-    change="The report of months missing from “{document.name}”"
-    draft={:hole(@draft)}
-    no_effect={loses_nothing}
-  >
+  <Frame wording={hole_wording(@draft)} draft={:hole(@draft)}>
     <p class="muted">
       "“{document.name}” was logged for {document.extent.period.text()}. What isn't in it? The rest will still count."
     </p>
@@ -68,19 +77,20 @@ pub view HoleForm(start: HoleDraft) {
   </Frame>
 }
 
+fn rejection_wording(draft: RejectionDraft) -> Wording {
+  name = draft.original.name
+  Wording {
+    title: "Reject “{name}”",
+    button: "Reject it",
+    change: Change { name: "The rejection of “{name}”", done: "Rejected “{name}”." },
+    no_effect: loses_nothing,
+  }
+}
+
 pub view RejectionForm(start: RejectionDraft) {
   var draft = start
 
-  name = start.original.name
-
-  <Frame
-    title="Reject “{name}”"
-    button="Reject it"
-    done="Rejected “{name}”."
-    change="The rejection of “{name}”"
-    draft={:rejection(@draft)}
-    no_effect={loses_nothing}
-  >
+  <Frame wording={rejection_wording(@draft)} draft={:rejection(@draft)}>
     <p class="muted">
       "A rejected document covers nothing. It stays in the log, and can be accepted later."
     </p>

@@ -2,7 +2,7 @@
 import widgets/dialog
 import ../rules/deal { Deal }
 import ../rules/drafts { Draft }
-import ../rules/news { Effect }
+import ../rules/news { Change, Effect }
 import ../store
 import ../views/timeline { Thumbnail }
 import ./forms
@@ -13,33 +13,26 @@ fn outcome_of(draft: Draft, deal: Deal) -> Outcome {
   :ready(draft.applied_to(deal) catch problem { return :not_ready(problem.message) })
 }
 
-// `done` is announced once the draft is saved, and `change` is what Undo and Redo will call that.
-// `no_effect` is the preview if no card would change. A click outside does nothing, so that a slip
-// can't lose what has been typed.
-pub view Frame(
-  title: Str,
-  button: Str,
-  done: Str,
-  change: Str,
-  draft: Draft,
-  no_effect: Str = "",
-  children: view(),
-) {
+// What a form says about itself. `no_effect` is its preview if no card would change.
+pub data Wording { title: Text, button: Text, change: Change, no_effect: Text = "" }
+
+// A click outside does nothing, so that a slip can't lose what has been typed.
+pub view Frame(wording: Wording, draft: Draft, children: view()) {
   var has_tried = false
   live outcome = outcome_of(draft, store.deal)
 
   fn submit() {
     @has_tried = true
     :ready(after) = copy @outcome else return
-    if store.change(change, done, deal => deal = copy after) { forms.go_on() }
+    if store.change_to(wording.change, after) { forms.go_on() }
   }
 
-  <dialog.AlertDialog class="form-dialog" aria-label={title} on.close={forms.cancel()}>
+  <dialog.AlertDialog class="form-dialog" aria-label={wording.title} on.close={forms.cancel()}>
     <form on.submit={submit()}>
-      <h2>{title}</h2>
+      <h2>{wording.title}</h2>
       children()
       match @outcome {
-        :ready(after) => <Preview after={after} no_effect={no_effect}/>
+        :ready(after) => <Preview after={after} no_effect={wording.no_effect}/>
         :not_ready(problem) => if @has_tried { <p class="alert danger" role="alert">{problem}</p> }
       }
       <footer>
@@ -52,7 +45,7 @@ pub view Frame(
         <button type="button" on.click={forms.cancel()}>"Cancel"</button>
         // The second half of a double click mustn't save the next file's form unseen.
         <button class="primary" on.click={if event.click_count > 1 { event.prevent_default() }}>
-          {button}
+          {wording.button}
         </button>
       </footer>
     </form>

@@ -1,27 +1,31 @@
 // The forms that make a request, and that waive a part of one.
 import ../rules/drafts { RequestDraft, WaiverDraft }
+import ../rules/news { Change }
 import ../store
 import ./fields { CompaniesField, MonthsField, SubjectField }
-import ./frame { Frame }
+import ./frame { Frame, Wording }
+
+fn request_wording(draft: RequestDraft) -> Wording {
+  title = draft.title.trim()
+  if draft.original is some(request) {
+    Wording {
+      title: "Edit the request",
+      button: "Save",
+      change: Change { name: "The edit of {request.number()}", done: "Saved “{title}”." },
+    }
+  } else {
+    Wording {
+      title: "New request",
+      button: "Add it",
+      change: Change { name: "The new request for “{title}”", done: "Asked for “{title}”." },
+    }
+  }
+}
 
 pub view RequestForm(start: RequestDraft) {
   var draft = start
 
-  is_new = start.original is none
-
-  <Frame
-    title={if is_new { "New request" } else { "Edit the request" }}
-    button={if is_new { "Add it" } else { "Save" }}
-    done="{if is_new { "Asked for" } else { "Saved" }} “{@draft.title.trim()}”."
-    change={
-      if start.original is some(request) {
-        "The edit of {request.number()}"
-      } else {
-        "The new request for “{@draft.title.trim()}”"
-      }
-    }
-    draft={:request(@draft)}
-  >
+  <Frame wording={request_wording(@draft)} draft={:request(@draft)}>
     <label>
       "What you're asking for" <input autofocus autocomplete="off" value={edit @draft.title}/>
     </label>
@@ -42,16 +46,21 @@ pub view RequestForm(start: RequestDraft) {
   </Frame>
 }
 
+fn waiver_wording(draft: WaiverDraft) -> Wording {
+  Wording {
+    title: "Waive months",
+    button: "Waive them",
+    change: Change {
+      name: "The waiver on {draft.original.number()}",
+      done: "Waived the missing months.",
+    },
+  }
+}
+
 pub view WaiverForm(start: WaiverDraft) {
   var draft = start
 
-  <Frame
-    title="Waive months"
-    button="Waive them"
-    done="Waived the missing months."
-    change="The waiver on {start.original.number()}"
-    draft={:waiver(@draft)}
-  >
+  <Frame wording={waiver_wording(@draft)} draft={:waiver(@draft)}>
     <p class="muted">
       "They'll no longer be asked for on this request. Only months that are missing now are waived."
     </p>

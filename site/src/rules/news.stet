@@ -1,11 +1,50 @@
-// Says what a change did to the cards, since one document can move several that aren't in sight.
-import ./card { Card, Stage }
+// Words the notices: what a change did, what its Undo did, and why a move was refused. They name
+// the cards that moved, since one document can move several that aren't in sight.
+import ./card { Card, Refusal, Stage }
 import ./coverage
 import ./deal { Deal }
-import ./records { Request }
+import ./records { DataRoom, Request }
+
+// A change to the deal, as the notices tell of it.
+pub data Change {
+  name: Text,   // Undo and Redo call it this. It begins a sentence, as "The deletion of R-8" does.
+  done: Text?,  // This announces it, as "Deleted R-8." does. With none, it's made in silence.
+  reach: Reach = :any_card,
+}
+
+// Which cards a change can move. A card of another deal has nothing to do with this deal's, even if
+// they share a number, so a change of the whole deal is never said to have moved one.
+pub type Reach = any_card | one_card | whole_deal
+
+pub fn move(card: Card, stage: Stage) -> Change {
+  number = card.request.number()
+  if stage == card.stage {
+    Change { name: "The move of {number} within {stage.label}", done: none, reach: :one_card }
+  } else {
+    Change {
+      name: "The move of {number} to {stage.label}",
+      done: "Moved {number} to {stage.label}.",
+      reach: :one_card,
+    }
+  }
+}
+
+pub fn opening(other: Deal) -> Change {
+  Change {
+    name: "The opening of {other.target}",
+    done: "Opened {other.target}.",
+    reach: :whole_deal,
+  }
+}
+
+// Says that the change was made, which led from `before` to `after`.
+pub fn Change.announcement(self, before: Deal, after: Deal) -> Text? {
+  done = try @done
+  if @reach == :any_card { ([done] + of(before, after)).join(" ") } else { done }
+}
 
 // Each sentence names the cards that moved in one way.
-pub fn of(before: Deal, after: Deal) -> List<Text> {
+fn of(before: Deal, after: Deal) -> List<Text> {
   var reopened = List<Text>(), to_review = List<Text>(), ready = List<Text>()
   for card in after.cards.sorted_by(it => Int(it.request.id)) {
     was = (before.card(card.request.id) else continue).stage
@@ -27,15 +66,10 @@ pub fn of(before: Deal, after: Deal) -> List<Text> {
   sentences
 }
 
-// What Undo and Redo know of a change. `name` begins a sentence, as "The deletion of R-8" does.
-pub data Change { name: Text, replaces_deal: Bool = false }
-
 // Says that the change was undone or redone, which led from `before` to `after`.
 pub fn Change.notice(self, verb: Str, before: Deal, after: Deal) -> Text {
   var notice = "{@name} was {verb}."
-
-  // Two deals' cards have nothing to do with each other, even if they share their numbers.
-  if @replaces_deal { return notice }
+  if @reach == :whole_deal { return notice }
   for stage in Stage.all {
     numbers = moved_to(stage, before, after).map(request => request.number())
     if numbers.is_empty() { continue }
@@ -54,6 +88,22 @@ fn moved_to(stage: Stage, before: Deal, after: Deal) -> List<Request> {
   })
 
   moved.map(card => card.request).sorted_by(request => Int(request.id))
+}
+
+// Says why a card can't be moved.
+pub fn refusal(reason: Refusal, room: DataRoom, request: Request) -> Text {
+  number = request.number()
+  match reason {
+    :months_missing => {
+      missing = coverage.tally(room, request).missing.with_noun("month", "months")
+      "{number} can't close with {missing} missing. Log a document, or waive what won't come."
+    }
+    :nothing_missing =>
+      "{number} has no gaps. To send it back, reject a document or report missing months."
+    :nothing_arrived =>
+      "Nothing usable has arrived for {number}. It moves on when you log a document."
+    :something_arrived => "Part of {number} has already arrived, so it counts as partly answered."
+  }
 }
 
 // How a change would leave one card. `was_missing` is none for a card that's new.

@@ -40,10 +40,21 @@ test "an Undo's notice lists the cards that moved by their new stage, unless the
   asked.put_request(payroll_request(4, 12, 12))
   var answered = copy asked
   answered.put_document(payroll(1, [ash], 1, 8))
-  change = Change { name: "It" }
+  change = Change { name: "It", done: "Did it." }
   expect change.notice("redone", asked, answered)
     == "It was redone. R-3 is Partly answered. R-1, R-2 are In review."
   expect change.notice("undone", answered, asked) == "It was undone. R-1, R-2, R-3 are in Asked."
-  expect Change { ..change, replaces_deal: true }.notice("undone", answered, asked)
+  expect Change { ..change, reach: :whole_deal }.notice("undone", answered, asked)
     == "It was undone."
+}
+
+test "a change is announced with the cards that it moved, unless it's a move or another deal" {
+  asked = forest([ash], requests: [payroll_request(1, 1, 12)])
+  answered =
+    forest([ash], requests: [payroll_request(1, 1, 12)], documents: [payroll(1, [ash], 1, 12)])
+  expect Change { name: "It", done: "Did it." }.announcement(asked, answered)
+    == "Did it. Ready for review: R-1."
+  expect opening(answered).announcement(asked, answered) == "Opened Forest."
+  expect move(asked.cards[0], :in_review).announcement(asked, answered) == "Moved R-1 to In review."
+  expect move(asked.cards[0], :asked).announcement(asked, asked) is none
 }

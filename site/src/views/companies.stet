@@ -10,6 +10,7 @@ import ../forms/forms
 import ../rules/coverage { Tally }
 import ../rules/deal { Deal }
 import ../rules/drafts { CompanyDraft }
+import ../rules/news { Change }
 import ../rules/period { Month, month_text }
 import ../rules/records { Company, CompanyId }
 import ../store
@@ -106,8 +107,7 @@ action remove(company: Company) {
   }
 
   store.change(
-    "The removal of {company.name}",
-    "Removed {company.name}.",
+    Change { name: "The removal of {company.name}", done: "Removed {company.name}." },
     deal => deal.remove_company(company.id),
   )
 }

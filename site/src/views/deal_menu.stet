@@ -9,6 +9,7 @@ import ../forms/forms
 import ../rules/backup
 import ../rules/deal { Deal }
 import ../rules/drafts { DealDraft }
+import ../rules/news
 import ../store
 
 pub fn start_new_deal() { forms.open(:deal(DealDraft {})) }
@@ -45,7 +46,7 @@ fn replace_with(other: Deal) {
   detail = "To keep what's on the board now, download a backup first."
   if store.is_untouched
       or await dialog.confirm(question, detail, accept: "Replace it", is_destructive: true) {
-    store.replace(other)
+    store.change_to(news.opening(other), other)
   }
 }
 

@@ -4,6 +4,7 @@ import widgets/menus
 import ../forms/forms
 import ../rules/drafts { DocumentDraft, HoleDraft, RejectionDraft }
 import ../rules/entries { TypedExtent }
+import ../rules/news { Change }
 import ../rules/records { Document, Hole }
 import ../store
 import ./words
@@ -38,24 +39,24 @@ fn report_hole(document: Document) {
 
 fn withdraw_report(document: Document, hole: Hole) {
   store.change(
-    "The withdrawal of a report on “{document.name}”",
-    "Withdrew the report on “{document.name}”.",
+    Change {
+      name: "The withdrawal of a report on “{document.name}”",
+      done: "Withdrew the report on “{document.name}”.",
+    },
     deal => deal.withdraw_hole(document.id, hole),
   )
 }
 
 fn accept(document: Document) {
   store.change(
-    "The acceptance of “{document.name}”",
-    "Accepted “{document.name}”.",
+    Change { name: "The acceptance of “{document.name}”", done: "Accepted “{document.name}”." },
     deal => deal.set_rejection(document.id, none),
   )
 }
 
 fn delete(document: Document) {
   store.change(
-    "The deletion of “{document.name}”",
-    "Deleted “{document.name}”.",
+    Change { name: "The deletion of “{document.name}”", done: "Deleted “{document.name}”." },
     deal => deal.remove_document(document.id),
   )
 }

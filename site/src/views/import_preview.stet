@@ -4,6 +4,7 @@ import icons { Icon }
 import time
 import ../forms/frame
 import ../rules/imports { Ticks }
+import ../rules/news { Change }
 import ../rules/rows { Kind }
 import ../rules/sheet { Sheet }
 import ../store
@@ -25,11 +26,12 @@ pub view ImportPreview(sheet: Sheet, today: time.Date, on.saved) {
   }
 
   fn save() {
-    shown = copy @after
-    name = "The import of {@added.with_noun(sheet.topic.one, sheet.topic.many)}"
-    if store.change(name, imports.notice(sheet.topic, @sorted, @ticks), deal => deal = copy shown) {
-      on.saved()
+    change = Change {
+      name: "The import of {@added.with_noun(sheet.topic.one, sheet.topic.many)}",
+      done: imports.notice(sheet.topic, @sorted, @ticks),
     }
+
+    if store.change_to(change, copy @after) { on.saved() }
   }
 
   <div class="panel">

@@ -9,6 +9,7 @@ import ../rules/drafts { RequestDraft }
 import ../rules/card { Card, Stage }
 import ../rules/coverage
 import ../rules/follow_up
+import ../rules/news { Change }
 import ../rules/records { Extent, Request, RequestId, Waiver }
 import ../store
 import ./document_menu { DocumentMenu }
@@ -72,13 +73,8 @@ fn waive_the_rest(request: Request) {
 
 fn delete(request: Request) {
   number = request.number()
-  if store.change(
-    "The deletion of {number}",
-    "Deleted {number}.",
-    deal => deal.remove_request(request.id),
-  ) {
-    router.push("/")
-  }
+  deletion = Change { name: "The deletion of {number}", done: "Deleted {number}." }
+  if store.change(deletion, deal => deal.remove_request(request.id)) { router.push("/") }
 }
 
 view RequestMenu(request: Request) {
@@ -115,8 +111,10 @@ view StillNeeded(request: Request) {
 
 fn withdraw(request: Request, waiver: Waiver) {
   store.change(
-    "The withdrawal of a waiver on {request.number()}",
-    "Withdrew the waiver.",
+    Change {
+      name: "The withdrawal of a waiver on {request.number()}",
+      done: "Withdrew the waiver.",
+    },
     deal => deal.withdraw_waiver(request.id, waiver),
   )
 }
