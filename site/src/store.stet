@@ -2,12 +2,12 @@
 import locale
 import storage
 import time
-import extra/undo
 import widgets/toasts
 import ./rules/backup
 import ./rules/card { Stage }
 import ./rules/deal { Deal }
 import ./rules/example
+import ./rules/history { History, Step }
 import ./rules/news { Change }
 import ./rules/records { RequestId }
 
@@ -25,11 +25,7 @@ live saved = storage.slot(
   on.outside_change: forget_history(),
 )
 
-// A deal, with the change that led to it. The oldest has none.
-data Version { deal: Deal, change: Change? }
-
-var history = undo.History<Version>.new(max_steps: 100)
-var latest_change: Change? = none
+var history = History()
 
 pub live deal: Deal = @saved.value
 pub live room = @deal.room
@@ -60,12 +56,11 @@ pub fn change(made: Change, make_change: pure fn(edit Deal)) -> ignorable Bool {
 // Saves a deal as a step that can be undone, and announces it. Returns false if another tab got
 // there first.
 pub fn change_to(made: Change, after: Deal) -> ignorable Bool {
-  before = current_version()
+  before = copy @deal
   if not save(after) { return false }
-  if after == before.deal { return true }
-  @history.record(before)
-  @latest_change = made
-  if made.announcement(before.deal, after) is some(text) { announce(text) } else { announce.stop() }
+  if after == before { return true }
+  if made.announcement(before, after) is some(text) { announce(text) } else { announce.stop() }
+  @history.record(before, made)
   true
 }
 
@@ -79,8 +74,6 @@ pub fn move(id: RequestId, stage: Stage, before: RequestId? = none) {
     change_to(news.move(moved, stage), after)
   }
 }
-
-fn current_version() -> Version { Version { deal: @deal, change: @latest_change } }
 
 // Every write comes through here. A tab that was frozen hasn't heard what the others saved, and
 // mustn't write over that, or act on an id that may now mean something else.
@@ -111,27 +104,23 @@ action announce(text: Text) {
 pub fn undo() {
   claim not old @can_undo or toasts.show called
 
-  var earlier = current_version()
-  if @history.undo(edit earlier) { travel_to(earlier, copy @latest_change, "undone") }
+  if @history.undo(@deal) is some(step) { travel(step, "undone") }
 }
 
 pub fn redo() {
   claim not old @can_redo or toasts.show called
 
-  var later = current_version()
-  if @history.redo(edit later) { travel_to(later, later.change, "redone") }
+  if @history.redo(@deal) is some(step) { travel(step, "redone") }
 }
 
-fn travel_to(version: Version, crossed: Change?, verb: Str) {
-  notice =
-    (crossed else panic("a change lies between two versions")).notice(verb, @deal, version.deal)
-  if not save(version.deal) { return }
-  @latest_change = version.change
+fn travel(step: Step, verb: Str) {
+  notice = step.change.notice(verb, @deal, step.deal)
+  if not save(step.deal) { return }
   toasts.show(notice, duration: 7s)
   announce.stop()
 }
 
 fn forget_history() {
-  @history.clear()
+  @history = History()
   announce.stop()
 }
