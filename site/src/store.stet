@@ -1,35 +1,24 @@
-// The deal that's open, which is saved in the browser, and the history of its changes.
+// The deal that's open, and the only ways to change it: a change, an Undo and a Redo. Each is saved
+// by saving.stet, remembered by rules/history.stet, and put into words by rules/news.stet.
 import locale
-import storage
 import time
 import widgets/toasts
-import ./rules/backup
 import ./rules/card { Stage }
 import ./rules/deal { Deal }
 import ./rules/example
 import ./rules/history { History, Step }
 import ./rules/news { Change }
 import ./rules/records { RequestId }
+import ./saving { saved_deal }
 
 pub const example_deal = example.harbourline()
 
-// Older versions of the page saved here. Their deal stands in until the first change.
-live older = storage.slot("deal", example_deal, from_text: backup.read_saved)
-
-// Only :unsent outlasts a crash. An Undo after another tab's change would erase that tab's work.
-live saved = storage.slot(
-  "deal",
-  @older.value,
-  from_text: backup.read_saved,
-  area: :unsent,
-  on.outside_change: forget_history(),
-)
-
+live saved = saved_deal(example_deal, on.outside_change: forget_history())
 var history = History()
 
-pub live deal: Deal = @saved.value
+pub live deal: Deal = @saved.deal
 pub live room = @deal.room
-pub live is_unreadable = @saved.is_unreadable or (@saved.found is none and @older.is_unreadable)
+pub live is_unreadable = @saved.is_unreadable
 pub live has_unsaved_changes = @saved.has_failed
 
 // The example can be replaced without asking, until someone has worked on it.
@@ -37,10 +26,7 @@ pub live is_untouched = @deal == example_deal
 pub live can_undo = @history.can_undo()
 pub live can_redo = @history.can_redo()
 
-// The text that `is_unreadable` is about, exactly as it was saved.
-pub fn unreadable_text() -> Text? {
-  Storage.get(if @saved.is_unreadable { :unsent } else { :local }, "deal")
-}
+pub fn unreadable_text() -> Text? { @saved.unreadable_text() }
 
 pub fn today() -> time.Date {
   locale.local_date(Clock.now()) else panic("the clock has a date")
@@ -75,22 +61,12 @@ pub fn move(id: RequestId, stage: Stage, before: RequestId? = none) {
   }
 }
 
-// Every write comes through here. A tab that was frozen hasn't heard what the others saved, and
-// mustn't write over that, or act on an id that may now mean something else.
+// Every write comes through here.
 fn save(after: Deal) -> Bool {
-  shown = copy @deal
-  was_current = @saved.change(newest => {
-    if newest != shown { return false }
-    newest = copy after
-    true
-  })
-
-  if not was_current {
-    forget_history()
-    toasts.show("Another tab had changed the deal. Check it, and try again.", kind: :warning)
-  }
-
-  was_current
+  if @saved.save(after) { return true }
+  forget_history()
+  toasts.show("Another tab had changed the deal. Check it, and try again.", kind: :warning)
+  false
 }
 
 // Only the latest change has a toast, so its button can't undo any other.
@@ -120,6 +96,7 @@ fn travel(step: Step, verb: Str) {
   announce.stop()
 }
 
+// An Undo after another tab's change would erase that tab's work.
 fn forget_history() {
   @history = History()
   announce.stop()

@@ -1,5 +1,6 @@
 import test_tabs { BrowserTab, TabStorageArea, css, open_blank_tab, open_tab, role }
 import ./pages
+import ./rules/backup
 import ./rules/records
 
 with test_tabs
