@@ -2,14 +2,16 @@
 import text_search
 import widgets/combobox
 import ../rules/entries { TypedExtent }
+import ../rules/names
 import ../rules/records { Company }
+import ../rules/spellings
 import ../rules/typed_period
 import ../store
 import ../views/figures
 
 // `children` is a hint.
 pub view SubjectField(edit subject: Text, children: view()) {
-  live known = entries.subjects(store.deal).filter(name => text_search.contains(name, @subject))
+  live known = spellings.subjects(store.deal).filter(name => text_search.contains(name, @subject))
 
   <div class="field">
     <label for="subject">"Subject"</label>
@@ -47,7 +49,7 @@ fn option_for(company: Company) -> combobox.Option {
 }
 
 pub view CompaniesField(edit typed: TypedExtent, among: List<Company>) {
-  live search = entries.tidied(@typed.unpicked)
+  live search = names.tidied(@typed.unpicked)
   live chips = among.filter(company => @typed.companies.has(company.id)).map(option_for)
   live matches =
     among.filter(company => text_search.contains(company.name, @search)).map(option_for)

@@ -1,6 +1,7 @@
 // Reads a sheet's cells, or says in a sentence why one can't be read.
 import time
 import ./entries { Problem }
+import ./names
 import ./period { Period, month_of }
 import ./records { Company, CompanyId, Scope }
 import ./typed_period
@@ -9,14 +10,14 @@ import ./typed_period
 pub type Roster { ids: Map<Text, CompanyId> }
 
 pub fn Roster.of(companies: [Company]) -> Roster {
-  Roster { ids: Map.of(companies, it => (entries.key_of(it.name), it.id)) }
+  Roster { ids: Map.of(companies, it => (names.key_of(it.name), it.id)) }
 }
 
 pub fn Roster.scope(self, cell: Str) -> Scope fails Problem {
-  if entries.key_of(cell) == "every company" { return :every_company }
+  if names.key_of(cell) == "every company" { return :every_company }
   var named = List<CompanyId>()
   for name in cell.split(';') {
-    key = entries.key_of(name)
+    key = names.key_of(name)
     if key.is_empty() { continue }
     named.push(@ids.get(key) else fail Problem { message: "No company is named {quoted(name)}." })
   }
@@ -32,7 +33,7 @@ pub fn months(cell: Str) -> Period fails Problem {
 
 // Reads "Mar-25". Its year is from 1980 to 2079.
 fn short_month(cell: Str) -> Period? {
-  (name, some(digits)) = entries.tidied(cell).lower_ascii().cut('-') else return none
+  (name, some(digits)) = names.tidied(cell).lower_ascii().cut('-') else return none
   year = try digits.parse_digits(10)
   if digits.size != 2 { return none }
   month = month_of(year + if year < 80 { 2000 } else { 1900 }, try typed_period.named_month(name))
@@ -41,7 +42,7 @@ fn short_month(cell: Str) -> Period? {
 
 pub fn received(cell: Str, today: time.Date) -> time.Date fails Problem {
   if cell.is_empty() { return today }
-  time.Date.parse(entries.tidied(cell)) else named_day(cell) else fail Problem {
+  time.Date.parse(names.tidied(cell)) else named_day(cell) else fail Problem {
     message: "{quoted(cell)} can't be read as a day. Write it like 2027-01-04 or 4 Jan 2027.",
   }
 }
@@ -59,11 +60,11 @@ fn named_day(cell: Str) -> time.Date? {
 }
 
 pub fn looks_ahead(cell: Str) -> Bool fails Problem {
-  match entries.key_of(cell) {
+  match names.key_of(cell) {
     "yes" => true
     "no" | "" => false
     else => fail Problem { message: "Looks ahead has {quoted(cell)}, and not Yes, No or a blank." }
   }
 }
 
-fn quoted(cell: Str) -> Text { "“{entries.tidied(cell)}”" }
+fn quoted(cell: Str) -> Text { "“{names.tidied(cell)}”" }

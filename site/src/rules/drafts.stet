@@ -1,11 +1,13 @@
 // What each form holds while it's being filled in, and what it does to the deal when it's saved.
 import time
 import ./coverage
-import ./deal { Deal }
-import ./entries { Problem, Spellings, TypedExtent }
+import ./deal { Deal, is_usable_id }
+import ./entries { Problem, TypedExtent }
 import ./meaning
+import ./names
 import ./period { Month, month_text }
 import ./records { Company, CompanyId, Document, Extent, Hole, Request }
+import ./spellings { Spellings }
 import ./typed_period
 
 // `original` is the record as it was when the form opened, or none if the draft is of a new one.
@@ -143,14 +145,34 @@ fn Draft.check_original(self, deal: Deal) {
     :document(DocumentDraft { original: some(was), .. })
       | :hole(HoleDraft { original: was, .. })
       | :rejection(RejectionDraft { original: was, .. }) =>
-        entries.check_unchanged(was, deal.document(was.id))
+        check_unchanged(was, deal.document(was.id))
     :request(RequestDraft { original: some(was), .. })
       | :waiver(WaiverDraft { original: was, .. }) =>
-        entries.check_unchanged(was, deal.card(was.id)?.request)
-    :company(CompanyDraft { original: some(was), .. }) =>
-      entries.check_unchanged(was, deal.company(was.id))
-    :deal(DealDraft { original: some(was), .. }) => entries.check_unchanged(was, deal.target)
+        check_unchanged(was, deal.card(was.id)?.request)
+    :company(CompanyDraft { original: some(was), .. }) => check_unchanged(was, deal.company(was.id))
+    :deal(DealDraft { original: some(was), .. }) => check_unchanged(was, deal.target)
     else => {}
+  }
+}
+
+fn check_unchanged<T: Equal>(original: T, current: T?) {
+  now = current else fail Problem { message: "This has been deleted since the form was opened." }
+  if now != original {
+    fail Problem {
+      message: "This has been changed since the form was opened. Cancel, and open it again.",
+    }
+  }
+}
+
+pub fn check_has_companies(deal: Deal) {
+  if deal.room.companies.is_empty() {
+    fail Problem { message: "Add a company first, on the Companies screen." }
+  }
+}
+
+pub fn check_new_id(id: Int) {
+  if not is_usable_id(id) {
+    fail Problem { message: "This deal has no numbers left to give out. It may have been damaged." }
   }
 }
 
@@ -179,8 +201,8 @@ fn DocumentDraft.save(self, edit deal: Deal) {
 
 // The document that this form would save.
 pub fn DocumentDraft.read(self, deal: Deal, spellings: Spellings) -> Document fails Problem {
-  entries.check_has_companies(deal)
-  name = entries.words(@name, "Give the document a name.")
+  check_has_companies(deal)
+  name = entries.required(@name, "Give the document a name.")
   subject = spellings.subject(@subject)
   extent = @extent.read(deal.room.companies)
   received = @received else fail Problem { message: "Give the day that it was received." }
@@ -195,7 +217,7 @@ pub fn DocumentDraft.read(self, deal: Deal, spellings: Spellings) -> Document fa
   }
 
   id = deal.new_document_id()
-  entries.check_new_id(Int(id))
+  check_new_id(Int(id))
   Document { id, name, subject, extent, received }
 }
 
@@ -208,12 +230,12 @@ fn HoleDraft.save(self, edit deal: Deal) {
   typed = @extent.read(@offered(deal))
   period = typed.period.overlap(claimed)
     else fail Problem { message: "This document is only for {claimed.text()}." }
-  note = entries.words(@note, "Say what's wrong.")
+  note = entries.required(@note, "Say what's wrong.")
   deal.report_hole(@original.id, Hole { extent: Extent { ..typed, period }, note })
 }
 
 fn RejectionDraft.save(self, edit deal: Deal) {
-  reason = entries.words(@reason, "Say why it's rejected.")
+  reason = entries.required(@reason, "Say why it's rejected.")
   deal.set_rejection(@original.id, reason)
 }
 
@@ -239,10 +261,10 @@ fn RequestDraft.save(self, edit deal: Deal) {
 
 // The request that this form would save.
 pub fn RequestDraft.read(self, deal: Deal, spellings: Spellings) -> Request fails Problem {
-  entries.check_has_companies(deal)
+  check_has_companies(deal)
   request = Request {
     id: @original?.id else deal.new_request_id(),
-    title: entries.words(@title, "Say what you're asking for."),
+    title: entries.required(@title, "Say what you're asking for."),
     subject: spellings.subject(@subject),
     scope: if @is_of_every_company {
       :every_company
@@ -256,7 +278,7 @@ pub fn RequestDraft.read(self, deal: Deal, spellings: Spellings) -> Request fail
     fail Problem { message: "None of these companies existed in those months." }
   }
 
-  if @original is none { entries.check_new_id(Int(request.id)) }
+  if @original is none { check_new_id(Int(request.id)) }
   request
 }
 
@@ -276,7 +298,7 @@ fn WaiverDraft.save(self, edit deal: Deal) {
     fail Problem { message: "None of those months is missing, so there's nothing to waive." }
   }
 
-  deal.waive(@original.id, extent, entries.words(@reason, "Say why they're waived."), @today)
+  deal.waive(@original.id, extent, entries.required(@reason, "Say why they're waived."), @today)
 }
 
 pub fn CompanyDraft.of(company: Company) -> CompanyDraft {
@@ -290,15 +312,15 @@ pub fn CompanyDraft.of(company: Company) -> CompanyDraft {
 }
 
 fn CompanyDraft.save(self, edit deal: Deal) {
-  name = entries.words(@name, "Give the company's name.")
-  if entries.begins_with_every_company(name) {
+  name = entries.required(@name, "Give the company's name.")
+  if names.begins_with_every_company(name) {
     fail Problem {
       message: "A name can't begin with “Every company”, which the follow-up uses for the whole group.",
     }
   }
 
   if deal.room.companies.any(
-    other => other.id != @original?.id and entries.is_same_name(other.name, name)
+    other => other.id != @original?.id and names.is_same_name(other.name, name)
   ) {
     fail Problem { message: "There's already a company with this name." }
   }
@@ -310,11 +332,11 @@ fn CompanyDraft.save(self, edit deal: Deal) {
   }
 
   id = @original?.id else deal.new_company_id()
-  if @original is none { entries.check_new_id(Int(id)) }
+  if @original is none { check_new_id(Int(id)) }
   deal.put_company(Company { id, name, founded, ceased })
 }
 
 fn DealDraft.save(self, edit deal: Deal) {
-  target = entries.words(@target, "Give the company's name.")
+  target = entries.required(@target, "Give the company's name.")
   if @original is none { deal = Deal(target) } else { deal.rename(target) }
 }

@@ -32,7 +32,7 @@ test "an edit keeps its subject's spelling, if a saved deal has two" {
   plain = Request { ..payroll_request(1, 1, 12), subject: "Bank statements" }
   pasted = Request { ..payroll_request(2, 1, 12), subject: "Bank\u{a0}statements" }
   deal = forest([ash], requests: [plain, pasted])
-  expect entries.Spellings.of(deal).subject(subject) == subject
+  expect Spellings.of(deal).subject(subject) == subject
 }
 
 test "a document needs the tick just when its last month is after its month of receipt" {

@@ -4,6 +4,8 @@ import ./deal { Deal }
 import ./entries { TypedExtent }
 import ./period { Period, year_of }
 import ./records { CompanyId }
+import ./spellings
+import ./splitting { words_alone, words_and_dashes }
 import ./typed_period
 
 pub data Guess { subject: Text, extent: TypedExtent }
@@ -21,17 +23,17 @@ pub type Guesser {
 data Subject { name: Text, stems: List<Text> }
 
 pub fn Guesser.of(deal: Deal) -> Guesser {
-  subjects = entries.subjects(deal)
+  subjects = spellings.subjects(deal)
   Guesser {
     ids: deal.room.companies.map(company => company.id),
-    names: deal.room.companies.map(company => words(company.name)),
-    subjects: subjects.map(name => Subject { name, stems: words(name).map(stem) }),
-    subject_words: Set.of(subjects.flat_map(words)),
+    names: deal.room.companies.map(company => words_alone(company.name)),
+    subjects: subjects.map(name => Subject { name, stems: words_alone(name).map(stem) }),
+    subject_words: Set.of(subjects.flat_map(words_alone)),
   }
 }
 
 pub fn Guesser.guess(self, file_name: Str) -> Guess {
-  seen = words(file_name)
+  seen = words_alone(file_name)
   var companies = List<CompanyId>()
   for at, name in @names {
     if is_named(name, @names, @subject_words, seen) { companies.push(@ids[at]) }
@@ -40,8 +42,6 @@ pub fn Guesser.guess(self, file_name: Str) -> Guess {
   extent = TypedExtent { companies, months: period(file_name)?.text() else "" }
   Guess { subject: subject(@subjects, seen.map(stem)), extent }
 }
-
-fn words(name: Str) -> List<Text> { typed_period.words(name).filter(word => word != "-") }
 
 // A company is known by its whole name, or by a first word that's in no other name or subject.
 fn is_named(name: [Text], all: [List<Text>], subject_words: Set<Text>, seen: [Text]) -> Bool {
@@ -76,7 +76,7 @@ fn period(file_name: Str) -> Period? {
   for number in 1..100 { name = name.replace("({number})", " copy ") }
 
   var runs: List<List<Text>> = [[]]
-  for word in typed_period.words(name) {
+  for word in words_and_dashes(name) {
     if may_say_when(word) { runs[runs.size - 1].push(word) } else { runs.push([]) }
   }
 

@@ -2,11 +2,11 @@
 import time
 import ./changes
 import ./deal { Deal }
-import ./entries { Spellings }
 import ./known { Record }
 import ./records { Document, Request }
 import ./rows { Kind, Row }
 import ./sheet { Sheet, Topic }
+import ./spellings { Spellings }
 
 // A tick is for a row just as it was shown. It lapses if a change to the deal alters the row's
 // guess, or gives it another doubt.

@@ -1,7 +1,7 @@
 // Finds the request or the document that a sheet's row is about, and how the two differ.
 import ./cells { Roster }
 import ./deal { Deal }
-import ./entries
+import ./names
 import ./period { Period }
 import ./records { DataRoom, Document, Request, Scope }
 import ./sheet { Column, Line, Topic }
@@ -12,10 +12,10 @@ pub type Record = request(Request) | document(Document)
 pub data Identity { name: Text, ref: Text }
 
 fn identity_of(name: Str, ref: Str) -> Identity {
-  Identity { name: entries.key_of(name), ref: entries.key_of(ref) }
+  Identity { name: names.key_of(name), ref: names.key_of(ref) }
 }
 
-pub fn identity(line: Line) -> Identity { identity_of(entries.tidied(line.name), line.ref) }
+pub fn identity(line: Line) -> Identity { identity_of(names.tidied(line.name), line.ref) }
 
 pub fn Record.identity(self) -> Identity {
   match self {
@@ -91,11 +91,11 @@ fn Record.differences(self, line: Line, room: DataRoom, roster: Roster) -> List<
   }
 
   var found = List<Detail>()
-  if not line.name.is_empty() and not entries.is_same_name(line.name, name) {
+  if not line.name.is_empty() and not names.is_same_name(line.name, name) {
     found.push(Detail { column: :name, text: name })
   }
 
-  if not line.subject.is_empty() and not entries.is_same_name(line.subject, subject) {
+  if not line.subject.is_empty() and not names.is_same_name(line.subject, subject) {
     found.push(Detail { column: :subject, text: subject })
   }
 

@@ -4,11 +4,13 @@ import ./cells { Roster }
 import ./coverage
 import ./deal { Deal }
 import ./drafts { DocumentDraft, RequestDraft }
-import ./entries { Problem, Spellings, TypedExtent }
+import ./entries { Problem, TypedExtent }
 import ./guess { Guess, Guesser }
 import ./known { Detail, Entry, Identity, Record }
+import ./names
 import ./records { Document, DocumentId, Request, RequestId }
 import ./sheet { Line, Sheet, Topic }
+import ./spellings { Spellings }
 
 pub table Kind | label: Str {
   new          | "New"
@@ -61,10 +63,9 @@ pub fn Row.would_serve_nothing(self, deal: Deal) -> Bool {
 pub spec fn Row.is_faithful(self, topic: Topic) -> Bool {
   is_filled_in = @line.subject != "" and @line.companies != "" and @line.months != ""
   (if @verdict is :new(_) { is_filled_in }) and match @record() {
-    some(:request(it)) => topic == :requests and it.title == entries.tidied(@line.name)
-    some(:document(it)) => topic == :documents
-      and it.name == entries.tidied(@line.name)
-      and (it.ref else "") == @line.ref
+    some(:request(it)) => topic == :requests and it.title == names.tidied(@line.name)
+    some(:document(it)) =>
+      topic == :documents and it.name == names.tidied(@line.name) and (it.ref else "") == @line.ref
     none => true
   }
 }
@@ -180,9 +181,9 @@ fn Judge.guess(self, line: Line) -> Guess {
   }
 
   // The numbers in "3.1.4 Payroll 2025" aren't months.
-  name = entries.tidied(line.name)
+  name = names.tidied(line.name)
   (words, size) = (name.split(' ').list(), line.ref.words().list().size)
-  has_ref = size < words.size and entries.is_same_name(words[..size].join(" "), line.ref)
+  has_ref = size < words.size and names.is_same_name(words[..size].join(" "), line.ref)
   @guesser.guess(if has_ref { words[size..].join(" ") } else { name })
 }
 
@@ -209,15 +210,15 @@ fn Judge.read(self, deal: Deal, line: Line, guessed: Guess, ahead: Int) -> Recor
     fail Problem { message: "It has a cell past the last column. One may have been split in two." }
   }
 
-  entries.check_has_companies(deal)
+  drafts.check_has_companies(deal)
   if @topic == :requests {
     request = @request_form(line).read(deal, @spellings)
-    entries.check_new_id(Int(request.id) + ahead)
+    drafts.check_new_id(Int(request.id) + ahead)
     return :request(Request { ..request, id: RequestId(0) })
   }
 
   document = @document_form(deal, line, guessed).read(deal, @spellings)
-  entries.check_new_id(Int(document.id) + ahead)
+  drafts.check_new_id(Int(document.id) + ahead)
   :document(Document {
     ..document,
     id: DocumentId(0),

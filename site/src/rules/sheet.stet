@@ -2,6 +2,7 @@
 import csv
 import unicode
 import ./entries { Problem }
+import ./names
 
 pub table Topic | one: Str   | many: Str {
   requests      | "request"  | "requests"
@@ -27,7 +28,7 @@ pub fn Topic.columns(self) -> List<Column> {
 }
 
 fn Topic.column_named(self, heading: Str) -> Column? {
-  @columns().first_where(it => entries.is_same_name(heading, it.label))
+  @columns().first_where(it => names.is_same_name(heading, it.label))
 }
 
 fn Topic.required(self) -> List<Column> {
@@ -87,7 +88,7 @@ fn count_columns(text: Str, separator: csv.Separator, topic: Topic) -> Int {
   strict = repaired(text, separator)
   var reader = csv.reader(strict, separator)
   _ = advance(edit reader) catch _ { return 0 }
-  topic.columns().count(column => reader.row.any(it => entries.is_same_name(it, column.label)))
+  topic.columns().count(column => reader.row.any(it => names.is_same_name(it, column.label)))
 }
 
 // A spreadsheet leaves a cell's own quotation marks bare when it's copied, but not when it's saved.
@@ -158,7 +159,7 @@ fn line_of(number: Int, row: [Text], places: Map<Column, Int>, width: Int) -> Li
     line.written[at] = cell
     match column {
       :title | :name => line.name = cell
-      :ref => line.ref = entries.tidied(cell)
+      :ref => line.ref = names.tidied(cell)
       :subject => line.subject = cell
       :companies => line.companies = cell
       :months => line.months = cell
@@ -193,7 +194,7 @@ const reason_heading = "Reason not added"
 pub fn Sheet.write(self, lines: [(Line, Text)]) -> Text {
   kept = List
     .filled_by(@headings.size, at => at)
-    .filter(at => not entries.is_same_name(@headings[at], reason_heading))
+    .filter(at => not names.is_same_name(@headings[at], reason_heading))
   lacking =
     @topic.columns().filter(it => not @headings.any(heading => @topic.column_named(heading) == it))
   headings = kept.map(at => @headings[at]) + lacking.map(it => copy it.label) + [reason_heading]

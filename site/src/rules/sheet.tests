@@ -1,5 +1,5 @@
 // Each row's number and name, or why the sheet is refused.
-fn names(text: Str, topic: Topic = :documents) -> Text {
+fn rows_in(text: Str, topic: Topic = :documents) -> Text {
   sheet = read(text, topic) catch problem { return problem.message }
   sheet.lines.map(line => "{line.number}:{line.name}").join(" | ")
 }
@@ -12,9 +12,9 @@ test "columns are found in any order and capitals, and the others are ignored" {
 }
 
 test "a row has the number that a spreadsheet gives it, whatever is blank or on two lines" {
-  expect names("Name\tOwner\na\n\n \t\u{a0}\n\tHR\n\"b\nc\"\nd\n") == "2:a | 6:b\nc | 7:d"
-  expect names(",\nName,Owner\na,") == "3:a"
-  expect names("Name") == ""
+  expect rows_in("Name\tOwner\na\n\n \t\u{a0}\n\tHR\n\"b\nc\"\nd\n") == "2:a | 6:b\nc | 7:d"
+  expect rows_in(",\nName,Owner\na,") == "3:a"
+  expect rows_in("Name") == ""
 }
 
 test "a file may have commas or semicolons, a byte order mark, and any line endings" {
@@ -27,18 +27,18 @@ test "a file may have commas or semicolons, a byte order mark, and any line endi
 
 test "pasted cells keep their commas, semicolons, quotation marks and apostrophes" {
   name = each("Claims, 2025; final.pdf", `12" pipe.pdf`, `"Final" draft.pdf`, "'24 accounts.pdf")
-  expect names("Name\n{name}") == "2:{name}"
-  expect names("Ref\tName\n1\t{name}") == "2:{name}"
+  expect rows_in("Name\n{name}") == "2:{name}"
+  expect rows_in("Ref\tName\n1\t{name}") == "2:{name}"
 }
 
 test "a sheet is refused whole if it's unreadable or lacks a column" {
-  expect names(" \n\n") == "This sheet is empty."
-  expect names("File,Subject\na,b") == "Row 1 has to name the columns, and it has no Name."
-  expect names("Title\tMonths", topic: :requests)
+  expect rows_in(" \n\n") == "This sheet is empty."
+  expect rows_in("File,Subject\na,b") == "Row 1 has to name the columns, and it has no Name."
+  expect rows_in("Title\tMonths", topic: :requests)
     == "Row 1 has to name the columns, and it has no Subject or Companies."
-  expect names("Name,Months,NAME") == "This sheet has two columns named Name."
+  expect rows_in("Name,Months,NAME") == "This sheet has two columns named Name."
   for text in ["Name,Months\na,2025\n\"b,2025\nc,2025", "Name\na\n\"b\nc"] {
-    expect names(text) == "This sheet can't be read. On line 3, a quote isn't closed."
+    expect rows_in(text) == "This sheet can't be read. On line 3, a quote isn't closed."
   }
 }
 
@@ -68,7 +68,7 @@ test "a download reads back as the same cells" (pieces: List<u8>, overflows: Boo
   cell = pieces.map(it => parts[it % 15]).join("")
   if is_blank(cell) { return }
   written = List<Text>.filled(if overflows { 4 } else { 3 }, cell)
-  line = Line { number: 2, ref: entries.tidied(cell), name: cell, months: cell, overflows, written }
+  line = Line { number: 2, ref: names.tidied(cell), name: cell, months: cell, overflows, written }
   text = Sheet { topic: :documents, headings: ["Ref", "Name", "Months"] }.write([(line, "Why")])
   expect read(text, :documents).lines.map(it => Line { ..it, written }) == [line]
 }
@@ -83,7 +83,7 @@ test "pasted ditto marks refuse the sheet, whichever columns they're in" {
     "Name|Months|Folder\na|Mar 2025|\"\nb|Q4 2026|\"",
     "Name|Folder|Months|Owner\na|\"|Mar 2025|\"\nb|HR|Q4 2026|Ann",
   )
-  expect names(table.replace("|", "\t")) == takes_in_a_tab(2)
+  expect rows_in(table.replace("|", "\t")) == takes_in_a_tab(2)
 }
 
 // What a cell holds, and how it comes in a paste. One that isn't sound opens a quoted cell that
@@ -120,7 +120,7 @@ test "a paste gives every row its own cells, or is refused at the line where a q
   for (folder, owner) in drawn {
     for cell in [folder, owner] {
       if not cell.is_sound {
-        expect names(text) == takes_in_a_tab(line)
+        expect rows_in(text) == takes_in_a_tab(line)
         return
       }
 
@@ -141,5 +141,5 @@ test "a CSV file gives every row its own cells, whatever they hold" (drawn: List
 }
 
 test "a sheet of one column has no tabs between its cells, so one of them may hold a tab" {
-  expect names("Name\n\"a\tb\"\nc") == "2:a\tb | 3:c"
+  expect rows_in("Name\n\"a\tb\"\nc") == "2:a\tb | 3:c"
 }

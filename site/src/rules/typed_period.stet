@@ -1,6 +1,7 @@
 // Reads a period as people write one: "2024", "Q2 2024", "Jan–Mar 2024" or "2023-04 to 2024-03".
 import unicode
 import ./period { Month, Period, Year, month_names, month_of }
+import ./splitting { is_dash, words_and_dashes }
 
 pub type MonthNumber = Int where 1 <= it <= 12
 
@@ -17,32 +18,15 @@ pub fn read_month(text: Str) -> Month? {
   if period.size() == 1 { period.first } else { none }
 }
 
-// The words of a date that someone typed, or none if it has a sign that `words` would drop and that
-// may mean something: ">2023" and "2023..." aren't 2023, and "Jan, Mar 2024" isn't a range.
+// The words of a date that someone typed, or none if it has a sign that splitting would drop and
+// that may mean something: ">2023" and "2023..." aren't 2023, and "Jan, Mar 2024" isn't a range.
 pub fn typed_words(text: Str) -> List<Text>? {
   unspaced = unicode.words(text).join("")
   for c in unspaced.chars {
     if not (unicode.is_letter(c) or c.is_digit() or is_dash(c) or c is '/' | '.') { return none }
   }
 
-  if unspaced.contains("..") { none } else { words(text) }
-}
-
-fn is_dash(c: Char) -> Bool { c is '-' | '‐'..='―' }
-
-// The runs of letters and digits, in lower case. Each dash is a word too, and is written "-".
-pub fn words(text: Str) -> List<Text> {
-  var spaced = ""
-  for c in text.lower_ascii().chars {
-    is_in_word = c is 'a'..='z' | '0'..='9' or (c >= 'À' and c is not '‐'..='›')
-    if is_dash(c) {
-      spaced.add(" - ")
-    } else {
-      spaced.push_char(if is_in_word { c } else { ' ' })
-    }
-  }
-
-  spaced.words().map(word => copy word)
+  if unspaced.contains("..") { none } else { words_and_dashes(text) }
 }
 
 pub fn is_range_sign(word: Str) -> Bool { word is "-" | "to" | "through" }

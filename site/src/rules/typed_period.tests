@@ -106,7 +106,7 @@ test "two ends are a range just when they're in order, with a range's sign betwe
 
 test "\"to\" is never read as a part of one month or quarter" (end: Written) {
   expect read(end.text()) == end.period()
-  if words(end.text()) is [first, second] { expect read("{first} to {second}") is none }
+  if words_and_dashes(end.text()) is [first, second] { expect read("{first} to {second}") is none }
 }
 
 // Every mark of punctuation and every symbol in Unicode, less the dashes, slash and full stop.
