@@ -57,6 +57,10 @@ pub fn DataRoom.names(self, ids: [CompanyId]) -> Text {
   if named.is_empty() { "A removed company" } else { list_names(named) }
 }
 
+pub fn DataRoom.extent_text(self, extent: Extent) -> Text {
+  "{@names(extent.companies)}: {extent.period.text()}"
+}
+
 pub fn Extent.has(self, company: CompanyId, month: Month) -> Bool {
   @companies.has(company) and @period.has(month)
 }

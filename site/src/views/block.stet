@@ -3,11 +3,12 @@ import widgets/menus
 import ../forms/forms
 import ../rules/drafts { HoleDraft }
 import ../rules/entries
+import ../rules/period { month_text }
 import ../rules/records { Company, Document, Extent, Request, Waiver }
 import ../rules/stretches { Stretch }
 import ../store
+import ./document_notes { Faults }
 import ./figures
-import ./words
 
 pub view Block(request: Request, company: Company, stretch: Stretch) {
   live documents = stretch.documents.filter_map(id => store.deal.document(id))
@@ -29,11 +30,16 @@ pub view Block(request: Request, company: Company, stretch: Stretch) {
           :waived => for at, waiver in request.waivers key at {
             if applies(waiver, company, stretch) { <p>"Waived. {waiver.reason}"</p> }
           }
-          :not_existing => <p>"{words.lifespan(company)}, so these months are never asked for."</p>
+          :not_existing => <p>"{lifespan(company)}, so these months are never asked for."</p>
         }
       </div>
     </menus.Popover>
   </div>
+}
+
+fn lifespan(company: Company) -> Text {
+  founded = "Founded in {month_text(company.founded)}"
+  if company.ceased is some(last) { "{founded} and ceased in {month_text(last)}" } else { founded }
 }
 
 fn applies(waiver: Waiver, company: Company, stretch: Stretch) -> Bool {
@@ -67,7 +73,7 @@ view Source(document: Document, extent: Extent) {
 view Gap(request: Request, extent: Extent, faulty: List<Document>) {
   if faulty.is_empty() { <p>"Nothing has arrived for these months."</p> }
   for document in faulty {
-    <p><b>{document.name}</b><words.Faults document={document}/></p>
+    <p><b>{document.name}</b><Faults document={document}/></p>
   }
   <div class="row">
     <button class="primary small" on.click={forms.log_document(request.subject, extent)}>

@@ -7,7 +7,6 @@ import ../rules/entries { TypedExtent }
 import ../rules/news { Change }
 import ../rules/records { Document, Hole }
 import ../store
-import ./words
 
 pub view DocumentMenu(document: Document) {
   <menus.Menu class="ghost icon small" aria-label="Actions for {document.name}">
@@ -19,7 +18,7 @@ pub view DocumentMenu(document: Document) {
       <menus.MenuItem on.click={report_hole(document)}>"Report missing months…"</menus.MenuItem>
       for at, report in document.reports() key at {
         <menus.MenuItem on.click={withdraw_report(document, report.hole)}>
-          "It does have {words.extent(store.room, report.lacking)}"
+          "It does have {store.room.extent_text(report.lacking)}"
         </menus.MenuItem>
       }
       <menus.MenuItem on.click={forms.open(:rejection(RejectionDraft { original: document }))}>

@@ -12,7 +12,7 @@ import ../rules/period { Month }
 import ../rules/records { Document, DocumentId }
 import ../store
 import ./document_menu { DocumentMenu }
-import ./words
+import ./document_notes { Faults, Ref, RequestLinks }
 
 // The months are sorted by `first_month`, and searched by `months`.
 data Row {
@@ -103,12 +103,12 @@ view Cell(row: Row, field: Text, text: Text) {
 
   match field {
     "name" => {
-      <div><b>{row.name}</b><words.Ref ref={row.ref}/><words.Faults document={document}/></div>
+      <div><b>{row.name}</b><Ref ref={row.ref}/><Faults document={document}/></div>
     }
     "first_month" => "{row.months}"
     "received" => "{locale.date(row.received)}"
     "standing" => <span class="badge {standing_of(store.deal, document).tone}">{row.standing}</span>
-    "serves" => <span><words.RequestLinks requests={store.deal.served_by(document)}/></span>
+    "serves" => <span><RequestLinks requests={store.deal.served_by(document)}/></span>
     "actions" => <DocumentMenu document={document}/>
     else => "{text}"
   }

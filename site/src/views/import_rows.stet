@@ -8,7 +8,7 @@ import ../rules/known
 import ../rules/rows { Kind, Row }
 import ../rules/sheet { Topic }
 import ../store
-import ./words
+import ./document_notes { Ref }
 
 // `at` is the row's position in the list, and `remark` says why it's pointed out.
 data Listed { at: Int, number: Int, name: Text, ref: Text, kind: Text, remark: Text, reading: Text }
@@ -81,7 +81,7 @@ pub view RowTable(topic: Topic, rows: List<Row>, edit ticks: Ticks) {
       row = rows.get(line.at) else return
 
       match field {
-        "name" => <div><b>{line.name}</b><words.Ref ref={line.ref}/></div>
+        "name" => <div><b>{line.name}</b><Ref ref={line.ref}/></div>
         "kind" => <KindCell row={row} is_ticked={@ticks.has(row)} on.tick={@ticks.set(row, value)}/>
         "reading" => {
           <div>

@@ -5,17 +5,17 @@ import router
 import widgets/menus
 import ../app { Layout }
 import ../forms/forms
-import ../rules/drafts { RequestDraft }
 import ../rules/card { Card, Stage }
 import ../rules/coverage
+import ../rules/drafts { RequestDraft }
 import ../rules/follow_up
 import ../rules/news { Change }
 import ../rules/records { Extent, Request, RequestId, Waiver }
 import ../store
 import ./document_menu { DocumentMenu }
+import ./document_notes { Faults, RequestLinks }
 import ./figures { Summary }
 import ./timeline { Legend, Timeline }
-import ./words
 
 view RequestScreen(number: Int) at "/requests/{number}" in Layout {
   <title>"R-{number} · Gap Board"</title>
@@ -144,7 +144,7 @@ view Waivers(request: Request) {
         <li>
           <div>
             for line, extent in waiver.extents key line {
-              <b>{words.extent(store.room, extent)}</b>
+              <b>{store.room.extent_text(extent)}</b>
             }
             <small>"{locale.date(waiver.granted)} · {waiver.reason}"</small>
           </div>
@@ -176,11 +176,11 @@ view Documents(request: Request) {
         <li>
           <div>
             <b>{document.name}</b>
-            <small>{words.extent(store.room, document.extent)}</small>
+            <small>{store.room.extent_text(document.extent)}</small>
             if not others.is_empty() {
-              <small>"Also serves " <words.RequestLinks requests={others}/></small>
+              <small>"Also serves " <RequestLinks requests={others}/></small>
             }
-            <words.Faults document={document}/>
+            <Faults document={document}/>
           </div>
           <DocumentMenu document={document}/>
         </li>

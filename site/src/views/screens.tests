@@ -1,8 +1,9 @@
+// Reads all that every screen says about a deal, and compares it with what's said of a plainer one.
 import test_tabs { BrowserTab, open_tab }
 import ../rules/backup
 import ../rules/deal { Deal }
 import ../rules/fixtures { ash, birch, cedar, forest, payroll, payroll_request }
-import ../rules/records { Hole }
+import ../rules/records { Company, Document, Extent, Hole }
 
 with test_tabs
 
