@@ -14,7 +14,7 @@ pub fn Roster.of(companies: [Company]) -> Roster {
 }
 
 pub fn Roster.scope(self, cell: Str) -> Scope fails Problem {
-  if names.key_of(cell) == "every company" { return :every_company }
+  if names.is_every_company(cell) { return :every_company }
   var named = List<CompanyId>()
   for name in cell.split(';') {
     key = names.key_of(name)

@@ -315,7 +315,7 @@ fn CompanyDraft.save(self, edit deal: Deal) {
   name = entries.required(@name, "Give the company's name.")
   if names.begins_with_every_company(name) {
     fail Problem {
-      message: "A name can't begin with “Every company”, which the follow-up uses for the whole group.",
+      message: "A name can't begin with “{names.every_company}”, which the follow-up uses for the whole group.",
     }
   }
 

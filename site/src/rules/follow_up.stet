@@ -3,6 +3,7 @@ import ./coverage
 import ./deal { Deal }
 import ./meaning
 import ./months { Months }
+import ./names
 import ./period { Month }
 import ./records { Company, DataRoom, Request }
 
@@ -211,7 +212,7 @@ pub fn Line.names(self) -> Text { records.list_names(@companies) }
 pub fn Whom.text(self) -> Text {
   match self {
     :named(companies) => records.list_names(companies)
-    :every_company_except([]) => "Every company"
-    :every_company_except(rest) => "Every company except {records.list_names(rest)}"
+    :every_company_except([]) => names.every_company
+    :every_company_except(rest) => "{names.every_company} except {records.list_names(rest)}"
   }
 }

@@ -126,5 +126,5 @@ fn means_period(cell: Str, period: Period) -> Bool {
 }
 
 pub fn scope_text(room: DataRoom, scope: Scope) -> Text {
-  if scope is :only(ids) { room.names(ids) } else { "Every company" }
+  if scope is :only(ids) { room.names(ids) } else { names.every_company }
 }

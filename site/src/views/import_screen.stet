@@ -4,6 +4,7 @@ import icons { Icon }
 import router
 import uploads
 import ../app { Layout }
+import ../rules/names
 import ../rules/sheet { Sheet, Topic }
 import ../store
 import ./import_preview { ImportPreview }
@@ -81,7 +82,7 @@ view Import(topic: Topic, children: view(), on.done) {
         on.paste={event.stop_propagation()}
       ></textarea>
       <small class="muted">
-        "Companies are whole names between semicolons, or “Every company”. Nothing is added until you save."
+        "Companies are whole names between semicolons, or “{names.every_company}”. Nothing is added until you save."
       </small>
     </div>
     match @reading {
