@@ -18,6 +18,11 @@ pub Stage is Json
 // `reopened` says why a card was sent back, until its last gap is filled or someone moves it.
 pub data Card is Json { request: Request, stage: Stage, reopened: Text? = none }
 
+// The board keeps its cards in the order that someone gave them. Every other list goes by number.
+pub fn sorted_by_number(cards: [Card]) -> List<Card> {
+  cards.sorted_by(card => Int(card.request.id))
+}
+
 pub type Refusal = months_missing | nothing_missing | nothing_arrived | something_arrived
 
 // Why a card can't be in a stage, or none if it can. A review may begin before all has arrived.

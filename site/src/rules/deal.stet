@@ -1,7 +1,7 @@
 // A whole deal, and every way in which it can change.
 import json { Json }
 import time
-import ./card { Card, Stage }
+import ./card { Card, Stage, sorted_by_number }
 import ./changes
 import ./coverage
 import ./meaning
@@ -120,7 +120,7 @@ pub fn Deal.card(self, id: RequestId) -> Card? { @cards.first_where(it => it.req
 // The requests that a document covers some of, by number.
 pub fn Deal.served_by(self, document: Document) -> List<Request> {
   served = @cards.filter(card => coverage.serves(@room, document, card.request))
-  served.map(card => card.request).sorted_by(request => Int(request.id))
+  sorted_by_number(served).map(card => card.request)
 }
 
 // No id that `earlier` had given out can be given out again.

@@ -16,9 +16,7 @@ fn both_closed() -> Deal {
   deal
 }
 
-fn stages(deal: Deal) -> List<Stage> {
-  deal.cards.sorted_by(it => Int(it.request.id)).map(it => it.stage)
-}
+fn stages(deal: Deal) -> List<Stage> { sorted_by_number(deal.cards).map(it => it.stage) }
 
 test "one document moves each card that it serves, but closes none" {
   var deal = two_requests()

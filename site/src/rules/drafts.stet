@@ -283,7 +283,7 @@ pub fn RequestDraft.read(self, deal: Deal, spellings: Spellings) -> Request fail
 }
 
 pub fn WaiverDraft.offered(self, deal: Deal) -> List<Company> {
-  deal.room.companies.filter(company => @original.scope.has(company.id))
+  deal.room.companies_in(@original.scope)
 }
 
 fn WaiverDraft.save(self, edit deal: Deal) {

@@ -1,4 +1,5 @@
 // Decides what a follow-up asks for. letter.stet puts that into words.
+import ./card { sorted_by_number }
 import ./coverage
 import ./deal { Deal }
 import ./meaning
@@ -199,10 +200,9 @@ pub fn items(deal: Deal, companies: [Company]) -> List<Item> {
     }
   }
 
-  deal.cards
+  sorted_by_number(deal.cards)
     .map(card => item_for(deal.room, card.request, companies))
     .filter(item => not item.lines.is_empty())
-    .sorted_by(item => Int(item.request.id))
 }
 
 pub fn Line.month_count(self) -> Int { @companies.size * @months.count() }

@@ -31,17 +31,14 @@ pub fn reasons(item: Item, documents: [Document]) -> List<Text> {
   var found = List<Text>()
   for document in documents {
     if document.subject != item.request.subject { continue }
-    if document.rejection is some(reason) {
-      if touches(item, document.extent) {
+    match document.fault() else continue {
+      :rejected(reason) => if touches(item, document.extent) {
         found.push("We couldn't accept “{document.name}”: {reason}")
       }
-
-      continue
-    }
-
-    for report in document.reports() {
-      if touches(item, report.lacking) {
-        found.push("“{document.name}” is incomplete: {report.hole.note}")
+      :incomplete(reports) => for report in reports {
+        if touches(item, report.lacking) {
+          found.push("“{document.name}” is incomplete: {report.hole.note}")
+        }
       }
     }
   }

@@ -1,6 +1,6 @@
 // Words the notices: what a change did, what its Undo did, and why a move was refused. They name
 // the cards that moved, since one document can move several that aren't in sight.
-import ./card { Card, Refusal, Stage }
+import ./card { Card, Refusal, Stage, sorted_by_number }
 import ./coverage
 import ./deal { Deal }
 import ./records { DataRoom, Request }
@@ -46,7 +46,7 @@ pub fn Change.announcement(self, before: Deal, after: Deal) -> Text? {
 // Each sentence names the cards that moved in one way.
 fn of(before: Deal, after: Deal) -> List<Text> {
   var reopened = List<Text>(), to_review = List<Text>(), ready = List<Text>()
-  for card in after.cards.sorted_by(it => Int(it.request.id)) {
+  for card in sorted_by_number(after.cards) {
     was = (before.card(card.request.id) else continue).stage
     was_waiting = was is :asked | :partly_answered
     if was_waiting and card.stage == :in_review { ready.push(card.request.number()) }
@@ -87,7 +87,7 @@ fn moved_to(stage: Stage, before: Deal, after: Deal) -> List<Request> {
     card.stage == stage and before.card(card.request.id) is some(was) and was.stage != stage
   })
 
-  moved.map(card => card.request).sorted_by(request => Int(request.id))
+  sorted_by_number(moved).map(card => card.request)
 }
 
 // Says why a card can't be moved.
@@ -112,7 +112,7 @@ pub data Effect { card: Card, was_missing: Int?, missing: Int, new_stage: Stage?
 // The cards that are new, or whose stage or missing months are different.
 pub fn effects(before: Deal, after: Deal) -> List<Effect> {
   var found = List<Effect>()
-  for card in after.cards.sorted_by(it => Int(it.request.id)) {
+  for card in sorted_by_number(after.cards) {
     earlier = before.card(card.request.id)
     was_missing = earlier.map(it => coverage.tally(before.room, it.request).missing)
     missing = coverage.tally(after.room, card.request).missing

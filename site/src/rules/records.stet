@@ -52,6 +52,11 @@ pub fn list_names(companies: [Company]) -> Text {
   names.join(if names.any(name => name.has(',')) { "; " } else { ", " })
 }
 
+// The companies that a request with this scope asks, in the deal's order.
+pub fn DataRoom.companies_in(self, scope: Scope) -> List<Company> {
+  @companies.filter(company => scope.has(company.id))
+}
+
 pub fn DataRoom.names(self, ids: [CompanyId]) -> Text {
   named = @companies.filter(company => ids.has(company.id))
   if named.is_empty() { "A removed company" } else { list_names(named) }
@@ -98,6 +103,15 @@ pub fn Document.reports(self) -> List<Report> {
   }
 
   @holes.filter_map(hole => Report { hole, lacking: try hole.extent.overlap(@extent) })
+}
+
+pub type Fault = rejected(reason: Text) | incomplete(List<Report>)
+
+// Why a document was sent back, or none if it's sound. A rejection hides its reports.
+pub fn Document.fault(self) -> Fault? {
+  if @rejection is some(reason) { return :rejected(reason) }
+  reports = @reports()
+  if reports.is_empty() { none } else { :incomplete(reports) }
 }
 
 pub fn Scope.has(self, company: CompanyId) -> Bool {

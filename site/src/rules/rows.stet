@@ -118,7 +118,7 @@ pub fn of(deal: Deal, sheet: Sheet, today: time.Date) -> List<Row> {
   judge = Judge {
     topic: sheet.topic,
     today,
-    sent_back: all.filter(it => it.record is :document(document) and fault(document) is not none),
+    sent_back: all.filter(it => it.record is :document(document) and document.fault() is not none),
     known: all,
     roster: Roster.of(deal.room.companies),
     spellings: Spellings.of(deal),
@@ -250,8 +250,7 @@ fn Judge.document_form(self, deal: Deal, line: Line, guessed: Guess) -> Document
   }
 
   if not line.companies.is_empty() {
-    scope = @roster.scope(line.companies)
-    form.extent.companies = deal.room.companies.map(it => it.id).filter(id => scope.has(id))
+    form.extent.companies = deal.room.companies_in(@roster.scope(line.companies)).map(it => it.id)
   }
 
   if not line.months.is_empty() { form.extent.months = cells.months(line.months).text() }
@@ -277,14 +276,12 @@ fn check_guessed(line: Line, form: DocumentDraft) fails Problem {
   fail Problem { message: "Its {listed} can't be guessed from its name." }
 }
 
-fn fault(document: Document) -> Str? {
-  if document.rejection is not none { return "was rejected" }
-  if document.reports().is_empty() { none } else { "is incomplete" }
-}
-
 // The row isn't Known, so any document with its name has another Ref.
 fn Judge.namesake(self, identity: Identity) -> Text? {
   :document(other) =
     (try @sent_back.first_where(it => it.identity.name == identity.name)).record else return none
-  "Ref {try other.ref} has the same name, and {try fault(other)}."
+  match try other.fault() {
+    :rejected(_) => "Ref {try other.ref} has the same name, and was rejected."
+    :incomplete(_) => "Ref {try other.ref} has the same name, and is incomplete."
+  }
 }

@@ -2,6 +2,7 @@
 import router
 import widgets/shortcuts { Command }
 import ../forms/forms
+import ../rules/card { sorted_by_number }
 import ../rules/drafts { RequestDraft }
 import ../store
 
@@ -55,7 +56,7 @@ fn run(chosen: Action) {
 }
 
 pub view Palette() {
-  live requests = store.deal.cards.map(card => card.request).sorted_by(it => Int(it.id))
+  live requests = sorted_by_number(store.deal.cards).map(card => card.request)
   live jumps = @requests.map(it => Command {
     id: Action.request(Int(it.id)),
     label: "{it.number()} {it.title}",

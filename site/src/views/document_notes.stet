@@ -15,13 +15,12 @@ pub view Ref(ref: Str) {
 }
 
 pub view Faults(document: Document) {
-  if document.rejection is some(reason) {
-    <small class="fault">"Rejected. {reason}"</small>
-  } else {
-    for at, report in document.reports() key at {
-      <small class="fault">
-        "Lacks {store.room.extent_text(report.lacking)}. {report.hole.note}"
-      </small>
+  match document.fault() {
+    some(:rejected(reason)) => <small class="fault">"Rejected. {reason}"</small>
+    some(:incomplete(reports)) => for at, report in reports key at {
+      lacking = store.room.extent_text(report.lacking)
+      <small class="fault">"Lacks {lacking}. {report.hole.note}"</small>
     }
+    none => {}
   }
 }

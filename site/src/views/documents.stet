@@ -50,9 +50,11 @@ table Standing | label: Str   | tone: Literal {
 }
 
 fn standing_of(deal: Deal, document: Document) -> Standing {
-  if document.rejection is not none { return :rejected }
-  if not document.reports().is_empty() { return :incomplete }
-  if deal.served_by(document).is_empty() { :unmatched } else { :counted }
+  match document.fault() {
+    some(:rejected(_)) => :rejected
+    some(:incomplete(_)) => :incomplete
+    none => if deal.served_by(document).is_empty() { :unmatched } else { :counted }
+  }
 }
 
 fn row_of(deal: Deal, document: Document) -> Row {

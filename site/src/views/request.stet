@@ -67,7 +67,7 @@ view StagePicker(card: Card) {
 }
 
 fn waive_the_rest(request: Request) {
-  companies = store.room.companies.map(company => company.id).filter(id => request.scope.has(id))
+  companies = store.room.companies_in(request.scope).map(company => company.id)
   forms.waive(request, Extent { companies, period: request.period })
 }
 

@@ -1,21 +1,17 @@
 // Draws a request as a row of months for each company.
 import ../rules/coverage
-import ../rules/records { Company, DataRoom, Request }
+import ../rules/records { DataRoom, Request }
 import ../rules/stretches { Status }
 import ../store
 import ./axis { Axis }
 import ./block { Block }
-
-fn companies_of(room: DataRoom, request: Request) -> List<Company> {
-  room.companies.filter(company => request.scope.has(company.id))
-}
 
 // The small picture on a card. The card's words say the same, so a screen reader skips it.
 pub view Thumbnail(room: DataRoom, request: Request) {
   live narrowed = coverage.narrowed_to(room, request.subject)
 
   <div class="thumbnail" aria-hidden="true">
-    for company in companies_of(room, request) {
+    for company in room.companies_in(request.scope) {
       <div class="strip">
         for stretch in stretches.of(@narrowed, request, company) key stretch.period.first {
           <span data-status={stretch.status} style.flex-grow={stretch.period.size()}></span>
@@ -28,7 +24,7 @@ pub view Thumbnail(room: DataRoom, request: Request) {
 pub view Timeline(request: Request) {
   <div class="timeline">
     <div class="line"><span></span><Axis period={request.period}/></div>
-    for company in companies_of(store.room, request) {
+    for company in store.room.companies_in(request.scope) {
       missing = coverage.gaps(store.room, request, company).count()
       <div class="line" role="group" aria-label={company.name}>
         <span class="name">{company.name}</span>
