@@ -14,13 +14,13 @@ pub type Ticks { by_number: Map<Int, Row> = Map() }
 
 pub fn Ticks.new() -> Ticks { Ticks {} }
 
-pub fn Ticks.has(self, row: Row) -> Bool { @by_number.get(row.line.number) == row }
+pub fn Ticks.has(self, row: Row) -> Bool { @by_number.get(row.given.number) == row }
 
 pub fn Ticks.set(edit self, row: Row, is_ticked: Bool) {
   if is_ticked {
-    @by_number[row.line.number] = row
+    @by_number[row.given.number] = row
   } else {
-    _ = @by_number.swap_remove(row.line.number)
+    _ = @by_number.swap_remove(row.given.number)
   }
 }
 
@@ -125,9 +125,9 @@ pub proof fn adds_nothing_known_or_unticked(
       and applied(deal, sorted, ticks) returns after {
     every at in deal.room.documents.size..after.room.documents.size {
       any row in sorted {
-        has_blank = row.line.subject == "" or row.line.companies == "" or row.line.months == ""
+        has_blank = row.given.subject == "" or row.given.companies == "" or row.given.months == ""
         is_document_of(after.room.documents[at], row)
-          and if has_blank { ticks.by_number.get(row.line.number) == row }
+          and if has_blank { ticks.by_number.get(row.given.number) == row }
       }
     }
   }
@@ -139,7 +139,7 @@ pub fn is_left_to_mend(row: Row, ticks: Ticks) -> Bool {
 
 pub fn spreadsheet(sheet: Sheet, rows: [Row], ticks: Ticks) -> Text {
   left = rows.filter(row => is_left_to_mend(row, ticks))
-  sheet.write(left.map(row => (row.line, row.doubts().join(" "))))
+  sheet.write(left.map(row => (row.given, row.doubts().join(" "))))
 }
 
 pub fn notice(topic: Topic, rows: [Row], ticks: Ticks) -> Text {

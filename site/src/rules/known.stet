@@ -4,7 +4,7 @@ import ./deal { Deal }
 import ./names
 import ./period { Period }
 import ./records { DataRoom, Document, Request, Scope }
-import ./sheet { Column, Line, Topic }
+import ./sheet { Column, SheetRow, Topic }
 
 pub type Record = request(Request) | document(Document)
 
@@ -15,7 +15,7 @@ fn identity_of(name: Str, ref: Str) -> Identity {
   Identity { name: names.key_of(name), ref: names.key_of(ref) }
 }
 
-pub fn identity(line: Line) -> Identity { identity_of(names.tidied(line.name), line.ref) }
+pub fn identity(row: SheetRow) -> Identity { identity_of(names.tidied(row.name), row.ref) }
 
 pub fn Record.identity(self) -> Identity {
   match self {
@@ -50,11 +50,11 @@ pub spec fn is_new_document(deal: Deal, document: Document) -> Bool {
 }
 
 // A record that's in the deal, with its keys.
-pub data Entry { identity: Identity, record: Record }
+pub data KeyedRecord { identity: Identity, record: Record }
 
-pub fn entries_of(deal: Deal, topic: Topic) -> List<Entry> {
+pub fn keyed_records(deal: Deal, topic: Topic) -> List<KeyedRecord> {
   claim every wanted: Identity {
-    result.any(entry => entry.identity.matches(wanted)) == is_in(deal, topic, wanted)
+    result.any(it => it.identity.matches(wanted)) == is_in(deal, topic, wanted)
   }
 
   found = match topic {
@@ -62,7 +62,7 @@ pub fn entries_of(deal: Deal, topic: Topic) -> List<Entry> {
     :documents => deal.room.documents.map(document => Record.document(document))
   }
 
-  found.map(record => Entry { identity: record.identity(), record })
+  found.map(record => KeyedRecord { identity: record.identity(), record })
 }
 
 // What a record has, or is guessed to have, under one of a sheet's columns.
@@ -70,40 +70,45 @@ pub data Detail { column: Column, text: Text }
 
 // Returns none if the deal doesn't have the row, and otherwise what the deal says differently.
 // Several documents may share a name, so the row is compared with the one that's most like it.
-pub fn differences(line: Line, known: [Entry], room: DataRoom, roster: Roster) -> List<Detail>? {
-  claim (result is not none) == known.any(entry => entry.identity.matches(identity(line)))
+pub fn differences(
+  row: SheetRow,
+  known: [KeyedRecord],
+  room: DataRoom,
+  roster: Roster,
+) -> List<Detail>? {
+  claim (result is not none) == known.any(it => it.identity.matches(identity(row)))
 
-  wanted = identity(line)
-  same = known.filter(entry => entry.identity.matches(wanted))
+  wanted = identity(row)
+  same = known.filter(it => it.identity.matches(wanted))
   compared = same.map(
-    entry => (
-      entry.identity.ref != wanted.ref and not wanted.ref.is_empty(),
-      entry.record.differences(line, room, roster),
+    it => (
+      it.identity.ref != wanted.ref and not wanted.ref.is_empty(),
+      it.record.differences(row, room, roster),
     )
   )
   compared.min_by(((lacks_the_ref, found)) => (lacks_the_ref, found.size))?.1
 }
 
-fn Record.differences(self, line: Line, room: DataRoom, roster: Roster) -> List<Detail> {
+fn Record.differences(self, row: SheetRow, room: DataRoom, roster: Roster) -> List<Detail> {
   (name, subject, scope, period) = match self {
     :request(it) => (it.title, it.subject, copy it.scope, it.period)
     :document(it) => (it.name, it.subject, Scope.only(it.extent.companies), it.extent.period)
   }
 
   var found = List<Detail>()
-  if not line.name.is_empty() and not names.is_same_name(line.name, name) {
+  if not row.name.is_empty() and not names.is_same_name(row.name, name) {
     found.push(Detail { column: :name, text: name })
   }
 
-  if not line.subject.is_empty() and not names.is_same_name(line.subject, subject) {
+  if not row.subject.is_empty() and not names.is_same_name(row.subject, subject) {
     found.push(Detail { column: :subject, text: subject })
   }
 
-  if not line.companies.is_empty() and not @has_companies(line.companies, room, roster) {
+  if not row.companies.is_empty() and not @has_companies(row.companies, room, roster) {
     found.push(Detail { column: :companies, text: scope_text(room, scope) })
   }
 
-  if not line.months.is_empty() and not means_period(line.months, period) {
+  if not row.months.is_empty() and not means_period(row.months, period) {
     found.push(Detail { column: :months, text: period.text() })
   }
 

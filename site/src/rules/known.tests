@@ -5,8 +5,8 @@ fn deal_with(documents: List<Document>) -> Deal {
 }
 
 // What the deal says differently, or "unknown".
-fn compared(deal: Deal, line: Line, topic: Topic = :documents) -> Text {
-  found = differences(line, entries_of(deal, topic), deal.room, Roster.of(deal.room.companies))
+fn compared(deal: Deal, row: SheetRow, topic: Topic = :documents) -> Text {
+  found = differences(row, keyed_records(deal, topic), deal.room, Roster.of(deal.room.companies))
   (found else return "unknown").map(it => "{it.column.label}: {it.text}").join(", ")
 }
 
@@ -22,18 +22,18 @@ test "a document is known by its Ref, or by its name where either side has none"
     ("", "Payroll 3", "unknown"),
     ("", "", "unknown"),
   )
-  expect compared(deal, Line { number: 2, ref, name }) == answer
+  expect compared(deal, SheetRow { number: 2, ref, name }) == answer
 }
 
 test "a known row differs only in the cells that are filled in, by what they mean" {
   deal = deal_with([payroll(1, [ash, birch, cedar], 3, 3)])
-  line = Line { number: 2, name: "Payroll 1" }
+  row = SheetRow { number: 2, name: "Payroll 1" }
   for companies in ["birch; ASH", "Every company"] {
-    expect compared(deal, Line { ..line, subject: "payroll", companies, months: "Mar-24" }) == ""
+    expect compared(deal, SheetRow { ..row, subject: "payroll", companies, months: "Mar-24" }) == ""
   }
 
   for (companies, months) in [("Ash", "2024"), ("Ash; Birch; Oak", "soon")] {
-    expect compared(deal, Line { ..line, subject: "Tax", companies, months })
+    expect compared(deal, SheetRow { ..row, subject: "Tax", companies, months })
       == "Subject: Payroll, Companies: Ash, Birch, Months: Mar 2024"
   }
 }
@@ -42,13 +42,14 @@ test "a row is compared with the likest of several documents that have its name"
   first = payroll(1, [ash], 1, 3)
   deal =
     deal_with([first, Document { ..payroll(2, [ash], 1, 3), name: first.name, subject: "Tax" }])
-  expect compared(deal, Line { number: 2, name: first.name, subject: each("Payroll", "Tax") }) == ""
+  expect compared(deal, SheetRow { number: 2, name: first.name, subject: each("Payroll", "Tax") })
+    == ""
 }
 
 test "a request is known by its title, and a list of companies isn't every company" {
-  line = Line { number: 2, name: "payroll  RECORDS", companies: "every company" }
-  expect compared(deal_with([]), line, topic: :requests) == ""
-  expect compared(deal_with([]), Line { ..line, companies: "Ash; Birch" }, topic: :requests)
+  row = SheetRow { number: 2, name: "payroll  RECORDS", companies: "every company" }
+  expect compared(deal_with([]), row, topic: :requests) == ""
+  expect compared(deal_with([]), SheetRow { ..row, companies: "Ash; Birch" }, topic: :requests)
     == "Companies: Every company"
-  expect compared(deal_with([]), line) == "unknown"
+  expect compared(deal_with([]), row) == "unknown"
 }

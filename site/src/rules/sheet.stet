@@ -36,7 +36,7 @@ fn Topic.required(self) -> List<Column> {
 }
 
 // A row's cells by their columns. One that's blank, or whose column isn't there, is empty.
-pub data Line {
+pub data SheetRow {
   number: Int,      // This is the number that a spreadsheet shows beside the row.
   name: Text = "",  // A request's title is here.
   ref: Text = "",   // No form reads this, so it has had its stray spaces taken out here.
@@ -52,10 +52,10 @@ pub data Line {
 pub type Sheet {
   pub readonly topic: Topic,
   headings: List<Text> = [],
-  pub readonly lines: List<Line> = [],
+  pub readonly rows: List<SheetRow> = [],
 }
   // A request is known by its title alone.
-  claim @topic == :documents or every line in @lines { line.ref == "" }
+  claim @topic == :documents or every row in @rows { row.ref == "" }
 
 pub fn read(text: Str, topic: Topic) -> Sheet fails Problem {
   separator = separators.max_by(it => count_columns(text, it, topic)) else panic("there are three")
@@ -71,13 +71,13 @@ pub fn read(text: Str, topic: Topic) -> Sheet fails Problem {
   headings = copy reader.row
   places = find_columns(headings, topic)
 
-  var lines = List<Line>()
+  var rows = List<SheetRow>()
   while advance(edit reader) {
-    line = line_of(reader.row_number, reader.row, places, headings.size)
-    if not line.is_blank() { lines.push(line) }
+    row = row_of(reader.row_number, reader.row, places, headings.size)
+    if not row.is_blank() { rows.push(row) }
   }
 
-  Sheet { topic, headings, lines }
+  Sheet { topic, headings, rows }
 }
 
 // The one that gives the most columns wins. A tab is first, so that a sheet of one column isn't
@@ -149,33 +149,33 @@ fn find_columns(headings: [Text], topic: Topic) -> Map<Column, Int> fails Proble
   places
 }
 
-fn line_of(number: Int, row: [Text], places: Map<Column, Int>, width: Int) -> Line {
+fn row_of(number: Int, written: [Text], places: Map<Column, Int>, width: Int) -> SheetRow {
   claim places.has(:ref) or result.ref == ""
 
-  var line = Line { number, written: row }
+  var row = SheetRow { number, written }
   for column, at in places {
-    cell = unmarked(row.get(at) else continue, column)
+    cell = unmarked(written.get(at) else continue, column)
     if is_blank(cell) { continue }
-    line.written[at] = cell
+    row.written[at] = cell
     match column {
-      :title | :name => line.name = cell
-      :ref => line.ref = names.tidied(cell)
-      :subject => line.subject = cell
-      :companies => line.companies = cell
-      :months => line.months = cell
-      :received => line.received = cell
-      :looks_ahead => line.looks_ahead = cell
+      :title | :name => row.name = cell
+      :ref => row.ref = names.tidied(cell)
+      :subject => row.subject = cell
+      :companies => row.companies = cell
+      :months => row.months = cell
+      :received => row.received = cell
+      :looks_ahead => row.looks_ahead = cell
     }
   }
 
-  line.overflows = row.size > width and not row[width..].all(is_blank)
-  line
+  row.overflows = written.size > width and not written[width..].all(is_blank)
+  row
 }
 
 fn is_blank(cell: Str) -> Bool { unicode.words(cell).is_empty() }
 
 // The other columns are ignored, so a row that has only those is blank too.
-fn Line.is_blank(self) -> Bool { self == Line { number: @number, written: @written } }
+fn SheetRow.is_blank(self) -> Bool { self == SheetRow { number: @number, written: @written } }
 
 // A spreadsheet would turn 7.10 into 7.1, and a date into its own form, unless a ' comes first.
 fn Column.is_code(self) -> Bool { self is :ref | :months | :received }
@@ -189,9 +189,9 @@ fn unmarked(cell: Str, column: Column) -> Text {
 
 const reason_heading = "Reason not added"
 
-// Writes some of the sheet's lines, each with a reason, as a file that can be mended and read
+// Writes some of the sheet's rows, each with a reason, as a file that can be mended and read
 // again. It gains any columns that the sheet lacked, since that's where a mend may have to go.
-pub fn Sheet.write(self, lines: [(Line, Text)]) -> Text {
+pub fn Sheet.write(self, rows: [(SheetRow, Text)]) -> Text {
   kept = List
     .filled_by(@headings.size, at => at)
     .filter(at => not names.is_same_name(@headings[at], reason_heading))
@@ -208,12 +208,12 @@ pub fn Sheet.write(self, lines: [(Line, Text)]) -> Text {
 
   var out = csv.Writer.for_people(',', formats)
   out.write_row(headings)
-  for (line, reason) in lines {
-    for at in kept { out.write_cell(line.written.get(at) else "") }
+  for (row, reason) in rows {
+    for at in kept { out.write_cell(row.written.get(at) else "") }
     for _ in lacking { out.write_cell("") }
     out.write_cell(reason)
-    if line.overflows {
-      for cell in line.written[@headings.size..] { out.write_cell(cell) }
+    if row.overflows {
+      for cell in row.written[@headings.size..] { out.write_cell(cell) }
     }
 
     out.end_row()

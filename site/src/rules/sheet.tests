@@ -1,14 +1,14 @@
 // Each row's number and name, or why the sheet is refused.
 fn rows_in(text: Str, topic: Topic = :documents) -> Text {
   sheet = read(text, topic) catch problem { return problem.message }
-  sheet.lines.map(line => "{line.number}:{line.name}").join(" | ")
+  sheet.rows.map(row => "{row.number}:{row.name}").join(" | ")
 }
 
 test "columns are found in any order and capitals, and the others are ignored" {
   sheet =
     read(" MONTHS \tOwner\ttitle\tRef\tCompanies\tsubject\n2025\tHR\tPay\t3.1\tAsh\tTax", :requests)
-  expect sheet.lines.map(line => Line { ..line, written: [] })
-    == [Line { number: 2, name: "Pay", subject: "Tax", companies: "Ash", months: "2025" }]
+  expect sheet.rows.map(row => SheetRow { ..row, written: [] })
+    == [SheetRow { number: 2, name: "Pay", subject: "Tax", companies: "Ash", months: "2025" }]
 }
 
 test "a row has the number that a spreadsheet gives it, whatever is blank or on two lines" {
@@ -21,7 +21,7 @@ test "a file may have commas or semicolons, a byte order mark, and any line endi
   (separator, mark, end) = (each(",", ";"), each("", "\u{feff}"), each("\n", "\r\n", "\r"))
   rows = [[`"Name"`, "Companies"], [`"Claims, 2025.pdf"`, `"Ash, Inc.; Birch"`]]
   sheet = read(mark + rows.map(row => row.join(separator) + end).join(""), :documents)
-  expect sheet.lines.map(it => (it.number, it.name, it.companies))
+  expect sheet.rows.map(it => (it.number, it.name, it.companies))
     == [(2, "Claims, 2025.pdf", "Ash, Inc.; Birch")]
 }
 
@@ -44,19 +44,19 @@ test "a sheet is refused whole if it's unreadable or lacks a column" {
 
 test "a row is marked if it has a cell past the last column" {
   sheet = read("Name;Companies\na;Ash;Birch\nb;Ash;\nc", :documents)
-  expect sheet.lines.map(line => line.overflows) == [true, false, false]
+  expect sheet.rows.map(row => row.overflows) == [true, false, false]
 }
 
 test "any text is read or refused" (pieces: List<u8>) {
   parts = ["Name", "Ref", "\t", ",", ";", "\"", "'", "\n", "\r", " ", "é", "\u{feff}"]
   text = "Name" + pieces.map(it => parts[it % 12]).join("")
   sheet = read(text, :documents) catch _ { return }
-  expect sheet.lines.all(line => line.number >= 2)
+  expect sheet.rows.all(row => row.number >= 2)
 }
 
 test "a download has the sheet's own cells, the columns that it lacked, and one column of reasons" {
   sheet = read("Owner;ref;Reason not added;Name\nHR;7.10;Old;=A1", :documents)
-  expect sheet.write([(sheet.lines[0], "Why")]).replace("\"", "").split_text("\r\n").list() == [
+  expect sheet.write([(sheet.rows[0], "Why")]).replace("\"", "").split_text("\r\n").list() == [
     "\u{feff}Owner,ref,Name,Subject,Companies,Months,Received,Looks ahead,Reason not added",
     "HR,'7.10,'=A1,,,,,,Why",
     "",
@@ -68,9 +68,17 @@ test "a download reads back as the same cells" (pieces: List<u8>, overflows: Boo
   cell = pieces.map(it => parts[it % 15]).join("")
   if is_blank(cell) { return }
   written = List<Text>.filled(if overflows { 4 } else { 3 }, cell)
-  line = Line { number: 2, ref: names.tidied(cell), name: cell, months: cell, overflows, written }
-  text = Sheet { topic: :documents, headings: ["Ref", "Name", "Months"] }.write([(line, "Why")])
-  expect read(text, :documents).lines.map(it => Line { ..it, written }) == [line]
+  row = SheetRow {
+    number: 2,
+    ref: names.tidied(cell),
+    name: cell,
+    months: cell,
+    overflows,
+    written,
+  }
+
+  text = Sheet { topic: :documents, headings: ["Ref", "Name", "Months"] }.write([(row, "Why")])
+  expect read(text, :documents).rows.map(it => SheetRow { ..it, written }) == [row]
 }
 
 fn takes_in_a_tab(line: Int) -> Text {
@@ -130,14 +138,14 @@ test "a paste gives every row its own cells, or is refused at the line where a q
     line += 1
   }
 
-  expect read(text, :documents).lines.map(it => it.written) == grid(drawn, cell => cell.held)[1..]
+  expect read(text, :documents).rows.map(it => it.written) == grid(drawn, cell => cell.held)[1..]
 }
 
 test "a CSV file gives every row its own cells, whatever they hold" (drawn: List<(Cell, Cell)>) {
   held = grid(drawn, cell => cell.held)
   var out = csv.Writer.for_programs(each(',', ';'))
   for row in held { out.write_row(row) }
-  expect read(out.take_text(), :documents).lines.map(it => it.written) == held[1..]
+  expect read(out.take_text(), :documents).rows.map(it => it.written) == held[1..]
 }
 
 test "a sheet of one column has no tabs between its cells, so one of them may hold a tab" {

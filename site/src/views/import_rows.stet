@@ -55,16 +55,16 @@ fn listed(deal: Deal, at: Int, row: Row) -> Listed {
     none => ""
   }
 
-  (number, name, ref) = (row.line.number, row.line.name, row.line.ref)
+  (number, name, ref) = (row.given.number, row.given.name, row.given.ref)
   Listed { at, number, name, ref, kind: row.kind().label, remark, reading }
 }
 
 pub view RowTable(topic: Topic, rows: List<Row>, edit ticks: Ticks) {
-  live lines = List.filled_by(rows.size, at => listed(store.deal, at, rows[at]))
+  live listing = List.filled_by(rows.size, at => listed(store.deal, at, rows[at]))
   live columns = columns_for(topic)
-  live table = data_table.table(@lines, line => "{line.number}", @columns)
-  live unserving = @lines.count(line => line.remark == serves_nothing)
-  live differing = @lines.count(line => line.remark == differs)
+  live table = data_table.table(@listing, item => "{item.number}", @columns)
+  live unserving = @listing.count(item => item.remark == serves_nothing)
+  live differing = @listing.count(item => item.remark == differs)
 
   if @unserving + @differing > 0 {
     <p class="alert warning" role="status">
@@ -77,22 +77,22 @@ pub view RowTable(topic: Topic, rows: List<Row>, edit ticks: Ticks) {
     </p>
   }
   <DataTable table={@table} label="Rows" empty="This sheet has no rows below its column names.">
-    view cell(line, field) {
-      row = rows.get(line.at) else return
+    view cell(item, field) {
+      row = rows.get(item.at) else return
 
       match field {
-        "name" => <div><b>{line.name}</b><Ref ref={line.ref}/></div>
+        "name" => <div><b>{item.name}</b><Ref ref={item.ref}/></div>
         "kind" => <KindCell row={row} is_ticked={@ticks.has(row)} on.tick={@ticks.set(row, value)}/>
         "reading" => {
           <div>
-            {line.reading}
+            {item.reading}
             if row.record() is some(:document(it)) {
               <small class="muted">"Received {locale.date(it.received)}"</small>
             }
           </div>
         }
-        "remark" => <Notes row={row} remark={line.remark}/>
-        else => "{line.number}"
+        "remark" => <Notes row={row} remark={item.remark}/>
+        else => "{item.number}"
       }
     }
   </DataTable>
@@ -111,7 +111,7 @@ view KindCell(row: Row, is_ticked: Bool, on.tick: Bool) {
     if row.kind() == :to_check {
       <input
         type="checkbox"
-        aria-label="Add row {row.line.number}"
+        aria-label="Add row {row.given.number}"
         checked={is_ticked}
         on.change={on.tick(checked)}
       />
