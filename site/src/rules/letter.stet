@@ -1,6 +1,7 @@
 // Writes a follow-up as plain text for an e-mail, or as rows for a spreadsheet.
 import csv
 import time
+import ./csv_text
 import ./follow_up { Item }
 import ./period { month_names, month_text }
 import ./records { Document, Extent }
@@ -75,6 +76,5 @@ pub fn spreadsheet(items: [Item]) -> Text {
     }
   }
 
-  // Excel garbles any letter that isn't ASCII, unless the file begins with this mark.
-  "\u{feff}{out.take_text()}"
+  csv_text.for_excel(out)
 }

@@ -1,6 +1,7 @@
 // Splits a spreadsheet, pasted or from a CSV file, into its rows and named columns.
 import csv
 import unicode
+import ./csv_text
 import ./entries { Problem }
 import ./names
 
@@ -59,13 +60,7 @@ pub type Sheet {
 
 pub fn read(text: Str, topic: Topic) -> Sheet fails Problem {
   separator = separators.max_by(it => count_columns(text, it, topic)) else panic("there are three")
-  strict = repaired(text, separator)
-  if separator == '\t' and line_of_quoted_tab(strict) is some(number) {
-    fail Problem {
-      message: "This sheet can't be read. On line {number}, a quotation mark opens a cell that would take in a tab. If it's a ditto mark, save the sheet as a CSV file, and choose that.",
-    }
-  }
-
+  strict = csv_text.readable(text, separator)
   var reader = csv.reader(strict, separator)
   if not advance(edit reader) { fail Problem { message: "This sheet is empty." } }
   headings = copy reader.row
@@ -85,34 +80,10 @@ pub fn read(text: Str, topic: Topic) -> Sheet fails Problem {
 const separators: List<csv.Separator> = ['\t', ',', ';']
 
 fn count_columns(text: Str, separator: csv.Separator, topic: Topic) -> Int {
-  strict = repaired(text, separator)
+  strict = csv_text.repaired(text, separator)
   var reader = csv.reader(strict, separator)
   _ = advance(edit reader) catch _ { return 0 }
   topic.columns().count(column => reader.row.any(it => names.is_same_name(it, column.label)))
-}
-
-// A spreadsheet leaves a cell's own quotation marks bare when it's copied, but not when it's saved.
-fn repaired(text: Str, separator: csv.Separator) -> Text {
-  quotes: csv.QuoteMode = if separator == '\t' { :allow_stray } else { :strict }
-  csv.repair(text, separator, csv.Leniency { quotes, trim_around_quotes: true })
-}
-
-// A pasted ditto mark looks like the start of a quoted cell, which would swallow the cells after
-// it. This finds the line that opens the first quoted cell with a tab in it, even if it never
-// closes. A sheet of one column has no tabs between cells, and so nothing to swallow.
-fn line_of_quoted_tab(strict: Str) -> Int? {
-  var opened: Int? = none, found: Int? = none, has_columns = false
-  for index, line in (strict.strip_prefix("\u{feff}") else strict).lines() {
-    for at, piece in line.split('\t').list() {
-      if at > 0 and opened is none { has_columns = true }
-      if at > 0 and found is none { found = opened }
-      inside = if opened is none { piece.strip_prefix(`"`) else continue } else { piece }
-      is_closed = inside.replace(`""`, "").has('"')
-      opened = if is_closed { none } else { some(opened else index + 1) }
-    }
-  }
-
-  if has_columns { found } else { none }
 }
 
 // Moves to the next row that has anything in it, or returns false.
@@ -219,6 +190,5 @@ pub fn Sheet.write(self, rows: [(SheetRow, Text)]) -> Text {
     out.end_row()
   }
 
-  // Excel garbles any letter that isn't ASCII, unless the file begins with this mark.
-  "\u{feff}{out.take_text()}"
+  csv_text.for_excel(out)
 }
