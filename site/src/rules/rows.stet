@@ -1,16 +1,11 @@
 // Sorts each of a sheet's rows into one of four kinds. Nothing here changes the deal.
 import time
-import ./cells { Roster }
 import ./coverage
 import ./deal { Deal }
-import ./drafts { DocumentDraft, RequestDraft }
-import ./entries { Problem, TypedExtent }
-import ./guess { Guess, Guesser }
-import ./known { Detail, KeyedRecord, Identity, Record }
+import ./known { Detail, Identity, KeyedRecord, Record }
 import ./names
-import ./records { Document, DocumentId, Request, RequestId }
-import ./sheet { SheetRow, Sheet, Topic }
-import ./spellings { Spellings }
+import ./row_forms { Clerk }
+import ./sheet { Sheet, SheetRow, Topic }
 
 pub table Kind | label: Str {
   new          | "New"
@@ -97,15 +92,7 @@ pub spec fn are_distinct(rows: [Row]) -> Bool {
 }
 
 // What's worked out from the deal once, for all the rows.
-data Judge {
-  topic: Topic,
-  today: time.Date,
-  known: List<KeyedRecord>,
-  sent_back: List<KeyedRecord>,
-  roster: Roster,
-  spellings: Spellings,
-  guesser: Guesser,
-}
+data Judge { known: List<KeyedRecord>, sent_back: List<KeyedRecord>, clerk: Clerk }
 
 // A row that's To check or New.
 data Earlier { identity: Identity, number: Int }
@@ -123,13 +110,9 @@ pub fn of(deal: Deal, sheet: Sheet, today: time.Date) -> List<Row> {
 
   all = known.keyed_records(deal, sheet.topic)
   judge = Judge {
-    topic: sheet.topic,
-    today,
     sent_back: all.filter(it => it.record is :document(document) and document.fault() is not none),
     known: all,
-    roster: Roster.of(deal.room.companies),
-    spellings: Spellings.of(deal),
-    guesser: Guesser.of(deal),
+    clerk: Clerk(deal, sheet.topic, today),
   }
 
   var rows = List<Row>(), earlier = List<Earlier>()
@@ -152,13 +135,13 @@ pub fn of(deal: Deal, sheet: Sheet, today: time.Date) -> List<Row> {
 }
 
 fn Judge.row(self, deal: Deal, given: SheetRow, earlier: [Earlier]) -> Row {
-  claim result.given == given and result.is_faithful(@topic)
+  claim result.given == given and result.is_faithful(@clerk.topic)
   claim (result.kind() == :known) == @known.any(it => it.identity.matches(known.identity(given)))
   claim if result.record() is not none {
     every it in earlier { not it.identity.matches(known.identity(given)) }
   }
 
-  if known.differences(given, @known, deal.room, @roster) is some(differences) {
+  if known.differences(given, @known, deal.room, @clerk.roster) is some(differences) {
     return Row { given, verdict: :known(differences) }
   }
 
@@ -167,121 +150,15 @@ fn Judge.row(self, deal: Deal, given: SheetRow, earlier: [Earlier]) -> Row {
     return Row { given, verdict: :held("It repeats row {first.number}.") }
   }
 
-  guessed = @guess(given)
-  guesses = guesses_used(deal, given, guessed)
-  record = @read(deal, given, guessed, earlier.size) catch problem {
+  sources = @clerk.sources(given)
+  guesses = sources.guesses(deal.room)
+  record = @clerk.record(deal, given, sources, earlier.size) catch problem {
     return Row { given, verdict: :held(problem.message), guesses }
   }
 
   namesake = @namesake(identity)
-  is_sure = namesake is none and not has_blanks(given)
+  is_sure = namesake is none and sources.are_all_cells()
   Row { given, verdict: if is_sure { :new(record) } else { :to_check(record) }, guesses, namesake }
-}
-
-fn has_blanks(given: SheetRow) -> Bool {
-  given.subject.is_empty() or given.companies.is_empty() or given.months.is_empty()
-}
-
-fn Judge.guess(self, given: SheetRow) -> Guess {
-  if @topic == :requests or not has_blanks(given) {
-    return Guess { subject: "", extent: TypedExtent {} }
-  }
-
-  // The numbers in "3.1.4 Payroll 2025" aren't months.
-  name = names.tidied(given.name)
-  (words, size) = (name.split(' ').list(), given.ref.words().list().size)
-  has_ref = size < words.size and names.is_same_name(words[..size].join(" "), given.ref)
-  @guesser.guess(if has_ref { words[size..].join(" ") } else { name })
-}
-
-fn guesses_used(deal: Deal, given: SheetRow, guessed: Guess) -> List<Detail> {
-  var used = List<Detail>()
-  if given.subject.is_empty() and not guessed.subject.is_empty() {
-    used.push(Detail { column: :subject, text: guessed.subject })
-  }
-
-  if given.companies.is_empty() and not guessed.extent.companies.is_empty() {
-    used.push(Detail { column: :companies, text: deal.room.names(guessed.extent.companies) })
-  }
-
-  if given.months.is_empty() and not guessed.extent.months.is_empty() {
-    used.push(Detail { column: :months, text: guessed.extent.months })
-  }
-
-  used
-}
-
-// Fills in the row's form, and returns what that would save after `ahead` others.
-fn Judge.read(self, deal: Deal, given: SheetRow, guessed: Guess, ahead: Int) -> Record
-    fails Problem {
-  if given.overflows {
-    fail Problem { message: "It has a cell past the last column. One may have been split in two." }
-  }
-
-  drafts.check_has_companies(deal)
-  if @topic == :requests {
-    request = @request_form(given).read(deal, @spellings)
-    drafts.check_new_id(Int(request.id) + ahead)
-    return :request(Request { ..request, id: RequestId(0) })
-  }
-
-  document = @document_form(deal, given, guessed).read(deal, @spellings)
-  drafts.check_new_id(Int(document.id) + ahead)
-  :document(Document {
-    ..document,
-    id: DocumentId(0),
-    ref: if given.ref.is_empty() { none } else { some(given.ref) },
-  })
-}
-
-fn Judge.request_form(self, given: SheetRow) -> RequestDraft fails Problem {
-  scope = @roster.scope(given.companies)
-  RequestDraft {
-    title: given.name,
-    subject: given.subject,
-    is_of_every_company: scope == :every_company,
-    extent: TypedExtent {
-      companies: if scope is :only(named) { named } else { [] },
-      months: if given.months.is_empty() { "" } else { cells.months(given.months).text() },
-    },
-  }
-}
-
-fn Judge.document_form(self, deal: Deal, given: SheetRow, guessed: Guess) -> DocumentDraft
-    fails Problem {
-  var form = DocumentDraft {
-    name: given.name,
-    subject: if given.subject.is_empty() { guessed.subject } else { given.subject },
-    extent: guessed.extent,
-    received: cells.received(given.received, @today),
-    looks_ahead: cells.looks_ahead(given.looks_ahead),
-  }
-
-  if not given.companies.is_empty() {
-    form.extent.companies = deal.room.companies_in(@roster.scope(given.companies)).map(it => it.id)
-  }
-
-  if not given.months.is_empty() { form.extent.months = cells.months(given.months).text() }
-
-  // The form would refuse these too, but in the words of its own fields.
-  if not given.name.is_empty() { check_guessed(given, form) }
-  if form.outlook() == :newly_ahead and not form.looks_ahead {
-    fail Problem {
-      message: "Its last month is after the month in which it was received. Correct one, or put Yes under Looks ahead.",
-    }
-  }
-
-  form
-}
-
-fn check_guessed(given: SheetRow, form: DocumentDraft) fails Problem {
-  var lacking = List<Text>()
-  if form.subject.is_empty() { lacking.push("subject") }
-  if given.companies.is_empty() and form.extent.companies.is_empty() { lacking.push("companies") }
-  if form.extent.months.is_empty() { lacking.push("months") }
-  last = lacking.pop() else return
-  listed = if lacking.is_empty() { last } else { "{lacking.join(", ")} and {last}" }
-  fail Problem { message: "Its {listed} can't be guessed from its name." }
 }
 
 // The row isn't Known, so any document with its name has another Ref.

@@ -1,6 +1,7 @@
 import ./backup
 import ./example
 import ./fixtures { today }
+import ./records { Document }
 
 const requests = "Title|Subject|Companies|Months"
 const documents = "Ref|Name|Subject|Companies|Months|Received|Looks ahead"
@@ -66,6 +67,22 @@ test "a document is held if a cell can't be read or guessed" {
     ]
   expect judged([documents, "1|a|Tax|Every company|2025"], deal: Deal("Empty"))
     == ["Held: Add a company first, on the Companies screen."]
+}
+
+test "a document with several unreadable cells is held for one at a time" {
+  expect judged([
+    documents,
+    "1|a||Oak|soon|never|maybe",
+    "2|a||Oak|soon||maybe",
+    "3|a||Oak|soon",
+    "4|a|||soon",
+  ])
+    == [
+      "Held: “never” can't be read as a day. Write it like 2027-01-04 or 4 Jan 2027.",
+      "Held: Looks ahead has “maybe”, and not Yes, No or a blank.",
+      "Held: No company is named “Oak”.",
+      "Held: “soon” isn't one run of months, such as 2025, Q2 2025 or Mar-25.",
+    ]
 }
 
 test "a row repeats only an earlier one that's To check or New" {
