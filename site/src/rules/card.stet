@@ -15,7 +15,9 @@ pub table Stage   | label: Str {
 
 pub Stage is Json
 
-// `reopened` says why a card was sent back, until its last gap is filled or someone moves it.
+// `reopened` says why a card was last sent back, until someone moves it to another stage. A card
+// that went back to Asked or Partly answered also loses the mark once its last gap is filled. One
+// that was reopened for review has no gap, and keeps the mark however many documents arrive.
 pub data Card is Json { request: Request, stage: Stage, reopened: Text? = none }
 
 // The board keeps its cards in the order that someone gave them. Every other list goes by number.
@@ -54,8 +56,16 @@ pub fn natural_stage(room: DataRoom, request: Request) -> Stage {
 }
 
 // Returns the card as it should be after a change, which led from `earlier` to `room`, and from the
-// card's own request to `request`.
-pub fn Card.settled(self, earlier: DataRoom, room: DataRoom, request: Request, cause: Str) -> Card {
+// card's own request to `request`. `cause` is its mark if it's sent back, so only a change that's
+// proved not to send it back may give none.
+pub fn Card.settled(
+  self,
+  earlier: DataRoom,
+  room: DataRoom,
+  request: Request,
+  cause: Text?,
+) -> Card {
+  proved require cause is not none or not meaning.is_sent_back(self, earlier, room, request)
   claim identical(result.request, request)
   claim result.stage == meaning.stage_after(self, earlier, room, request)
 
@@ -88,12 +98,14 @@ pub fn Card.settled(self, earlier: DataRoom, room: DataRoom, request: Request, c
   }
 
   // No card leaves Closed without saying why.
-  claim if @stage == :closed and result.stage != :closed { result.reopened == cause }
+  claim if @stage == :closed and result.stage != :closed {
+    result.reopened is not none and result.reopened == cause
+  }
 
   if coverage.is_complete(room, request) {
     if @stage is :asked | :partly_answered { return Card { request, stage: :in_review } }
     if @stage == :closed and review.is_outdated(room, request, earlier, @request) {
-      return Card { request, stage: :in_review, reopened: copy cause }
+      return Card { request, stage: :in_review, reopened: cause }
     }
 
     return Card { ..self, request }
@@ -104,9 +116,5 @@ pub fn Card.settled(self, earlier: DataRoom, room: DataRoom, request: Request, c
   review_goes_on = @stage == :in_review
     and stage == :partly_answered
     and not coverage.has_lost_a_month(room, request, earlier, @request)
-  if review_goes_on {
-    Card { ..self, request }
-  } else {
-    Card { request, stage, reopened: copy cause }
-  }
+  if review_goes_on { Card { ..self, request } } else { Card { request, stage, reopened: cause } }
 }

@@ -132,8 +132,12 @@ pub spec fn Deal.keeps_name_and_ids(self, earlier: Deal) -> Bool {
 }
 
 // Every change to the companies or the documents comes through here, and settles every card.
-fn Deal.set_room(edit self, take room: DataRoom, cause: Str) {
+// `cause` marks each card that's sent back, and is none for a change that can't send one back.
+fn Deal.set_room(edit self, take room: DataRoom, cause: Text?) {
   proved require @last_ids.fits_room(room)
+  proved require cause is not none
+    or every card in @cards { not meaning.is_sent_back(card, @room, room, card.request) }
+
   claim identical(@room, old room) and changes.cards_follow(self, old self)
 
   // A closed card reopens if it now lacks something or needs a new review, and otherwise stays
@@ -176,21 +180,27 @@ pub fn Deal.remove_company(edit self, id: CompanyId) {
   @set_room(DataRoom { ..@room, companies }, "{company.name} was removed.")
 }
 
-// Adds a document, or replaces the one that has its id.
-pub fn Deal.put_document(edit self, document: Document) {
+fn Deal.set_document(edit self, document: Document, cause: Text?) {
+  proved require cause is not none
+    or (@document(document.id) is some(was) and meaning.covers_as_much(document, was))
   claim changes.sets_document(self, old self, document.id, document)
 
   @last_ids.document = max(@last_ids.document, Int(document.id))
-  var room = @room, what_happened = "was corrected"
+  var room = @room
   if room.documents.find_where(it => it.id == document.id) is some(at) {
-    if document.holes.size > room.documents[at].holes.size { what_happened = "proved incomplete" }
-    if document.rejection is not none { what_happened = "was rejected" }
     room.documents[at] = document
   } else {
     room.documents.push(document)
   }
 
-  @set_room(room, "“{document.name}” {what_happened}.")
+  @set_room(room, cause)
+}
+
+// Adds a document, or corrects the one that has its id.
+pub fn Deal.put_document(edit self, document: Document) {
+  claim changes.sets_document(self, old self, document.id, document)
+
+  @set_document(document, "“{document.name}” was corrected.")
 }
 
 // Adds documents in order, under new ids. The cards are settled once, and not once for each.
@@ -217,7 +227,7 @@ pub fn Deal.add_documents(edit self, documents: [Document]) {
   }
 
   @last_ids.document = last
-  @set_room(room, "Documents were imported.")
+  @set_room(room, none)
 }
 
 // Rejects a document for a reason, or accepts it after all if that's none.
@@ -228,7 +238,13 @@ pub fn Deal.set_rejection(edit self, id: DocumentId, rejection: Text?) {
     identical(self, old self)
   }
 
-  @put_document(Document { ..(@document(id) else return), rejection })
+  document = Document { ..(@document(id) else return), rejection }
+
+  // Accepting a document only gives months back, so no card is sent back.
+  @set_document(
+    document,
+    if rejection is none { none } else { some("“{document.name}” was rejected.") },
+  )
 }
 
 pub fn Deal.report_hole(edit self, id: DocumentId, hole: Hole) {
@@ -242,7 +258,7 @@ pub fn Deal.report_hole(edit self, id: DocumentId, hole: Hole) {
 
   var document = @document(id) else return
   document.holes.push(hole)
-  @put_document(document)
+  @set_document(document, "“{document.name}” proved incomplete.")
 }
 
 pub fn Deal.withdraw_hole(edit self, id: DocumentId, hole: Hole) {
@@ -256,7 +272,9 @@ pub fn Deal.withdraw_hole(edit self, id: DocumentId, hole: Hole) {
 
   var document = @document(id) else return
   document.holes.retain(it => it != hole)
-  @put_document(document)
+
+  // This only gives months back, so no card is sent back.
+  @set_document(document, none)
 }
 
 pub fn Deal.remove_document(edit self, id: DocumentId) {
@@ -271,7 +289,12 @@ pub fn Deal.remove_document(edit self, id: DocumentId) {
   @set_room(DataRoom { ..@room, documents }, "“{document.name}” was deleted.")
 }
 
-fn Deal.set_request(edit self, take request: Request, cause: Str) {
+// `cause` is as for `set_room`.
+fn Deal.set_request(edit self, take request: Request, cause: Text?) {
+  proved require cause is not none or every card in @cards {
+    card.request.id != request.id or not meaning.is_sent_back(card, @room, @room, request)
+  }
+
   claim changes.sets_request(self, old self, old request)
 
   if @cards.find_where(it => it.request.id == request.id) is some(at) {
@@ -338,7 +361,9 @@ pub fn Deal.waive(edit self, id: RequestId, extent: Extent, reason: Str, today: 
   extents = coverage.gaps_within(@room, request, extent)
   if extents.is_empty() { return }
   request.waivers.push(Waiver { extents, reason, granted: today })
-  @set_request(request, "")
+
+  // A waiver only fills gaps, so the card can't be sent back.
+  @set_request(request, none)
 }
 
 pub fn Deal.withdraw_waiver(edit self, id: RequestId, waiver: Waiver) {

@@ -28,6 +28,15 @@ pub spec fn covers(document: Document, company: Company, month: Month) -> Bool {
     and every hole in document.holes { not includes(hole.extent, company, month) }
 }
 
+// Whether a document still counts for all that it did before a change.
+pub spec fn covers_as_much(document: Document, was: Document) -> Bool {
+  document.subject == was.subject and every company: Company {
+    every month: Month {
+      not covers(was, company, month) or covers(document, company, month)
+    }
+  }
+}
+
 // Whether a month hadn't yet begun on a day.
 pub spec fn is_after(month: Month, day: time.Date) -> Bool {
   year_of(month) > day.year or (year_of(month) == day.year and month % 12 + 1 > day.month)
@@ -167,6 +176,11 @@ pub spec fn stage_after(was: Card, earlier: DataRoom, room: DataRoom, request: R
   } else {
     :partly_answered
   }
+}
+
+// Whether a change takes a card out of Closed or out of review.
+pub spec fn is_sent_back(was: Card, earlier: DataRoom, room: DataRoom, request: Request) -> Bool {
+  was.stage is :in_review | :closed and stage_after(was, earlier, room, request) != was.stage
 }
 
 // The companies are the same, and so are the documents, apart from any that came afterward.
