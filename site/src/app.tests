@@ -8,6 +8,35 @@ import ./rules/typed_period
 
 with test_tabs
 
+test "the README's example runs as it's shown" {
+  tab = open_tab("/")
+  expect pages.card(tab, 2).0 == "Partly answered"
+  pages.begin_document(tab, "Puffin wages.pdf", "Payroll", "Puffin Couriers", "Q4 2026")
+  expect pages.effects(tab) == [
+    "R-1 Three years of payroll records 40 → 37 missing",
+    "R-2 Payroll for the earn-out year 3 → 0 missing, goes to In review",
+  ]
+
+  tab.click("Log it")
+  expect pages.card(tab, 2).0 == "In review"
+  expect pages.card(tab, 1) == ("Partly answered", "37 of 139 months missing")
+  expect pages.follow_up_lines(tab, 2).is_empty()
+  expect pages.follow_up_lines(tab, 1) == [
+    "Harbourline Holdings: Jul–Dec 2026",
+    "Tern Freight: Oct 2024 – Jun 2025",
+    "Kestrel Cold Storage: Sep 2024 – Jun 2025, Oct–Dec 2026",
+    "Puffin Couriers: Apr–Jun 2025",
+    "Saltmarsh Marine: Jan–Jun 2025",
+  ]
+
+  tab.click("Documents")
+  pages.reject(tab, "Puffin wages.pdf", "It's unsigned.")
+  expect pages.follow_up_lines(tab, 2) == ["Puffin Couriers: Oct–Dec 2026"]
+  expect pages.card(tab, 2).0 == "Partly answered"
+  expect tab.texts(css("[data-number='2'] .reopened"))
+    == ["Reopened. “Puffin wages.pdf” was rejected."]
+}
+
 test "an address that leads nowhere offers the way back" {
   tab = open_tab("/nowhere")
   tab.click("Back to the board")
