@@ -20,8 +20,7 @@ pub fn readable(text: Str, separator: csv.Separator) -> Text fails Problem {
   strict
 }
 
-// A pasted ditto mark looks like the start of a quoted cell, which would swallow the cells after
-// it.
+// A pasted ditto mark looks like the start of a quoted cell, which would swallow the next cells.
 fn refuse_quoted_tabs(strict: Str) fails Problem {
   tabs = tabs_in(strict)
 

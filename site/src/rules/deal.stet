@@ -180,6 +180,7 @@ pub fn Deal.remove_company(edit self, id: CompanyId) {
   @set_room(DataRoom { ..@room, companies }, "{company.name} was removed.")
 }
 
+// Adds a document, or replaces the one that has its id. `cause` is as for `set_room`.
 fn Deal.set_document(edit self, document: Document, cause: Text?) {
   proved require cause is not none
     or (@document(document.id) is some(was) and meaning.covers_as_much(document, was))

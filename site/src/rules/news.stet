@@ -12,8 +12,9 @@ pub data Change {
   reach: Reach = :any_card,
 }
 
-// Which cards a change can move. A card of another deal has nothing to do with this deal's, even if
-// they share a number, so a change of the whole deal is never said to have moved one.
+// Which cards a change can move. With `one_card`, `done` has already said which. A card of another
+// deal has nothing to do with this deal's, even if they share a number, so a change of the whole
+// deal is never said to have moved one.
 pub type Reach = any_card | one_card | whole_deal
 
 pub fn move(card: Card, stage: Stage) -> Change {
